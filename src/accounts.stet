@@ -1,0 +1,37 @@
+// Creating an organization, and signing in within one.
+import json { Json }
+import server/account { Password }
+import server/http { Anyone, NoLimit, Request, Response }
+import server/members
+import server/verbs { Verbs }
+import ./access
+import ./database
+
+// The library limits how often an address may call the public routes.
+pub fn add_routes(edit router: http.Router<Text>) {
+  router.with(members.slow, group => { group.write("POST /organizations", create_organization) })
+}
+
+const name_chars = ascii_set("ABCDEFGHIJKLMNOPQRSTUVWXYZabcdefghijklmnopqrstuvwxyz0123456789._-")
+
+// The name of an organization, or of a person within one. It has no "@", so two different pairs
+// never make the same `login_name`.
+pub type Name = Text
+  where 1 <= it.size <= 64 and it.bytes.all(byte => name_chars.has(byte)),
+    "must be 1 to 64 letters, digits, dots, dashes or underscores"
+
+pub fn login_name(name: Str, organization: Str) -> Text { "{name}@{organization}".lower_ascii() }
+
+data Credentials is Json { organization: Name, name: Name, password: Password }
+
+fn Credentials.login(self) -> members.Login {
+  members.Login(login_name(@name, @organization), @password)
+}
+
+// Its founder becomes its first admin, and is signed in.
+fn create_organization(_: Anyone<NoLimit>, request: Request, founder: Credentials) -> Response {
+  members.sign_up_and_log_in(request, founder.login(), database.accounts, (tx, member) => {
+    access.create_organization(edit tx, member, founder.organization.lower_ascii())
+    http.json(201, json.object().put("id", member.id).finish())
+  })
+}

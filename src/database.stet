@@ -1,0 +1,30 @@
+// The tables, and how accounts work.
+import server/db
+import server/idempotency_sql
+import server/members
+import server/members_sql
+import server/owned
+import server/session_sql
+
+// A member's name is "person@organization", so each organization has its own set of names.
+pub const accounts: members_sql.Accounts = members_sql.Accounts {
+  options: members.Options { names: :custom },
+}
+
+pub type Migrations {}
+
+// At startup the server runs any of these that it hasn't run before. To change a table, add a step
+// at the end, and never edit one that has run.
+pub Migrations is db.Schema {
+  steps = [
+    db.app_id("c7c51333a5403a22"),
+    members_sql.create_table,
+    session_sql.create_table,
+    idempotency_sql.create_table,
+    owned.create_memberships_table,
+    db.step(
+      "create_organization",
+      "create table organization (id text primary key, handle text not null unique)",
+    ),
+  ]
+}

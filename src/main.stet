@@ -1,0 +1,43 @@
+// Audits the license expressions of an organization's dependencies against its policy. Any number
+// of copies can share the database. NOTES.md lists the rules that must always hold.
+
+import cores
+import settings
+import system
+import server/config
+import server/db { Db }
+import server/http
+import server/session
+import server/session_sql
+import ./access
+import ./accounts
+import ./database
+
+fn add_routes(edit router: http.Router<Text>) {
+  router.ignore_idempotency_keys()
+  accounts.add_routes(edit router)
+  router.health("/healthz", () => true)
+}
+
+// HOSTS lists the names that the server answers to, and DATABASE_URL names the database.
+fn main() {
+  system.private_file_modes()  // so that this machine's other users can't read what it saves
+  host = settings.host("HOST") else "127.0.0.1"
+  port = settings.port("PORT") else 8080
+  http_config = http.Config { max_body: 65_536 }
+
+  // Check the settings first, since a migration can't be undone.
+  http_config.validate(host)
+  session.bearer_only()
+
+  // Each write locks its organization as its caller is admitted (access.stet), so they take turns.
+  // At serializable, pipelines that post long lists at once would keep undoing each other.
+  var opened = db.open_from_settings(db.all_read_committed())
+  opened.migrate<database.Migrations>()
+
+  cores.each(config.core_count(port), _ => {
+    with Db = opened, session.Sessions = session_sql.in_db() {
+      http.serve(host, port, http_config, access.sign_in, http.json_errors, add_routes)
+    }
+  })
+}
