@@ -11,11 +11,6 @@ pub fn Term.text(self) -> Text {
   "{@license} WITH {exception}"
 }
 
-// Identifiers ignore case, so this is the form in which two sources' terms are compared.
-pub fn Term.folded(self) -> Term {
-  Term { license: @license.lower_ascii(), exception: @exception.map(name => name.lower_ascii()) }
-}
-
 pub type Expression = term(Term) | both(Expression, Expression) | either(Expression, Expression)
 
 // Whether the expression is true when exactly these terms are granted.

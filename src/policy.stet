@@ -1,0 +1,40 @@
+// Which terms an organization accepts.
+import json { Json }
+import ./expression { Term }
+import ./parser
+
+pub type Identifier = Text
+  where it.size <= 256 and parser.is_identifier(it), "must be one identifier, such as Apache-2.0"
+
+pub data Pair { license: Identifier, exception: Identifier }
+pub Pair is Json
+
+// The identifiers are in lower case.
+pub type Policy { licenses: Set<Text>, pairs: Set<(Text, Text)> }
+
+pub fn Policy.new(licenses: [Identifier], pairs: [Pair]) -> Policy {
+  // A bare license is allowed exactly when it's listed, whatever the pairs are.
+  claim every license: Text {
+    result.allows(Term { license }) == licenses.any(listed => is_same(listed, license))
+  }
+
+  // A license with an exception is allowed exactly when that pair is listed, whatever the bare
+  // licenses are.
+  claim every license: Text, exception: Text {
+    result.allows(Term { license, exception })
+      == pairs.any(pair => is_same(pair.license, license) and is_same(pair.exception, exception))
+  }
+
+  Policy {
+    licenses: Set.of(licenses.map(license => license.lower_ascii())),
+    pairs: Set.of(pairs.map(pair => (pair.license.lower_ascii(), pair.exception.lower_ascii()))),
+  }
+}
+
+spec fn is_same(a: Str, b: Str) -> Bool { a.lower_ascii() == b.lower_ascii() }
+
+pub fn Policy.allows(self, term: Term) -> Bool {
+  license = term.license.lower_ascii()
+  exception = term.exception else return @licenses.has(license)
+  @pairs.has((license, exception.lower_ascii()))
+}

@@ -1,0 +1,22 @@
+const classpath = Pair { license: "GPL-2.0-only", exception: "Classpath-exception-2.0" }
+
+test "a pair doesn't allow its bare license, or another exception, or another license" {
+  policy = Policy([], [classpath])
+  expect policy.allows(Term { license: "GPL-2.0-only", exception: "Classpath-exception-2.0" })
+  expect not policy.allows(Term { license: "GPL-2.0-only" })
+  expect not policy.allows(Term { license: "GPL-2.0-only", exception: "LLVM-exception" })
+  expect not policy.allows(Term { license: "GPL-3.0-only", exception: "Classpath-exception-2.0" })
+}
+
+test "a bare license doesn't allow itself with an exception, or with a plus" {
+  policy = Policy(["GPL-2.0", "LLVM-exception"], [])
+  expect policy.allows(Term { license: "GPL-2.0" })
+  expect not policy.allows(Term { license: "GPL-2.0", exception: "LLVM-exception" })
+  expect not policy.allows(Term { license: "GPL-2.0+" })
+}
+
+test "case is ignored" {
+  policy = Policy(["MIT"], [classpath])
+  expect policy.allows(Term { license: "Mit" })
+  expect policy.allows(Term { license: "gpl-2.0-ONLY", exception: "classpath-EXCEPTION-2.0" })
+}
