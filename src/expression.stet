@@ -22,6 +22,30 @@ pub spec fn holds(expression: Expression, granted: [Term]) -> Bool {
   }
 }
 
+pub spec fn mentions(expression: Expression, wanted: Term) -> Bool {
+  match expression {
+    :term(term) => term == wanted
+    :both(left, right) | :either(left, right) => mentions(left, wanted) or mentions(right, wanted)
+  }
+}
+
+// An expression has no "not", so granting more never makes it false.
+pub proof fn granting_more(expression: Expression, fewer: [Term], more: [Term]) {
+  require holds(expression, fewer)
+  require every term in fewer { if mentions(expression, term) { more.has(term) } }
+  claim holds(expression, more)
+}
+
+// Returns the terms from left to right, with any repeats.
+pub fn Expression.terms(self) -> List<Term> {
+  claim every term: Term { result.has(term) == mentions(self, term) }
+
+  match self {
+    :term(term) => [term]
+    :both(left, right) | :either(left, right) => left.terms() + right.terms()
+  }
+}
+
 // Writes the expression with only the parentheses that it needs, and with "A AND A" as "A".
 pub fn Expression.text(self) -> Text {
   match self {

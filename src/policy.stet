@@ -1,6 +1,6 @@
 // Which terms an organization accepts.
 import json { Json }
-import ./expression { Term }
+import ./expression { Expression, Term, holds }
 import ./parser
 
 pub type Identifier = Text
@@ -37,4 +37,13 @@ pub fn Policy.allows(self, term: Term) -> Bool {
   license = term.license.lower_ascii()
   exception = term.exception else return @licenses.has(license)
   @pairs.has((license, exception.lower_ascii()))
+}
+
+pub spec fn allows_all(policy: Policy, terms: [Term]) -> Bool {
+  every term in terms { policy.allows(term) }
+}
+
+// Whether `terms` is a way to use a dependency: each is allowed, and together they're enough.
+pub spec fn satisfies(terms: [Term], expression: Expression, policy: Policy) -> Bool {
+  holds(expression, terms) and allows_all(policy, terms)
 }
