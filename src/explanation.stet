@@ -1,6 +1,6 @@
 // Says why a policy allows no way to satisfy an expression.
 import ./expression { Expression, Term, holds, mentions }
-import ./policy { Policy }
+import ./policy { Policy, is_unsatisfiable, satisfies }
 
 // An expression is multiplied out only if its alternatives times its terms come to no more than
 // this, since each pair of choices doubles the alternatives.
@@ -36,10 +36,25 @@ pub spec fn grants_allowed(granted: [Term], expression: Expression, policy: Poli
 pub fn explain(expression: Expression, policy: Policy) -> List<RuledOut> {
   claim covers(result, expression)
   claim every reason in result { is_to_blame(reason.ruled_out_by, reason.alternative, policy) }
+  claim if is_unsatisfiable(expression, policy) {
+    every reason in result { not reason.ruled_out_by.is_empty() }
+  }
 
-  alternatives(expression).map(alternative => {
-    RuledOut { alternative, ruled_out_by: Set.of(obstacles(alternative, policy)).keys() }
-  })
+  all = alternatives(expression)
+  prove if is_unsatisfiable(expression, policy) { every each in all { is_unsatisfiable(each, policy) } }
+  all.map(alternative => RuledOut { alternative, ruled_out_by: blame(alternative, policy) })
+}
+
+fn blame(alternative: Expression, policy: Policy) -> List<Term> {
+  claim is_to_blame(result, alternative, policy)
+  claim if is_unsatisfiable(alternative, policy) { not result.is_empty() }
+
+  allowed = policy.allowed_terms(alternative)
+  found = obstacles(alternative, allowed)
+  blamed = Set.of(found).keys()
+  prove every term in found { blamed.has(term) }
+  prove if found.is_empty() { satisfies(allowed.keys(), alternative, policy) }
+  blamed
 }
 
 fn alternatives(expression: Expression) -> List<Expression> {
@@ -87,15 +102,20 @@ fn outer_branches(expression: Expression) -> List<Expression> {
   outer_branches(left) + outer_branches(right)
 }
 
-// Returns the terms that the policy doesn't allow, from the parts that can't be satisfied.
-fn obstacles(expression: Expression, policy: Policy) -> List<Term> {
-  claim is_to_blame(result, expression, policy)
+// Returns the terms that aren't allowed, from the parts that can't be satisfied.
+fn obstacles(expression: Expression, allowed: Set<Term>) -> List<Term> {
+  claim every term in result { mentions(expression, term) and not allowed.has(term) }
+  claim every granted: List<Term> {
+    if (every term in allowed { granted.has(term) }) and every term in result { granted.has(term) } {
+      holds(expression, granted)
+    }
+  }
 
   match expression {
-    :term(term) => if policy.allows(term) { [] } else { [term] }
-    :both(left, right) => obstacles(left, policy) + obstacles(right, policy)
+    :term(term) => if allowed.has(term) { [] } else { [term] }
+    :both(left, right) => obstacles(left, allowed) + obstacles(right, allowed)
     :either(left, right) => {
-      (on_left, on_right) = (obstacles(left, policy), obstacles(right, policy))
+      (on_left, on_right) = (obstacles(left, allowed), obstacles(right, allowed))
       if on_left.is_empty() or on_right.is_empty() { [] } else { on_left + on_right }
     }
   }

@@ -1,6 +1,6 @@
 // Which terms an organization accepts.
 import json { Json }
-import ./expression { Expression, Term, holds }
+import ./expression { Expression, Term, holds, mentions }
 import ./parser
 
 pub type Identifier = Text
@@ -39,6 +39,12 @@ pub fn Policy.allows(self, term: Term) -> Bool {
   @pairs.has((license, exception.lower_ascii()))
 }
 
+pub fn Policy.allowed_terms(self, expression: Expression) -> Set<Term> {
+  claim every term: Term { result.has(term) == (mentions(expression, term) and @allows(term)) }
+
+  Set.of(expression.terms().filter(term => @allows(term)))
+}
+
 pub spec fn allows_all(policy: Policy, terms: [Term]) -> Bool {
   every term in terms { policy.allows(term) }
 }
@@ -46,4 +52,8 @@ pub spec fn allows_all(policy: Policy, terms: [Term]) -> Bool {
 // Whether `terms` is a way to use a dependency: each is allowed, and together they're enough.
 pub spec fn satisfies(terms: [Term], expression: Expression, policy: Policy) -> Bool {
   holds(expression, terms) and allows_all(policy, terms)
+}
+
+pub spec fn is_unsatisfiable(expression: Expression, policy: Policy) -> Bool {
+  every terms: List<Term> { not satisfies(terms, expression, policy) }
 }

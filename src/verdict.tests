@@ -1,0 +1,126 @@
+// Compares verdicts with a model that tries every subset. It has its own expressions, and reaches
+// the real code only as text, so the parser is compared too.
+import random
+import ./parser
+import ./policy { Identifier, Pair }
+
+// A set of these is a mask, with a bit for each.
+const names: List<Text> = ["A", "B", "C", "D", "E", "A WITH X", "A WITH Y", "B WITH X"]
+
+type Model = name(Int) | all_of(List<Model>) | one_of(List<Model>)
+
+fn draw(edit rng: random.Rng, depth: Int) -> Model {
+  if depth == 0 or rng.below(6) == 0 { return :name(rng.below(names.size)) }
+  var parts = List<Model>()
+  for _ in 0..2 + rng.below(3) { parts.push(draw(edit rng, depth - 1)) }
+  if rng.below(2) == 0 { :all_of(parts) } else { :one_of(parts) }
+}
+
+fn Model.written(self) -> Text {
+  match self {
+    :name(bit) => copy names[bit]
+    :one_of(parts) => parts.map(part => part.written()).join(" OR ")
+    :all_of(parts) => parts
+      .map(part => if part is :one_of(_) { "({part.written()})" } else { part.written() })
+      .join(" AND ")
+  }
+}
+
+fn Model.is_true(self, granted: Int) -> Bool {
+  match self {
+    :name(bit) => has_name(granted, bit)
+    :all_of(parts) => parts.all(part => part.is_true(granted))
+    :one_of(parts) => parts.any(part => part.is_true(granted))
+  }
+}
+
+fn has_name(mask: Int, bit: Int) -> Bool { ((mask >> bit) & 1) == 1 }
+
+fn names_in(mask: Int) -> List<Text> {
+  List
+    .filled_by(names.size, bit => bit)
+    .filter(bit => has_name(mask, bit))
+    .map(bit => copy names[bit])
+}
+
+fn mask_of(terms: [Term]) -> Int {
+  terms.sum(term => 1 << (names.find(term.text()) else panic("the term is one of the names")))
+}
+
+fn policy_of(allowed: Int) -> Policy {
+  var licenses = List<Identifier>(), pairs = List<Pair>()
+  for name in names_in(allowed) {
+    (license, rest) = name.cut_text(" WITH ")
+    if rest is some(exception) {
+      pairs.push(Pair { license, exception })
+    } else {
+      licenses.push(license)
+    }
+  }
+
+  Policy(licenses, pairs)
+}
+
+test "a verdict agrees with trying every subset" (seed: u64, allowed_names: u8, has_steps: Bool) {
+  var rng = random.new(seed)
+  (model, allowed) = (draw(edit rng, 3), Int(allowed_names))
+  subsets = List.filled_by(256, mask => mask)
+  working = subsets.filter(mask => (mask & ~allowed) == 0 and model.is_true(mask))
+  steps = if has_steps { search_steps } else { 0 }
+
+  match decide(parser.parse(model.written()), policy_of(allowed), steps) {
+    :allowed(choice) => {
+      chosen = mask_of(choice.terms)
+      expect working.has(chosen)
+      expect choice.terms.all(term => not model.is_true(chosen - mask_of([term])))
+      expect choice.is_smallest or not has_steps
+      if choice.is_smallest {
+        expect working.all(mask => names_in(mask).size >= choice.terms.size)
+      }
+    }
+    :unsatisfiable(reasons) => {
+      expect working.is_empty()
+      for reason in reasons {
+        blamed = mask_of(reason.ruled_out_by)
+        expect blamed != 0 and (blamed & allowed) == 0 and model.is_true(allowed | blamed)
+      }
+
+      // The alternatives, as they're shown, add up to the expression.
+      shown = parser.parse(reasons.map(reason => reason.alternative.text()).join(" OR "))
+      for mask in subsets {
+        granted = Set.of(names_in(mask).flat_map(name => parser.parse(name).terms()))
+        expect is_met(shown, granted) == model.is_true(mask)
+      }
+    }
+  }
+}
+
+fn choose_with_all_allowed(text: Str) -> Choice {
+  parsed = parser.parse(text)
+  licenses = parsed.terms().map(term => Identifier(term.license))
+  pairs =
+    parsed.terms().filter_map(term => Pair { license: term.license, exception: try term.exception })
+  :allowed(choice) = decide(parsed, Policy(licenses, pairs)) else panic("every term is allowed")
+  choice
+}
+
+test "long lists of choices are solved exactly" {
+  apart = choose_with_all_allowed(List.filled_by(400, i => "(A{i} OR B{i})").join(" AND "))
+  expect apart.is_smallest and apart.terms.size == 400
+  chained = choose_with_all_allowed(List.filled_by(100, i => "(A{i} OR A{i + 1})").join(" AND "))
+  expect chained.is_smallest and chained.terms.size == 50
+}
+
+test "an expression like a Linux kernel package's is solved exactly" {
+  others = ["BSD-2-Clause", "BSD-3-Clause", "CDDL-1.0", "Linux-OpenIB", "MIT", "Apache-2.0", "X11"]
+  gpls = ["GPL-1.0-or-later", "GPL-2.0-only", "GPL-2.0-or-later", "LGPL-2.1-only"]
+  own = gpls.flat_map(gpl => [copy gpl, "{gpl} WITH Linux-syscall-note"])
+  dual = own.flat_map(gpl => others.map(other => "({gpl} OR {other})"))
+  choice = choose_with_all_allowed("{dual.join(" AND ")} AND MIT AND {own.join(" AND ")}")
+  expect choice.is_smallest and choice.terms.size == 9
+}
+
+test "an expression that outruns the search still gets a choice, which says so" {
+  tangle = List.filled_by(200, i => "(A{i % 100} OR A{(i * 37 + i / 100 + 11) % 100})")
+  expect not choose_with_all_allowed(tangle.join(" AND ")).is_smallest
+}
