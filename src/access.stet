@@ -1,15 +1,17 @@
 // Who is calling, and which rows they may reach. A statement takes each table from one of these
 // functions, and the library adds the organization's condition, so a handler can't forget it.
 
+import error
 import json { Json }
 import sql { Row }
 import server/auth
 import server/db { Tx }
-import server/http
+import server/http { SignedIn }
 import server/members
 import server/members_sql
 import server/owned
-import server/tables
+import server/tables { Admits, OfTenant }
+import server/verbs
 import ./database
 
 pub fn sign_in(request: http.SignInRequest) -> auth.SignIn<Text> {
@@ -18,6 +20,7 @@ pub fn sign_in(request: http.SignInRequest) -> auth.SignIn<Text> {
 
 // ## Organizations and their staff
 
+// Each role may do all that the ones before it may.
 pub type Role = viewer | reviewer | admin
 pub Role is Json
 pub Role is Row
@@ -35,3 +38,58 @@ pub fn create_organization(edit tx: Tx, founder: members.NewMember, handle: Str)
     insert into {Organizations.writable(org)} (handle) values ({handle}) returning handle
     """)
 }
+
+data Seat is Row { role: Role }
+type Seats = tables.Seats<Seat>
+data Organization is Row { id: Text, handle: Text }
+
+// A handler that takes one of these runs only for a caller who has that role.
+pub check Viewer {
+  org: owned.Tenant,
+  pub readonly caller: SignedIn<Text>,
+  pub readonly organization: Text,
+  pub readonly role: Role,
+}
+
+pub check Admin { pub readonly viewer: Viewer }
+
+pub Viewer is verbs.Caller<Text> {
+  checks = ["viewer"]
+  fn admit(take by: SignedIn<Text>, _given: (), edit tx: Tx) -> Viewer {
+    let_in(by, edit tx, :viewer)
+  }
+}
+
+pub Admin is verbs.Caller<Text> {
+  checks = ["viewer", "reviewer", "admin"]
+  fn admit(take by: SignedIn<Text>, _given: (), edit tx: Tx) -> Admin {
+    Admin { viewer: let_in(by, edit tx, :admin) }
+  }
+}
+
+// An account belongs to one organization. In a change, this locks it until the commit.
+fn let_in(take caller: SignedIn<Text>, edit tx: Tx, least: Role) -> Viewer {
+  own = Organizations.readable_in(Seats.tenants_of(caller.owner()))
+  found = error.found(tx.one<Organization>("select id, handle from {own}"))
+  (org, seat) = Seats.admit_in(edit tx, caller.owner(), found.id)
+  if Int(seat.role) < Int(least) { fail error.forbidden("That takes the role {least}.") }
+  Viewer { org, caller, organization: found.handle, role: seat.role }
+}
+
+pub data Colleague { id: Text, name: Text, role: Role }
+pub Colleague is Json
+pub Colleague is Row
+
+pub fn colleagues(viewer: Viewer) -> sql.Rows<Colleague> {
+  """
+    select seat.who as id, split_part(member.name, '@', 1) as name, seat.role
+    from {Seats.readable(viewer.org)} seat
+    join {members_sql.member_names()} member on member.id = seat.who
+    """
+}
+
+pub fn own_entry(viewer: Viewer, edit tx: Tx) -> Colleague {
+  error.found(tx.find<Colleague>(colleagues(viewer), viewer.caller.id))
+}
+
+pub fn seats(admin: Admin) -> sql.Writable<Seats> { Seats.writable(admin.viewer.org) }

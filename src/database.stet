@@ -1,6 +1,7 @@
 // The tables, and how accounts work.
 import server/db
 import server/idempotency_sql
+import server/jobs_sql
 import server/members
 import server/members_sql
 import server/owned
@@ -21,6 +22,8 @@ pub Migrations is db.Schema {
     members_sql.create_table,
     session_sql.create_table,
     idempotency_sql.create_table,
+    members_sql.create_reset_table,
+    jobs_sql.create_calls_table,
     owned.create_memberships_table,
     db.step(
       "create_organization",

@@ -41,7 +41,10 @@ pub fn explain(expression: Expression, policy: Policy) -> List<RuledOut> {
   }
 
   all = alternatives(expression)
-  prove if is_unsatisfiable(expression, policy) { every each in all { is_unsatisfiable(each, policy) } }
+  prove if is_unsatisfiable(expression, policy) {
+    every each in all { is_unsatisfiable(each, policy) }
+  }
+
   all.map(alternative => RuledOut { alternative, ruled_out_by: blame(alternative, policy) })
 }
 
@@ -106,7 +109,8 @@ fn outer_branches(expression: Expression) -> List<Expression> {
 fn obstacles(expression: Expression, allowed: Set<Term>) -> List<Term> {
   claim every term in result { mentions(expression, term) and not allowed.has(term) }
   claim every granted: List<Term> {
-    if (every term in allowed { granted.has(term) }) and every term in result { granted.has(term) } {
+    if (every term in allowed { granted.has(term) })
+        and every term in result { granted.has(term) } {
       holds(expression, granted)
     }
   }

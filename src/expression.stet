@@ -32,7 +32,10 @@ pub spec fn mentions(expression: Expression, wanted: Term) -> Bool {
 // An expression has no "not", so granting more never makes it false.
 pub proof fn granting_more(expression: Expression, fewer: [Term], more: [Term]) {
   require holds(expression, fewer)
-  require every term in fewer { if mentions(expression, term) { more.has(term) } }
+  require every term in fewer {
+    if mentions(expression, term) { more.has(term) }
+  }
+
   claim holds(expression, more)
 }
 

@@ -12,10 +12,12 @@ import server/session_sql
 import ./access
 import ./accounts
 import ./database
+import ./staff
 
 fn add_routes(edit router: http.Router<Text>) {
   router.ignore_idempotency_keys()
   accounts.add_routes(edit router)
+  staff.add_routes(edit router)
   router.health("/healthz", () => true)
 }
 

@@ -1,6 +1,7 @@
 // These tests run the real server beside an empty database, on a simulated network and clock.
 import json
 import keys { FakeKeys }
+import tasks
 import server/db { Schema }
 import server/scenarios { Reply, TestClient, anonymous, as_user }
 import server/test_db
@@ -27,5 +28,87 @@ test "an organization's name is taken only once, whatever its case" {
     expect anonymous().post("/organizations", credentials("globex", "ann")).status() == 201
     expect anonymous().post("/organizations", credentials("a@b", "ann")).status() == 400
     expect test_db.rows("select name from st_member").size == 2
+  })
+}
+
+fn found(organization: Str, name: Str = "ann") -> TestClient {
+  as_user(name).with_login(anonymous().post("/organizations", credentials(organization, name)))
+}
+
+fn log_in(organization: Str, name: Str, secret: Str = password) -> Reply {
+  anonymous().post("/login", credentials(organization, name, secret))
+}
+
+fn invite(admin: TestClient, name: Str, role: Str) -> Reply {
+  admin.post("/staff", json.object().put("name", name).put("role", role).finish())
+}
+
+fn join(invitation: Reply) -> Reply {
+  code = invitation.text_at("code")
+  anonymous().post("/join", json.object().put("code", code).put("password", password).finish())
+}
+
+fn hire(admin: TestClient, name: Str, role: Str) -> TestClient {
+  expect join(invite(admin, name, role)).status() == 204
+  as_user(name).with_login(log_in(admin.get("/me").text_at("organization"), name))
+}
+
+fn staff_path(person: TestClient) -> Text { "/staff/{person.get("/me").text_at("id")}" }
+
+test "staff sign in within their own organization" {
+  with_server(() => {
+    _ = found("acme")
+    _ = anonymous().post("/organizations", credentials("globex", "ann", "the other ann's password"))
+    expect log_in("globex", "ann").status() == 401 and log_in("initech", "ann").status() == 401
+    ann = as_user("ann").with_login(log_in("Acme", "Ann"))
+    expect ann.get("/me").text_at("organization") == "acme"
+    expect ann.post("/logout", "").status() == 204
+    expect ann.get("/me").status() == 401
+  })
+}
+
+test "a new password ends the old one and its sessions" {
+  with_server(() => {
+    ann = found("acme")
+    change = json.object().put("old_password", password).put("new_password", "a newer password")
+    expect ann.post("/password", change.finish()).status() == 200
+    expect ann.get("/me").status() == 401 and log_in("acme", "ann").status() == 401
+    expect log_in("acme", "ann", "a newer password").status() == 200
+  })
+}
+
+test "an invitation works once, and can't open an account that's in use" {
+  with_server(() => {
+    ann = found("acme")
+    (first, second) = (invite(ann, "bo", "admin"), invite(ann, "bo", "reviewer"))
+    expect join(first).status() == 403
+    expect join(second).status() == 204 and join(second).status() == 403
+    expect invite(ann, "bo", "viewer").status() == 409
+    expect ann.get("/staff").text_at("items.1.role") == "reviewer"
+  })
+}
+
+test "only an admin manages staff, and only their own organization's" {
+  with_server(() => {
+    (ann, eve) = (found("acme"), found("globex", "eve"))
+    bo = hire(ann, "bo", "reviewer")
+    expect invite(bo, "cy", "viewer").status() == 403
+    expect bo.put(staff_path(bo), `{"role":"admin"}`).status() == 403
+    expect eve.delete(staff_path(bo)).status() == 404
+    expect ann.put(staff_path(bo), `{"role":"viewer"}`).status() == 204
+    expect bo.get("/me").text_at("role") == "viewer"
+    expect ann.delete(staff_path(bo)).status() == 204
+    expect bo.get("/me").status() == 401 and log_in("acme", "bo").status() == 401
+  })
+}
+
+test "an organization keeps an admin, even if two demote each other at once" {
+  with_server(() => {
+    ann = found("acme")
+    expect ann.delete(staff_path(ann)).status() == 409
+    admins = [copy ann, hire(ann, "bo", "admin")]
+    paths = admins.map(admin => staff_path(admin))
+    statuses = tasks.map_index(2, i => admins[i].put(paths[1 - i], `{"role":"viewer"}`).status())
+    expect statuses.sorted() == [204, 403]
   })
 }

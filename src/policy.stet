@@ -40,7 +40,9 @@ pub fn Policy.allows(self, term: Term) -> Bool {
 }
 
 pub fn Policy.allowed_terms(self, expression: Expression) -> Set<Term> {
-  claim every term: Term { result.has(term) == (mentions(expression, term) and @allows(term)) }
+  claim every term: Term {
+    result.has(term) == (mentions(expression, term) and @allows(term))
+  }
 
   Set.of(expression.terms().filter(term => @allows(term)))
 }
