@@ -93,3 +93,18 @@ pub fn own_entry(viewer: Viewer, edit tx: Tx) -> Colleague {
 }
 
 pub fn seats(admin: Admin) -> sql.Writable<Seats> { Seats.writable(admin.viewer.org) }
+
+// ## Policies
+
+pub type Policies {}
+
+Policies is tables.OfTenant {
+  name = "policy"
+  tenant_column = "org"
+}
+
+pub fn policies(viewer: Viewer) -> sql.Rows<Policies> { Policies.readable(viewer.org) }
+
+pub fn editable_policies(admin: Admin) -> sql.Writable<Policies> {
+  Policies.writable(admin.viewer.org)
+}

@@ -29,5 +29,18 @@ pub Migrations is db.Schema {
       "create_organization",
       "create table organization (id text primary key, handle text not null unique)",
     ),
+    db.step(
+      "create_policy",
+      """
+        create table policy (
+          org text not null references organization,
+          version bigint not null check (version >= 1),
+          licenses text[] not null,
+          pairs jsonb not null,
+          edited_by text not null,
+          edited_at timestamptz not null default now(),
+          primary key (org, version))
+        """,
+    ),
   ]
 }

@@ -12,12 +12,14 @@ import server/session_sql
 import ./access
 import ./accounts
 import ./database
+import ./policies
 import ./staff
 
 fn add_routes(edit router: http.Router<Text>) {
   router.ignore_idempotency_keys()
   accounts.add_routes(edit router)
   staff.add_routes(edit router)
+  policies.add_routes(edit router)
   router.health("/healthz", () => true)
 }
 

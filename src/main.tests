@@ -112,3 +112,37 @@ test "an organization keeps an admin, even if two demote each other at once" {
     expect statuses.sorted() == [204, 403]
   })
 }
+
+// ## Policies
+
+fn allow(admin: TestClient, licenses: List<Text>) -> Reply {
+  admin.put("/policy", "\{\"licenses\":{json.encode(licenses)},\"pairs\":[]\}")
+}
+
+const policy_with_pair: Str =
+  `{"licenses":["MIT","Zlib"],"pairs":[{"license":"GPL-2.0","exception":"Classpath"}]}`
+
+test "each edit of the policy is a version that can be read later" {
+  with_server(() => {
+    ann = found("acme")
+    expect ann.get("/policy").body == `{"version":0,"licenses":[],"pairs":[]}`
+    expect ann.put("/policy", policy_with_pair).int_at("version") == 1
+    expect allow(ann, ["ISC"]).int_at("version") == 2
+    expect ann.get("/policy").json_at("licenses") == `["ISC"]`
+    first = ann.get("/policy/1")
+    expect first.text_at("pairs.0.exception") == "Classpath" and first.text_at("edited_by") == "ann"
+    expect ann.get("/policy/3").status() == 404
+  })
+}
+
+test "only an admin edits the policy, and each entry is one identifier" {
+  with_server(() => {
+    ann = found("acme")
+    expect allow(hire(ann, "bo", "reviewer"), ["MIT"]).status() == 403
+    for entry in ["", "MIT OR ISC", "GPL-2.0 WITH Classpath", "or", " MIT"] {
+      expect allow(ann, [entry]).status() == 400
+    }
+
+    expect ann.get("/policy").int_at("version") == 0
+  })
+}
