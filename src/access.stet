@@ -4,6 +4,7 @@
 import error
 import json { Json }
 import sql { Row }
+import server/api_keys_sql
 import server/auth
 import server/db { Tx }
 import server/http { SignedIn }
@@ -14,8 +15,11 @@ import server/tables { Admits, OfTenant }
 import server/verbs
 import ./database
 
+// A bearer token is a member's session, or else a project's key.
 pub fn sign_in(request: http.SignInRequest) -> auth.SignIn<Text> {
-  members_sql.identify_caller(request, database.accounts)
+  member = members_sql.identify_caller(request, database.accounts)
+  if member is not :unknown { return member }
+  api_keys_sql.by_api_key(request.bearer(), members_sql.account_of)
 }
 
 // ## Organizations and their staff
@@ -107,4 +111,45 @@ pub fn policies(viewer: Viewer) -> sql.Rows<Policies> { Policies.readable(viewer
 
 pub fn editable_policies(admin: Admin) -> sql.Writable<Policies> {
   Policies.writable(admin.viewer.org)
+}
+
+// ## Projects and their pipelines
+
+pub type Projects {}
+
+Projects is tables.OfTenant {
+  name = "project"
+  tenant_column = "org"
+}
+
+pub fn projects(viewer: Viewer) -> sql.Rows<Projects> { Projects.readable(viewer.org) }
+
+pub fn editable_projects(admin: Admin) -> sql.Writable<Projects> {
+  Projects.writable(admin.viewer.org)
+}
+
+// A project's key works only on routes with these options, and a session doesn't work there.
+pub const for_pipelines: http.Options = http.Options { caller_kinds: ["device"] }
+
+pub check Pipeline { org: owned.Tenant, pub readonly project_id: Int }
+
+pub fn pipeline_to_read(caller: SignedIn<Text>) -> Pipeline {
+  project_id = project_of(api_keys_sql.device_of(caller))
+  Pipeline { org: error.found(owned.owner_by_row(Projects.whole(), "id", project_id)), project_id }
+}
+
+// Like `let_in`, this locks the organization. Revoking the key waits for the commit too.
+pub fn pipeline_to_write(caller: SignedIn<Text>, edit tx: Tx) -> Pipeline {
+  project_id = project_of(api_keys_sql.lock_device(edit tx, caller))
+  org = error.found(owned.owner_by_row_in(edit tx, Projects.whole(), "id", project_id))
+  tx.lock(org)
+  Pipeline { org, project_id }
+}
+
+fn project_of(device: Str) -> Int {
+  device.to_int() else panic("every key's device is a project's id")
+}
+
+pub fn own_project(pipeline: Pipeline) -> sql.Writable<Projects> {
+  Projects.writable(pipeline.org).where("id = {pipeline.project_id}")
 }

@@ -1,4 +1,5 @@
 // The tables, and how accounts work.
+import server/api_keys_sql
 import server/db
 import server/idempotency_sql
 import server/jobs_sql
@@ -25,6 +26,7 @@ pub Migrations is db.Schema {
     members_sql.create_reset_table,
     jobs_sql.create_calls_table,
     owned.create_memberships_table,
+    api_keys_sql.create_table,
     db.step(
       "create_organization",
       "create table organization (id text primary key, handle text not null unique)",
@@ -40,6 +42,17 @@ pub Migrations is db.Schema {
           edited_by text not null,
           edited_at timestamptz not null default now(),
           primary key (org, version))
+        """,
+    ),
+    db.step(
+      "create_project",
+      """
+        create table project (
+          id bigserial primary key,
+          org text not null references organization,
+          name text not null,
+          unique (org, name),
+          unique (org, id))
         """,
     ),
   ]

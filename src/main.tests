@@ -146,3 +146,59 @@ test "only an admin edits the policy, and each entry is one identifier" {
     expect ann.get("/policy").int_at("version") == 0
   })
 }
+
+// ## Projects and their keys
+
+fn add_project(admin: TestClient, name: Str) -> Int {
+  admin.post("/projects", json.object().put("name", name).finish()).int_at("id")
+}
+
+fn add_key(admin: TestClient, project: Int, secret: Str = password) -> Reply {
+  admin.post(
+    "/projects/{project}/keys",
+    json.object().put("label", "ci").put("password", secret).finish(),
+  )
+}
+
+fn with_key(key: Reply) -> TestClient {
+  as_user("pipeline").with_header("authorization", "Bearer {key.text_at("key")}")
+}
+
+fn new_pipeline(admin: TestClient, project: Str) -> TestClient {
+  with_key(add_key(admin, add_project(admin, project)))
+}
+
+test "a key works for its project until it's revoked, and only on a pipeline's routes" {
+  with_server(() => {
+    ann = found("acme")
+    web = add_project(ann, "web")
+    (first, second) = (add_key(ann, web), add_key(ann, web))
+    expect with_key(first).get("/pipeline").text_at("name") == "web"
+    expect with_key(first).get("/policy").status() == 401 and ann.get("/pipeline").status() == 401
+    expect ann.delete("/projects/{web}/keys/{first.text_at("id")}").status() == 204
+    expect with_key(first).get("/pipeline").status() == 401
+    expect with_key(second).get("/pipeline").status() == 200
+    expect ann.get("/projects/{web}/keys").int_at("size") == 1
+  })
+}
+
+test "making a key takes an admin of the project's organization, and their password" {
+  with_server(() => {
+    ann = found("acme")
+    web = add_project(ann, "web")
+    expect add_key(ann, web, "a wrong password").status() == 403
+    expect add_key(hire(ann, "bo", "reviewer"), web).status() == 403
+    expect add_key(found("globex"), web).status() == 404
+    expect ann.post("/projects", `{"name":"web"}`).status() == 409
+  })
+}
+
+test "a key outlasts the admin who made it" {
+  with_server(() => {
+    ann = found("acme")
+    bo = hire(ann, "bo", "admin")
+    pipeline = new_pipeline(bo, "web")
+    expect ann.delete(staff_path(bo)).status() == 204
+    expect pipeline.get("/pipeline").status() == 200
+  })
+}
