@@ -153,3 +153,34 @@ fn project_of(device: Str) -> Int {
 pub fn own_project(pipeline: Pipeline) -> sql.Writable<Projects> {
   Projects.writable(pipeline.org).where("id = {pipeline.project_id}")
 }
+
+// ## Dependencies
+
+pub type Dependencies {}
+
+Dependencies is tables.OfTenant {
+  name = "dependency"
+  tenant_column = "org"
+}
+
+pub fn own_dependencies(pipeline: Pipeline) -> sql.Writable<Dependencies> {
+  Dependencies.writable(pipeline.org).restrict_to("project_id = {pipeline.project_id}")
+}
+
+// What a caller may read: staff all of their organization's projects, and a pipeline just its own.
+pub check Reach { org: owned.Tenant, only_project: Int? }
+
+pub fn Viewer.reach(self) -> Reach { Reach { org: @org, only_project: none } }
+pub fn Pipeline.reach(self) -> Reach { Reach { org: @org, only_project: @project_id } }
+
+pub fn Reach.policies(self) -> sql.Rows<Policies> { Policies.readable(@org) }
+
+pub fn Reach.projects(self) -> sql.Rows<Projects> {
+  all = Projects.readable(@org)
+  if @only_project is some(id) { all.where("id = {id}") } else { all }
+}
+
+pub fn Reach.dependencies(self) -> sql.Rows<Dependencies> {
+  all = Dependencies.readable(@org)
+  if @only_project is some(id) { all.where("project_id = {id}") } else { all }
+}

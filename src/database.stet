@@ -55,5 +55,29 @@ pub Migrations is db.Schema {
           unique (org, id))
         """,
     ),
+    db.step(
+      "create_dependency",
+      """
+        alter table project add column posted_at timestamptz;
+        create table dependency (
+          id bigserial primary key,
+          org text not null,
+          project_id bigint not null,
+          fingerprint text not null,
+          package text not null,
+          version text not null,
+          expression text not null,
+          policy_version bigint not null,
+          status text not null,
+          licenses text[] not null,
+          chosen jsonb check ((chosen is not null) = (status = 'allowed')),
+          is_smallest boolean check ((is_smallest is not null) = (status = 'allowed')),
+          alternatives jsonb check ((alternatives is not null) = (status = 'unsatisfiable')),
+          problem text check ((problem is not null) = (status = 'invalid')),
+          foreign key (org, project_id) references project (org, id),
+          unique (org, project_id, fingerprint));
+        create index dependency_by_org on dependency (org, id)
+        """,
+    ),
   ]
 }

@@ -12,6 +12,8 @@ import server/session_sql
 import ./access
 import ./accounts
 import ./database
+import ./dependencies
+import ./findings
 import ./policies
 import ./projects
 import ./staff
@@ -22,6 +24,8 @@ fn add_routes(edit router: http.Router<Text>) {
   staff.add_routes(edit router)
   policies.add_routes(edit router)
   projects.add_routes(edit router)
+  dependencies.add_routes(edit router)
+  findings.add_routes(edit router)
   router.health("/healthz", () => true)
 }
 

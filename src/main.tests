@@ -202,3 +202,79 @@ test "a key outlasts the admin who made it" {
     expect pipeline.get("/pipeline").status() == 200
   })
 }
+
+// ## Dependencies and their findings
+
+data Entry is json.Json { package: Text, version: Text = "1.0", expression: Text }
+
+fn post_list(pipeline: TestClient, entries: [(Text, Text)]) -> Reply {
+  list = entries.map(((package, expression)) => Entry { package, expression })
+  pipeline.post("/pipeline/dependencies", json.object().put("dependencies", list).finish())
+}
+
+// One field of each item on a page.
+fn column(page: Reply, field: Str) -> List<Text> {
+  List.filled_by(page.int_at("items.size"), i => page.text_at("items.{i}.{field}"))
+}
+
+test "each posted dependency gets a choice, an explanation or a syntax error" {
+  with_server(() => {
+    ann = found("acme")
+    _ = ann.put("/policy", policy_with_pair)
+    summary = post_list(new_pipeline(ann, "web"), [
+      ("a", "(Zlib OR GPL-2.0 WITH Classpath) AND (MIT OR GPL-2.0 WITH Classpath)"),
+      ("b", "Zlib AND (GPL-2.0 OR MIT WITH Classpath)"),
+      ("c", "MIT/Zlib"),
+    ])
+
+    expect ["allowed", "unsatisfiable", "invalid"].all(status => summary.int_at(status) == 1)
+    page = ann.get("/findings")
+    expect column(page, "status") == ["allowed", "unsatisfiable", "invalid"]
+    expect page.json_at("items.0.chosen") == `[{"license":"GPL-2.0","exception":"Classpath"}]`
+    expect page.json_at("items.0.is_smallest") == "true"
+    expect page.json_at("items.1.alternatives")
+      == `[{"alternative":"Zlib AND GPL-2.0","ruled_out_by":[{"license":"GPL-2.0"}]},`
+        + `{"alternative":"Zlib AND MIT WITH Classpath",`
+        + `"ruled_out_by":[{"license":"MIT","exception":"Classpath"}]}]`
+    expect page.text_at("items.2.problem") == "line 1, column 4: expected AND or OR"
+    expect ann.get("/findings/{page.int_at("items.1.id")}").body == page.json_at("items.1")
+  })
+}
+
+test "a post replaces its own project's list, and an unchanged dependency keeps its id" {
+  with_server(() => {
+    ann = found("acme")
+    (web, api) = (new_pipeline(ann, "web"), new_pipeline(ann, "api"))
+    _ = post_list(api, [("a", "MIT")])
+    _ = post_list(web, [("a", "MIT"), ("b", "MIT"), ("c", "MIT")])
+    before = column(web.get("/pipeline/findings"), "id")
+    _ = post_list(web, [("a", "MIT"), ("b", "ISC"), ("a", "MIT"), ("a", "Zlib")])
+    after = web.get("/pipeline/findings")
+    expect column(after, "expression") == ["MIT", "ISC", "Zlib"]
+    expect column(after, "id").filter(id => before.has(id)) == [copy before[0]]
+    expect post_list(web, []).int_at("unsatisfiable") == 0
+    expect column(ann.get("/findings"), "project") == ["api"]
+  })
+}
+
+test "a package with no license is recorded, and a malformed list changes nothing" {
+  with_server(() => {
+    web = new_pipeline(found("acme"), "web")
+    unlicensed = `{"dependencies":[{"package":"a","version":"1","expression":null}]}`
+    expect web.post("/pipeline/dependencies", unlicensed).int_at("invalid") == 1
+    expect post_list(web, [("b", "MIT"), ("", "MIT")]).status() == 400
+    expect post_list(web, [("b", "MIT"), ("c", "M".repeat(8_193))]).status() == 400
+    expect post_list(web, [("b", "MIT"), ("c", "MIT\u{0}")]).status() == 400
+    expect column(web.get("/pipeline/findings"), "package") == ["a"]
+  })
+}
+
+test "two lists posted at once aren't mixed" {
+  with_server(() => {
+    web = new_pipeline(found("acme"), "web")
+    statuses = tasks.map_index(2, i => post_list(web, [("a{i}", "MIT"), ("b{i}", "MIT")]).status())
+    expect statuses == [200, 200]
+    packages = column(web.get("/pipeline/findings"), "package")
+    expect packages == ["a0", "b0"] or packages == ["a1", "b1"]
+  })
+}

@@ -25,7 +25,7 @@ pub fn add_routes(edit router: http.Router<Text>) {
   router.with(access.for_pipelines, group => group.read("GET /pipeline", show_own_project))
 }
 
-data Project is Json, Row { id: Int, name: Text }
+data Project is Json, Row { id: Int, name: Text, posted_at: Moment? }
 
 fn list_projects(viewer: Viewer, edit tx: Tx, paging: owned.Wanted<100>) -> Page<Project> {
   tx.page<Project>(access.projects(viewer), "name, id", paging.page())

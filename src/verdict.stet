@@ -8,9 +8,14 @@ import ./search
 pub data Choice { terms: List<Term>, is_smallest: Bool }
 pub type Verdict = allowed(Choice) | unsatisfiable(List<RuledOut>)
 
-const search_steps = 200_000
+// The budget grows with the expression, so that the work on a list is bounded by its size.
+const usual_steps_per_term = 1_000
 
-pub fn decide(expression: Expression, policy: Policy, steps: Int = search_steps) -> Verdict {
+pub fn decide(
+  expression: Expression,
+  policy: Policy,
+  steps_per_term: u16 = usual_steps_per_term,
+) -> Verdict {
   // What's chosen is enough and is allowed, and none of it can be dropped.
   claim if result is :allowed(choice) {
     satisfies(choice.terms, expression, policy) and needs_each(expression, choice.terms)
@@ -42,7 +47,7 @@ pub fn decide(expression: Expression, policy: Policy, steps: Int = search_steps)
   }
 
   prove satisfies(allowed.keys(), expression, policy)
-  var budget = search.Budget { steps }
+  var budget = search.Budget { steps: expression.terms().size * steps_per_term }
   fewest = search.fewest_terms(expression, policy, edit budget) catch search.OutOfSteps(_) {
     return :allowed(Choice { terms: drop_spares(expression, allowed), is_smallest: false })
   }

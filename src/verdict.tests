@@ -66,7 +66,7 @@ test "a verdict agrees with trying every subset" (seed: u64, allowed_names: u8, 
   (model, allowed) = (draw(edit rng, 3), Int(allowed_names))
   subsets = List.filled_by(256, mask => mask)
   working = subsets.filter(mask => (mask & ~allowed) == 0 and model.is_true(mask))
-  steps = if has_steps { search_steps } else { 0 }
+  steps: u16 = if has_steps { usual_steps_per_term } else { 0 }
 
   match decide(parser.parse(model.written()), policy_of(allowed), steps) {
     :allowed(choice) => {

@@ -1,0 +1,112 @@
+// A pipeline posts its project's dependencies, and each is stored with its assessment.
+import codec
+import json { Json }
+import sha256
+import sql { Row }
+import server/db { Tx }
+import server/http { SignedIn }
+import server/row
+import server/verbs { Verbs }
+import ./access { Dependencies }
+import ./assessment { Assessment }
+import ./policies
+import ./policy { Policy }
+
+pub fn add_routes(edit router: http.Router<Text>) {
+  options = http.Options { ..access.for_pipelines, max_body: 8 << 20, time_limit: 2m, cpu: 2s }
+  router.with(options, group => group.change("POST /pipeline/dependencies", replace_list))
+}
+
+type PackageName = Text where not it.is_blank() and it.size <= 1_024, "must be 1 to 1024 bytes"
+type PackageVersion = Text where it.size <= 256, "must be at most 256 bytes"
+type ExpressionText = Text where it.size <= 8_192, "must be at most 8192 bytes"
+
+// A package that declares no license is still recorded, as an invalid finding.
+data Posted is Json { package: PackageName, version: PackageVersion, expression: ExpressionText? }
+
+type PostedList = List<Posted> where it.size <= 50_000, "must have at most 50000 items"
+data NewList is Json { dependencies: PostedList }
+
+// A row's package, version and expression never change. If one does, that's another row, with
+// another id and fingerprint, so that nothing which was said of the old one carries over.
+pub data Dependency {
+  project_id: Int,
+  fingerprint: Text,
+  package: Text,
+  version: Text,
+  expression: Text,
+}
+
+pub Dependency is Row
+
+fn Posted.in_project(self, project_id: Int) -> Dependency {
+  expression = copy (@expression else "")
+  fingerprint = codec.hex(sha256.sha256(json.encode([@package[..], @version[..], expression[..]])))
+  Dependency { project_id, fingerprint, package: @package, version: @version, expression }
+}
+
+data Stored is Row { id: Int, fingerprint: Text, policy_version: Int }
+data Summary is Json, Row { policy_version: Int, allowed: Int, unsatisfiable: Int, invalid: Int }
+
+// Most builds change few dependencies, so only those that are new or stale are assessed.
+fn replace_list(caller: SignedIn<Text>, edit tx: Tx, new: NewList) -> Summary {
+  pipeline = access.pipeline_to_write(caller, edit tx)
+  rows = access.own_dependencies(pipeline)
+  current = policies.current(edit tx, pipeline.reach().policies())
+
+  var unsaved = Map<Text, Dependency>()
+  for posted in new.dependencies {
+    dependency = posted.in_project(pipeline.project_id)
+    unsaved[dependency.fingerprint] = dependency
+  }
+
+  var dropped = List<Int>(), up_to_date = Set<Text>()
+  for stored in tx.all<Stored>("select id, fingerprint, policy_version from {rows}") {
+    if not unsaved.has(stored.fingerprint) { dropped.push(stored.id) }
+    if stored.policy_version == current.version { _ = up_to_date.add(stored.fingerprint) }
+  }
+
+  unsaved.retain((fingerprint, _) => not up_to_date.has(fingerprint))
+  tx.execute("delete from {rows} where id = any({dropped})")
+  assess_and_save(edit tx, rows, unsaved.values(), current)
+  tx.must_change("update {access.own_project(pipeline)} set posted_at = now()")
+  row.required(tx.one<Summary>("""
+    select {current.version} as policy_version,
+      count(*) filter (where status = 'allowed') as allowed,
+      count(*) filter (where status = 'unsatisfiable') as unsatisfiable,
+      count(*) filter (where status = 'invalid') as invalid
+    from {rows}
+    """))
+}
+
+// The work grows with an expression's length, and other requests get a turn while a batch is saved.
+const max_batch_bytes = 4_096
+
+data Assessed is Row { dependency: Dependency, policy_version: Int, assessment: Assessment }
+
+// Adds the dependencies, or brings their rows up to date. The organization has to be locked, or its
+// policy could be edited, and its re-check finish, before these rows commit.
+pub fn assess_and_save(
+  edit tx: Tx,
+  rows: sql.Writable<Dependencies>,
+  dependencies: [Dependency],
+  current: policies.Version,
+) {
+  policy = Policy(current.licenses, current.pairs.value)
+  var batch = List<Assessed>(), batch_bytes = 0
+  for index, dependency in dependencies {
+    found = assessment.assess(dependency.expression, policy)
+    batch.push(Assessed { dependency, policy_version: current.version, assessment: found })
+    batch_bytes += dependency.expression.size
+    if batch_bytes < max_batch_bytes and index + 1 < dependencies.size { continue }
+
+    _ = tx.insert_all(rows, batch, on_conflict: """
+      (org, project_id, fingerprint) do update set
+        policy_version = excluded.policy_version, status = excluded.status,
+        licenses = excluded.licenses, chosen = excluded.chosen, is_smallest = excluded.is_smallest,
+        alternatives = excluded.alternatives, problem = excluded.problem
+      """)
+    batch.clear()
+    batch_bytes = 0
+  }
+}

@@ -1,0 +1,57 @@
+// A finding is a stored dependency, as staff and pipelines read it.
+import error
+import json { AsText, Json }
+import sql { Row }
+import server/db { Page, Tx }
+import server/http { SignedIn }
+import server/owned
+import server/verbs { Verbs }
+import ./access { Reach, Viewer }
+import ./assessment { Alternative, Status }
+import ./expression { Term }
+
+pub fn add_routes(edit router: http.Router<Text>) {
+  router.query("GET /findings", list_findings)
+  router.query("GET /findings/:id", show_finding)
+  router.with(access.for_pipelines, group => group.read("GET /pipeline/findings", list_own))
+}
+
+pub data Finding {
+  id: Int,
+  project: Text,
+  package: Text,
+  version: Text,
+  expression: Text,
+  status: Status,
+  chosen: AsText<List<Term>>?,
+  is_smallest: Bool?,
+  alternatives: AsText<List<Alternative>>?,
+  problem: Text?,
+  policy_version: Int,
+}
+
+pub Finding is Json
+pub Finding is Row
+
+pub fn findings(reach: Reach) -> sql.Rows<Finding> {
+  """
+    select d.id, p.name as project, d.package, d.version, d.expression, d.status, d.chosen,
+      d.is_smallest, d.alternatives, d.problem, d.policy_version
+    from {reach.dependencies()} d
+    join {reach.projects()} p on p.id = d.project_id
+    """
+}
+
+type Paging = owned.Wanted<100>
+
+fn list_findings(viewer: Viewer, edit tx: Tx, paging: Paging) -> Page<Finding> {
+  tx.page<Finding>(findings(viewer.reach()), "id", paging.page())
+}
+
+fn show_finding(viewer: Viewer, edit tx: Tx, id: Int) -> Finding {
+  error.found(tx.find<Finding>(findings(viewer.reach()), id))
+}
+
+fn list_own(caller: SignedIn<Text>, paging: Paging) -> Page<Finding> {
+  db.page<Finding>(findings(access.pipeline_to_read(caller).reach()), "id", paging.page())
+}
