@@ -184,3 +184,17 @@ pub fn Reach.dependencies(self) -> sql.Rows<Dependencies> {
   all = Dependencies.readable(@org)
   if @only_project is some(id) { all.where("project_id = {id}") } else { all }
 }
+
+// ## The job that re-checks dependencies
+
+pub fn job_owner(admin: Admin) -> owned.Tenant { copy admin.viewer.org }
+
+pub check Worker { org: owned.Tenant }
+
+pub fn lock_for_job(edit tx: Tx, org: owned.Tenant) -> Worker {
+  tx.lock(org)
+  Worker { org }
+}
+
+pub fn Worker.policies(self) -> sql.Rows<Policies> { Policies.readable(@org) }
+pub fn Worker.dependencies(self) -> sql.Writable<Dependencies> { Dependencies.writable(@org) }

@@ -79,5 +79,9 @@ pub Migrations is db.Schema {
         create index dependency_by_org on dependency (org, id)
         """,
     ),
+    db.step(
+      "index_dependency_by_policy",
+      "create index dependency_by_policy on dependency (org, policy_version, id)",
+    ),
   ]
 }

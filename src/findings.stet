@@ -28,6 +28,7 @@ pub data Finding {
   alternatives: AsText<List<Alternative>>?,
   problem: Text?,
   policy_version: Int,
+  is_stale: Bool,  // The policy has been edited since, and the re-check hasn't come to it yet.
 }
 
 pub Finding is Json
@@ -36,7 +37,8 @@ pub Finding is Row
 pub fn findings(reach: Reach) -> sql.Rows<Finding> {
   """
     select d.id, p.name as project, d.package, d.version, d.expression, d.status, d.chosen,
-      d.is_smallest, d.alternatives, d.problem, d.policy_version
+      d.is_smallest, d.alternatives, d.problem, d.policy_version,
+      d.policy_version < (select coalesce(max(version), 0) from {reach.policies()}) as is_stale
     from {reach.dependencies()} d
     join {reach.projects()} p on p.id = d.project_id
     """

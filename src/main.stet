@@ -16,6 +16,7 @@ import ./dependencies
 import ./findings
 import ./policies
 import ./projects
+import ./recheck
 import ./staff
 
 fn add_routes(edit router: http.Router<Text>) {
@@ -26,6 +27,7 @@ fn add_routes(edit router: http.Router<Text>) {
   projects.add_routes(edit router)
   dependencies.add_routes(edit router)
   findings.add_routes(edit router)
+  router.background(recheck.run)
   router.health("/healthz", () => true)
 }
 

@@ -3,7 +3,7 @@ import json
 import keys { FakeKeys }
 import tasks
 import server/db { Schema }
-import server/scenarios { Reply, TestClient, anonymous, as_user }
+import server/scenarios { Reply, TestClient, anonymous, as_user, becomes_true, wait }
 import server/test_db
 
 with scenarios
@@ -276,5 +276,82 @@ test "two lists posted at once aren't mixed" {
     expect statuses == [200, 200]
     packages = column(web.get("/pipeline/findings"), "package")
     expect packages == ["a0", "b0"] or packages == ["a1", "b1"]
+  })
+}
+
+// ## Re-checks
+
+test "editing the policy re-checks every project of that organization, and no other's" {
+  with_server(() => {
+    (ann, eve) = (found("acme"), found("globex", "eve"))
+    _ = allow(ann, ["MIT"])
+    _ = post_list(new_pipeline(ann, "web"), [("a", "MIT"), ("b", "MIT OR ISC")])
+    _ = post_list(new_pipeline(ann, "api"), [("c", "ISC"), ("d", "(")])
+    _ = post_list(new_pipeline(eve, "web"), [("e", "ISC")])
+    _ = allow(ann, ["ISC"])
+    wait(5s)
+    page = ann.get("/findings")
+    expect column(page, "status") == ["unsatisfiable", "allowed", "allowed", "invalid"]
+    expect page.json_at("items.1.chosen") == `[{"license":"ISC"}]`
+    expect column(page, "policy_version") == ["2", "2", "2", "2"]
+    expect column(eve.get("/findings"), "status") == ["unsatisfiable"]
+  })
+}
+
+test "a re-check goes on past its first batch" {
+  with_server(() => {
+    ann = found("acme")
+    _ = post_list(new_pipeline(ann, "web"), List.filled_by(2_100, i => ("p{i}", "MIT")))
+    _ = allow(ann, ["MIT"])
+    wait(10s)
+    expect test_db.rows("select id from dependency where status = 'allowed'").size == 2_100
+  })
+}
+
+test "a finding is stale until it's re-checked, as it is when it's posted again" {
+  with_server(() => {
+    ann = found("acme")
+    web = new_pipeline(ann, "web")
+    _ = post_list(web, [("a", "MIT")])
+    expect column(ann.get("/findings"), "is_stale") == ["false"]
+
+    // This is an edit whose job hasn't run.
+    with db.Pool = db.new_pool(), db.Db = test_db.of_scene() {
+      _ = db.execute(db.unchecked("""
+        insert into policy (org, version, licenses, pairs, edited_by)
+        select id, 1, array['MIT'], '[]', 'ann' from organization
+        """))
+    }
+
+    expect column(ann.get("/findings"), "is_stale") == ["true"]
+    expect post_list(web, [("a", "MIT")]).int_at("allowed") == 1
+    expect column(ann.get("/findings"), "is_stale") == ["false"]
+  })
+}
+
+test "whatever fails as two edits race a post, every finding ends up under the latest policy" {
+  set_time_limit(5m)
+  with_server(() => {
+    ann = found("acme")
+    (web, api) = (new_pipeline(ann, "web"), new_pipeline(ann, "api"))
+    _ = post_list(api, [("a", "MIT OR ISC")])
+    simulate(() => {
+      _ = tasks.map_index(3, i => match i {
+        0 => allow(ann, ["MIT"])
+        1 => post_list(web, [("b", "MIT OR ISC")])
+        else => allow(ann, ["ISC"])
+      })
+
+      wait(1s)
+    })
+
+    wait(2m)
+    (policy, page) = (ann.get("/policy"), ann.get("/findings"))
+    expect page.int_at("items.size") >= 1
+    expect column(page, "policy_version").all(version => version == policy.text_at("version"))
+    if policy.int_at("version") > 0 {
+      expect column(page, "chosen.0.license")
+        .all(license => license == policy.text_at("licenses.0"))
+    }
   })
 }

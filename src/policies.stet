@@ -8,6 +8,7 @@ import server/row
 import server/verbs { Verbs }
 import ./access { Admin, Viewer }
 import ./policy { Identifier, Pair }
+import ./recheck
 
 pub fn add_routes(edit router: http.Router<Text>) {
   router.query("GET /policy", show_current)
@@ -49,6 +50,7 @@ fn replace_policy(admin: Admin, edit tx: Tx, new: NewPolicy) -> Version {
   policies = access.editable_policies(admin)
   editor = access.own_entry(admin.viewer, edit tx)
   version = current(edit tx, access.policies(admin.viewer)).version + 1
+  recheck.queue(edit tx, admin, version)
   row.required(tx.execute_one<Version>("""
     insert into {policies} (version, licenses, pairs, edited_by)
     values ({version}, {new.licenses}::text[], {json.AsText(new.pairs)}, {editor.name})

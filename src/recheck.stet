@@ -1,0 +1,50 @@
+// After a policy is edited, a job brings every stored dependency up to date, a batch at a time.
+import server/db { Tx }
+import server/jobs
+import server/jobs_sql
+import server/owned
+import ./access { Admin }
+import ./dependencies { Dependency }
+import ./policies
+
+// A job's value is the version that asked for it, but it always works toward the latest.
+data Rechecks {}
+
+Rechecks is jobs_sql.Queue<owned.Tenant> {
+  name = "rechecks"
+  Value = Int
+}
+
+// Call this in the transaction that edits the policy, so that neither is saved without the other.
+pub fn queue(edit tx: Tx, admin: Admin, version: Int) {
+  Rechecks {}.add(edit tx, access.job_owner(admin), version, line: "recheck")
+}
+
+pub fn run() {
+  Rechecks {}.run_calls(:exact, continue_recheck, jobs.Options { give_up: :not_ever })
+}
+
+fn continue_recheck(org: owned.Tenant, _job: jobs.Job<Int>) {
+  if db.transaction(tx => recheck_batch(edit tx, org)) { fail jobs.again_in(0s) }
+}
+
+// These limit how long a batch keeps the organization's other writes waiting.
+const max_batch_rows = 1_000
+const max_batch_bytes = 200_000
+
+// Returns whether there may be more. The rows themselves say what's left, so a crash loses nothing.
+fn recheck_batch(edit tx: Tx, org: owned.Tenant) -> Bool {
+  worker = access.lock_for_job(edit tx, org)
+  rows = worker.dependencies()
+  current = policies.current(edit tx, worker.policies())
+  (stale, was_cut) = tx.all_up_to_bytes<Dependency>(
+    """
+      select project_id, fingerprint, package, version, expression from {rows}
+      where policy_version < {current.version} order by policy_version, id limit {max_batch_rows}
+      """,
+    max_batch_bytes,
+  )
+
+  dependencies.assess_and_save(edit tx, rows, stale, current)
+  was_cut or stale.size == max_batch_rows
+}
