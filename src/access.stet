@@ -55,12 +55,20 @@ pub check Viewer {
   pub readonly role: Role,
 }
 
+pub check Reviewer { pub readonly viewer: Viewer }
 pub check Admin { pub readonly viewer: Viewer }
 
 pub Viewer is verbs.Caller<Text> {
   checks = ["viewer"]
   fn admit(take by: SignedIn<Text>, _given: (), edit tx: Tx) -> Viewer {
     let_in(by, edit tx, :viewer)
+  }
+}
+
+pub Reviewer is verbs.Caller<Text> {
+  checks = ["viewer", "reviewer"]
+  fn admit(take by: SignedIn<Text>, _given: (), edit tx: Tx) -> Reviewer {
+    Reviewer { viewer: let_in(by, edit tx, :reviewer) }
   }
 }
 
@@ -198,3 +206,26 @@ pub fn lock_for_job(edit tx: Tx, org: owned.Tenant) -> Worker {
 
 pub fn Worker.policies(self) -> sql.Rows<Policies> { Policies.readable(@org) }
 pub fn Worker.dependencies(self) -> sql.Writable<Dependencies> { Dependencies.writable(@org) }
+
+// ## Overrides
+
+pub type Overrides {}
+
+// An update can only end one.
+Overrides is tables.OfTenant {
+  name = "override"
+  tenant_column = "org"
+  fixed = [
+    "project_id", "fingerprint", "package", "version", "expression", "decision", "reason",
+    "reviewer", "reviewer_id", "recorded_at",
+  ]
+}
+
+pub fn Reach.overrides(self) -> sql.Rows<Overrides> {
+  all = Overrides.readable(@org)
+  if @only_project is some(id) { all.where("project_id = {id}") } else { all }
+}
+
+pub fn editable_overrides(reviewer: Reviewer) -> sql.Writable<Overrides> {
+  Overrides.writable(reviewer.viewer.org)
+}

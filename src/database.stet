@@ -83,5 +83,29 @@ pub Migrations is db.Schema {
       "index_dependency_by_policy",
       "create index dependency_by_policy on dependency (org, policy_version, id)",
     ),
+    db.step(
+      "create_override",
+      """
+        create table override (
+          id bigserial primary key,
+          org text not null,
+          project_id bigint not null,
+          fingerprint text not null,
+          package text not null,
+          version text not null,
+          expression text not null,
+          decision text not null,
+          reason text not null,
+          reviewer text not null,
+          reviewer_id text not null,
+          recorded_at timestamptz not null default now(),
+          ended_by text,
+          ended_at timestamptz check ((ended_at is null) = (ended_by is null)),
+          foreign key (org, project_id) references project (org, id));
+        create unique index one_current_override on override (org, project_id, fingerprint)
+          where ended_at is null;
+        create index override_by_org on override (org, id)
+        """,
+    ),
   ]
 }

@@ -9,6 +9,7 @@ import server/row
 import server/verbs { Verbs }
 import ./access { Dependencies }
 import ./assessment { Assessment }
+import ./findings
 import ./policies
 import ./policy { Policy }
 
@@ -46,7 +47,14 @@ fn Posted.in_project(self, project_id: Int) -> Dependency {
 }
 
 data Stored is Row { id: Int, fingerprint: Text, policy_version: Int }
-data Summary is Json, Row { policy_version: Int, allowed: Int, unsatisfiable: Int, invalid: Int }
+
+data Summary is Json, Row {
+  policy_version: Int,
+  allowed: Int,
+  unsatisfiable: Int,
+  invalid: Int,
+  noncompliant: Int,
+}
 
 // Most builds change few dependencies, so only those that are new or stale are assessed.
 fn replace_list(caller: SignedIn<Text>, edit tx: Tx, new: NewList) -> Summary {
@@ -74,8 +82,9 @@ fn replace_list(caller: SignedIn<Text>, edit tx: Tx, new: NewList) -> Summary {
     select {current.version} as policy_version,
       count(*) filter (where status = 'allowed') as allowed,
       count(*) filter (where status = 'unsatisfiable') as unsatisfiable,
-      count(*) filter (where status = 'invalid') as invalid
-    from {rows}
+      count(*) filter (where status = 'invalid') as invalid,
+      count(*) filter (where not is_compliant) as noncompliant
+    from {findings.findings(pipeline.reach())}
     """))
 }
 

@@ -9,6 +9,7 @@ import server/verbs { Verbs }
 import ./access { Reach, Viewer }
 import ./assessment { Alternative, Status }
 import ./expression { Term }
+import ./overrides { Decision }
 
 pub fn add_routes(edit router: http.Router<Text>) {
   router.query("GET /findings", list_findings)
@@ -29,6 +30,11 @@ pub data Finding {
   problem: Text?,
   policy_version: Int,
   is_stale: Bool,  // The policy has been edited since, and the re-check hasn't come to it yet.
+  override: Decision?,
+  override_reason: Text?,
+  overridden_by: Text?,
+  overridden_at: Moment?,
+  is_compliant: Bool,  // The override decides if there is one, and otherwise the status does.
 }
 
 pub Finding is Json
@@ -38,9 +44,14 @@ pub fn findings(reach: Reach) -> sql.Rows<Finding> {
   """
     select d.id, p.name as project, d.package, d.version, d.expression, d.status, d.chosen,
       d.is_smallest, d.alternatives, d.problem, d.policy_version,
-      d.policy_version < (select coalesce(max(version), 0) from {reach.policies()}) as is_stale
+      d.policy_version < (select coalesce(max(version), 0) from {reach.policies()}) as is_stale,
+      o.decision as override, o.reason as override_reason, o.reviewer as overridden_by,
+      o.recorded_at as overridden_at,
+      coalesce(o.decision = 'accepted', d.status = 'allowed') as is_compliant
     from {reach.dependencies()} d
     join {reach.projects()} p on p.id = d.project_id
+    left join {reach.overrides()} o
+      on o.project_id = d.project_id and o.fingerprint = d.fingerprint and o.ended_at is null
     """
 }
 

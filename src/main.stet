@@ -14,6 +14,7 @@ import ./accounts
 import ./database
 import ./dependencies
 import ./findings
+import ./overrides
 import ./policies
 import ./projects
 import ./recheck
@@ -28,6 +29,7 @@ fn add_routes(edit router: http.Router<Text>) {
   dependencies.add_routes(edit router)
   findings.add_routes(edit router)
   router.background(recheck.run)
+  overrides.add_routes(edit router)
   router.health("/healthz", () => true)
 }
 

@@ -1,0 +1,84 @@
+// A reviewer accepts or rejects a dependency, whatever the policy says of it.
+//
+// An override is tied to its dependency's fingerprint, so it never covers another version or
+// expression. It has its own copy of those, and of its reviewer's name, since it outlasts them.
+import error
+import json { Json }
+import sql { Row }
+import unicode
+import server/db { Page, Tx }
+import server/http { Created }
+import server/owned
+import server/row
+import server/verbs { Verbs }
+import ./access { Reviewer, Viewer }
+import ./dependencies { Dependency }
+
+pub fn add_routes(edit router: http.Router<Text>) {
+  router.change("POST /findings/:id/override", record)
+  router.change("DELETE /findings/:id/override", withdraw)
+  router.query("GET /overrides", list_history)
+}
+
+pub type Decision = accepted | rejected
+pub Decision is Json
+pub Decision is Row
+
+data Override is Json, Row {
+  id: Int,
+  project_id: Int,
+  package: Text,
+  version: Text,
+  expression: Text,
+  decision: Decision,
+  reason: Text,
+  reviewer: Text,
+  reviewer_id: Text,  // A name can be used again once its owner has left.
+  recorded_at: Moment,
+  ended_by: Text?,  // Who replaced or withdrew it.
+  ended_at: Moment?,
+}
+
+type Reason = Text
+  where not unicode.trim(it).is_empty() and it.char_count() <= 4_000, "must be 1 to 4000 characters"
+
+data NewOverride is Json { decision: Decision, reason: Reason }
+
+// `id` is the finding's.
+fn record(reviewer: Reviewer, edit tx: Tx, id: Int, new: NewOverride) -> Created<Override> {
+  dependency = subject(reviewer, edit tx, id)
+  me = access.own_entry(reviewer.viewer, edit tx)
+  tx.execute(ending(reviewer, me.name, dependency))
+  Created(row.required(tx.execute_one<Override>("""
+    insert into {access.editable_overrides(reviewer)}
+      (project_id, fingerprint, package, version, expression, decision, reason, reviewer, reviewer_id)
+    values (
+      {dependency.project_id}, {dependency.fingerprint}, {dependency.package}, {dependency.version},
+      {dependency.expression}, {new.decision}, {new.reason}, {me.name}, {me.id})
+    returning *
+    """)))
+}
+
+fn withdraw(reviewer: Reviewer, edit tx: Tx, id: Int) {
+  dependency = subject(reviewer, edit tx, id)
+  me = access.own_entry(reviewer.viewer, edit tx)
+  tx.must_change(ending(reviewer, me.name, dependency))
+}
+
+fn subject(reviewer: Reviewer, edit tx: Tx, finding_id: Int) -> Dependency {
+  rows = reviewer.viewer.reach().dependencies()
+  error.found(tx.one<Dependency>("select * from {rows} where id = {finding_id}"))
+}
+
+// Ends the dependency's current override, if it has one.
+fn ending(reviewer: Reviewer, name: Str, dependency: Dependency) -> sql.Statement {
+  """
+    update {access.editable_overrides(reviewer)} set ended_by = {name}, ended_at = now()
+    where project_id = {dependency.project_id} and fingerprint = {dependency.fingerprint}
+      and ended_at is null
+    """
+}
+
+fn list_history(viewer: Viewer, edit tx: Tx, paging: owned.Wanted<100>) -> Page<Override> {
+  tx.page<Override>(viewer.reach().overrides(), "id desc", paging.page())
+}
