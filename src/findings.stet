@@ -10,6 +10,7 @@ import ./access { Reach, Viewer }
 import ./assessment { Alternative, Status }
 import ./expression { Term }
 import ./overrides { Decision }
+import ./selection { Selection }
 
 pub fn add_routes(edit router: http.Router<Text>) {
   router.query("GET /findings", list_findings)
@@ -57,14 +58,15 @@ pub fn findings(reach: Reach) -> sql.Rows<Finding> {
 
 type Paging = owned.Wanted<100>
 
-fn list_findings(viewer: Viewer, edit tx: Tx, paging: Paging) -> Page<Finding> {
-  tx.page<Finding>(findings(viewer.reach()), "id", paging.page())
+fn list_findings(viewer: Viewer, edit tx: Tx, wanted: Selection, paging: Paging) -> Page<Finding> {
+  tx.page<Finding>(selection.matching(viewer.reach(), wanted.to_filter()), "id", paging.page())
 }
 
 fn show_finding(viewer: Viewer, edit tx: Tx, id: Int) -> Finding {
   error.found(tx.find<Finding>(findings(viewer.reach()), id))
 }
 
-fn list_own(caller: SignedIn<Text>, paging: Paging) -> Page<Finding> {
-  db.page<Finding>(findings(access.pipeline_to_read(caller).reach()), "id", paging.page())
+fn list_own(caller: SignedIn<Text>, wanted: Selection, paging: Paging) -> Page<Finding> {
+  pipeline = access.pipeline_to_read(caller)
+  db.page<Finding>(selection.matching(pipeline.reach(), wanted.to_filter()), "id", paging.page())
 }

@@ -443,3 +443,62 @@ test "the history keeps an override that's replaced or withdrawn, after its subj
       and column(history, "ended_by") == ["ann", "bo"]
   })
 }
+
+// ## Filters
+
+// Returns the admin of an organization with five findings, whose packages are "a" to "e".
+fn with_findings() -> TestClient {
+  ann = found("acme")
+  _ = ann.put("/policy", policy_with_pair)
+  _ = post_list(new_pipeline(ann, "web"), [
+    ("a", "MIT OR GPL-2.0"),
+    ("b", "GPL-2.0"),
+    ("c", "MIT-0"),
+  ])
+  _ = post_list(new_pipeline(ann, "api"), [("d", "gpl-2.0 WITH Classpath"), ("e", "MIT AND")])
+  ann
+}
+
+fn packages(client: TestClient, query: Str) -> Text {
+  column(client.get("/findings?{query}"), "package").join("")
+}
+
+fn passing(client: TestClient, condition: Str) -> Text {
+  packages(client, "filter={condition.percent_encode()}")
+}
+
+test "findings are filtered by project, license and status" {
+  with_server(() => {
+    ann = with_findings()
+    expect packages(ann, "project=api") == "de" and packages(ann, "project=other") == ""
+    expect packages(ann, "license=GPL-2.0") == "abd" and packages(ann, "license=mit") == "a"
+    expect packages(ann, "status=unsatisfiable") == "bc"
+    expect packages(ann, "project=web&license=GPL-2.0&status=allowed") == "a"
+    expect ann.get("/findings?status=alowed").status() == 400
+
+    next = ann.get("/findings?license=GPL-2.0&limit=2").text_at("next")
+    expect packages(ann, "license=GPL-2.0&after={next}") == "d"
+  })
+}
+
+test "a condition can combine fields" {
+  with_server(() => {
+    ann = with_findings()
+    _ = override(ann, ann.get("/findings").text_at("items.1.id"), "accepted")
+    expect passing(ann, `not is_compliant`) == "ce"
+    expect passing(ann, `override = "accepted" or status = "invalid"`) == "be"
+    expect passing(ann, `license.id starts_with "MIT" and not license.id in ("GPL-2.0")`) == "c"
+    for bad in [`org = "x"`, `status = 3`, `status =`] {
+      expect ann.get("/findings?filter={bad.percent_encode()}").status() == 400
+    }
+  })
+}
+
+test "no filter takes a pipeline past its own project" {
+  with_server(() => {
+    docs = new_pipeline(with_findings(), "docs")
+    _ = post_list(docs, [("f", "MIT")])
+    condition = `project = "web" or license.id = "MIT"`.percent_encode()
+    expect column(docs.get("/pipeline/findings?filter={condition}"), "package") == ["f"]
+  })
+}

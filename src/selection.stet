@@ -1,0 +1,85 @@
+// Narrows findings by project, license, status, or a condition in the language of `filters`.
+import filters { Filter }
+import sql { Row }
+import server/db_query
+import server/http
+import ./access { Reach }
+import ./assessment { Status }
+import ./findings { Finding }
+
+pub type Condition = Text where it.size <= 4_096, "must be at most 4096 bytes"
+
+// A finding has to meet all that are given.
+pub data Selection { project: Text?, license: Text?, status: Status?, filter: Condition? }
+pub Selection is http.Query
+
+pub fn Selection.to_filter(self) -> Filter {
+  var parts = List<Filter>()
+  if @project is some(name) { parts.push(filters.compare("project", :equal, :text(name))) }
+  if @status is some(status) {
+    parts.push(filters.compare("status", :equal, :text(status.name)))
+  }
+
+  if @license is some(id) {
+    parts.push(filters.parse("license.id = $id", [("id", :text(id))]))
+  }
+
+  if @filter is some(condition) { parts.push(filters.parse(condition)) }
+  :all_of(parts)
+}
+
+data FindingId is Row { id: Int }
+
+// Fails with 400 if the filter names an unknown field, or compares values of different kinds.
+pub fn matching(reach: Reach, filter: Filter) -> sql.Rows<Finding> {
+  query = db_query.build("findings", filter, [], name => table_for(reach, name))
+  findings.findings(reach).where("id in (select id from {query.rows<FindingId>()})")
+}
+
+data Mention is Row { finding_id: Int, id: Text }
+
+// The rows are already only the caller's, so neither table needs a rule.
+fn table_for(reach: Reach, name: Str) -> db_query.Table {
+  from constants
+
+  match name {
+    "findings" => db_query.table(
+      findings.findings(reach),
+      fields: [
+        db_query.column("id", :int),
+        db_query.column("project", :text),
+        db_query.column("package", :text),
+        db_query.column("version", :text),
+        db_query.column("expression", :text),
+        db_query.column("status", :text),
+        db_query.column("is_smallest", :bool),
+        db_query.column("is_stale", :bool),
+        db_query.column("override", :text),
+        db_query.column("is_compliant", :bool),
+      ],
+      rule: filters.everything(),
+      relations: [db_query.relation("license", "id", "mentions", "finding_id")],
+    )
+    "mentions" => db_query.table(
+      mentions(reach),
+      fields: [
+        db_query.column("finding_id", :int),
+        db_query.column<Mention>("id", :text).compared_by(db_query.column("id", :text), fold_case),
+      ],
+      rule: filters.everything(),
+      key: ["finding_id", "id"],
+    )
+    else => panic("each relation leads to one of these tables")
+  }
+}
+
+fn mentions(reach: Reach) -> sql.Rows<Mention> {
+  """
+    select d.id as finding_id, license as id
+    from {reach.dependencies()} d cross join unnest(d.licenses) license
+    """
+}
+
+fn fold_case(value: filters.Value) -> filters.Value {
+  if value is :text(text) { :text(text.lower_ascii()) } else { copy value }
+}
