@@ -229,3 +229,17 @@ pub fn Reach.overrides(self) -> sql.Rows<Overrides> {
 pub fn editable_overrides(reviewer: Reviewer) -> sql.Writable<Overrides> {
   Overrides.writable(reviewer.viewer.org)
 }
+
+// ## Saved filters
+
+pub type SavedFilters {}
+
+SavedFilters is tables.OfAuthor {
+  name = "saved_filter"
+  tenant_column = "org"
+  author_column = "member_id"
+}
+
+pub fn own_filters(viewer: Viewer) -> sql.Writable<SavedFilters> {
+  SavedFilters.mine(viewer.org, viewer.caller.owner())
+}

@@ -107,5 +107,18 @@ pub Migrations is db.Schema {
         create index override_by_org on override (org, id)
         """,
     ),
+    db.step(
+      "create_saved_filter",
+      """
+        create table saved_filter (
+          id bigserial primary key,
+          org text not null,
+          member_id text not null,
+          name text not null,
+          filter text not null,
+          foreign key (org, member_id) references st_seat (tenant, who) on delete cascade,
+          unique (org, member_id, name))
+        """,
+    ),
   ]
 }

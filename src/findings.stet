@@ -59,7 +59,8 @@ pub fn findings(reach: Reach) -> sql.Rows<Finding> {
 type Paging = owned.Wanted<100>
 
 fn list_findings(viewer: Viewer, edit tx: Tx, wanted: Selection, paging: Paging) -> Page<Finding> {
-  tx.page<Finding>(selection.matching(viewer.reach(), wanted.to_filter()), "id", paging.page())
+  rows = wanted.for_staff(viewer, edit tx)
+  tx.page<Finding>(rows, "id", paging.page())
 }
 
 fn show_finding(viewer: Viewer, edit tx: Tx, id: Int) -> Finding {
@@ -68,5 +69,5 @@ fn show_finding(viewer: Viewer, edit tx: Tx, id: Int) -> Finding {
 
 fn list_own(caller: SignedIn<Text>, wanted: Selection, paging: Paging) -> Page<Finding> {
   pipeline = access.pipeline_to_read(caller)
-  db.page<Finding>(selection.matching(pipeline.reach(), wanted.to_filter()), "id", paging.page())
+  db.page<Finding>(wanted.for_pipeline(pipeline), "id", paging.page())
 }

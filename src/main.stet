@@ -18,6 +18,7 @@ import ./overrides
 import ./policies
 import ./projects
 import ./recheck
+import ./saved_filters
 import ./staff
 
 fn add_routes(edit router: http.Router<Text>) {
@@ -28,8 +29,9 @@ fn add_routes(edit router: http.Router<Text>) {
   projects.add_routes(edit router)
   dependencies.add_routes(edit router)
   findings.add_routes(edit router)
-  router.background(recheck.run)
   overrides.add_routes(edit router)
+  saved_filters.add_routes(edit router)
+  router.background(recheck.run)
   router.health("/healthz", () => true)
 }
 

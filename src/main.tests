@@ -502,3 +502,37 @@ test "no filter takes a pipeline past its own project" {
     expect column(docs.get("/pipeline/findings?filter={condition}"), "package") == ["f"]
   })
 }
+
+fn save_filter(client: TestClient, name: Str, condition: Str) -> Reply {
+  client.post("/filters", json.object().put("name", name).put("filter", condition).finish())
+}
+
+test "a saved filter can be used, narrowed and deleted, but only by its owner" {
+  with_server(() => {
+    ann = with_findings()
+    bo = hire(ann, "bo", "reviewer")
+    id = save_filter(bo, "copyleft", `license.id contains "GPL"`).int_at("id")
+    expect packages(bo, "saved={id}") == "abd" and packages(bo, "saved={id}&project=api") == "d"
+    expect column(bo.get("/filters"), "name") == ["copyleft"]
+    expect column(ann.get("/filters"), "name").is_empty()
+    expect ann.get("/findings?saved={id}").status() == 404
+    expect ann.delete("/filters/{id}").status() == 404
+      and bo.delete("/filters/{id}").status() == 204
+    expect bo.get("/findings?saved={id}").status() == 404
+  })
+}
+
+test "a filter is saved only if it can be used, and goes when its owner does" {
+  with_server(() => {
+    ann = found("acme")
+    bo = hire(ann, "bo", "reviewer")
+    for bad in ["", `colour = "red"`, `status = 3`] {
+      expect save_filter(bo, "bad", bad).status() == 400
+    }
+
+    expect save_filter(bo, "stale", "is_stale").status() == 201
+    expect save_filter(bo, "stale", "is_stale").status() == 409
+    expect ann.delete(staff_path(bo)).status() == 204
+    expect test_db.rows("select id from saved_filter").is_empty()
+  })
+}

@@ -36,7 +36,9 @@ fn show_own_project(caller: SignedIn<Text>) -> Project {
   error.found(db.one<Project>("select * from {access.own_project(pipeline)}"))
 }
 
-type Label = Text where not it.is_blank() and it.char_count() <= 200, "must be 1 to 200 characters"
+pub type Label = Text
+  where not it.is_blank() and it.char_count() <= 200, "must be 1 to 200 characters"
+
 data NewProject is Json { name: Label }
 
 fn add_project(admin: Admin, edit tx: Tx, new: NewProject) -> Created<Project> {

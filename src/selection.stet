@@ -1,19 +1,40 @@
 // Narrows findings by project, license, status, or a condition in the language of `filters`.
+import error
 import filters { Filter }
 import sql { Row }
+import server/db { Tx }
 import server/db_query
 import server/http
-import ./access { Reach }
+import ./access { Pipeline, Reach, Viewer }
 import ./assessment { Status }
 import ./findings { Finding }
+import ./saved_filters
 
 pub type Condition = Text where it.size <= 4_096, "must be at most 4096 bytes"
 
-// A finding has to meet all that are given.
-pub data Selection { project: Text?, license: Text?, status: Status?, filter: Condition? }
+// A finding has to meet all that are given. `saved` is the id of one of the caller's filters.
+pub data Selection {
+  project: Text?,
+  license: Text?,
+  status: Status?,
+  filter: Condition?,
+  saved: Int?,
+}
+
 pub Selection is http.Query
 
-pub fn Selection.to_filter(self) -> Filter {
+pub fn Selection.for_staff(self, viewer: Viewer, edit tx: Tx) -> sql.Rows<Finding> {
+  var parts = @conditions()
+  if @saved is some(id) { parts.push(saved_filters.load(viewer, edit tx, id)) }
+  matching(viewer.reach(), :all_of(parts))
+}
+
+pub fn Selection.for_pipeline(self, pipeline: Pipeline) -> sql.Rows<Finding> {
+  error.check(@saved is none, "A pipeline has no saved filters.")
+  matching(pipeline.reach(), :all_of(@conditions()))
+}
+
+fn Selection.conditions(self) -> List<Filter> {
   var parts = List<Filter>()
   if @project is some(name) { parts.push(filters.compare("project", :equal, :text(name))) }
   if @status is some(status) {
@@ -25,7 +46,7 @@ pub fn Selection.to_filter(self) -> Filter {
   }
 
   if @filter is some(condition) { parts.push(filters.parse(condition)) }
-  :all_of(parts)
+  parts
 }
 
 data FindingId is Row { id: Int }
