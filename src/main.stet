@@ -11,6 +11,7 @@ import server/session
 import server/session_sql
 import ./access
 import ./accounts
+import ./audit_sheet
 import ./database
 import ./dependencies
 import ./findings
@@ -31,6 +32,7 @@ fn add_routes(edit router: http.Router<Text>) {
   findings.add_routes(edit router)
   overrides.add_routes(edit router)
   saved_filters.add_routes(edit router)
+  audit_sheet.add_routes(edit router)
   router.background(recheck.run)
   router.health("/healthz", () => true)
 }

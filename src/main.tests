@@ -1,4 +1,5 @@
 // These tests run the real server beside an empty database, on a simulated network and clock.
+import csv
 import json
 import keys { FakeKeys }
 import tasks
@@ -534,5 +535,44 @@ test "a filter is saved only if it can be used, and goes when its owner does" {
     expect save_filter(bo, "stale", "is_stale").status() == 409
     expect ann.delete(staff_path(bo)).status() == 204
     expect test_db.rows("select id from saved_filter").is_empty()
+  })
+}
+
+// ## Audit sheets
+
+fn sheet_rows(client: TestClient, query: Str) -> List<List<Text>> {
+  csv.rows(client.get("/audit-sheet?{query}").body, ',')
+}
+
+test "the audit sheet has each finding's choice, explanation and override" {
+  with_server(() => {
+    ann = with_findings()
+    _ = post_list(new_pipeline(ann, "docs"), [("f", "MIT AND (A OR B WITH X)")])
+    _ = override(
+      ann,
+      ann.get("/findings").text_at("items.1.id"),
+      "accepted",
+      "Only run, never shipped.",
+    )
+    rows = sheet_rows(ann, "")
+    expect rows.map(row => row[1]) == ["Package", "d", "e", "f", "a", "b", "c"]
+    expect rows[1].join("|")
+      == "api|d|'1.0|gpl-2.0 WITH Classpath|yes|allowed|gpl-2.0 WITH Classpath||||||1|no"
+    expect rows[2][7] == "The expression can't be read: line 1, column 8: expected a license"
+    expect rows[3][4] == "no"
+    expect rows[3][7] == "MIT AND A: not allowed: A\nMIT AND B WITH X: not allowed: B WITH X"
+    expect rows[5][4..11].join("|")
+      == "yes|unsatisfiable||GPL-2.0: not allowed: GPL-2.0|accepted|Only run, never shipped.|ann"
+    expect sheet_rows(ann, "project=web&status=unsatisfiable").size == 3
+    expect ann.get("/audit-sheet").header("content-disposition").contains("license-audit-acme.csv")
+  })
+}
+
+test "a spreadsheet won't run a package's text, or take version 1.10 for 1.1" {
+  with_server(() => {
+    ann = found("acme")
+    list = `{"dependencies":[{"package":"=1+1","version":"1.10","expression":"@SUM(A1)"}]}`
+    _ = new_pipeline(ann, "web").post("/pipeline/dependencies", list)
+    expect sheet_rows(ann, "")[1][1..4] == ["'=1+1", "'1.10", "'@SUM(A1)"]
   })
 }
