@@ -106,6 +106,31 @@ pub fn own_entry(viewer: Viewer, edit tx: Tx) -> Colleague {
 
 pub fn seats(admin: Admin) -> sql.Writable<Seats> { Seats.writable(admin.viewer.org) }
 
+pub type Invitations {}
+
+Invitations is tables.OfTenant {
+  name = "invitation"
+  tenant_column = "org"
+}
+
+pub fn invitations(admin: Admin) -> sql.Writable<Invitations> {
+  Invitations.writable(admin.viewer.org)
+}
+
+// Returns false unless whoever invited the member is still an admin. Otherwise an admin who's
+// removed could come back with a code that they had kept.
+pub fn use_invitation(edit tx: Tx, member: members.Member) -> Bool {
+  org = owned.owner_by_row_in(edit tx, Invitations.whole(), "member_id", member.id)
+    else return false
+  tx.lock(org)
+  admins = Seats.readable(org).where("role = {Role.admin}")
+  tx.execute_and_count("""
+    delete from {Invitations.writable(org)}
+    where member_id = {member.id} and invited_by in (select who from {admins})
+    """)
+    == 1
+}
+
 // ## Policies
 
 pub type Policies {}

@@ -120,5 +120,16 @@ pub Migrations is db.Schema {
           unique (org, member_id, name))
         """,
     ),
+    db.step(
+      "create_invitation",
+      """
+        create table invitation (
+          member_id text primary key,
+          org text not null,
+          invited_by text not null,
+          foreign key (org, member_id) references st_seat (tenant, who) on delete cascade,
+          unique (org, member_id))
+        """,
+    ),
   ]
 }

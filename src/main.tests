@@ -3,6 +3,7 @@ import csv
 import json
 import keys { FakeKeys }
 import tasks
+import server/access_test { Customer }
 import server/db { Schema }
 import server/scenarios { Reply, TestClient, anonymous, as_user, becomes_true, wait }
 import server/test_db
@@ -86,6 +87,19 @@ test "an invitation works once, and can't open an account that's in use" {
     expect join(second).status() == 204 and join(second).status() == 403
     expect invite(ann, "bo", "viewer").status() == 409
     expect ann.get("/staff").text_at("items.1.role") == "reviewer"
+  })
+}
+
+test "an invitation ends when its admin is demoted or removed, and another admin can renew it" {
+  with_server(() => {
+    ann = found("acme")
+    bo = hire(ann, "bo", "admin")
+    invitation = invite(bo, "cy", "admin")
+    expect ann.put(staff_path(bo), `{"role":"reviewer"}`).status() == 204
+    expect join(invitation).status() == 403
+    expect ann.delete(staff_path(bo)).status() == 204
+    expect join(invitation).status() == 403 and log_in("acme", "cy").status() == 401
+    expect join(invite(ann, "cy", "viewer")).status() == 204
   })
 }
 
@@ -575,4 +589,57 @@ test "a spreadsheet won't run a package's text, or take version 1.10 for 1.1" {
     _ = new_pipeline(ann, "web").post("/pipeline/dependencies", list)
     expect sheet_rows(ann, "")[1][1..4] == ["'=1+1", "'1.10", "'@SUM(A1)"]
   })
+}
+
+// ## Keeping organizations apart
+
+test "a post that races its key's revocation is saved whole or refused" {
+  with_server(() => {
+    ann = found("acme")
+    web = add_project(ann, "web")
+    key = add_key(ann, web)
+    statuses = tasks.map_index(2, i => match i {
+      0 => ann.delete("/projects/{web}/keys/{key.text_at("id")}").status()
+      else => post_list(with_key(key), [("a", "MIT"), ("b", "MIT")]).status()
+    })
+
+    saved = packages(ann, "")
+    expect statuses == [204, 200] and saved == "ab" or statuses == [204, 401] and saved == ""
+    expect post_list(with_key(key), []).status() == 401
+  })
+}
+
+fn set_up_organization(name: Str) -> Customer {
+  admin = found(name, name)
+  (reviewer, viewer) =
+    (hire(admin, "{name}-reviewer", "reviewer"), hire(admin, "{name}-viewer", "viewer"))
+  spare = hire(admin, "{name}-spare", "admin")
+  _ = admin.put(staff_path(spare), `{"role":"admin"}`)
+  _ = allow(admin, ["MIT", "LicenseRef-{name}"])
+  pipeline = new_pipeline(admin, "{name}-web")
+  _ = add_project(admin, "{name}-api")
+  _ = post_list(pipeline, [("{name}-a", "LicenseRef-{name}"), ("{name}-b", "GPL OR {name}")])
+  for id in column(admin.get("/findings"), "id") {
+    _ = override(reviewer, id, "accepted", "{name}'s reason")
+  }
+
+  saved = save_filter(admin, "{name}'s filter", "license.id != '{name}'").int_at("id")
+  _ = admin.get("/audit-sheet?saved={saved}")
+  Customer {
+    people: [copy admin, copy reviewer, copy viewer, copy pipeline],
+    refused: [
+      (copy reviewer, "POST PUT DELETE /staff/* /policy /projects/*"),
+      (copy viewer, "POST PUT DELETE /staff/* /policy /projects/* /findings/*"),
+      (pipeline, "/* except /pipeline/* /organizations /login /join /healthz"),
+    ],
+    leavers: [(copy spare, admin.new_request("DELETE", staff_path(spare), ""))],
+  }
+}
+
+// This finds each route by itself, and fails if one organization can see or change another's data.
+test "each route keeps organizations apart" {
+  set_time_limit(10m)
+  access_test.run(with_server, set_up_organization, [
+    :shared_input("POST /join", "code"),  // An invitation works for whoever it's handed to.
+  ])
 }

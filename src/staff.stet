@@ -46,19 +46,24 @@ fn invite(admin: Admin, edit tx: Tx, new: Invitation) -> Response {
     insert into {access.seats(admin)} (who, role) values ({member.id}, {new.role})
     on conflict (tenant, who) do update set role = excluded.role
     """)
+  tx.must_change("""
+    insert into {access.invitations(admin)} (member_id, invited_by)
+    values ({member.id}, {admin.viewer.caller.id})
+    on conflict (org, member_id) do update set invited_by = excluded.invited_by
+    """)
   http.json(201, json.object().put("id", member.id).finish()).with_token("code", code)
 }
 
 data Joining is Json { code: Text, password: Password }
 
 fn join(_: Anyone<NoLimit>, request: Request, given: Joining) -> Response {
-  password_reset.finish(
-    request,
-    given.code,
-    given.password,
-    database.accounts,
-    (_, _) => http.empty(204),
-  )
+  password_reset.finish(request, given.code, given.password, database.accounts, (tx, member) => {
+    if not access.use_invitation(edit tx, member) {
+      fail error.forbidden("Whoever invited you is no longer an admin.", code: "bad_code")
+    }
+
+    http.empty(204)
+  })
 }
 
 data NewRole is Json { role: Role }
