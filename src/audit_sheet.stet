@@ -10,7 +10,7 @@ import ./findings { Finding }
 import ./selection { Selection }
 
 pub fn add_routes(edit router: http.Router<Text>) {
-  options = http.Options { time_limit: 2m, memory: 1 << 30 }
+  options = http.Options { time_limit: 2m, memory: 1 << 30, cpu: 2s }
   router.with(options, group => group.read("GET /audit-sheet", download))
 }
 

@@ -14,7 +14,8 @@ import ./policies
 import ./policy { Policy }
 
 pub fn add_routes(edit router: http.Router<Text>) {
-  options = http.Options { ..access.for_pipelines, max_body: 8 << 20, time_limit: 2m, cpu: 2s }
+  // The time limit also bounds how long a list of hard expressions keeps its organization locked.
+  options = http.Options { ..access.for_pipelines, max_body: 8 << 20, time_limit: 30s, cpu: 2s }
   router.with(options, group => group.change("POST /pipeline/dependencies", replace_list))
 }
 

@@ -1,4 +1,5 @@
 // After a policy is edited, a job brings every stored dependency up to date, a batch at a time.
+import tasks
 import server/db { Tx }
 import server/jobs
 import server/jobs_sql
@@ -21,7 +22,9 @@ pub fn queue(edit tx: Tx, admin: Admin, version: Int) {
 }
 
 pub fn run() {
-  Rechecks {}.run_calls(:exact, continue_recheck, jobs.Options { give_up: :not_ever })
+  // A batch of the hardest expressions takes about 5 s. One that didn't fit would never be passed.
+  options = jobs.Options { give_up: :not_ever, limits: tasks.Limits { cpu: :total(1m) } }
+  Rechecks {}.run_calls(:exact, continue_recheck, options)
 }
 
 fn continue_recheck(org: owned.Tenant, _job: jobs.Job<Int>) {

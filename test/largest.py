@@ -1,0 +1,110 @@
+#!/usr/bin/env python3
+"""Runs the built server on the largest policy and lists that it accepts, and on the hardest
+expressions, through a post, a re-check, a filter and an audit sheet."""
+import csv
+import io
+import json
+import os
+import random
+import subprocess
+import time
+import urllib.error
+import urllib.parse
+import urllib.request
+
+PASSWORD = "a password for tests"
+
+
+def call(method, path, token=None, body=None, status=200):
+    headers = {"content-type": "application/json"}
+    if token:
+        headers["authorization"] = f"Bearer {token}"
+    data = None if body is None else json.dumps(body, separators=(",", ":")).encode()
+    request = urllib.request.Request(os.environ["URL"] + path, data, headers, method=method)
+    started = time.monotonic()
+    try:
+        reply = urllib.request.urlopen(request, timeout=120)
+    except urllib.error.HTTPError as refusal:
+        reply = refusal
+    text = reply.read().decode("utf-8-sig")
+    seconds = time.monotonic() - started
+    if seconds > 0.2:
+        print(f"{method} {path}: {seconds:.1f} s, {len(data or '')} bytes in, {len(text)} out")
+    assert reply.status == status, (method, path, reply.status, text[:300])
+    return json.loads(text) if "json" in reply.headers["content-type"] else text
+
+
+def wait_until(what, is_done):
+    started = time.monotonic()
+    while not is_done():
+        assert time.monotonic() - started < 180, f"{what} didn't finish"
+        time.sleep(0.2)
+    print(f"{what}: {time.monotonic() - started:.1f} s")
+
+
+def is_up():
+    try:
+        return call("GET", "/healthz") is not None
+    except OSError:
+        return False
+
+
+def post_list(admin, project, expressions, status=200, name_size=8):
+    project_id = call("POST", "/projects", admin, {"name": project}, 201)["id"]
+    new_key = {"label": "ci", "password": PASSWORD}
+    key = call("POST", f"/projects/{project_id}/keys", admin, new_key, 201)["key"]
+    dependencies = [
+        {"package": str(i).rjust(name_size, "p"), "version": "1.0.0", "expression": expression}
+        for i, expression in enumerate(expressions)
+    ]
+    return call("POST", "/pipeline/dependencies", key, {"dependencies": dependencies}, status)
+
+
+def matching(admin, condition):
+    return call("GET", "/findings?filter=" + urllib.parse.quote(condition), admin)["items"]
+
+
+def tangle(seed):
+    """Choosing for this is finding a random graph's smallest vertex cover."""
+    rng = random.Random(seed)
+    return "AND".join(f"(L{rng.randrange(300)} OR L{rng.randrange(300)})" for _ in range(480))
+
+
+def check_server():
+    wait_until("startup", is_up)
+    founder = {"organization": "acme", "name": "ann", "password": PASSWORD}
+    admin = call("POST", "/organizations", None, founder, 201)["token"]
+    call("PUT", "/policy", admin, {"licenses": ["MIT"], "pairs": []})
+
+    usual = ["MIT", "MIT OR Apache-2.0", "(MIT OR Apache-2.0) AND Unicode-3.0", "GPL-2.0 WITH X"]
+    summary = post_list(admin, "most", usual * 12_500, name_size=90)
+    assert (summary["allowed"], summary["unsatisfiable"]) == (25_000, 25_000), summary
+    post_list(admin, "too many", ["MIT"] * 50_001, 400)
+
+    longest = " AND ".join(f"L{i}" for i in range(922))
+    assert 8_180 < len(longest) <= 8_192
+    assert post_list(admin, "longest", [longest] * 1_000)["unsatisfiable"] == 1_000
+    most_alternatives = " AND ".join(f"(A{i} OR B{i})" for i in range(6))
+    assert post_list(admin, "wordiest", [most_alternatives] * 1_000)["unsatisfiable"] == 1_000
+
+    # These are quick to refuse now, and as slow as can be once their licenses are allowed.
+    assert post_list(admin, "hardest", map(tangle, range(30)))["unsatisfiable"] == 30
+
+    licenses = ["Apache-2.0"] + [f"L{i}" for i in range(110_000)]
+    call("PUT", "/policy", admin, {"licenses": licenses, "pairs": []})
+    wait_until("re-check", lambda: not matching(admin, "is_stale"))
+    assert len(matching(admin, "is_smallest = false")) == 30
+    assert not matching(admin, 'license.id = "MIT" and project != "most"')
+    assert post_list(admin, "hardest again", map(tangle, range(10)))["allowed"] == 10
+
+    rows = list(csv.DictReader(io.StringIO(call("GET", "/audit-sheet", admin), newline="")))
+    assert len(rows) == 52_040
+    assert sum(row["Compliant"] == "yes" for row in rows) == 12_500 + 1_000 + 40
+
+
+server = subprocess.Popen([os.environ["PROGRAM"]])
+try:
+    check_server()
+finally:
+    server.terminate()
+    server.wait()
