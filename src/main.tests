@@ -527,13 +527,14 @@ test "a saved filter can be used, narrowed and deleted, but only by its owner" {
     ann = with_findings()
     bo = hire(ann, "bo", "reviewer")
     id = save_filter(bo, "copyleft", `license.id contains "GPL"`).int_at("id")
-    expect packages(bo, "saved={id}") == "abd" and packages(bo, "saved={id}&project=api") == "d"
+    expect packages(bo, "filter_id={id}") == "abd"
+      and packages(bo, "filter_id={id}&project=api") == "d"
     expect column(bo.get("/filters"), "name") == ["copyleft"]
     expect column(ann.get("/filters"), "name").is_empty()
-    expect ann.get("/findings?saved={id}").status() == 404
+    expect ann.get("/findings?filter_id={id}").status() == 404
     expect ann.delete("/filters/{id}").status() == 404
       and bo.delete("/filters/{id}").status() == 204
-    expect bo.get("/findings?saved={id}").status() == 404
+    expect bo.get("/findings?filter_id={id}").status() == 404
   })
 }
 
@@ -609,6 +610,23 @@ test "a post that races its key's revocation is saved whole or refused" {
   })
 }
 
+test "another organization's findings and overrides are out of reach, whatever the filter" {
+  with_server(() => {
+    (ann, eve) = (with_findings(), found("globex", "eve"))
+    id = ann.get("/findings").text_at("items.1.id")
+    _ = override(ann, id, "accepted")
+    _ = post_list(new_pipeline(eve, "web"), [("b", "GPL-2.0")])
+    for query in ["", "project=web", "license=GPL-2.0", "filter=true"] {
+      expect packages(eve, query) == "b" and sheet_rows(eve, query).size == 2
+    }
+
+    expect column(eve.get("/findings"), "is_compliant") == ["false"]
+    expect eve.get("/findings/{id}").status() == 404
+      and override(eve, id, "rejected").status() == 404
+    expect eve.delete("/findings/{id}/override").status() == 404
+  })
+}
+
 fn set_up_organization(name: Str) -> Customer {
   admin = found(name, name)
   (reviewer, viewer) =
@@ -624,7 +642,7 @@ fn set_up_organization(name: Str) -> Customer {
   }
 
   saved = save_filter(admin, "{name}'s filter", "license.id != '{name}'").int_at("id")
-  _ = admin.get("/audit-sheet?saved={saved}")
+  for path in ["/findings", "/audit-sheet"] { _ = admin.get("{path}?filter_id={saved}") }
   Customer {
     people: [copy admin, copy reviewer, copy viewer, copy pipeline],
     refused: [

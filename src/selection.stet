@@ -12,25 +12,25 @@ import ./saved_filters
 
 pub type Condition = Text where it.size <= 4_096, "must be at most 4096 bytes"
 
-// A finding has to meet all that are given. `saved` is the id of one of the caller's filters.
+// A finding has to meet all that are given. `filter_id` names one of the caller's saved filters.
 pub data Selection {
   project: Text?,
   license: Text?,
   status: Status?,
   filter: Condition?,
-  saved: Int?,
+  filter_id: Int?,
 }
 
 pub Selection is http.Query
 
 pub fn Selection.for_staff(self, viewer: Viewer, edit tx: Tx) -> sql.Rows<Finding> {
   var parts = @conditions()
-  if @saved is some(id) { parts.push(saved_filters.load(viewer, edit tx, id)) }
+  if @filter_id is some(id) { parts.push(saved_filters.load(viewer, edit tx, id)) }
   matching(viewer.reach(), :all_of(parts))
 }
 
 pub fn Selection.for_pipeline(self, pipeline: Pipeline) -> sql.Rows<Finding> {
-  error.check(@saved is none, "A pipeline has no saved filters.")
+  error.check(@filter_id is none, "A pipeline has no saved filters.")
   matching(pipeline.reach(), :all_of(@conditions()))
 }
 
