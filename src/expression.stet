@@ -59,9 +59,11 @@ pub fn Expression.text(self) -> Text {
 }
 
 fn Expression.conjuncts(self) -> List<Text> {
+  claim terminates
+
   match self {
     :term(term) => [term.text()]
     :both(left, right) => left.conjuncts() + right.conjuncts()
-    :either(_, _) => ["({@text()})"]
+    :either(left, right) => ["({left.text()} OR {right.text()})"]
   }
 }

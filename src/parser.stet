@@ -29,6 +29,7 @@ pub fn parse(text: Str) -> Expression {
 type Parser { input: scan.Scanner, spellings: Map<Text, Text> = Map() }
 
 fn Parser.disjunction(edit self, nesting: Int) -> Expression {
+  // allow(may-not-terminate): each round of the recursion adds to `nesting`, up to `max_nesting`.
   var operands: List<Expression> = [@conjunction(nesting)]
   while @eat_operator("or") { operands.push(@conjunction(nesting)) }
   join(operands, (left, right) => :either(left, right))

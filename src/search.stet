@@ -37,6 +37,7 @@ pub fn fewest_terms(expression: Expression, policy: Policy, edit budget: Budget)
           and used(other, right) <= used(other, expression)
       }
 
+      // allow(may-not-terminate): every recursive call has an expression with fewer terms.
       from_left = fewest_terms(left, policy, edit budget)
       shorter(from_left, fewest_terms(right, policy, edit budget))
     }
