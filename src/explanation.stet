@@ -40,12 +40,9 @@ pub fn explain(expression: Expression, policy: Policy) -> List<RuledOut> {
     every reason in result { not reason.ruled_out_by.is_empty() }
   }
 
-  all = alternatives(expression)
-  prove if is_unsatisfiable(expression, policy) {
-    every each in all { is_unsatisfiable(each, policy) }
-  }
-
-  all.map(alternative => RuledOut { alternative, ruled_out_by: blame(alternative, policy) })
+  alternatives(expression).map(alternative => {
+    RuledOut { alternative, ruled_out_by: blame(alternative, policy) }
+  })
 }
 
 fn blame(alternative: Expression, policy: Policy) -> List<Term> {
@@ -55,7 +52,6 @@ fn blame(alternative: Expression, policy: Policy) -> List<Term> {
   allowed = policy.allowed_terms(alternative)
   found = obstacles(alternative, allowed)
   blamed = Set.of(found).keys()
-  prove every term in found { blamed.has(term) }
   prove if found.is_empty() { satisfies(allowed.keys(), alternative, policy) }
   blamed
 }

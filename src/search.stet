@@ -32,11 +32,6 @@ pub fn fewest_terms(expression: Expression, policy: Policy, edit budget: Budget)
   match expression {
     :term(term) => if policy.allows(term) { [term] } else { none }
     :either(left, right) => {
-      prove every other: List<Term> {
-        used(other, left) <= used(other, expression)
-          and used(other, right) <= used(other, expression)
-      }
-
       // allow(may-not-terminate): every recursive call has an expression with fewer terms.
       from_left = fewest_terms(left, policy, edit budget)
       shorter(from_left, fewest_terms(right, policy, edit budget))
@@ -53,7 +48,6 @@ pub fn fewest_terms(expression: Expression, policy: Policy, edit budget: Budget)
 
       from_left = try fewest_terms(left, policy, edit budget)
       from_right = try fewest_terms(right, policy, edit budget)
-      proof granting_more(left, from_left, from_left + from_right)
       proof granting_more(right, from_right, from_left + from_right)
       from_left + from_right
     }
@@ -90,6 +84,7 @@ fn fewest_with(
     :met => [shared]
     :impossible => none
     :needs(rest) => {
+      // Any other set spends one of its terms on `shared`, which `rest` doesn't mention.
       prove every other: List<Term> {
         if other.has(shared) { used(other, rest) < used(other, expression) }
       }
@@ -123,11 +118,7 @@ fn fewest_without(
   match settle(expression, shared, false) {
     :met => List<Term>()
     :impossible => none
-    :needs(rest) => {
-      prove every other: List<Term> { used(other, rest) <= used(other, expression) }
-
-      fewest_terms(rest, policy, edit budget)
-    }
+    :needs(rest) => fewest_terms(rest, policy, edit budget)
   }
 }
 

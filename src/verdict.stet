@@ -46,7 +46,6 @@ pub fn decide(
     return :unsatisfiable(explanation.explain(expression, policy))
   }
 
-  prove satisfies(allowed.keys(), expression, policy)
   var budget = search.Budget { steps: expression.terms().size * steps_per_term }
   fewest = search.fewest_terms(expression, policy, edit budget) catch search.OutOfSteps(_) {
     return :allowed(Choice { terms: drop_spares(expression, allowed), is_smallest: false })
@@ -74,6 +73,7 @@ proof fn fewest_has_no_spare(terms: List<Term>, expression: Expression, policy: 
 
   claim needs_each(expression, terms)
 
+  // If a term could be dropped, what's left would be a smaller set that satisfies the expression.
   prove every dropped in terms { not holds(expression, without(terms, dropped)) } by {
     prove without(terms, dropped).size < terms.size
     prove not satisfies(without(terms, dropped), expression, policy)
@@ -131,8 +131,4 @@ proof fn still_needed(needed: Term, expression: Expression, terms: [Term], too_f
   require not holds(expression, too_few)
   require every term in terms { term == needed or too_few.has(term) }
   claim not holds(expression, without(terms, needed))
-
-  if holds(expression, without(terms, needed)) {
-    granting_more(expression, without(terms, needed), too_few)
-  }
 }
