@@ -8,7 +8,10 @@
   `(A OR B) AND C` has two. There can be billions, so a large expression is explained by the
   branches of its outermost OR instead, each with the licenses that rule out the choices inside it.
 - **Who may create an organization?** Anyone who can reach the service, within a limit for each
-  address. Its other staff join only by invitation.
+  address. Its other staff join only by invitation. Nothing limits how much it then stores, so a
+  public deployment would need quotas.
+- **Should an override end when the policy changes, or cover later versions of a package?** It does
+  neither. It's for one project, package, version and expression, and applies again if those return.
 
 ## Rules that must always hold
 1. The licenses chosen for a dependency are enough to use it, and our policy allows each of them.
@@ -21,3 +24,29 @@
 6. An override covers only what its reviewer saw, and who recorded it and why is never lost.
 7. Nobody outside our organization sees or changes our data, and a project's credential reaches only
    that project.
+
+## Other rules
+- WITH binds tightest, then AND, then OR. Operators and identifiers ignore case.
+- Identifiers aren't checked against SPDX's list, and none stands for another. So `GPL-2.0+`,
+  `GPL-2.0-or-later` and `NOASSERTION` are each allowed only if the policy lists them.
+- A license with an exception counts as one license, and isn't the same one as the bare license.
+- The same expression and policy always get the same choice. For a plain `A OR B`, a tie goes to A.
+- An expression is multiplied out if its alternatives times its licenses come to at most 1,024.
+- An expression that's missing, malformed or nested over 100 deep is an `invalid` finding, and the
+  rest of its list is still saved.
+- A list may have 50,000 dependencies in 8 MiB, with 8,192 bytes in an expression, 1,024 in a
+  package's name and 256 in a version. Past any of those it's refused whole. So is one that takes over
+  30 s to check, with 503, which takes a great many contrived expressions. A policy may be 1 MiB.
+- Identical entries in a list count once. A package that's listed with two expressions has two findings.
+- A finding keeps its id for as long as it's posted unchanged.
+- A new organization's policy allows nothing. Each edit replaces the whole policy, and the last wins.
+- The `license` filter finds every expression that mentions the license, chosen or not, and with or
+  without an exception.
+- A new override of a finding ends its last one.
+- Projects aren't deleted. To retire one, post an empty list and revoke its keys.
+- A project's key works until it's revoked, even if the admin who made it has left.
+- An invitation works once, for a week, and only while whoever sent it is an admin.
+- Admins can't change their own role or remove themselves, so an organization always has one.
+- No mail is sent. Someone who forgets their password is removed and invited again, so keep two admins.
+- In an audit sheet, a cell that a spreadsheet would run or change, such as version 1.10, begins with '.
+- The idempotency-key header is ignored.

@@ -15,7 +15,7 @@ fn Budget.spend(edit self, steps: Int) {
   @steps -= steps
 }
 
-// Returns none if no allowed terms will do. Of two equally small sets, it prefers the left one.
+// Returns none if no allowed terms will do.
 pub fn fewest_terms(expression: Expression, policy: Policy, edit budget: Budget) -> List<Term>? {
   claim if succeeds and result is some(chosen) {
     satisfies(chosen, expression, policy) and every term in chosen { mentions(expression, term) }
