@@ -3,56 +3,14 @@
 expressions, through a post, a re-check, a filter and an audit sheet."""
 import csv
 import io
-import json
-import os
 import random
-import subprocess
-import time
-import urllib.error
 import urllib.parse
-import urllib.request
 
-PASSWORD = "a password for tests"
-
-
-def call(method, path, token=None, body=None, status=200):
-    headers = {"content-type": "application/json"}
-    if token:
-        headers["authorization"] = f"Bearer {token}"
-    data = None if body is None else json.dumps(body, separators=(",", ":")).encode()
-    request = urllib.request.Request(os.environ["URL"] + path, data, headers, method=method)
-    started = time.monotonic()
-    try:
-        reply = urllib.request.urlopen(request, timeout=120)
-    except urllib.error.HTTPError as refusal:
-        reply = refusal
-    text = reply.read().decode("utf-8-sig")
-    seconds = time.monotonic() - started
-    if seconds > 0.2:
-        print(f"{method} {path}: {seconds:.1f} s, {len(data or '')} bytes in, {len(text)} out")
-    assert reply.status == status, (method, path, reply.status, text[:300])
-    return json.loads(text) if "json" in reply.headers["content-type"] else text
-
-
-def wait_until(what, is_done):
-    started = time.monotonic()
-    while not is_done():
-        assert time.monotonic() - started < 180, f"{what} didn't finish"
-        time.sleep(0.2)
-    print(f"{what}: {time.monotonic() - started:.1f} s")
-
-
-def is_up():
-    try:
-        return call("GET", "/healthz") is not None
-    except OSError:
-        return False
+from service import call, new_organization, new_project, running, wait_until
 
 
 def post_list(admin, project, expressions, status=200, name_size=8):
-    project_id = call("POST", "/projects", admin, {"name": project}, 201)["id"]
-    new_key = {"label": "ci", "password": PASSWORD}
-    key = call("POST", f"/projects/{project_id}/keys", admin, new_key, 201)["key"]
+    key = new_project(admin, project)
     dependencies = [
         {"package": str(i).rjust(name_size, "p"), "version": "1.0.0", "expression": expression}
         for i, expression in enumerate(expressions)
@@ -71,10 +29,7 @@ def tangle(seed):
 
 
 def check_server():
-    wait_until("startup", is_up)
-    founder = {"organization": "acme", "name": "ann", "password": PASSWORD}
-    admin = call("POST", "/organizations", None, founder, 201)["token"]
-    call("PUT", "/policy", admin, {"licenses": ["MIT"], "pairs": []})
+    admin = new_organization("acme")
 
     usual = ["MIT", "MIT OR Apache-2.0", "(MIT OR Apache-2.0) AND Unicode-3.0", "GPL-2.0 WITH X"]
     summary = post_list(admin, "most", usual * 12_500, name_size=90)
@@ -102,9 +57,5 @@ def check_server():
     assert sum(row["Compliant"] == "yes" for row in rows) == 12_500 + 1_000 + 40
 
 
-server = subprocess.Popen([os.environ["PROGRAM"]])
-try:
+with running():
     check_server()
-finally:
-    server.terminate()
-    server.wait()

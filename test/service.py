@@ -1,0 +1,70 @@
+"""Starts the built server and calls it, for the scripts in this folder."""
+import contextlib
+import json
+import os
+import subprocess
+import time
+import urllib.error
+import urllib.request
+
+PASSWORD = "a password for tests"
+
+
+def call(method, path, token=None, body=None, status=200):
+    headers = {"content-type": "application/json"}
+    if token:
+        headers["authorization"] = f"Bearer {token}"
+    data = None if body is None else json.dumps(body, separators=(",", ":")).encode()
+    request = urllib.request.Request(os.environ["URL"] + path, data, headers, method=method)
+    started = time.monotonic()
+    try:
+        reply = urllib.request.urlopen(request, timeout=120)
+    except urllib.error.HTTPError as refusal:
+        reply = refusal
+    text = reply.read().decode("utf-8-sig")
+    seconds = time.monotonic() - started
+    if seconds > 0.2:
+        print(f"{method} {path}: {seconds:.1f} s, {len(data or '')} bytes in, {len(text)} out")
+    assert reply.status == status, (method, path, reply.status, text[:300])
+    return json.loads(text) if "json" in reply.headers["content-type"] else text
+
+
+def wait_until(what, is_done):
+    started = time.monotonic()
+    while not is_done():
+        assert time.monotonic() - started < 180, f"{what} didn't finish"
+        time.sleep(0.2)
+    print(f"{what}: {time.monotonic() - started:.1f} s")
+
+
+def is_up():
+    try:
+        return call("GET", "/healthz") is not None
+    except OSError:
+        return False
+
+
+@contextlib.contextmanager
+def running():
+    server = subprocess.Popen([os.environ["PROGRAM"]])
+    try:
+        wait_until("startup", is_up)
+        yield
+    finally:
+        server.terminate()
+        server.wait()
+
+
+def new_organization(name):
+    """Returns its admin's token. Its policy allows MIT alone."""
+    founder = {"organization": name, "name": "ann", "password": PASSWORD}
+    admin = call("POST", "/organizations", None, founder, 201)["token"]
+    call("PUT", "/policy", admin, {"licenses": ["MIT"], "pairs": []})
+    return admin
+
+
+def new_project(admin, name):
+    """Returns a key for its pipeline."""
+    project_id = call("POST", "/projects", admin, {"name": name}, 201)["id"]
+    new_key = {"label": "ci", "password": PASSWORD}
+    return call("POST", f"/projects/{project_id}/keys", admin, new_key, 201)["key"]
