@@ -1,10 +1,13 @@
 """Starts the built server and calls it, for the scripts in this folder."""
 import contextlib
+import csv
+import io
 import json
 import os
 import subprocess
 import time
 import urllib.error
+import urllib.parse
 import urllib.request
 
 PASSWORD = "a password for tests"
@@ -68,3 +71,45 @@ def new_project(admin, name):
     project_id = call("POST", "/projects", admin, {"name": name}, 201)["id"]
     new_key = {"label": "ci", "password": PASSWORD}
     return call("POST", f"/projects/{project_id}/keys", admin, new_key, 201)["key"]
+
+
+def sql(statements):
+    command = ["psql", "-Xq", "-v", "ON_ERROR_STOP=1", os.environ["DATABASE_URL"]]
+    subprocess.run(command, input=statements, text=True, check=True)
+
+
+TABLES = ["dependency", "project", "override", "policy", "st_seat"]
+
+
+def freeze_statistics():
+    """From now on, Postgres learns what the tables hold only at `update_statistics`."""
+    sql("".join(f"alter table {table} set (autovacuum_enabled = off);" for table in TABLES))
+
+
+def update_statistics():
+    """Does at once what Postgres does when the service is idle for a minute or two."""
+    sql(f"vacuum analyze {', '.join(TABLES)}")
+
+
+def promptly(token, path, query):
+    url = f"{path}?{urllib.parse.urlencode(query)}"
+    started = time.monotonic()
+    reply = call("GET", url, token)
+    seconds = time.monotonic() - started
+    assert seconds < 2, f"GET {url} took {seconds:.1f} s"
+    return reply
+
+
+def pages(token, path, **query):
+    """Yields each page, which has to come in under two seconds."""
+    while True:
+        page = promptly(token, path, query)
+        yield page
+        if not page.get("next"):
+            return
+        query["after"] = page["next"]
+
+
+def sheet(token, **query):
+    """Returns the rows below the heading, which have to come in under two seconds."""
+    return list(csv.DictReader(io.StringIO(promptly(token, "/audit-sheet", query), newline="")))
