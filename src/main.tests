@@ -1,7 +1,9 @@
 // These tests run the real server beside an empty database, on a simulated network and clock.
 import csv
+import filters { Filter }
 import json
 import keys { FakeKeys }
+import random
 import tasks
 import server/access_test { Customer }
 import server/db { Schema }
@@ -505,6 +507,120 @@ test "a condition can combine fields" {
     expect passing(ann, `license.id starts_with "MIT" and not license.id in ("GPL-2.0")`) == "c"
     for bad in [`org = "x"`, `status = 3`, `status =`] {
       expect ann.get("/findings?filter={bad.percent_encode()}").status() == 400
+    }
+  })
+}
+
+test "a license's case is ignored on either side of a condition, and no other field's is" {
+  with_server(() => {
+    ann = with_findings()
+    expect passing(ann, `license.any("Mit" = id)`) == "a"
+    expect passing(ann, `license.id in ("MIT-0", "Gpl-2.0")`) == "abcd"
+    expect passing(ann, `license.id > "MIT"`) == "c"
+    expect passing(ann, `license.any(^expression = "GPL-2.0")`) == "b"
+    expect passing(ann, `expression = "gpl-2.0" or package in ("A")`) == ""
+  })
+}
+
+test "a condition can be as long and as deep as the language allows" {
+  with_server(() => {
+    ann = with_findings()
+    expect passing(ann, "id=0 or ".repeat(499) + `package="b"`) == "b"
+    expect passing(ann, "(id=0 or (id>0 and ".repeat(25) + `package="b"` + "))".repeat(25)) == "b"
+    expect passing(ann, "not (id=0 or ".repeat(50) + `package="b"` + ")".repeat(50)) == "b"
+    expect passing(ann, "(id=0 or ".repeat(100) + `package="b"` + ")".repeat(100)) == "b"
+    expect passing(ann, "not ".repeat(100) + `package="b"`) == "b"
+  })
+}
+
+fn pick(edit rng: random.Rng, choices: [Text]) -> Text { copy choices[rng.below(choices.size)] }
+
+// The fields and values of one kind, inside `depth` relations. The texts have no capitals, since
+// `Filter.evaluate` wouldn't ignore them beside a license.
+fn operands(kind: Int, depth: Int) -> (List<Text>, List<Text>) {
+  up = "^".repeat(depth)
+  (names, values): (List<Text>, List<Text>) = match kind {
+    0 => (["id"], ["2", "4", "2.0", "3.5", "-1", "99999999999999999999"])
+    1 => (["is_smallest", "is_stale", "is_compliant"], ["true", "false"])
+    else => (
+      ["project", "package", "version", "expression", "status", "override"],
+      ["", "b", "web", "mit", "gpl-2.0", "accepted", "%", "m_t%", "_", "%\\\\", "é"].map(
+        text => "'{text}'"
+      ),
+    )
+  }
+
+  var fields = names.map(name => "{up}{name}")
+  for level in 0..depth {
+    if kind == 0 { fields.push("{"^".repeat(level)}finding_id") }
+    if kind > 1 { fields.grow_by(3, "{"^".repeat(level)}id") }
+  }
+
+  (fields, values)
+}
+
+fn draw_condition(edit rng: random.Rng, room: Int, depth: Int) -> Text {
+  kind = rng.below(5)
+  (fields, values) = operands(kind, depth)
+  (left, right) = (pick(edit rng, fields + fields + values), pick(edit rng, fields + values))
+  var comparisons: List<Text> = ["=", "!=", "<", "<=", ">", ">="]
+  if kind > 1 { comparisons += ["contains", "starts_with", "like"] }
+  match rng.below(if room > 0 { 12 } else { 6 }) {
+    0 => "{left} = null"
+    1 => "{left} in ({values.filter(_ => rng.below(3) == 0).join(", ")})"
+    2..=5 => "{left} {pick(edit rng, comparisons)} {right}"
+    6 => "not ({draw_condition(edit rng, room - 1, depth)})"
+    7 | 8 => {
+      parts = List.filled_by(2, _ => draw_condition(edit rng, room - 1, depth))
+      "({parts.join(pick(edit rng, [" and ", " or "]))})"
+    }
+    else => "{"^".repeat(depth)}license.any({draw_condition(edit rng, room - 1, depth + 1)})"
+  }
+}
+
+fn value_in(finding: json.Node, name: Str) -> filters.Value {
+  field = finding.at(name)
+  if field.as_text() is some(text) { return :text(text) }
+  if field.as_int() is some(number) { return :int(number) }
+  if field.as_bool() is some(is_true) { :bool(is_true) } else { :null }
+}
+
+// `entered` has the license of each relation that the filter is inside, innermost first.
+fn passes(filter: Filter, finding: json.Node, licenses: [Text], entered: List<Text>) -> Bool {
+  filter.evaluate(
+    name => match (entered.get(name.levels_up), name.text) {
+      (some(license), "id") => :text(license)
+      (some(_), _) => value_in(finding, "id")
+      (none, _) => value_in(finding, name.text)
+    },
+    (_, inner) => licenses.any(
+      license => passes(inner, finding, licenses, [copy license] + entered)
+    ),
+  ) else panic("each drawn condition has a meaning")
+}
+
+test "a drawn condition finds exactly the findings that the filter language says it's true of" {
+  set_time_limit(2m)
+  with_server(() => {
+    ann = with_findings()
+    ids = column(ann.get("/findings"), "id")
+    _ = (override(ann, ids[1], "accepted"), override(ann, ids[3], "rejected"))
+    _ = post_list(new_pipeline(found("globex"), "web"), [("z", "MIT OR GPL-2.0")])
+    page = json.parse(ann.get("/findings").body)
+    licenses: List<List<Text>> = [["mit", "gpl-2.0"], ["gpl-2.0"], ["mit-0"], ["gpl-2.0"], []]
+
+    var rng = random.new(1)
+    for _ in 0..500 {
+      condition = draw_condition(edit rng, 3, 0)
+      var expected = ""
+      for i, mentioned in licenses {
+        finding = page.at("items").item(i)
+        if passes(filters.parse(condition), finding, mentioned, []) {
+          expected.add(finding.at("package").text())
+        }
+      }
+
+      expect "{condition}: {passing(ann, condition)}" == "{condition}: {expected}"
     }
   })
 }
