@@ -1,21 +1,12 @@
 # Notes
 
 ## Open questions about the spec
-- **Does "smallest" mean the fewest licenses?** It's taken to, which is more than "none can be
-  dropped". Finding the fewest is NP-hard, so the search has a budget. An expression that outruns it
-  still gets an allowed set from which nothing can be dropped, marked `"is_smallest": false`.
-- **What is an "alternative"?** It's taken to be one complete way to meet the expression, so
-  `(A OR B) AND C` has two. There can be billions, so a large expression is explained by the
-  branches of its outermost OR instead, each with the licenses that rule out the choices inside it.
-- **Who may create an organization?** Anyone who can reach the service, within a limit for each
-  address. Its other staff join only by invitation. Nothing limits how much it then stores, so a
-  public deployment would need quotas.
-- **Should an override end when the policy changes, or cover later versions of a package?** It does
-  neither. It's for one project, package, version and expression, and applies again if those return.
+None.
 
 ## Rules that must always hold
 1. The licenses chosen for a dependency are enough to use it, and our policy allows each of them.
-2. We take on no more licenses than we have to: none can be dropped, and no smaller set would do.
+2. We take on no more licenses than we have to: none can be dropped, and no smaller set would do
+   unless the finding says `"is_smallest": false`.
 3. A license with an exception is allowed only if we allowed that exact pair.
 4. A dependency is called unsatisfiable exactly when nothing that we allow would do, and we're told
    what ruled out each alternative.
@@ -24,14 +15,21 @@
 6. An override covers only what its reviewer saw, and who recorded it and why is never lost.
 7. Nobody outside our organization sees or changes our data, and a project's credential reaches only
    that project.
+8. Our findings can be filtered and downloaded promptly, however new our organization or project is,
+   and whatever other organizations have stored.
+9. A filter gives exactly our own findings that match it.
 
 ## Other rules
+- Smallest means fewest. Finding the fewest is NP-hard, so the search has a budget. When it gives up,
+  the choice is still allowed and has nothing to drop, and says `"is_smallest": false`.
 - WITH binds tightest, then AND, then OR. Operators and identifiers ignore case.
 - Identifiers aren't checked against SPDX's list, and none stands for another. So `GPL-2.0+`,
   `GPL-2.0-or-later` and `NOASSERTION` are each allowed only if the policy lists them.
 - A license with an exception counts as one license, and isn't the same one as the bare license.
 - The same expression and policy always get the same choice. For a plain `A OR B`, a tie goes to A.
-- An expression is multiplied out if its alternatives times its licenses come to at most 1,024.
+- An alternative is one complete way to meet the expression, so `(A OR B) AND C` has two. An
+  expression is multiplied out if its alternatives times its licenses come to at most 1,024. A larger
+  one is explained by the branches of its outermost OR, each with what rules out the choices inside it.
 - An expression that's missing, malformed or nested over 100 deep is an `invalid` finding, and the
   rest of its list is still saved.
 - A list may have 50,000 dependencies in 8 MiB, with 8,192 bytes in an expression, 1,024 in a
@@ -39,9 +37,13 @@
   30 s to check, with 503, which takes a great many contrived expressions. A policy may be 1 MiB.
 - Identical entries in a list count once. A package that's listed with two expressions has two findings.
 - A finding keeps its id for as long as it's posted unchanged.
+- Anyone may create an organization, within a rate limit for each address, and there are no quotas on
+  what it stores. Its other staff join only by invitation.
 - A new organization's policy allows nothing. Each edit replaces the whole policy, and the last wins.
 - The `license` filter finds every expression that mentions the license, chosen or not, and with or
   without an exception.
+- An override is for one project, package, version and expression, and applies again if those return.
+  It outlasts policy edits.
 - A new override of a finding ends its last one.
 - Projects aren't deleted. To retire one, post an empty list and revoke its keys.
 - A project's key works until it's revoked, even if the admin who made it has left.
