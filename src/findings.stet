@@ -41,10 +41,14 @@ pub data Finding {
 pub Finding is Json
 pub Finding is Row
 
-pub fn findings(reach: Reach) -> sql.Rows<Finding> {
+// A finding, with the columns that only narrow it.
+pub data Searchable { finding: Finding, licenses: List<Text> }
+pub Searchable is Row
+
+pub fn findings(reach: Reach) -> sql.Rows<Searchable> {
   """
     select d.id, p.name as project, d.package, d.version, d.expression, d.status, d.chosen,
-      d.is_smallest, d.alternatives, d.problem, d.policy_version,
+      d.is_smallest, d.alternatives, d.problem, d.policy_version, d.licenses,
       d.policy_version < (select coalesce(max(version), 0) from {reach.policies()}) as is_stale,
       o.decision as override, o.reason as override_reason, o.reviewer as overridden_by,
       o.recorded_at as overridden_at,

@@ -530,6 +530,8 @@ test "a condition can be as long and as deep as the language allows" {
     expect passing(ann, "not (id=0 or ".repeat(50) + `package="b"` + ")".repeat(50)) == "b"
     expect passing(ann, "(id=0 or ".repeat(100) + `package="b"` + ")".repeat(100)) == "b"
     expect passing(ann, "not ".repeat(100) + `package="b"`) == "b"
+    mixed = "(id=0 or id>0 and ".repeat(24) + "not ".repeat(76) + `package="b"` + ")".repeat(24)
+    expect passing(ann, mixed) == "b"
   })
 }
 

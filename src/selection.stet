@@ -7,6 +7,7 @@ import server/db_query
 import server/http
 import ./access { Pipeline, Reach, Viewer }
 import ./assessment { Status }
+import ./filter_sql
 import ./findings { Finding }
 import ./saved_filters
 
@@ -49,17 +50,15 @@ fn Selection.conditions(self) -> List<Filter> {
   parts
 }
 
-data FindingId is Row { id: Int }
-
 // Fails with 400 if the filter names an unknown field, or compares values of different kinds.
 pub fn matching(reach: Reach, filter: Filter) -> sql.Rows<Finding> {
-  query = db_query.build("findings", filter, [], name => table_for(reach, name))
-  findings.findings(reach).where("id in (select id from {query.rows<FindingId>()})")
+  _ = db_query.build("findings", filter, [], name => table_for(reach, name))
+  filter_sql.passing(findings.findings(reach), filter)
 }
 
 data Mention is Row { finding_id: Int, id: Text }
 
-// The rows are already only the caller's, so neither table needs a rule.
+// What a filter may name. These tables only check it, so give a new field to filter_sql too.
 fn table_for(reach: Reach, name: Str) -> db_query.Table {
   from constants
 
@@ -83,10 +82,7 @@ fn table_for(reach: Reach, name: Str) -> db_query.Table {
     )
     "mentions" => db_query.table(
       mentions(reach),
-      fields: [
-        db_query.column("finding_id", :int),
-        db_query.column<Mention>("id", :text).compared_by(db_query.column("id", :text), fold_case),
-      ],
+      fields: [db_query.column("finding_id", :int), db_query.column("id", :text)],
       rule: filters.everything(),
       key: ["finding_id", "id"],
     )
@@ -99,8 +95,4 @@ fn mentions(reach: Reach) -> sql.Rows<Mention> {
     select d.id as finding_id, license as id
     from {reach.dependencies()} d cross join unnest(d.licenses) license
     """
-}
-
-fn fold_case(value: filters.Value) -> filters.Value {
-  if value is :text(text) { :text(text.lower_ascii()) } else { copy value }
 }

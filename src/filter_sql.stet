@@ -1,0 +1,141 @@
+// Writes a filter as SQL that reads nothing but the finding that it's testing.
+//
+// server/db_query would follow `license` by joining the dependencies to themselves, which takes
+// quadratic time whenever Postgres thinks that an organization has few of them.
+import filters { Comparison, Filter, Name, Operand, Value }
+import sql
+import ./findings { Finding, Searchable }
+
+// The filter must have passed `db_query.build`, which checks its names, kinds and size.
+pub fn passing(rows: sql.Rows<Searchable>, filter: Filter) -> sql.Rows<Finding> {
+  // `entered.ids` has the license that each enclosing `license.any(…)` is at, outermost first.
+  """
+    select finding.* from {rows} finding cross join (select array[]::text[] as ids) entered
+    where {holds(filter, 0)}
+    """
+}
+
+// It may be null where the filter is false, so it's negated by `is_false`.
+type Test = sql.Fragment<Finding>
+
+// `depth` is how many `license.any(…)` the filter is inside.
+fn holds(filter: Filter, depth: Int) -> Test {
+  // No field decides this one, as in `1 < 2`.
+  if filter.matches(Map()) is some(is_true) { return "{is_true}" }
+
+  match filter {
+    :all_of(parts) => all(parts.map(part => holds(part, depth)))
+    :none_of(parts) => none_holds(parts, depth)
+    :any_of(parts) => is_false(none_holds(parts, depth))
+    :exists(_, inner) => """
+      exists (
+        select 1 from (select entered.ids || unnest(finding.licenses) as ids) entered
+        where {holds(inner, depth + 1)})
+      """
+    :compare(left, comparison, right) => compare(left, comparison, right, depth)
+    :one_of(operand, values) => match side(operand, operand, depth) {
+      :text(text) => "{text} = any({values.map(value => text_of(value, operand, depth))})"
+      :number(number) => "{number} = any({values.map(digits_of)}::numeric[])"
+    }
+    :is_null(operand) => match side(operand, operand, depth) {
+      :text(text) => "{text} is null"
+      :number(number) => "{number} is null"
+    }
+  }
+}
+
+// A statement can be only 130 brackets deep, so a nested `or` or `not` doesn't add any.
+fn none_holds(parts: [Filter], depth: Int) -> Test {
+  all(parts.map(part => match part {
+    :any_of(inner) => none_holds(inner, depth)
+    :none_of(inner) if inner.size == 1 => holds(inner[0], depth)
+    else => is_false(holds(part, depth))
+  }))
+}
+
+fn is_false(condition: Test) -> Test { "({condition}) is not true" }
+
+fn all(conditions: [Test]) -> Test {
+  var joined: Test = "true"
+  for condition in conditions { joined = "{joined} and {condition}" }
+  joined
+}
+
+fn compare(left: Operand, comparison: Comparison, right: Operand, depth: Int) -> Test {
+  match (side(left, right, depth), side(right, left, depth)) {
+    (:number(a), :number(b)) => match comparison {
+      :equal => "{a} = {b}"
+      :less => "{a} < {b}"
+      :at_most => "{a} <= {b}"
+      :greater => "{a} > {b}"
+      :at_least => "{a} >= {b}"
+      :contains | :starts_with | :like => panic("only texts are searched")
+    }
+    (:text(a), :text(b)) => match comparison {
+      :equal => "{a} = {b}"
+      :less => "{a} collate \"C\" < {b}"
+      :at_most => "{a} collate \"C\" <= {b}"
+      :greater => "{a} collate \"C\" > {b}"
+      :at_least => "{a} collate \"C\" >= {b}"
+      :contains => "strpos({folded(a)}, {folded(b)}) > 0"
+      :starts_with => "starts_with({folded(a)}, {folded(b)})"
+      :like => "{folded(a)} like {folded(b)} escape ''"
+    }
+    else => panic("both sides are of one kind")
+  }
+}
+
+fn folded(text: sql.Fragment<Texts>) -> sql.Fragment<Texts> { "lower({text} collate \"C\")" }
+
+// A statement is checked with every fragment of a type, so each kind of operand has its own.
+type Texts {}
+type Numbers {}  // A Bool is 0 or 1.
+type Side = text(sql.Fragment<Texts>) | number(sql.Fragment<Numbers>)
+
+// `other` is what the operand is compared with.
+fn side(operand: Operand, other: Operand, depth: Int) -> Side {
+  from constants
+
+  match operand {
+    :field(name) => field(name, depth)
+    :value(:int(number)) => :number("{number}")
+    :value(value) if value is :text(_) => :text("{text_of(value, other, depth)}::text")
+    :value(value) => :number("{digits_of(value)}::numeric")
+  }
+}
+
+fn field(name: Name, depth: Int) -> Side {
+  from constants
+
+  if is_license(name, depth) { return :text("(entered.ids)[{depth - name.levels_up}::int]") }
+  match name.text {
+    "id" | "finding_id" => :number("finding.id")
+    "project" => :text("finding.project")
+    "package" => :text("finding.package")
+    "version" => :text("finding.version")
+    "expression" => :text("finding.expression")
+    "status" => :text("finding.status")
+    "override" => :text("finding.override")
+    "is_smallest" => :number("finding.is_smallest::int")
+    "is_stale" => :number("finding.is_stale::int")
+    "is_compliant" => :number("finding.is_compliant::int")
+    else => panic("a filter names only these fields")
+  }
+}
+
+fn is_license(name: Name, depth: Int) -> Bool { name.text == "id" and name.levels_up < depth }
+
+// Licenses are stored in lower case.
+fn text_of(value: Value, other: Operand, depth: Int) -> Text {
+  :text(text) = value else panic("a text is only compared with a text")
+  if other is :field(name) and is_license(name, depth) { text.lower_ascii() } else { copy text }
+}
+
+fn digits_of(value: Value) -> Text {
+  match value {
+    :int(number) => "{number}"
+    :decimal(number) => "{number}"
+    :bool(is_true) => if is_true { "1" } else { "0" }
+    else => panic("no field can be compared with any other value")
+  }
+}
