@@ -37,8 +37,11 @@ fn download(viewer: Viewer, wanted: Selection) -> http.Response {
   rows = db.snapshot(tx => wanted.for_staff(viewer, edit tx))
   var sheet = csv.Writer.for_people(',', Column.all.map(column => column.format))
   sheet.write_row(Column.all.map(column => copy column.heading))
+
+  // `id + 0 = id` makes Postgres expect few rows. Otherwise it charges an override's lookup to
+  // every one, and spends a second compiling the statement.
   db.each_batch(
-    "select * from {rows} order by project, package, version, id",
+    "select * from {rows} where id + 0 = id order by project, package, version, id",
     (batch: List<Finding>) => {
       for finding in batch {
         sheet.write_row(Column.all.map(column => cell(finding, column)))

@@ -85,7 +85,7 @@ fn replace_list(caller: SignedIn<Text>, edit tx: Tx, new: NewList) -> Summary {
       count(*) filter (where status = 'unsatisfiable') as unsatisfiable,
       count(*) filter (where status = 'invalid') as invalid,
       count(*) filter (where not is_compliant) as noncompliant
-    from {findings.findings(pipeline.reach())}
+    from {findings.outcomes(pipeline.reach())}
     """))
 }
 

@@ -42,21 +42,64 @@ pub Finding is Json
 pub Finding is Row
 
 // A finding, with the columns that only narrow it.
-pub data Searchable { finding: Finding, licenses: List<Text> }
+pub data Searchable { finding: Finding, project_id: Int, licenses: List<Text> }
 pub Searchable is Row
 
+// Postgres plans for one row if its statistics haven't seen an organization or a project, and a
+// join then takes the product of its tables' sizes. So the projects and the current overrides are
+// each read once, into a JSON object, and only a lookup by id is left for each override's text.
 pub fn findings(reach: Reach) -> sql.Rows<Searchable> {
   """
     select d.id, p.name as project, d.package, d.version, d.expression, d.status, d.chosen,
-      d.is_smallest, d.alternatives, d.problem, d.policy_version, d.licenses,
+      d.is_smallest, d.alternatives, d.problem, d.policy_version, d.project_id, d.licenses,
       d.policy_version < (select coalesce(max(version), 0) from {reach.policies()}) as is_stale,
-      o.decision as override, o.reason as override_reason, o.reviewer as overridden_by,
-      o.recorded_at as overridden_at,
-      coalesce(o.decision = 'accepted', d.status = 'allowed') as is_compliant
+      o.decision as override, why.reason as override_reason, why.reviewer as overridden_by,
+      why.recorded_at as overridden_at, {is_compliant} as is_compliant
     from {reach.dependencies()} d
-    join {reach.projects()} p on p.id = d.project_id
-    left join {reach.overrides()} o
-      on o.project_id = d.project_id and o.fingerprint = d.fingerprint and o.ended_at is null
+    cross join jsonb_to_record((select entries from {projects_by_id(reach)}) -> d.project_id::text)
+      as p(name text)
+    cross join jsonb_to_record((select entries from {current_overrides(reach)}) -> {override_key})
+      as o(id bigint, decision text)
+    left join lateral (
+      select * from {reach.overrides()} why where o.id is not null and why.id = o.id offset 0
+    ) why on true
+    """
+}
+
+data Lookup is Row { entries: Text? }
+
+fn projects_by_id(reach: Reach) -> sql.Rows<Lookup> {
+  """
+    select jsonb_object_agg(id, jsonb_build_object('name', name)) as entries
+    from {reach.projects()}
+    """
+}
+
+// The same for a dependency and its overrides, as `d`.
+const override_key: Sql = "(d.fingerprint || d.project_id::text)"
+
+fn current_overrides(reach: Reach) -> sql.Rows<Lookup> {
+  """
+    select jsonb_object_agg({override_key}, jsonb_build_object('id', id, 'decision', decision))
+      as entries
+    from {reach.overrides()} d where ended_at is null
+    """
+}
+
+const is_compliant: Sql = "coalesce(o.decision = 'accepted', d.status = 'allowed')"
+
+pub data Outcome { status: Status, is_compliant: Bool }
+pub Outcome is Row
+
+// As much of `findings` as a post's totals need, which takes half the time.
+pub fn outcomes(reach: Reach) -> sql.Rows<Outcome> {
+  """
+    select d.status, {is_compliant} as is_compliant
+    from {reach.dependencies()} d
+    cross join lateral (
+      select (select entries from {current_overrides(reach)}) -> {override_key} ->> 'decision'
+        as decision
+    ) o
     """
 }
 

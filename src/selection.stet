@@ -53,7 +53,22 @@ fn Selection.conditions(self) -> List<Filter> {
 // Fails with 400 if the filter names an unknown field, or compares values of different kinds.
 pub fn matching(reach: Reach, filter: Filter) -> sql.Rows<Finding> {
   _ = db_query.build("findings", filter, [], name => table_for(reach, name))
-  filter_sql.passing(findings.findings(reach), filter)
+  var rows = findings.findings(reach)
+  if only_project(filter) is some(name) {
+    // This changes no answer, but lets Postgres skip the other projects' dependencies.
+    rows = rows.where("project_id = (select id from {reach.projects()} where name = {name})")
+  }
+
+  filter_sql.passing(rows, filter)
+}
+
+// Returns a name that the filter plainly requires a finding's project to have.
+fn only_project(filter: Filter) -> Text? {
+  match filter {
+    :all_of(parts) => parts.filter_map(only_project).first()
+    :compare(:field(field), :equal, :value(:text(name))) if field.text == "project" => name
+    else => none
+  }
 }
 
 data Mention is Row { finding_id: Int, id: Text }
