@@ -79,4 +79,9 @@ These are only tested:
   ones, get `is_smallest`.
 - Re-checks (with crashes, lost replies and races), overrides, filters, sign-in, roles, and that
   organizations and projects are kept apart.
+- That a filter finds exactly the caller's findings that match it. Drawn filters are compared with a model.
+- That each page and sheet comes in under 2 s on the built server, for organizations with 20,000
+  dependencies and thousands of projects or overrides, whether or not Postgres has statistics for
+  them. Those scripts need `psql`. A filter that matches little reads all of the organization's
+  findings, at 1 to 2 s a million.
 - The largest policy and lists, on the built server. Posting 50,000 dependencies takes about 3 s.
