@@ -29,6 +29,15 @@ pub spec fn mentions(expression: Expression, wanted: Term) -> Bool {
   }
 }
 
+pub spec fn term_count(expression: Expression) -> Int {
+  claim result >= 1
+
+  match expression {
+    :term(_) => 1
+    :both(left, right) | :either(left, right) => term_count(left) + term_count(right)
+  }
+}
+
 // An expression has no "not", so granting more never makes it false.
 pub proof fn granting_more(expression: Expression, fewer: [Term], more: [Term]) {
   require holds(expression, fewer)
@@ -42,6 +51,7 @@ pub proof fn granting_more(expression: Expression, fewer: [Term], more: [Term]) 
 // Returns the terms from left to right, with any repeats.
 pub fn Expression.terms(self) -> List<Term> {
   claim every term: Term { result.has(term) == mentions(self, term) }
+  claim result.size == term_count(self)
 
   match self {
     :term(term) => [term]

@@ -1,5 +1,5 @@
 // Decides one expression under one policy.
-import ./explanation { RuledOut, covers, is_to_blame }
+import ./explanation { RuledOut, blames_exactly, covers, is_to_blame, names_each }
 import ./expression { Expression, Term, granting_more, holds, mentions }
 import ./policy { Policy, is_unsatisfiable, satisfies }
 import ./search
@@ -34,6 +34,13 @@ pub fn decide(
     covers(reasons, expression) and every reason in reasons {
       not reason.ruled_out_by.is_empty()
         and is_to_blame(reason.ruled_out_by, reason.alternative, policy)
+    }
+  }
+
+  // No alternatives are lumped together, and nothing is blamed from a choice that already works.
+  claim if result is :unsatisfiable(reasons) {
+    names_each(reasons, expression) and every reason in reasons {
+      blames_exactly(reason.ruled_out_by, reason.alternative, policy)
     }
   }
 

@@ -34,17 +34,69 @@ fn Model.is_true(self, granted: Int) -> Bool {
   }
 }
 
+fn Model.term_count(self) -> Int {
+  match self {
+    :name(_) => 1
+    :all_of(parts) | :one_of(parts) => parts.sum(part => part.term_count())
+  }
+}
+
+// Returns the names that each way needs, or none if there are more than `most` ways.
+fn Model.ways(self, most: Int) -> List<Int>? {
+  var masks = List<Int>()
+  match self {
+    :name(bit) => masks.push(1 << bit)
+    :one_of(parts) => for part in parts { masks += try part.ways(most) }
+    :all_of(parts) => {
+      masks.push(0)
+      for part in parts {
+        next = try part.ways(most)
+        masks = masks.flat_map(mask => next.map(more => mask | more))
+        if masks.size > most { return none }
+      }
+    }
+  }
+
+  if masks.size > most { none } else { masks }
+}
+
+fn Model.branches(self) -> List<Model> {
+  :one_of(parts) = self else return [self]
+  parts.flat_map(part => part.branches())
+}
+
+fn Model.alternatives(self) -> List<Model> {
+  ways = @ways(1_024 / @term_count()) else return @branches()
+  ways.map(mask => Model.all_of(bits_in(mask).map(bit => Model.name(bit))))
+}
+
+// The names that aren't allowed, leaving out those in any part that's true without them.
+fn Model.blamed(self, allowed: Int) -> Int {
+  if @is_true(allowed) { return 0 }
+  match self {
+    :name(bit) => 1 << bit
+    :all_of(parts) | :one_of(parts) => {
+      var mask = 0
+      for part in parts { mask |= part.blamed(allowed) }
+      mask
+    }
+  }
+}
+
 fn has_name(mask: Int, bit: Int) -> Bool { ((mask >> bit) & 1) == 1 }
 
-fn names_in(mask: Int) -> List<Text> {
-  List
-    .filled_by(names.size, bit => bit)
-    .filter(bit => has_name(mask, bit))
-    .map(bit => copy names[bit])
+fn bits_in(mask: Int) -> List<Int> {
+  List.filled_by(names.size, bit => bit).filter(bit => has_name(mask, bit))
 }
+
+fn names_in(mask: Int) -> List<Text> { bits_in(mask).map(bit => copy names[bit]) }
 
 fn mask_of(terms: [Term]) -> Int {
   terms.sum(term => 1 << (names.find(term.text()) else panic("the term is one of the names")))
+}
+
+fn granting(mask: Int) -> Set<Term> {
+  Set.of(names_in(mask).flat_map(name => parser.parse(name).terms()))
 }
 
 fn policy_of(allowed: Int) -> Policy {
@@ -87,10 +139,25 @@ test "a verdict agrees with trying every subset" (seed: u64, allowed_names: u8, 
 
       // The alternatives, as they're shown, add up to the expression.
       shown = parser.parse(reasons.map(reason => reason.alternative.text()).join(" OR "))
-      for mask in subsets {
-        granted = Set.of(names_in(mask).flat_map(name => parser.parse(name).terms()))
-        expect is_met(shown, granted) == model.is_true(mask)
-      }
+      for mask in subsets { expect is_met(shown, granting(mask)) == model.is_true(mask) }
+    }
+  }
+}
+
+// Few names are allowed, so that most expressions are unsatisfiable and yet some choices work.
+test "an explanation has each alternative, and just what rules it out" (seed: u64) {
+  var rng = random.new(seed)
+  (model, allowed) = (draw(edit rng, 3), rng.below(256) & rng.below(256))
+  :unsatisfiable(reasons) = decide(parser.parse(model.written()), policy_of(allowed)) else return
+  alternatives = model.alternatives()
+  expect reasons.map(reason => mask_of(reason.ruled_out_by))
+    == alternatives.map(alternative => alternative.blamed(allowed))
+
+  grants = List.filled_by(256, granting)
+  for at, reason in reasons {
+    shown = parser.parse(reason.alternative.text())
+    for mask, granted in grants {
+      expect is_met(shown, granted) == alternatives[at].is_true(mask)
     }
   }
 }
