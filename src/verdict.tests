@@ -26,6 +26,21 @@ fn Model.written(self) -> Text {
   }
 }
 
+// Returns the text with each letter in either case, and with any kind of space between its words.
+fn scrambled(text: Str, edit rng: random.Rng) -> Text {
+  spaces = [" ", " ", "  ", "\t", "\r\n"]
+  var out = ""
+  for char in text.chars {
+    if char == ' ' {
+      out.add(spaces[rng.below(spaces.size)])
+    } else {
+      out.push_char(if rng.below(2) == 0 { char.lower_ascii() } else { char })
+    }
+  }
+
+  out
+}
+
 fn Model.is_true(self, granted: Int) -> Bool {
   match self {
     :name(bit) => has_name(granted, bit)
@@ -92,26 +107,40 @@ fn bits_in(mask: Int) -> List<Int> {
 fn names_in(mask: Int) -> List<Text> { bits_in(mask).map(bit => copy names[bit]) }
 
 fn mask_of(terms: [Term]) -> Int {
-  terms.sum(term => 1 << (names.find(term.text()) else panic("the term is one of the names")))
+  bits =
+    terms.map(term => names.find(term.text().upper_ascii()) else panic("it's one of the names"))
+  expect Set.of(bits).size == bits.size  // No license is there twice, even in two spellings.
+  bits.sum(bit => 1 << bit)
 }
 
 fn granting(mask: Int) -> Set<Term> {
   Set.of(names_in(mask).flat_map(name => parser.parse(name).terms()))
 }
 
-fn policy_of(allowed: Int) -> Policy {
+fn policy_of(allowed: Int, edit rng: random.Rng) -> Policy {
   var licenses = List<Identifier>(), pairs = List<Pair>()
   for name in names_in(allowed) {
     (license, rest) = name.cut_text(" WITH ")
     if rest is some(exception) {
-      pairs.push(Pair { license, exception })
+      pairs.push(Pair {
+        license: scrambled(license, edit rng),
+        exception: scrambled(exception, edit rng),
+      })
     } else {
-      licenses.push(license)
+      licenses.push(scrambled(license, edit rng))
     }
   }
 
   Policy(licenses, pairs)
 }
+
+// The expression and the policy are each spelled in their own way.
+fn verdict_on(model: Model, allowed: Int, steps: u16, edit rng: random.Rng) -> Verdict {
+  parsed = parser.parse(scrambled(model.written(), edit rng))
+  decide(parsed, policy_of(allowed, edit rng), steps)
+}
+
+fn read_back(shown: Str) -> Expression { parser.parse(shown.upper_ascii()) }
 
 test "a verdict agrees with trying every subset" (seed: u64, allowed_names: u8, has_steps: Bool) {
   var rng = random.new(seed)
@@ -120,7 +149,7 @@ test "a verdict agrees with trying every subset" (seed: u64, allowed_names: u8, 
   working = subsets.filter(mask => (mask & ~allowed) == 0 and model.is_true(mask))
   steps: u16 = if has_steps { usual_steps_per_term } else { 0 }
 
-  match decide(parser.parse(model.written()), policy_of(allowed), steps) {
+  match verdict_on(model, allowed, steps, edit rng) {
     :allowed(choice) => {
       chosen = mask_of(choice.terms)
       expect working.has(chosen)
@@ -138,7 +167,7 @@ test "a verdict agrees with trying every subset" (seed: u64, allowed_names: u8, 
       }
 
       // The alternatives, as they're shown, add up to the expression.
-      shown = parser.parse(reasons.map(reason => reason.alternative.text()).join(" OR "))
+      shown = read_back(reasons.map(reason => reason.alternative.text()).join(" OR "))
       for mask in subsets { expect is_met(shown, granting(mask)) == model.is_true(mask) }
     }
   }
@@ -148,14 +177,14 @@ test "a verdict agrees with trying every subset" (seed: u64, allowed_names: u8, 
 test "an explanation has each alternative, and just what rules it out" (seed: u64) {
   var rng = random.new(seed)
   (model, allowed) = (draw(edit rng, 3), rng.below(256) & rng.below(256))
-  :unsatisfiable(reasons) = decide(parser.parse(model.written()), policy_of(allowed)) else return
+  :unsatisfiable(reasons) = verdict_on(model, allowed, usual_steps_per_term, edit rng) else return
   alternatives = model.alternatives()
   expect reasons.map(reason => mask_of(reason.ruled_out_by))
     == alternatives.map(alternative => alternative.blamed(allowed))
 
   grants = List.filled_by(256, granting)
   for at, reason in reasons {
-    shown = parser.parse(reason.alternative.text())
+    shown = read_back(reason.alternative.text())
     for mask, granted in grants {
       expect is_met(shown, granted) == alternatives[at].is_true(mask)
     }
