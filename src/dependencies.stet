@@ -59,6 +59,10 @@ data Summary is Json, Row {
 
 // Most builds change few dependencies, so only those that are new or stale are assessed.
 fn replace_list(caller: SignedIn<Text>, edit tx: Tx, new: NewList) -> Summary {
+  // The policy is read once the organization is locked, so it can't be edited before the commit.
+  claim before policies.current { db.Tx.lock returned _ }
+  claim before assess_and_save(_, _, _, used) { last policies.current returned used }
+
   pipeline = access.pipeline_to_write(caller, edit tx)
   rows = access.own_dependencies(pipeline)
   current = policies.current(edit tx, pipeline.reach().policies())
@@ -102,21 +106,53 @@ pub fn assess_and_save(
   dependencies: [Dependency],
   current: policies.Version,
 ) {
+  // Each saved row has its own expression's assessment, under the version that it names.
+  claim before save_batch(_, _, saved) {
+    every each in saved { is_under(each, current) }
+  }
+
+  // None is left out.
+  claim if succeeds {
+    every dependency in dependencies {
+      any save_batch(_, _, saved) returned _ {
+        any each in saved { each.dependency == dependency }
+      }
+    }
+  }
+
   policy = Policy(current.licenses, current.pairs.value)
   var batch = List<Assessed>(), batch_bytes = 0
   for index, dependency in dependencies {
+    invariant every each in batch { is_under(each, current) }
+    invariant index < dependencies.size or batch.is_empty()
+    invariant every done in dependencies[..index] {
+      (any each in batch { each.dependency == done }) or any save_batch(_, _, saved) returned _ {
+        any each in saved { each.dependency == done }
+      }
+    }
+
     found = assessment.assess(dependency.expression, policy)
     batch.push(Assessed { dependency, policy_version: current.version, assessment: found })
     batch_bytes += dependency.expression.size
     if batch_bytes < max_batch_bytes and index + 1 < dependencies.size { continue }
 
-    _ = tx.insert_all(rows, batch, on_conflict: """
-      (org, project_id, fingerprint) do update set
-        policy_version = excluded.policy_version, status = excluded.status,
-        licenses = excluded.licenses, chosen = excluded.chosen, is_smallest = excluded.is_smallest,
-        alternatives = excluded.alternatives, problem = excluded.problem
-      """)
+    save_batch(edit tx, rows, batch)
     batch.clear()
     batch_bytes = 0
   }
+}
+
+spec fn is_under(saved: Assessed, version: policies.Version) -> Bool {
+  policy = Policy(version.licenses, version.pairs.value)
+  saved.policy_version == version.version
+    and saved.assessment == assessment.assess(saved.dependency.expression, policy)
+}
+
+fn save_batch(edit tx: Tx, rows: sql.Writable<Dependencies>, batch: [Assessed]) {
+  _ = tx.insert_all(rows, batch, on_conflict: """
+    (org, project_id, fingerprint) do update set
+      policy_version = excluded.policy_version, status = excluded.status,
+      licenses = excluded.licenses, chosen = excluded.chosen, is_smallest = excluded.is_smallest,
+      alternatives = excluded.alternatives, problem = excluded.problem
+    """)
 }

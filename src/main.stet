@@ -22,6 +22,14 @@ import ./recheck
 import ./saved_filters
 import ./staff
 
+// Only these two save assessments, and each claims to do so under the policy that's in force.
+claim never uses dependencies.assess_and_save except [
+  dependencies.replace_list,
+  recheck.recheck_batch,
+]
+
+claim never uses dependencies.save_batch except [dependencies.assess_and_save]
+
 fn add_routes(edit router: http.Router<Text>) {
   router.ignore_idempotency_keys()
   accounts.add_routes(edit router)

@@ -37,6 +37,9 @@ const max_batch_bytes = 200_000
 
 // Returns whether there may be more. The rows themselves say what's left, so a crash loses nothing.
 fn recheck_batch(edit tx: Tx, org: owned.Tenant) -> Bool {
+  claim before policies.current { db.Tx.lock returned _ }
+  claim before dependencies.assess_and_save(_, _, _, used) { last policies.current returned used }
+
   worker = access.lock_for_job(edit tx, org)
   rows = worker.dependencies()
   current = policies.current(edit tx, worker.policies())
