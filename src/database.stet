@@ -1,6 +1,7 @@
 // The tables, and how accounts work.
 import server/api_keys_sql
 import server/db
+import server/db_rules
 import server/idempotency_sql
 import server/jobs_sql
 import server/members
@@ -129,6 +130,40 @@ pub Migrations is db.Schema {
           invited_by text not null,
           foreign key (org, member_id) references st_seat (tenant, who) on delete cascade,
           unique (org, member_id))
+        """,
+    ),
+
+    // A finding is stale if the version that it names isn't the highest. These rules keep that
+    // honest: a version never changes, and no row is saved under any but the latest.
+    db_rules.on_update("policy_is_final", "policy", "false"),
+    db_rules.on_delete("policy_is_kept", "policy", "false"),
+    db_rules.on_insert(
+      "policy_is_next",
+      "policy",
+      """
+        new.version = 1
+          or exists (select 1 from policy where org = new.org and version = new.version - 1)
+        """,
+    ),
+
+    // db_rules would check this once for each row, and a long post would take half as long again.
+    db.step(
+      "saved_under_latest_policy",
+      """
+        create function require_latest_policy() returns trigger language plpgsql as $$
+        begin
+          if exists (
+            select 1 from (select distinct org, policy_version from saved) used
+            where policy_version <> (select coalesce(max(version), 0) from policy where org = used.org)
+          ) then
+            raise exception 'a dependency breaks the rule saved_under_latest_policy';
+          end if;
+          return null;
+        end $$;
+        create trigger posted_under_latest_policy after insert on dependency
+          referencing new table as saved execute function require_latest_policy();
+        create trigger rechecked_under_latest_policy after update on dependency
+          referencing new table as saved execute function require_latest_policy()
         """,
     ),
   ]

@@ -30,6 +30,9 @@ claim never uses dependencies.assess_and_save except [
 
 claim never uses dependencies.save_batch except [dependencies.assess_and_save]
 
+// Only this edits a policy, and it claims to queue a re-check.
+claim never uses access.editable_policies except [policies.replace_policy]
+
 fn add_routes(edit router: http.Router<Text>) {
   router.ignore_idempotency_keys()
   accounts.add_routes(edit router)

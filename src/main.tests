@@ -15,7 +15,7 @@ with scenarios
 // The test database accepts any client, so its password is empty.
 with Keys, KeyChecks = FakeKeys.with_keys([("DATABASE_URL", "".bytes)])
 
-fn with_server(scene: fn()) { test_db.run(main, database.Migrations.steps, scene) }
+pub fn with_server(scene: fn()) { test_db.run(main, database.Migrations.steps, scene) }
 
 const password: Str = "a password for tests"
 
@@ -35,7 +35,7 @@ test "an organization's name is taken only once, whatever its case" {
   })
 }
 
-fn found(organization: Str, name: Str = "ann") -> TestClient {
+pub fn found(organization: Str, name: Str = "ann") -> TestClient {
   as_user(name).with_login(anonymous().post("/organizations", credentials(organization, name)))
 }
 
@@ -132,7 +132,7 @@ test "an organization keeps an admin, even if two demote each other at once" {
 
 // ## Policies
 
-fn allow(admin: TestClient, licenses: List<Text>) -> Reply {
+pub fn allow(admin: TestClient, licenses: List<Text>) -> Reply {
   admin.put("/policy", "\{\"licenses\":{json.encode(licenses)},\"pairs\":[]\}")
 }
 
@@ -181,7 +181,7 @@ fn with_key(key: Reply) -> TestClient {
   as_user("pipeline").with_header("authorization", "Bearer {key.text_at("key")}")
 }
 
-fn new_pipeline(admin: TestClient, project: Str) -> TestClient {
+pub fn new_pipeline(admin: TestClient, project: Str) -> TestClient {
   with_key(add_key(admin, add_project(admin, project)))
 }
 
@@ -224,13 +224,13 @@ test "a key outlasts the admin who made it" {
 
 data Entry is json.Json { package: Text, version: Text = "1.0", expression: Text }
 
-fn post_list(pipeline: TestClient, entries: [(Text, Text)]) -> Reply {
+pub fn post_list(pipeline: TestClient, entries: [(Text, Text)]) -> Reply {
   list = entries.map(((package, expression)) => Entry { package, expression })
   pipeline.post("/pipeline/dependencies", json.object().put("dependencies", list).finish())
 }
 
 // One field of each item on a page.
-fn column(page: Reply, field: Str) -> List<Text> {
+pub fn column(page: Reply, field: Str) -> List<Text> {
   List.filled_by(page.int_at("items.size"), i => page.text_at("items.{i}.{field}"))
 }
 

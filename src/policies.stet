@@ -47,6 +47,11 @@ fn show_version(viewer: Viewer, edit tx: Tx, version: Int) -> Version {
 data NewPolicy is Json { licenses: List<Identifier>, pairs: List<Pair> }
 
 fn replace_policy(admin: Admin, edit tx: Tx, new: NewPolicy) -> Version {
+  // No edit is saved without a job that re-checks the same organization.
+  claim if succeeds {
+    any recheck.queue(_, owner, _) returned _ { identical(owner, admin) }
+  }
+
   policies = access.editable_policies(admin)
   editor = access.own_entry(admin.viewer, edit tx)
   version = current(edit tx, access.policies(admin.viewer)).version + 1

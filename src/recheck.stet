@@ -18,6 +18,8 @@ Rechecks is jobs_sql.Queue<owned.Tenant> {
 
 // Call this in the transaction that edits the policy, so that neither is saved without the other.
 pub fn queue(edit tx: Tx, admin: Admin, version: Int) {
+  claim jobs_sql.Queue.add called
+
   Rechecks {}.add(edit tx, access.job_owner(admin), version, line: "recheck")
 }
 
@@ -39,6 +41,14 @@ const max_batch_bytes = 200_000
 fn recheck_batch(edit tx: Tx, org: owned.Tenant) -> Bool {
   claim before policies.current { db.Tx.lock returned _ }
   claim before dependencies.assess_and_save(_, _, _, used) { last policies.current returned used }
+
+  // The job only ends once it has saved a batch that neither limit cut short.
+  claim if succeeds and not result {
+    last db.Tx.all_up_to_bytes<Dependency> returned (batch, is_cut)
+      and not is_cut
+      and batch.size != max_batch_rows
+      and any dependencies.assess_and_save(_, _, saved, _) returned _ { saved == batch }
+  }
 
   worker = access.lock_for_job(edit tx, org)
   rows = worker.dependencies()
