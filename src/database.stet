@@ -166,5 +166,54 @@ pub Migrations is db.Schema {
           referencing new table as saved execute function require_latest_policy()
         """,
     ),
+
+    // An override finds its dependency by the fingerprint, so that has to stand for just the text
+    // which the override records. And a finding's id never comes to mean another dependency.
+    db.step(
+      "add_override_checks",
+      """
+        alter table override
+          add constraint override_covers_its_text check (fingerprint = encode(
+            sha256(convert_to(to_json(array[package, version, expression])::text, 'UTF8')), 'hex')) not valid,
+          add constraint override_is_explained
+            check (decision in ('accepted', 'rejected') and trim(reason) <> '' and reviewer <> '') not valid
+        """,
+    ),
+    db.step(
+      "validate_override_checks",
+      """
+        alter table override
+          validate constraint override_covers_its_text, validate constraint override_is_explained
+        """,
+    ),
+    db_rules.on_update(
+      "dependency_is_the_same",
+      "dependency",
+      """
+        (new.id, new.org, new.project_id, new.fingerprint, new.package, new.version, new.expression)
+          = (old.id, old.org, old.project_id, old.fingerprint, old.package, old.version, old.expression)
+        """,
+    ),
+    db_rules.on_insert(
+      "override_is_by_a_reviewer",
+      "override",
+      """
+        exists (
+          select 1 from st_seat
+          where tenant = new.org and who = new.reviewer_id and role in ('reviewer', 'admin'))
+        """,
+    ),
+    db_rules.on_update(
+      "override_only_ends",
+      "override",
+      """
+        old.ended_at is null and new.ended_at is not null
+          and (new.id, new.org, new.project_id, new.fingerprint, new.package, new.version, new.expression)
+            = (old.id, old.org, old.project_id, old.fingerprint, old.package, old.version, old.expression)
+          and (new.decision, new.reason, new.reviewer, new.reviewer_id, new.recorded_at)
+            = (old.decision, old.reason, old.reviewer, old.reviewer_id, old.recorded_at)
+        """,
+    ),
+    db_rules.on_delete("override_is_kept", "override", "false"),
   ]
 }

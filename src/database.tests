@@ -4,7 +4,7 @@ import keys { FakeKeys }
 import sql
 import server/scenarios { wait }
 import server/test_db
-import ./main { allow, found, new_pipeline, post_list, with_server }
+import ./main { allow, found, hire, new_pipeline, override, post_list, with_server }
 
 with scenarios
 with Keys, KeyChecks = FakeKeys.with_keys([("DATABASE_URL", "".bytes)])
@@ -17,6 +17,14 @@ fn outcome(statement: Sql) -> Text {
 
   "saved"
 }
+
+// These refusals have only a code, since their words go to Postgres's log.
+const raised: Str = "P0001"
+const unique_violation: Str = "23505"
+const check_violation: Str = "23514"
+const truncate_refused: Str = "55000"
+
+// ## Re-checks
 
 fn add_version(version: Int) -> Text {
   outcome("""
@@ -36,9 +44,6 @@ test "a policy's versions come in order, and none is changed or deleted" {
     expect add_version(2) == "saved"
   })
 }
-
-// The code of a trigger's `raise`, whose words only go to Postgres's log.
-const raised: Str = "P0001"
 
 fn add_dependency(version: Int) -> Text {
   outcome("""
@@ -62,5 +67,92 @@ test "a dependency is saved only under its own organization's latest policy" {
 
     expect add_dependency(2) == "saved"
     expect outcome("update dependency set policy_version = 2") == "saved"
+  })
+}
+
+// ## Overrides
+
+// Runs `scene` once acme has one dependency, which has one override. cy is a viewer.
+fn with_override(scene: fn()) {
+  with_server(() => {
+    ann = found("acme")
+    _ = (hire(ann, "bo", "reviewer"), hire(ann, "cy", "viewer"), found("globex", "eve"))
+    _ = post_list(new_pipeline(ann, "web"), [("a", "GPL")])
+    _ = new_pipeline(ann, "api")
+    expect override(ann, ann.get("/findings").text_at("items.0.id"), "accepted").status() == 201
+    scene()
+  })
+}
+
+const other_project: Sql = "project_id = (select id from project where name = 'api')"
+const ending: Sql = "ended_by = 'bo', ended_at = now()"
+
+test "an override can be ended once, and is never changed otherwise or deleted" {
+  with_override(() => {
+    changes: List<Sql> = [
+      "id = id + 1",
+      other_project,
+      "decision = 'rejected'",
+      "reason = 'another'",
+      "reviewer = 'bo'",
+      "reviewer_id = 'bo'",
+      "recorded_at = recorded_at - interval '1 day'",
+    ]
+
+    for change in changes {
+      expect outcome("update override set {change}, {ending}").contains("override_only_ends")
+    }
+
+    expect outcome("update override set {ending}") == "saved"
+    expect outcome("update override set ended_by = 'cy'").contains("override_only_ends")
+    expect outcome("update override set ended_by = null, ended_at = null")
+      .contains("override_only_ends")
+    expect outcome("delete from override").contains("override_is_kept")
+    expect outcome("truncate override").starts_with(truncate_refused)
+  })
+}
+
+test "a dependency's row never becomes another's" {
+  with_override(() => {
+    changes: List<Sql> = [
+      "id = id + 1",
+      other_project,
+      "fingerprint = 'b'",
+      "package = 'b'",
+      "version = '2.0'",
+      "expression = 'MIT'",
+    ]
+
+    for change in changes {
+      expect outcome("update dependency set {change}").contains("dependency_is_the_same")
+    }
+  })
+}
+
+// Adds an override that has the first one's fingerprint.
+fn add_override(
+  login: Str = "bo@acme",
+  version: Str = "1.0",
+  decision: Str = "accepted",
+  reason: Str = "why",
+) -> Text {
+  outcome("""
+    insert into override (org, project_id, fingerprint, package, version, expression, decision, reason, reviewer, reviewer_id)
+    select org, project_id, fingerprint, package, {version}, expression, {decision}, {reason}, 'someone',
+      (select id from st_member where name = {login})
+    from override
+    """)
+}
+
+test "a new override names its own dependency, a reviewer and a reason, and is the only current one" {
+  with_override(() => {
+    expect add_override().starts_with(unique_violation)
+    expect outcome("update override set {ending}") == "saved"
+    expect add_override(login: "cy@acme").contains("override_is_by_a_reviewer")
+    expect add_override(login: "eve@globex").contains("override_is_by_a_reviewer")
+    expect add_override(version: "2.0").starts_with(check_violation)
+    expect add_override(decision: "maybe").starts_with(check_violation)
+    expect add_override(reason: " ").starts_with(check_violation)
+    expect add_override() == "saved"
   })
 }

@@ -52,7 +52,7 @@ fn join(invitation: Reply) -> Reply {
   anonymous().post("/join", json.object().put("code", code).put("password", password).finish())
 }
 
-fn hire(admin: TestClient, name: Str, role: Str) -> TestClient {
+pub fn hire(admin: TestClient, name: Str, role: Str) -> TestClient {
   expect join(invite(admin, name, role)).status() == 204
   as_user(name).with_login(log_in(admin.get("/me").text_at("organization"), name))
 }
@@ -375,7 +375,7 @@ test "whatever fails as two edits race a post, every finding ends up under the l
 
 // ## Overrides
 
-fn override(
+pub fn override(
   reviewer: TestClient,
   finding: Str,
   decision: Str,
@@ -421,6 +421,28 @@ test "an override covers only the project, version and expression that its revie
 
     // It applies again if the same dependency comes back.
     expect post_list(web, [("a", "GPL")]).int_at("noncompliant") == 0
+  })
+}
+
+// The database works out each override's fingerprint again, so it has to write JSON as we do.
+test "a dependency can be overridden whatever characters it has, and its neighbor isn't" {
+  with_server(() => {
+    ann = found("acme")
+    var odd = "\u{2028}\u{2029}\u{feff}\u{ffff}\u{1f600}\u{10ffff}"
+    for byte in 1..=255 { odd.push_char(Char(u8(byte))) }
+    list = [
+      Entry { package: odd, version: "", expression: odd },
+      Entry { package: "a", version: "11.0", expression: "GPL" },
+      Entry { package: "a1", version: "1.0", expression: "GPL" },
+    ]
+
+    _ = new_pipeline(ann, "web")
+      .post("/pipeline/dependencies", json.object().put("dependencies", list).finish())
+    for id in column(ann.get("/findings"), "id")[..2] {
+      expect override(ann, id, "accepted").status() == 201
+    }
+
+    expect column(ann.get("/findings"), "is_compliant") == ["true", "true", "false"]
   })
 }
 

@@ -22,6 +22,9 @@ EXPRESSIONS = {
     "(": ("invalid", []),
 }
 
+DEPENDENCY_COLUMNS = """fingerprint, package, version, expression, policy_version, status, licenses,
+    chosen, is_smallest, alternatives, problem"""
+
 CONDITIONS = [
     ('license.id = "zlib"', lambda f: "Zlib" in f["licenses"]),
     ('license.id = "ISC"', lambda f: False),
@@ -83,13 +86,17 @@ class Organization:
             insert into project (org, name)
               select (select min(org) from added), '{project}' || n
               from generate_series(0, {spread_over} - 1) n;
-            update dependency d set project_id = p.id from added a, project p
+            with moved as (
+              delete from dependency d using added a, project p
               where a.id = d.id and a.i < {size // 2}
-                and p.org = a.org and p.name = '{project}' || a.i % {spread_over or 1};
+                and p.org = a.org and p.name = '{project}' || a.i % {spread_over or 1}
+              returning d.id, d.org, p.id as project_id, {DEPENDENCY_COLUMNS})
+            insert into dependency (id, org, project_id, {DEPENDENCY_COLUMNS}) select * from moved;
             insert into override (org, project_id, fingerprint, package, version, expression,
                 decision, reason, reviewer, reviewer_id, ended_by, ended_at)
               select org, project_id, fingerprint, package, version, expression,
-                (array['accepted', 'rejected'])[i % 2 + 1], '{self.name} {project} ' || i, 'ann', '',
+                (array['accepted', 'rejected'])[i % 2 + 1], '{self.name} {project} ' || i, 'ann',
+                (select who from st_seat where tenant = org),
                 case when i % 7 = 0 then 'ann' end, case when i % 7 = 0 then now() end
               from dependency join added using (id, org) where i >= {size - overrides}
             """)
