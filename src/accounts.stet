@@ -1,4 +1,5 @@
 // Creating an organization, and signing in within one.
+import error
 import json { Json }
 import server/account { Password }
 import server/http { Anyone, NoLimit, Request, Response, SignedIn }
@@ -39,7 +40,10 @@ fn create_organization(_: Anyone<NoLimit>, request: Request, founder: Credential
   members.sign_up_and_log_in(request, founder.login(), database.accounts, (tx, member) => {
     access.create_organization(edit tx, member, founder.organization.lower_ascii())
     id_reply(201, member.id)
-  })
+  }) catch error.Error { status: 409, .. } {
+    // The founder's name may be what clashed, but saying so would tell a stranger who works there.
+    fail error.conflict("An organization has that name already.", code: "name_taken")
+  }
 }
 
 fn log_in(_: Anyone<NoLimit>, request: Request, given: Credentials) -> Response {

@@ -19,7 +19,7 @@ pub fn with_server(scene: fn()) { test_db.run(main, database.Migrations.steps, s
 
 const password: Str = "a password for tests"
 
-fn credentials(organization: Str, name: Str, secret: Str = password) -> Text {
+pub fn credentials(organization: Str, name: Str, secret: Str = password) -> Text {
   json.object().put("organization", organization).put("name", name).put("password", secret).finish()
 }
 
@@ -35,15 +35,24 @@ test "an organization's name is taken only once, whatever its case" {
   })
 }
 
+test "the refusal of an organization's name doesn't say who works there" {
+  with_server(() => {
+    _ = found("acme")
+    staff = anonymous().post("/organizations", credentials("acme", "ann"))
+    stranger = anonymous().post("/organizations", credentials("acme", "eve"))
+    expect staff.status() == 409 and stranger.status() == 409 and staff.body == stranger.body
+  })
+}
+
 pub fn found(organization: Str, name: Str = "ann") -> TestClient {
   as_user(name).with_login(anonymous().post("/organizations", credentials(organization, name)))
 }
 
-fn log_in(organization: Str, name: Str, secret: Str = password) -> Reply {
+pub fn log_in(organization: Str, name: Str, secret: Str = password) -> Reply {
   anonymous().post("/login", credentials(organization, name, secret))
 }
 
-fn invite(admin: TestClient, name: Str, role: Str) -> Reply {
+pub fn invite(admin: TestClient, name: Str, role: Str) -> Reply {
   admin.post("/staff", json.object().put("name", name).put("role", role).finish())
 }
 
@@ -166,18 +175,18 @@ test "only an admin edits the policy, and each entry is one identifier" {
 
 // ## Projects and their keys
 
-fn add_project(admin: TestClient, name: Str) -> Int {
+pub fn add_project(admin: TestClient, name: Str) -> Int {
   admin.post("/projects", json.object().put("name", name).finish()).int_at("id")
 }
 
-fn add_key(admin: TestClient, project: Int, secret: Str = password) -> Reply {
+pub fn add_key(admin: TestClient, project: Int, secret: Str = password) -> Reply {
   admin.post(
     "/projects/{project}/keys",
     json.object().put("label", "ci").put("password", secret).finish(),
   )
 }
 
-fn with_key(key: Reply) -> TestClient {
+pub fn with_key(key: Reply) -> TestClient {
   as_user("pipeline").with_header("authorization", "Bearer {key.text_at("key")}")
 }
 
@@ -658,7 +667,7 @@ test "no filter takes a pipeline past its own project" {
   })
 }
 
-fn save_filter(client: TestClient, name: Str, condition: Str) -> Reply {
+pub fn save_filter(client: TestClient, name: Str, condition: Str) -> Reply {
   client.post("/filters", json.object().put("name", name).put("filter", condition).finish())
 }
 
