@@ -36,7 +36,10 @@ None.
   package's name and 256 in a version. Past any of those it's refused whole. So is one that takes over
   30 s to check, with 503, which takes a great many contrived expressions. A policy may be 1 MiB.
 - Identical entries in a list count once. A package that's listed with two expressions has two findings.
-- A finding keeps its id for as long as it's posted unchanged.
+- A finding keeps its id for as long as it's posted unchanged, and no later finding gets that id.
+- An id doesn't tell how many rows there are. A project's is random, and a finding's, an override's or
+  a saved filter's rises with the time and is unique within its organization. They're all below 2^53.
+- An organization's name is public, since it can be taken only once. Who works there isn't.
 - Anyone may create an organization, within a rate limit for each address, and there are no quotas on
   what it stores. Its other staff join only by invitation.
 - A new organization's policy allows nothing. Each edit replaces the whole policy, and the last wins.

@@ -11,6 +11,7 @@ import server/http { SignedIn }
 import server/members
 import server/members_sql
 import server/owned
+import server/row
 import server/tables { Admits, OfTenant }
 import server/verbs
 import ./database
@@ -130,6 +131,27 @@ pub fn use_invitation(edit tx: Tx, member: members.Member) -> Bool {
     """)
     == 1
 }
+
+// ## Ids
+
+// Returns the first of `count` ids in a row, which are higher than any that the organization has
+// had. They skip ahead to the time in microseconds, because the gaps in a plain counter would show
+// how many rows other organizations, projects or people had added.
+fn take_ids(edit tx: Tx, org: owned.Tenant, count: Int) -> Int {
+  row.required(tx.execute_one<Int>("""
+    update {Organizations.writable(org)}
+    set last_id = {count} + greatest(last_id, (extract(epoch from clock_timestamp()) * 1000000)::bigint)
+    returning last_id - {count} + 1
+    """))
+}
+
+pub fn Viewer.new_id(self, edit tx: Tx) -> Int { take_ids(edit tx, @org, 1) }
+
+pub fn Pipeline.new_ids(self, edit tx: Tx, count: Int) -> Int { take_ids(edit tx, @org, count) }
+
+// A key finds its organization by its project's id, so that can't be another organization's too.
+// It's below 2^53, as the others are, so that JavaScript reads it exactly.
+pub fn new_project_id() -> Int { 1 + Random.below((1 << 53) - 1) }
 
 // ## Policies
 

@@ -215,5 +215,32 @@ pub Migrations is db.Schema {
         """,
     ),
     db_rules.on_delete("override_is_kept", "override", "false"),
+
+    // Ids now come from `access.take_ids`, so two organizations may have the same one. The
+    // sequences stay for the last release, which still uses them during a deploy.
+    db.step("add_last_id", "alter table organization add column last_id bigint not null default 0"),
+    db.step(
+      "index_dependency_by_own_id",
+      "create unique index concurrently if not exists dependency_by_own_id on dependency (org, id)",
+    ),
+    db.step(
+      "key_dependency_by_org",
+      """
+        alter table dependency drop constraint dependency_pkey,
+          add constraint dependency_pkey primary key using index dependency_by_own_id;
+        drop index dependency_by_org
+        """,
+    ),
+    db.step(
+      "key_override_by_org",
+      """
+        alter table override drop constraint override_pkey, add primary key (org, id);
+        drop index override_by_org
+        """,
+    ),
+    db.step(
+      "key_saved_filter_by_org",
+      "alter table saved_filter drop constraint saved_filter_pkey, add primary key (org, id)",
+    ),
   ]
 }

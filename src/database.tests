@@ -156,3 +156,34 @@ test "a new override names its own dependency, a reviewer and a reason, and is t
     expect add_override() == "saved"
   })
 }
+
+// ## Upgrading
+
+// These are as the release before the rules saved them, with a stale finding and ids from
+// sequences.
+const old_rows: List<Sql> = [
+  "insert into organization values ('o', 'acme')",
+  "insert into policy (org, version, licenses, pairs, edited_by) values ('o', 1, '\{MIT\}', '[]', 'ann')",
+  "insert into project (org, name) values ('o', 'web')",
+  """
+    insert into dependency
+      (org, project_id, fingerprint, package, version, expression, policy_version, status, licenses, problem)
+    values ('o', 1,
+      'a1872408c6fa9e6f9c468e75c73a2ec225c483799f608426403e0bf228bf564c',
+      'a', '1.0', '', 0, 'invalid', '\{\}', 'expected a license')
+    """,
+  """
+    insert into override
+      (org, project_id, fingerprint, package, version, expression, decision, reason, reviewer, reviewer_id)
+    select org, project_id, fingerprint, package, version, expression, 'accepted', 'why', 'bo', 'has left'
+    from dependency
+    """,
+]
+
+test "the rules and the new ids can be added to a database that has rows" {
+  test_db.run(main.main, Migrations.steps[..16], inserts: old_rows, () => {
+    expect test_db.rows("select d.id, o.id from dependency d join override o using (fingerprint)")
+      == [[some("1"), some("1")]]
+    expect outcome("delete from override").contains("override_is_kept")
+  })
+}

@@ -32,6 +32,7 @@ data NewList is Json { dependencies: PostedList }
 // A row's package, version and expression never change. If one does, that's another row, with
 // another id and fingerprint, so that nothing which was said of the old one carries over.
 pub data Dependency {
+  id: Int,
   project_id: Int,
   fingerprint: Text,
   package: Text,
@@ -41,10 +42,11 @@ pub data Dependency {
 
 pub Dependency is Row
 
+// Its id is left for the caller to set.
 fn Posted.in_project(self, project_id: Int) -> Dependency {
   expression = copy (@expression else "")
   fingerprint = codec.hex(sha256.sha256(json.encode([@package[..], @version[..], expression[..]])))
-  Dependency { project_id, fingerprint, package: @package, version: @version, expression }
+  Dependency { id: 0, project_id, fingerprint, package: @package, version: @version, expression }
 }
 
 data Stored is Row { id: Int, fingerprint: Text, policy_version: Int }
@@ -81,7 +83,12 @@ fn replace_list(caller: SignedIn<Text>, edit tx: Tx, new: NewList) -> Summary {
 
   unsaved.retain((fingerprint, _) => not up_to_date.has(fingerprint))
   tx.execute("delete from {rows} where id = any({dropped})")
-  assess_and_save(edit tx, rows, unsaved.values(), current)
+
+  // A row that's only stale keeps the id that it has.
+  var to_save = unsaved.values()
+  first_id = pipeline.new_ids(edit tx, to_save.size)
+  for index, edit dependency in to_save { dependency.id = first_id + index }
+  assess_and_save(edit tx, rows, to_save, current)
   tx.must_change("update {access.own_project(pipeline)} set posted_at = now()")
   row.required(tx.one<Summary>("""
     select {current.version} as policy_version,

@@ -7,7 +7,7 @@ import random
 import tasks
 import server/access_test { Customer }
 import server/db { Schema }
-import server/scenarios { Reply, TestClient, anonymous, as_user, becomes_true, wait }
+import server/scenarios { Reply, TestClient, anonymous, as_user, becomes_true, move_clock, wait }
 import server/test_db
 
 with scenarios
@@ -56,9 +56,9 @@ pub fn invite(admin: TestClient, name: Str, role: Str) -> Reply {
   admin.post("/staff", json.object().put("name", name).put("role", role).finish())
 }
 
-fn join(invitation: Reply) -> Reply {
+pub fn join(invitation: Reply, secret: Str = password) -> Reply {
   code = invitation.text_at("code")
-  anonymous().post("/join", json.object().put("code", code).put("password", password).finish())
+  anonymous().post("/join", json.object().put("code", code).put("password", secret).finish())
 }
 
 pub fn hire(admin: TestClient, name: Str, role: Str) -> TestClient {
@@ -570,10 +570,13 @@ fn pick(edit rng: random.Rng, choices: [Text]) -> Text { copy choices[rng.below(
 
 // The fields and values of one kind, inside `depth` relations. The texts have no capitals, since
 // `Filter.evaluate` wouldn't ignore them beside a license.
-fn operands(kind: Int, depth: Int) -> (List<Text>, List<Text>) {
+fn operands(kind: Int, depth: Int, ids: [Text]) -> (List<Text>, List<Text>) {
   up = "^".repeat(depth)
   (names, values): (List<Text>, List<Text>) = match kind {
-    0 => (["id"], ["2", "4", "2.0", "3.5", "-1", "99999999999999999999"])
+    0 => (
+      ["id"],
+      ["{ids[1]}", "{ids[3]}", "{ids[1]}.0", "{ids[2]}.5", "-1", "99999999999999999999"],
+    )
     1 => (["is_smallest", "is_stale", "is_compliant"], ["true", "false"])
     else => (
       ["project", "package", "version", "expression", "status", "override"],
@@ -592,9 +595,9 @@ fn operands(kind: Int, depth: Int) -> (List<Text>, List<Text>) {
   (fields, values)
 }
 
-fn draw_condition(edit rng: random.Rng, room: Int, depth: Int) -> Text {
+fn draw_condition(edit rng: random.Rng, room: Int, depth: Int, ids: [Text]) -> Text {
   kind = rng.below(5)
-  (fields, values) = operands(kind, depth)
+  (fields, values) = operands(kind, depth, ids)
   (left, right) = (pick(edit rng, fields + fields + values), pick(edit rng, fields + values))
   var comparisons: List<Text> = ["=", "!=", "<", "<=", ">", ">="]
   if kind > 1 { comparisons += ["contains", "starts_with", "like"] }
@@ -602,12 +605,12 @@ fn draw_condition(edit rng: random.Rng, room: Int, depth: Int) -> Text {
     0 => "{left} = null"
     1 => "{left} in ({values.filter(_ => rng.below(3) == 0).join(", ")})"
     2..=5 => "{left} {pick(edit rng, comparisons)} {right}"
-    6 => "not ({draw_condition(edit rng, room - 1, depth)})"
+    6 => "not ({draw_condition(edit rng, room - 1, depth, ids)})"
     7 | 8 => {
-      parts = List.filled_by(2, _ => draw_condition(edit rng, room - 1, depth))
+      parts = List.filled_by(2, _ => draw_condition(edit rng, room - 1, depth, ids))
       "({parts.join(pick(edit rng, [" and ", " or "]))})"
     }
-    else => "{"^".repeat(depth)}license.any({draw_condition(edit rng, room - 1, depth + 1)})"
+    else => "{"^".repeat(depth)}license.any({draw_condition(edit rng, room - 1, depth + 1, ids)})"
   }
 }
 
@@ -644,7 +647,7 @@ test "a drawn condition finds exactly the findings that the filter language says
 
     var rng = random.new(1)
     for _ in 0..500 {
-      condition = draw_condition(edit rng, 3, 0)
+      condition = draw_condition(edit rng, 3, 0, ids)
       var expected = ""
       for i, mentioned in licenses {
         finding = page.at("items").item(i)
@@ -738,6 +741,48 @@ test "a spreadsheet won't run a package's text, or take version 1.10 for 1.1" {
     list = `{"dependencies":[{"package":"=1+1","version":"1.10","expression":"@SUM(A1)"}]}`
     _ = new_pipeline(ann, "web").post("/pipeline/dependencies", list)
     expect sheet_rows(ann, "")[1][1..4] == ["'=1+1", "'1.10", "'@SUM(A1)"]
+  })
+}
+
+// ## Ids
+
+test "ids keep rising if the clock is set back, so a deleted finding's is never used again" {
+  with_server(() => {
+    ann = found("acme")
+    web = new_pipeline(ann, "web")
+    var last = 0
+    for expression in ["MIT", "ISC", "Zlib"] {
+      _ = post_list(web, [("a", copy expression), ("b", copy expression)])
+      page = ann.get("/findings")
+      expect last < page.int_at("items.0.id") < page.int_at("items.1.id") < 1 << 53
+      last = page.int_at("items.1.id")
+      _ = post_list(web, [])
+      move_clock(-1m)
+    }
+  })
+}
+
+test "two organizations' findings and overrides stay apart even if they have the same ids" {
+  with_server(() => {
+    admins = [found("acme"), found("globex")]
+    with db.Pool = db.new_pool(), db.Db = test_db.of_scene() {
+      _ = db.execute(db.unchecked("update organization set last_id = 8000000000000000"))
+    }
+
+    id = "8000000000000001"
+    for i, admin in admins {
+      _ = post_list(new_pipeline(admin, "web"), [("p{i}", "GPL")])
+      expect override(admin, id, "accepted", "reason {i}").int_at("id") == 8_000_000_000_000_002
+      expect save_filter(admin, "own", "package = 'p{i}'").int_at("id") == 8_000_000_000_000_003
+    }
+
+    for i, admin in admins {
+      expect column(admin.get("/findings?filter_id=8000000000000003"), "override_reason")
+        == ["reason {i}"]
+      expect admin.get("/findings/{id}").text_at("package") == "p{i}"
+      expect admin.delete("/findings/{id}/override").status() == 204
+      expect admin.delete("/filters/8000000000000003").status() == 204
+    }
   })
 }
 

@@ -49,12 +49,14 @@ fn record(reviewer: Reviewer, edit tx: Tx, id: Int, new: NewOverride) -> Created
   dependency = subject(reviewer, edit tx, id)
   me = access.own_entry(reviewer.viewer, edit tx)
   tx.execute(ending(reviewer, me.name, dependency))
+  override_id = reviewer.viewer.new_id(edit tx)
   Created(row.required(tx.execute_one<Override>("""
     insert into {access.editable_overrides(reviewer)}
-      (project_id, fingerprint, package, version, expression, decision, reason, reviewer, reviewer_id)
+      (id, project_id, fingerprint, package, version, expression, decision, reason, reviewer,
+        reviewer_id)
     values (
-      {dependency.project_id}, {dependency.fingerprint}, {dependency.package}, {dependency.version},
-      {dependency.expression}, {new.decision}, {new.reason}, {me.name}, {me.id})
+      {override_id}, {dependency.project_id}, {dependency.fingerprint}, {dependency.package},
+      {dependency.version}, {dependency.expression}, {new.decision}, {new.reason}, {me.name}, {me.id})
     returning *
     """)))
 }

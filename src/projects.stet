@@ -44,7 +44,7 @@ data NewProject is Json { name: Label }
 fn add_project(admin: Admin, edit tx: Tx, new: NewProject) -> Created<Project> {
   Created(
     tx.execute_one<Project>("""
-      insert into {access.editable_projects(admin)} (name) values ({new.name})
+      insert into {access.editable_projects(admin)} (id, name) values ({access.new_project_id()}, {new.name})
       on conflict (org, name) do nothing returning *
       """)
       else fail error.conflict("A project has that name already.", code: "name_taken")

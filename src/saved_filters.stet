@@ -28,9 +28,11 @@ data NewFilter is Json { name: Label, filter: Condition }
 fn save_filter(viewer: Viewer, edit tx: Tx, new: NewFilter) -> Created<SavedFilter> {
   // This refuses a condition that couldn't be used. It sends nothing to the database.
   _ = selection.matching(viewer.reach(), filters.parse(new.filter))
+  id = viewer.new_id(edit tx)
   Created(
     tx.execute_one<SavedFilter>("""
-      insert into {access.own_filters(viewer)} (name, filter) values ({new.name}, {new.filter})
+      insert into {access.own_filters(viewer)} (id, name, filter)
+      values ({id}, {new.name}, {new.filter})
       on conflict (org, member_id, name) do nothing returning *
       """)
       else fail error.conflict("You have a filter with that name already.", code: "name_taken")

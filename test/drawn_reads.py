@@ -78,17 +78,18 @@ class Organization:
             added[i]["project"] = f"{project}{i % spread_over}"
         self.findings += added
 
+        project_id = call("GET", "/pipeline", self.keys[project])["id"]
         sql(f"""
             set enable_nestloop = off;
             create temp table added as
               select id, org, substr(package, 2)::int as i
-              from dependency where project_id = (select max(id) from project);
+              from dependency where project_id = {project_id};
             insert into project (org, name)
               select (select min(org) from added), '{project}' || n
               from generate_series(0, {spread_over} - 1) n;
             with moved as (
               delete from dependency d using added a, project p
-              where a.id = d.id and a.i < {size // 2}
+              where (a.org, a.id) = (d.org, d.id) and a.i < {size // 2}
                 and p.org = a.org and p.name = '{project}' || a.i % {spread_over or 1}
               returning d.id, d.org, p.id as project_id, {DEPENDENCY_COLUMNS})
             insert into dependency (id, org, project_id, {DEPENDENCY_COLUMNS}) select * from moved;
