@@ -1,13 +1,89 @@
-// Writes a filter as SQL that reads nothing but the finding that it's testing.
+// Checks a filter, and writes it as SQL that reads nothing but the finding that it's testing.
 //
 // server/db_query would follow `license` by joining the dependencies to themselves, which takes
 // quadratic time whenever Postgres thinks that an organization has few of them.
 import filters { Comparison, Filter, Name, Operand, Value }
 import sql
+import server/db_query
+import ./access { Dependencies, Reach }
 import ./findings { Finding, Searchable }
 
-// The filter must have passed `db_query.build`, which checks its names, kinds and size.
-pub fn passing(rows: sql.Rows<Searchable>, filter: Filter) -> sql.Rows<Finding> {
+// What a filter may name. Its checks and its SQL both come from these, so they can't disagree.
+pub type Field =
+  | id
+  | project
+  | package
+  | version
+  | expression
+  | status
+  | override
+  | is_smallest
+  | is_stale
+  | is_compliant
+
+type Column = text(sql.Fragment<Texts>) | int(sql.Fragment<Numbers>) | bool(sql.Fragment<Numbers>)
+
+fn column(field: Field) -> Column {
+  from constants
+
+  match field {
+    :id => :int("finding.id")
+    :project => :text("finding.project")
+    :package => :text("finding.package")
+    :version => :text("finding.version")
+    :expression => :text("finding.expression")
+    :status => :text("finding.status")
+    :override => :text("finding.override")
+    :is_smallest => :bool("finding.is_smallest::int")
+    :is_stale => :bool("finding.is_stale::int")
+    :is_compliant => :bool("finding.is_compliant::int")
+  }
+}
+
+fn Field.kind(self) -> db_query.Kind {
+  match column(self) {
+    :text(_) => :text
+    :int(_) => :int
+    :bool(_) => :bool
+  }
+}
+
+// What it may name inside `license.any(…)`.
+table LicenseField | kind: db_query.Kind {
+  id               | :text
+  finding_id       | :int
+}
+
+// These tables only check a filter, and are never read. So each field is given the same column.
+fn table_for(reach: Reach, name: Str) -> db_query.Table {
+  from constants
+
+  match name {
+    "findings" => db_query.table(
+      reach.dependencies(),
+      fields: Field.all.map(
+        each => db_query.column<Dependencies>("id", each.kind(), named: each.name)
+      ),
+      rule: filters.everything(),
+      relations: [db_query.relation("license", "id", "mentions", "finding_id")],
+    )
+    "mentions" => db_query.table(
+      reach.dependencies(),
+      fields: LicenseField.all.map(
+        each => db_query.column<Dependencies>("id", each.kind, named: each.name)
+      ),
+      rule: filters.everything(),
+      key: ["finding_id", "id"],
+    )
+    else => panic("each relation leads to one of these tables")
+  }
+}
+
+// Fails with 400 if the filter names an unknown field, compares values of different kinds or is too
+// large. The rest of this file relies on that check.
+pub fn passing(reach: Reach, rows: sql.Rows<Searchable>, filter: Filter) -> sql.Rows<Finding> {
+  _ = db_query.build("findings", filter, [], name => table_for(reach, name))
+
   // `entered.ids` has the license that each enclosing `license.any(…)` is at, outermost first.
   """
     select finding.* from {rows} finding cross join (select array[]::text[] as ids) entered
@@ -107,20 +183,21 @@ fn side(operand: Operand, other: Operand, depth: Int) -> Side {
 fn field(name: Name, depth: Int) -> Side {
   from constants
 
-  if is_license(name, depth) { return :text("(entered.ids)[{depth - name.levels_up}::int]") }
-  match name.text {
-    "id" | "finding_id" => :number("finding.id")
-    "project" => :text("finding.project")
-    "package" => :text("finding.package")
-    "version" => :text("finding.version")
-    "expression" => :text("finding.expression")
-    "status" => :text("finding.status")
-    "override" => :text("finding.override")
-    "is_smallest" => :number("finding.is_smallest::int")
-    "is_stale" => :number("finding.is_stale::int")
-    "is_compliant" => :number("finding.is_compliant::int")
-    else => panic("a filter names only these fields")
+  if name.levels_up < depth {
+    return match LicenseField.from_name(name.text) else unchecked_name() {
+      :id => :text("(entered.ids)[{depth - name.levels_up}::int]")
+      :finding_id => :number("finding.id")
+    }
   }
+
+  match take column(Field.from_name(name.text) else unchecked_name()) {
+    :text(text) => :text(text)
+    :int(number) | :bool(number) => :number(number)
+  }
+}
+
+fn unchecked_name() -> never {
+  panic("db_query.build passes only the names that it was given")
 }
 
 fn is_license(name: Name, depth: Int) -> Bool { name.text == "id" and name.levels_up < depth }

@@ -9,6 +9,7 @@ import server/access_test { Customer }
 import server/db { Schema }
 import server/scenarios { Reply, TestClient, anonymous, as_user, becomes_true, move_clock, wait }
 import server/test_db
+import ./filter_sql
 
 with scenarios
 
@@ -350,6 +351,7 @@ test "a finding is stale until it's re-checked, as it is when it's posted again"
     }
 
     expect column(ann.get("/findings"), "is_stale") == ["true"]
+    expect passing(ann, "is_stale") == "a" and sheet_rows(ann, "")[1][13] == "yes"
     expect post_list(web, [("a", "MIT")]).int_at("allowed") == 1
     expect column(ann.get("/findings"), "is_stale") == ["false"]
   })
@@ -657,6 +659,49 @@ test "a drawn condition finds exactly the findings that the filter language says
       }
 
       expect "{condition}: {passing(ann, condition)}" == "{condition}: {expected}"
+    }
+  })
+}
+
+// So a new field has to be added to `operands`, and is then compared with the model.
+expect Set.of(filter_sql.Field.all.map(field => copy field.name))
+  == Set.of([0, 1, 2].flat_map(kind => operands(kind, 0, ["1", "2", "3", "4"]).0))
+
+test "any name can be compared with what's of its kind, and anything else gets 400" {
+  set_time_limit(2m)
+  with_server(() => {
+    ann = with_findings()
+    numbers: List<Text> = ["id", "license.finding_id", "3", "2.5", "1e400"]
+    bools: List<Text> = ["is_smallest", "is_stale", "is_compliant", "true"]
+    texts: List<Text> = [
+      "project", "package", "version", "expression", "status", "override", "license.id", "'x'",
+    ]
+    others: List<Text> = [
+      "org",
+      "licenses",
+      "project_id",
+      "finding_id",
+      "license",
+      "license.package",
+      "^id",
+      "$x",
+      "2027-01-07",
+      "2027-01-07T09:00:00Z",
+      "1e999999",
+      "'\u{0}'",
+    ]
+
+    for kind in [numbers, bools, texts] {
+      for name in kind.filter(each => each[0].is_letter() and each != "true") {
+        for other in numbers + bools + texts + others {
+          for comparison in ["=", "<", "like"] {
+            condition = "{name} {comparison} {other}"
+            is_valid = kind.has(other) and (comparison != "like" or kind == texts)
+            status = ann.get("/findings?filter={condition.percent_encode()}").status()
+            expect (condition[..], status) == (condition[..], if is_valid { 200 } else { 400 })
+          }
+        }
+      }
     }
   })
 }

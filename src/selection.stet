@@ -1,9 +1,8 @@
 // Narrows findings by project, license, status, or a condition in the language of `filters`.
 import error
 import filters { Filter }
-import sql { Row }
+import sql
 import server/db { Tx }
-import server/db_query
 import server/http
 import ./access { Pipeline, Reach, Viewer }
 import ./assessment { Status }
@@ -52,14 +51,13 @@ fn Selection.conditions(self) -> List<Filter> {
 
 // Fails with 400 if the filter names an unknown field, or compares values of different kinds.
 pub fn matching(reach: Reach, filter: Filter) -> sql.Rows<Finding> {
-  _ = db_query.build("findings", filter, [], name => table_for(reach, name))
   var rows = findings.findings(reach)
   if only_project(filter) is some(name) {
     // This changes no answer, but lets Postgres skip the other projects' dependencies.
     rows = rows.where("project_id = (select id from {reach.projects()} where name = {name})")
   }
 
-  filter_sql.passing(rows, filter)
+  filter_sql.passing(reach, rows, filter)
 }
 
 // Returns a name that the filter plainly requires a finding's project to have.
@@ -69,45 +67,4 @@ fn only_project(filter: Filter) -> Text? {
     :compare(:field(field), :equal, :value(:text(name))) if field.text == "project" => name
     else => none
   }
-}
-
-data Mention is Row { finding_id: Int, id: Text }
-
-// What a filter may name. These tables only check it, so give a new field to filter_sql too.
-fn table_for(reach: Reach, name: Str) -> db_query.Table {
-  from constants
-
-  match name {
-    "findings" => db_query.table(
-      findings.findings(reach),
-      fields: [
-        db_query.column("id", :int),
-        db_query.column("project", :text),
-        db_query.column("package", :text),
-        db_query.column("version", :text),
-        db_query.column("expression", :text),
-        db_query.column("status", :text),
-        db_query.column("is_smallest", :bool),
-        db_query.column("is_stale", :bool),
-        db_query.column("override", :text),
-        db_query.column("is_compliant", :bool),
-      ],
-      rule: filters.everything(),
-      relations: [db_query.relation("license", "id", "mentions", "finding_id")],
-    )
-    "mentions" => db_query.table(
-      mentions(reach),
-      fields: [db_query.column("finding_id", :int), db_query.column("id", :text)],
-      rule: filters.everything(),
-      key: ["finding_id", "id"],
-    )
-    else => panic("each relation leads to one of these tables")
-  }
-}
-
-fn mentions(reach: Reach) -> sql.Rows<Mention> {
-  """
-    select d.id as finding_id, license as id
-    from {reach.dependencies()} d cross join unnest(d.licenses) license
-    """
 }
