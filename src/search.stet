@@ -42,6 +42,7 @@ pub fn fewest_terms(expression: Expression, policy: Policy, edit budget: Budget)
         return shorter(granted, fewest_without(shared, expression, policy, edit budget))
       }
 
+      // The sides have no term in common, so any other set pays for each of them separately.
       prove every other: List<Term> {
         used(other, left) + used(other, right) == used(other, expression)
       }

@@ -81,10 +81,7 @@ proof fn fewest_has_no_spare(terms: List<Term>, expression: Expression, policy: 
   claim needs_each(expression, terms)
 
   // If a term could be dropped, what's left would be a smaller set that satisfies the expression.
-  prove every dropped in terms { not holds(expression, without(terms, dropped)) } by {
-    prove without(terms, dropped).size < terms.size
-    prove not satisfies(without(terms, dropped), expression, policy)
-  }
+  prove every dropped in terms { not holds(expression, without(terms, dropped)) }
 }
 
 fn is_met(expression: Expression, granted: Set<Term>) -> Bool {
