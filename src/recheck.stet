@@ -30,6 +30,8 @@ pub fn run() {
 }
 
 fn continue_recheck(org: owned.Tenant, _job: jobs.Job<Int>) {
+  claim if succeeds { last recheck_batch returned false }
+
   if db.transaction(tx => recheck_batch(edit tx, org)) { fail jobs.again_in(0s) }
 }
 

@@ -58,6 +58,8 @@ pub fn decide(
     return :allowed(Choice { terms: drop_spares(expression, allowed), is_smallest: false })
   }
 
+  // The claims say nothing of a call that panics, so this shows that the next line doesn't.
+  prove fewest is not none by { prove satisfies(allowed.keys(), expression, policy) }
   terms = fewest else panic("the search misses no set that satisfies the expression")
   proof fewest_has_no_spare(terms, expression, policy)
   :allowed(Choice { terms, is_smallest: true })
