@@ -63,22 +63,51 @@ filter) and `filter`, as in `license.id starts_with "GPL" and not is_compliant`.
 `is_compliant`, `is_stale` and `is_smallest`.
 
 ## What's proved, and what's tested
-These are proved, for every parsed expression and every policy:
+### Proved
+For every policy, and for whatever expression the parser returns:
 - The chosen licenses make the expression true, each is allowed, and none can be dropped.
 - If a choice says `is_smallest`, no smaller allowed set would do.
 - A license with an exception is allowed exactly when that pair is listed, and a bare license exactly
   when it's listed, ignoring case.
 - An expression is called unsatisfiable exactly when no set of allowed licenses and pairs satisfies it.
-- The explanation's alternatives, taken together, mean the same as the expression. Each names at
-  least one of its own licenses or pairs, none of which is allowed, and allowing them would be enough.
+- An explanation names each complete way to meet the expression, and nothing else. Past the limit in
+  NOTES.md, it names each branch of the outermost OR instead. Together they mean the same as the
+  expression.
+- Each alternative is blamed on exactly those of its licenses and pairs that aren't allowed, leaving
+  out any that are only in choices which already work. There's at least one, and allowing them would
+  be enough.
+- What's made ready to save has that same status, choice and explanation, and lists exactly the
+  licenses that the expression mentions. It's `invalid` exactly when the parser refuses the text.
 
-These are only tested:
-- Parsing, and writing verdicts as text, JSON and CSV. Parsing and deciding are also compared with a
-  model that tries every subset.
-- That small expressions are split into all of their alternatives, and that ordinary ones, even long
-  ones, get `is_smallest`.
-- Re-checks (with crashes, lost replies and races), overrides, filters, sign-in, roles, and that
-  organizations and projects are kept apart.
+For posts and re-checks:
+- Every dependency that's picked for checking is sent to the database with the result for its own
+  expression, under the version of the policy that its row names. That version is read after taking
+  a lock.
+- An edit of the policy adds a job, which only ends after it has saved a batch that wasn't cut short.
+
+The proofs stop at the parser and at SQL. They don't say that text is read or written correctly, or
+which rows a statement reads, locks or changes.
+
+### Checked by the database at each write
+- A policy's versions come in order, and none is changed or deleted.
+- A dependency is saved only under its organization's latest policy, and its row never changes its
+  id, project, package, version or expression.
+- An override has a reason, names someone who was then a reviewer or an admin of its organization, and
+  has the fingerprint of the package, version and expression that it records. A dependency has at
+  most one current override. It can be ended once, and is never changed otherwise or deleted.
+
+### Only tested
+- Parsing, and writing verdicts as text, JSON and CSV. Drawn expressions in mixed case are compared
+  with a model that tries every subset, and malformed ones with a second reader.
+- That one license in two spellings counts once, and that ordinary expressions, even long ones, get
+  `is_smallest`.
+- That a post or a re-check picks every dependency that needs it, that a finding shows what was saved
+  and whether it's stale, and that an override applies to just its own. Drawn posts, edits, overrides
+  and crashes are compared with a model, and other tests add lost replies and races.
+- Sign-in, roles, and that nobody can change another organization's data.
+- That no reply depends on another organization's data, or a key's on another project's. Two scenes
+  are played with and without that data, and outsiders must get the same bytes from every route. That
+  leaves out `POST /join`, since an invitation works for whoever holds it, and how long a reply takes.
 - That a filter finds exactly the caller's findings that match it. Drawn filters are compared with a model.
 - That each page and sheet comes in under 2 s on the built server, for organizations with 20,000
   dependencies and thousands of projects or overrides, whether or not Postgres has statistics for
