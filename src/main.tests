@@ -209,6 +209,17 @@ test "a key works for its project until it's revoked, and only on a pipeline's r
   })
 }
 
+test "revoking a key under the wrong project, or by its secret, is refused" {
+  with_server(() => {
+    ann = found("acme")
+    (web, api) = (add_project(ann, "web"), add_project(ann, "api"))
+    key = add_key(ann, web)
+    expect ann.delete("/projects/{api}/keys/{key.text_at("id")}").status() == 404
+    expect ann.delete("/projects/{web}/keys/{key.text_at("key")}").status() == 404
+    expect with_key(key).get("/pipeline").status() == 200
+  })
+}
+
 test "making a key takes an admin of the project's organization, and their password" {
   with_server(() => {
     ann = found("acme")
