@@ -842,6 +842,64 @@ test "two organizations' findings and overrides stay apart even if they have the
   })
 }
 
+// ## Removals
+
+// Returns the id of everything that `admin` can remove, and whatever could be mistaken for one.
+fn add_removables(admin: TestClient, projects: [Int]) -> List<Text> {
+  var names: List<Text> = ["ci", "bo", "0"]
+  for project in projects {
+    key = add_key(admin, project)
+    _ = post_list(with_key(key), [("a", "GPL"), ("b", "GPL")])
+    names += ["{project}", key.text_at("id"), key.text_at("key")]
+  }
+
+  findings = column(admin.get("/findings"), "id")
+  names + findings + [
+    override(admin, findings[0], "accepted").text_at("id"),
+    invite(admin, "bo", "viewer").text_at("id"),
+    save_filter(admin, "stale", "is_stale").text_at("id"),
+  ]
+}
+
+// The paths that a DELETE would have an effect on, going by what's listed.
+fn removable_paths(admin: TestClient, projects: [Int]) -> List<Text> {
+  var paths = column(admin.get("/staff"), "id").map(id => "/staff/{id}")
+  paths += column(admin.get("/filters"), "id").map(id => "/filters/{id}")
+  paths += column(admin.get("/findings?filter=override!%3Dnull"), "id")
+    .map(id => "/findings/{id}/override")
+  for project in projects {
+    keys = admin.get("/projects/{project}/keys")
+    for i in 0..keys.int_at("size") {
+      paths.push("/projects/{project}/keys/{keys.text_at("{i}.id")}")
+    }
+  }
+
+  paths
+}
+
+test "a removal succeeds exactly when it removes what it names, and removes nothing else" {
+  set_time_limit(2m)
+  with_server(() => {
+    (ann, eve) = (found("acme"), found("globex", "eve"))
+    projects = [add_project(ann, "web"), add_project(ann, "api")]
+    names = add_removables(ann, projects) + add_removables(eve, [add_project(eve, "web")])
+    var left = removable_paths(ann, projects)
+    for name in names {
+      paths = ["/staff/{name}", "/filters/{name}", "/findings/{name}/override"]
+        + projects.map(project => "/projects/{project}/keys/{name}")
+      for path in paths + paths {
+        status = if left.has(path) { 204 } else { 404 }
+        expect "{path}: {ann.delete(path).status()}" == "{path}: {status}"
+        left.retain(other => other != path)
+      }
+
+      expect removable_paths(ann, projects) == left
+    }
+
+    expect left == [staff_path(ann)]
+  })
+}
+
 // ## Keeping organizations apart
 
 test "a post that races its key's revocation is saved whole or refused" {
