@@ -566,6 +566,14 @@ test "a license's case is ignored on either side of a condition, and no other fi
   })
 }
 
+test "a license's case is ignored when it's compared with another field" {
+  with_server(() => {
+    ann = with_findings()
+    expect passing(ann, `license.id = expression`) == "bc"
+    expect passing(ann, `license.any(^expression != id)`) == "ad"
+  })
+}
+
 test "a condition can be as long and as deep as the language allows" {
   with_server(() => {
     ann = with_findings()
