@@ -589,8 +589,7 @@ test "a condition can be as long and as deep as the language allows" {
 
 fn pick(edit rng: random.Rng, choices: [Text]) -> Text { copy choices[rng.below(choices.size)] }
 
-// The fields and values of one kind, inside `depth` relations. The texts have no capitals, since
-// `Filter.evaluate` wouldn't ignore them beside a license.
+// The fields and values of one kind, inside `depth` relations.
 fn operands(kind: Int, depth: Int, ids: [Text]) -> (List<Text>, List<Text>) {
   up = "^".repeat(depth)
   (names, values): (List<Text>, List<Text>) = match kind {
@@ -601,9 +600,10 @@ fn operands(kind: Int, depth: Int, ids: [Text]) -> (List<Text>, List<Text>) {
     1 => (["is_smallest", "is_stale", "is_compliant"], ["true", "false"])
     else => (
       ["project", "package", "version", "expression", "status", "override"],
-      ["", "b", "web", "mit", "gpl-2.0", "accepted", "%", "m_t%", "_", "%\\\\", "é"].map(
-        text => "'{text}'"
-      ),
+      [
+        "", "b", "B", "web", "mit", "Mit", "gpl-2.0", "GPL-2.0", "accepted", "%", "m_t%", "_",
+        "%\\\\", "é",
+      ].map(text => "'{text}'"),
     )
   }
 
@@ -642,18 +642,53 @@ fn value_in(finding: json.Node, name: Str) -> filters.Value {
   if field.as_bool() is some(is_true) { :bool(is_true) } else { :null }
 }
 
-// `entered` has the license of each relation that the filter is inside, innermost first.
-fn passes(filter: Filter, finding: json.Node, licenses: [Text], entered: List<Text>) -> Bool {
-  filter.evaluate(
-    name => match (entered.get(name.levels_up), name.text) {
+fn is_license(operand: filters.Operand, entered: [Text]) -> Bool {
+  operand is :field(name) and name.text == "id" and name.levels_up < entered.size
+}
+
+fn folded_if(ignores_case: Bool, value: filters.Value) -> filters.Value {
+  if ignores_case and value is :text(text) { :text(text.lower_ascii()) } else { copy value }
+}
+
+fn operand_in(finding: json.Node, operand: filters.Operand, entered: [Text]) -> filters.Value {
+  match operand {
+    :value(value) => copy value
+    :field(name) => match (entered.get(name.levels_up), name.text) {
       (some(license), "id") => :text(license)
       (some(_), _) => value_in(finding, "id")
       (none, _) => value_in(finding, name.text)
-    },
-    (_, inner) => licenses.any(
-      license => passes(inner, finding, licenses, [copy license] + entered)
-    ),
-  ) else panic("each drawn condition has a meaning")
+    }
+  }
+}
+
+// `entered` has the license of each relation that the filter is inside, innermost first. A
+// comparison ignores case if it has a license on either side.
+fn passes(filter: Filter, finding: json.Node, licenses: [Text], entered: List<Text>) -> Bool {
+  filled_in: Filter = match filter {
+    :all_of(parts) => return parts.all(part => passes(part, finding, licenses, entered))
+    :any_of(parts) => return parts.any(part => passes(part, finding, licenses, entered))
+    :none_of(parts) => return not parts.any(part => passes(part, finding, licenses, entered))
+    :exists(_, inner) =>
+      return licenses.any(license => passes(inner, finding, licenses, [copy license] + entered))
+    :is_null(operand) => :is_null(:value(operand_in(finding, operand, entered)))
+    :one_of(operand, values) => {
+      ignores_case = is_license(operand, entered)
+      :one_of(
+        :value(folded_if(ignores_case, operand_in(finding, operand, entered))),
+        values.map(value => folded_if(ignores_case, value)),
+      )
+    }
+    :compare(left, comparison, right) => {
+      ignores_case = is_license(left, entered) or is_license(right, entered)
+      :compare(
+        :value(folded_if(ignores_case, operand_in(finding, left, entered))),
+        comparison,
+        :value(folded_if(ignores_case, operand_in(finding, right, entered))),
+      )
+    }
+  }
+
+  filled_in.matches(Map()) else panic("each drawn condition has a meaning")
 }
 
 test "a drawn condition finds exactly the findings that the filter language says it's true of" {
@@ -664,11 +699,18 @@ test "a drawn condition finds exactly the findings that the filter language says
     _ = (override(ann, ids[1], "accepted"), override(ann, ids[3], "rejected"))
     _ = post_list(new_pipeline(found("globex"), "web"), [("z", "MIT OR GPL-2.0")])
     page = json.parse(ann.get("/findings").body)
-    licenses: List<List<Text>> = [["mit", "gpl-2.0"], ["gpl-2.0"], ["mit-0"], ["gpl-2.0"], []]
+    licenses: List<List<Text>> = [["MIT", "GPL-2.0"], ["GPL-2.0"], ["MIT-0"], ["gpl-2.0"], []]
 
     var rng = random.new(1)
-    for _ in 0..500 {
-      condition = draw_condition(edit rng, 3, 0, ids)
+    var conditions = List.filled_by(500, _ => draw_condition(edit rng, 3, 0, ids))
+
+    // Few of those compare a license with any one thing, so these try each.
+    (fields, values) = operands(2, 1, ids)
+    for other in Set.of(fields + values) {
+      conditions += ["license.any(id = {other})", "license.any({other} < id)"]
+    }
+
+    for condition in conditions {
       var expected = ""
       for i, mentioned in licenses {
         finding = page.at("items").item(i)
