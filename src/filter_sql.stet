@@ -173,7 +173,10 @@ fn side(operand: Operand, other: Operand, depth: Int) -> Side {
   from constants
 
   match operand {
-    :field(name) => field(name, depth)
+    :field(name) => match take field(name, depth) {
+      :text(text) => :text(if is_license(other, depth) { folded(text) } else { text })
+      :number(number) => :number(number)
+    }
     :value(:int(number)) => :number("{number}")
     :value(value) if value is :text(_) => :text("{text_of(value, other, depth)}::text")
     :value(value) => :number("{digits_of(value)}::numeric")
@@ -200,12 +203,14 @@ fn unchecked_name() -> never {
   panic("db_query.build passes only the names that it was given")
 }
 
-fn is_license(name: Name, depth: Int) -> Bool { name.text == "id" and name.levels_up < depth }
+// Licenses are stored in lower case, so whatever is compared with one has to be folded.
+fn is_license(operand: Operand, depth: Int) -> Bool {
+  operand is :field(name) and name.text == "id" and name.levels_up < depth
+}
 
-// Licenses are stored in lower case.
 fn text_of(value: Value, other: Operand, depth: Int) -> Text {
   :text(text) = value else panic("a text is only compared with a text")
-  if other is :field(name) and is_license(name, depth) { text.lower_ascii() } else { copy text }
+  if is_license(other, depth) { text.lower_ascii() } else { copy text }
 }
 
 fn digits_of(value: Value) -> Text {
