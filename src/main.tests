@@ -542,6 +542,16 @@ test "findings are filtered by project, license and status" {
   })
 }
 
+test "a license that no finding could mention is refused, and not answered with an empty sheet" {
+  with_server(() => {
+    ann = found("acme")
+    _ = post_list(new_pipeline(ann, "web"), [("a", "GPL-2.0+"), ("b", "GPL-2.0 WITH Classpath")])
+    expect packages(ann, "license=GPL-2.0%2B") == "a"
+    expect ann.get("/audit-sheet?license=GPL-2.0+").status() == 400  // A query's + is a space.
+    expect ann.get("/audit-sheet?license=GPL-2.0%20WITH%20Classpath").status() == 400
+  })
+}
+
 test "a condition can combine fields" {
   with_server(() => {
     ann = with_findings()
