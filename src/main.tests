@@ -552,6 +552,31 @@ test "a license that no finding could mention is refused, and not answered with 
   })
 }
 
+test "however a license in use is asked for, it's found or the request is refused" {
+  with_server(() => {
+    ann = found("acme")
+    web = new_pipeline(ann, "web")
+    plain: List<Text> = ["MIT", "GPL-2.0+", "DocumentRef-a:LicenseRef-b", "L".repeat(300)]
+    for used in plain + ["MIT WITH X", "MIT OR ISC", "(MIT)"] {
+      _ = post_list(web, [("sought", copy used)])
+      for asked in [copy used, used.lower_ascii(), " {used}", "{used}\n", "'{used}'", "{used},X"] {
+        escaped = asked.percent_encode()
+        for query in [copy escaped, escaped.replace("%2B", "+")] {
+          replies = [
+            ann.get("/findings?license={query}"),
+            ann.get("/audit-sheet?license={query}"),
+            web.get("/pipeline/findings?license={query}"),
+          ]
+
+          may_refuse = not plain.has(asked) or query != escaped
+          expect replies.all(reply => reply.contains("sought"))
+            or may_refuse and replies.all(reply => reply.status() == 400)
+        }
+      }
+    }
+  })
+}
+
 test "a condition can combine fields" {
   with_server(() => {
     ann = with_findings()
