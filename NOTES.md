@@ -44,7 +44,7 @@ None.
   what it stores. Its other staff join only by invitation.
 - A new organization's policy allows nothing. Each edit replaces the whole policy, and the last wins.
 - The `license` filter finds every expression that mentions the license, chosen or not, and with or
-  without an exception.
+  without an exception. It takes one identifier, and anything else gets 400. In a URL, + is `%2B`.
 - An override is for one project, package, version and expression, and applies again if those return.
   It outlasts policy edits.
 - A new override of a finding ends its last one.

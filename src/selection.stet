@@ -8,14 +8,18 @@ import ./access { Pipeline, Reach, Viewer }
 import ./assessment { Status }
 import ./filter_sql
 import ./findings { Finding }
+import ./parser
 import ./saved_filters
 
 pub type Condition = Text where it.size <= 4_096, "must be at most 4096 bytes"
 
+type License = Text
+  where parser.is_identifier(it), "must be one identifier, with no exception, and with %2B for a +"
+
 // A finding has to meet all that are given. `filter_id` names one of the caller's saved filters.
 pub data Selection {
   project: Text?,
-  license: Text?,
+  license: License?,
   status: Status?,
   filter: Condition?,
   filter_id: Int?,
