@@ -1,4 +1,5 @@
 """Starts the built server and calls it, for the scripts in this folder."""
+import concurrent.futures
 import contextlib
 import csv
 import io
@@ -76,6 +77,33 @@ def new_project(admin, name):
 def sql(statements):
     command = ["psql", "-Xq", "-v", "ON_ERROR_STOP=1", os.environ["DATABASE_URL"]]
     subprocess.run(command, input=statements, text=True, check=True)
+
+
+def post_one(key, expression="GPL"):
+    dependency = {"package": "a", "version": "1", "expression": expression}
+    return call("POST", "/pipeline/dependencies", key, {"dependencies": [dependency]})
+
+
+def in_background(function, *args):
+    """Returns a future."""
+    return concurrent.futures.ThreadPoolExecutor(1).submit(function, *args)
+
+
+@contextlib.contextmanager
+def long_post(organization, key):
+    """Keeps a post unfinished, and so its organization locked, until the block ends."""
+    command = ["psql", "-XqAt", "-v", "ON_ERROR_STOP=1", os.environ["DATABASE_URL"]]
+    with subprocess.Popen(command, stdin=subprocess.PIPE, stdout=subprocess.PIPE, text=True) as psql:
+        def ask(statement):
+            print(statement, file=psql.stdin, flush=True)
+            return psql.stdout.readline().strip()
+
+        ask(f"begin; select 1 from organization where handle = '{organization}' for update;")
+        post = in_background(post_one, key)
+        blocked = "select count(*) from pg_locks where pg_backend_pid() = any(pg_blocking_pids(pid));"
+        wait_until("the post's start", lambda: ask(blocked) != "0")
+        yield
+    post.result()
 
 
 TABLES = ["dependency", "project", "override", "policy", "st_seat"]
