@@ -30,7 +30,7 @@ def call(method, path, token=None, body=None, status=200):
     if seconds > 0.2:
         print(f"{method} {path}: {seconds:.1f} s, {len(data or '')} bytes in, {len(text)} out")
     assert reply.status == status, (method, path, reply.status, text[:300])
-    return json.loads(text) if "json" in reply.headers["content-type"] else text
+    return json.loads(text) if "json" in reply.headers.get("content-type", "") else text
 
 
 def wait_until(what, is_done):
