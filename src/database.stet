@@ -7,12 +7,16 @@ import server/jobs_sql
 import server/members
 import server/members_sql
 import server/owned
+import server/row
 import server/session_sql
 
 // A member's name is "person@organization", so each organization has its own set of names.
 pub const accounts: members_sql.Accounts = members_sql.Accounts {
   options: members.Options { names: :custom },
 }
+
+// The time to record for a change. SQL's now() is from before the wait for the organization's lock.
+pub fn now(edit tx: db.Tx) -> Moment { row.required(tx.one<Moment>("select clock_timestamp()")) }
 
 pub type Migrations {}
 

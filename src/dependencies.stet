@@ -9,6 +9,7 @@ import server/row
 import server/verbs { Verbs }
 import ./access { Dependencies }
 import ./assessment { Assessment }
+import ./database
 import ./findings
 import ./policies
 import ./policy { Policy }
@@ -89,7 +90,8 @@ fn replace_list(caller: SignedIn<Text>, edit tx: Tx, new: NewList) -> Summary {
   first_id = pipeline.new_ids(edit tx, to_save.size)
   for index, edit dependency in to_save { dependency.id = first_id + index }
   assess_and_save(edit tx, rows, to_save, current)
-  tx.must_change("update {access.own_project(pipeline)} set posted_at = now()")
+  now = database.now(edit tx)
+  tx.must_change("update {access.own_project(pipeline)} set posted_at = {now}")
   row.required(tx.one<Summary>("""
     select {current.version} as policy_version,
       count(*) filter (where status = 'allowed') as allowed,

@@ -12,6 +12,7 @@ import server/owned
 import server/row
 import server/verbs { Verbs }
 import ./access { Reviewer, Viewer }
+import ./database
 import ./dependencies { Dependency }
 
 pub fn add_routes(edit router: http.Router<Text>) {
@@ -48,15 +49,17 @@ data NewOverride is Json { decision: Decision, reason: Reason }
 fn record(reviewer: Reviewer, edit tx: Tx, id: Int, new: NewOverride) -> Created<Override> {
   dependency = subject(reviewer, edit tx, id)
   me = access.own_entry(reviewer.viewer, edit tx)
-  tx.execute(ending(reviewer, me.name, dependency))
+  now = database.now(edit tx)
+  tx.execute(ending(reviewer, me.name, now, dependency))
   override_id = reviewer.viewer.new_id(edit tx)
   Created(row.required(tx.execute_one<Override>("""
     insert into {access.editable_overrides(reviewer)}
       (id, project_id, fingerprint, package, version, expression, decision, reason, reviewer,
-        reviewer_id)
+        reviewer_id, recorded_at)
     values (
       {override_id}, {dependency.project_id}, {dependency.fingerprint}, {dependency.package},
-      {dependency.version}, {dependency.expression}, {new.decision}, {new.reason}, {me.name}, {me.id})
+      {dependency.version}, {dependency.expression}, {new.decision}, {new.reason}, {me.name}, {me.id},
+      {now})
     returning *
     """)))
 }
@@ -64,7 +67,8 @@ fn record(reviewer: Reviewer, edit tx: Tx, id: Int, new: NewOverride) -> Created
 fn withdraw(reviewer: Reviewer, edit tx: Tx, id: Int) {
   dependency = subject(reviewer, edit tx, id)
   me = access.own_entry(reviewer.viewer, edit tx)
-  tx.must_change(ending(reviewer, me.name, dependency))
+  now = database.now(edit tx)
+  tx.must_change(ending(reviewer, me.name, now, dependency))
 }
 
 fn subject(reviewer: Reviewer, edit tx: Tx, finding_id: Int) -> Dependency {
@@ -73,9 +77,9 @@ fn subject(reviewer: Reviewer, edit tx: Tx, finding_id: Int) -> Dependency {
 }
 
 // Ends the dependency's current override, if it has one.
-fn ending(reviewer: Reviewer, name: Str, dependency: Dependency) -> sql.Statement {
+fn ending(reviewer: Reviewer, name: Str, at: Moment, dependency: Dependency) -> sql.Statement {
   """
-    update {access.editable_overrides(reviewer)} set ended_by = {name}, ended_at = now()
+    update {access.editable_overrides(reviewer)} set ended_by = {name}, ended_at = {at}
     where project_id = {dependency.project_id} and fingerprint = {dependency.fingerprint}
       and ended_at is null
     """

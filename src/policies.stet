@@ -7,6 +7,7 @@ import server/http
 import server/row
 import server/verbs { Verbs }
 import ./access { Admin, Viewer }
+import ./database
 import ./policy { Identifier, Pair }
 import ./recheck
 
@@ -56,9 +57,10 @@ fn replace_policy(admin: Admin, edit tx: Tx, new: NewPolicy) -> Version {
   editor = access.own_entry(admin.viewer, edit tx)
   version = current(edit tx, access.policies(admin.viewer)).version + 1
   recheck.queue(edit tx, admin, version)
+  now = database.now(edit tx)
   row.required(tx.execute_one<Version>("""
-    insert into {policies} (version, licenses, pairs, edited_by)
-    values ({version}, {new.licenses}::text[], {json.AsText(new.pairs)}, {editor.name})
+    insert into {policies} (version, licenses, pairs, edited_by, edited_at)
+    values ({version}, {new.licenses}::text[], {json.AsText(new.pairs)}, {editor.name}, {now})
     returning *
     """))
 }
