@@ -16,7 +16,7 @@ None.
 7. Nobody outside our organization sees or changes our data, and a project's credential reaches only
    that project.
 8. Our findings can be filtered and downloaded promptly, however new our organization or project is,
-   and whatever other organizations have stored.
+   and whatever other organizations have stored, or any one of them is doing.
 9. A filter gives exactly our own findings that match it.
 
 ## Other rules
@@ -34,7 +34,9 @@ None.
   rest of its list is still saved.
 - A list may have 50,000 dependencies in 8 MiB, with 8,192 bytes in an expression, 1,024 in a
   package's name and 256 in a version. Past any of those it's refused whole. So is one that takes over
-  30 s to check, with 503, which takes a great many contrived expressions. A policy may be 1 MiB.
+  30 s, with 503. That counts its wait for the organization's earlier posts. A policy may be 1 MiB.
+- A server runs up to two posts, two other writes, three reads and two sheets at once for each
+  organization. The rest wait for up to 30 s, and then get 503 and change nothing.
 - Identical entries in a list count once. A package that's listed with two expressions has two findings.
 - A finding keeps its id for as long as it's posted unchanged, and no later finding gets that id.
 - An id doesn't tell how many rows there are. A project's is random, and a finding's, an override's or

@@ -89,6 +89,11 @@ fn let_in(take caller: SignedIn<Text>, edit tx: Tx, least: Role) -> Viewer {
   Viewer { org, caller, organization: found.handle, role: seat.role }
 }
 
+// Returns none unless the caller is one of an organization's staff.
+pub fn organization_id_of(caller_id: Str) -> Text? {
+  copy (try owned.owner_by_row(Seats.whole(), "who", caller_id)).id
+}
+
 pub data Colleague { id: Text, name: Text, role: Role }
 pub Colleague is Json
 pub Colleague is Row
@@ -192,6 +197,8 @@ pub fn pipeline_to_read(caller: SignedIn<Text>) -> Pipeline {
   project_id = project_of(api_keys_sql.device_of(caller))
   Pipeline { org: error.found(owned.owner_by_row(Projects.whole(), "id", project_id)), project_id }
 }
+
+pub fn Pipeline.organization_id(self) -> Text { copy @org.id }
 
 // Like `let_in`, this locks the organization. Revoking the key waits for the commit too.
 pub fn pipeline_to_write(caller: SignedIn<Text>, edit tx: Tx) -> Pipeline {

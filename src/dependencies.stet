@@ -13,11 +13,12 @@ import ./database
 import ./findings
 import ./policies
 import ./policy { Policy }
+import ./turns
 
 pub fn add_routes(edit router: http.Router<Text>) {
   // The time limit also bounds how long a list of hard expressions keeps its organization locked.
   options = http.Options { ..access.for_pipelines, max_body: 8 << 20, time_limit: 30s, cpu: 2s }
-  router.with(options, group => group.change("POST /pipeline/dependencies", replace_list))
+  router.with(options, group => group.write("POST /pipeline/dependencies", post))
 }
 
 type PackageName = Text where not it.is_blank() and it.size <= 1_024, "must be 1 to 1024 bytes"
@@ -58,6 +59,10 @@ data Summary is Json, Row {
   unsatisfiable: Int,
   invalid: Int,
   noncompliant: Int,
+}
+
+fn post(caller: SignedIn<Text>, new: NewList) -> Summary {
+  turns.for_pipeline(caller, :post, () => db.transaction(tx => replace_list(caller, edit tx, new)))
 }
 
 // Most builds change few dependencies, so only those that are new or stale are assessed.

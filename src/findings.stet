@@ -11,6 +11,7 @@ import ./assessment { Alternative, Status }
 import ./expression { Term }
 import ./overrides { Decision }
 import ./selection { Selection }
+import ./turns
 
 pub fn add_routes(edit router: http.Router<Text>) {
   router.query("GET /findings", list_findings)
@@ -115,6 +116,8 @@ fn show_finding(viewer: Viewer, edit tx: Tx, id: Int) -> Finding {
 }
 
 fn list_own(caller: SignedIn<Text>, wanted: Selection, paging: Paging) -> Page<Finding> {
-  pipeline = access.pipeline_to_read(caller)
-  db.page<Finding>(wanted.for_pipeline(pipeline), "id", paging.page())
+  turns.for_pipeline(caller, :read, () => {
+    pipeline = access.pipeline_to_read(caller)
+    db.page<Finding>(wanted.for_pipeline(pipeline), "id", paging.page())
+  })
 }

@@ -9,6 +9,7 @@ import server/db { Db }
 import server/http
 import server/session
 import server/session_sql
+import server/slots { Slots }
 import ./access
 import ./accounts
 import ./audit_sheet
@@ -21,6 +22,7 @@ import ./projects
 import ./recheck
 import ./saved_filters
 import ./staff
+import ./turns
 
 // Only these two save assessments, and each claims to do so under the policy that's in force.
 claim never uses dependencies.assess_and_save except [
@@ -35,15 +37,18 @@ claim never uses access.editable_policies except [policies.replace_policy]
 
 fn add_routes(edit router: http.Router<Text>) {
   router.ignore_idempotency_keys()
-  accounts.add_routes(edit router)
-  staff.add_routes(edit router)
   policies.add_routes(edit router)
-  projects.add_routes(edit router)
-  dependencies.add_routes(edit router)
-  findings.add_routes(edit router)
-  overrides.add_routes(edit router)
-  saved_filters.add_routes(edit router)
-  audit_sheet.add_routes(edit router)
+  router.with(http.Options { max_body: 65_536 }, group => {
+    accounts.add_routes(edit group)
+    staff.add_routes(edit group)
+    projects.add_routes(edit group)
+    dependencies.add_routes(edit group)
+    findings.add_routes(edit group)
+    overrides.add_routes(edit group)
+    saved_filters.add_routes(edit group)
+    audit_sheet.add_routes(edit group)
+  })
+
   router.background(recheck.run)
   router.health("/healthz", () => true)
 }
@@ -53,7 +58,7 @@ fn main() {
   system.private_file_modes()  // so that this machine's other users can't read what it saves
   host = settings.host("HOST") else "127.0.0.1"
   port = settings.port("PORT") else 8080
-  http_config = http.Config { max_body: 65_536 }
+  http_config = http.Config { max_body: turns.max_staff_body }
 
   // Check the settings first, since a migration can't be undone.
   http_config.validate(host)
@@ -64,9 +69,20 @@ fn main() {
   var opened = db.open_from_settings(db.all_read_committed())
   opened.migrate<database.Migrations>()
 
-  cores.each(config.core_count(port), _ => {
-    with Db = opened, session.Sessions = session_sql.in_db() {
-      http.serve(host, port, http_config, access.sign_in, http.json_errors, add_routes)
-    }
-  })
+  // The cores share the connections, so they count an organization's turns together.
+  with Slots = slots.SlotTable.new() {
+    cores.each(config.core_count(port), _ => {
+      with Db = opened, session.Sessions = session_sql.in_db() {
+        http.serve(
+          host,
+          port,
+          http_config,
+          access.sign_in,
+          http.json_errors,
+          add_routes,
+          order: turns.ForStaff {},
+        )
+      }
+    })
+  }
 }

@@ -14,10 +14,7 @@ import ./recheck
 pub fn add_routes(edit router: http.Router<Text>) {
   router.query("GET /policy", show_current)
   router.query("GET /policy/:version", show_version)
-  router.with(
-    http.Options { max_body: 1 << 20 },
-    group => group.change("PUT /policy", replace_policy),
-  )
+  router.change("PUT /policy", replace_policy)
 }
 
 // Until its first edit, an organization has version 0, which allows nothing.

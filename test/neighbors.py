@@ -66,7 +66,7 @@ with running():
     decision = {"decision": "accepted", "reason": "Counsel agreed."}
 
     # Writes wait behind a long post, and none of them is refused for that.
-    for write in [
+    writes = [
         lambda i: post_one(keys[i], MANY_LICENSES),
         lambda i: call("PUT", "/policy", staff[i], {"licenses": [], "pairs": []}),
         lambda i: call("POST", "/projects", staff[i], {"name": f"q{i}"}, 201),
@@ -75,7 +75,8 @@ with running():
         lambda i: call("POST", "/filters", staff[i], {"name": f"f{i}", "filter": "true"}, 201),
         lambda i: call("POST", "/staff", staff[i], {"name": f"s{i}", "role": "viewer"}, 201),
         lambda i: call("DELETE", "/staff/nobody", staff[i], None, 404),
-    ]:
+    ]
+    for write in writes:
         with long_post("busy", holder):
             replies = [in_background(write, i) for i in range(CROWD)]
             check_quiet()
@@ -94,15 +95,18 @@ with running():
 
     # All kinds at once.
     with long_post("busy", holder):
-        replies = [in_background(post_one, key, MANY_LICENSES) for key in keys]
+        replies = [in_background(write, i) for write in writes[:2] for i in range(CROWD)]
         with unanswered(sum(crowds, [])):
             check_quiet()
     for reply in replies:
         reply.result()
 
     # Uploads that have stalled hold up nobody, even in their own organization.
-    stalled = [("POST", "/pipeline/dependencies", key, b"{") for key in keys]
-    with unanswered(stalled + [("PUT", "/policy", token, b"{") for token in staff]):
+    stalled = []
+    for start in [b" ", b" " * 50_000]:
+        stalled += [("POST", "/pipeline/dependencies", key, start) for key in keys]
+        stalled += [("PUT", "/policy", token, start) for token in staff]
+    with unanswered(stalled):
         check_quiet()
         in_background(post_one, holder).result(timeout=2)
 
