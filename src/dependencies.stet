@@ -3,6 +3,7 @@ import codec
 import json { Json }
 import sha256
 import sql { Row }
+import server/api_keys_sql
 import server/db { Tx }
 import server/http { SignedIn }
 import server/row
@@ -70,6 +71,10 @@ fn replace_list(caller: SignedIn<Text>, edit tx: Tx, new: NewList) -> Summary {
   // The policy is read once the organization is locked, so it can't be edited before the commit.
   claim before policies.current { db.Tx.lock returned _ }
   claim before assess_and_save(_, _, _, used) { last policies.current returned used }
+
+  // A revocation locks the organization and then the key, so the other order would deadlock.
+  claim before api_keys_sql.lock_device { db.Tx.lock returned _ }
+  claim if succeeds { api_keys_sql.lock_device returned _ }
 
   pipeline = access.pipeline_to_write(caller, edit tx)
   rows = access.own_dependencies(pipeline)

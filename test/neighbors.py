@@ -8,7 +8,7 @@ import time
 import urllib.parse
 
 from service import (
-    PASSWORD, call, in_background, long_post, new_organization, new_project, post_one, promptly,
+    call, hire, in_background, long_post, new_organization, new_project, post_one, promptly,
     running, sheet
 )
 
@@ -17,13 +17,6 @@ CROWD = 20
 # It tries every three of a finding's licenses, and none of them pass.
 SLOW_FILTER = "license.any(^license.any(^^license.any(id < ^id and ^id < ^^id and ^^id < id)))"
 MANY_LICENSES = " AND ".join(f"L{i}" for i in range(900))
-
-
-def hire(admin, name):
-    code = call("POST", "/staff", admin, {"name": name, "role": "admin"}, 201)["code"]
-    call("POST", "/join", None, {"code": code, "password": PASSWORD}, 204)
-    login = {"organization": "busy", "name": name, "password": PASSWORD}
-    return call("POST", "/login", None, login)["token"]
 
 
 def check_quiet():
@@ -58,7 +51,7 @@ with running():
     post_one(quiet_key)
 
     # The calls come from many people and projects, so a limit for each wouldn't be enough.
-    staff = [hire(founder, f"admin{i}") for i in range(5)] * (CROWD // 5)
+    staff = [hire(founder, "busy", f"admin{i}") for i in range(5)] * (CROWD // 5)
     keys = [new_project(founder, f"p{i}") for i in range(CROWD)]
     holder = new_project(founder, "holder")
     post_one(holder)

@@ -14,7 +14,8 @@ import urllib.request
 PASSWORD = "a password for tests"
 
 
-def call(method, path, token=None, body=None, status=200):
+def send(method, path, token, body):
+    """Returns the reply, whatever its status, with its body in `text`."""
     headers = {"content-type": "application/json"}
     if token:
         headers["authorization"] = f"Bearer {token}"
@@ -25,10 +26,16 @@ def call(method, path, token=None, body=None, status=200):
         reply = urllib.request.urlopen(request, timeout=120)
     except urllib.error.HTTPError as refusal:
         reply = refusal
-    text = reply.read().decode("utf-8-sig")
+    reply.text = reply.read().decode("utf-8-sig")
     seconds = time.monotonic() - started
     if seconds > 0.2:
-        print(f"{method} {path}: {seconds:.1f} s, {len(data or '')} bytes in, {len(text)} out")
+        print(f"{method} {path}: {seconds:.1f} s, {len(data or '')} bytes in, {len(reply.text)} out")
+    return reply
+
+
+def call(method, path, token=None, body=None, status=200):
+    reply = send(method, path, token, body)
+    text = reply.text
     assert reply.status == status, (method, path, reply.status, text[:300])
     return json.loads(text) if "json" in reply.headers.get("content-type", "") else text
 
@@ -65,6 +72,14 @@ def new_organization(name):
     admin = call("POST", "/organizations", None, founder, 201)["token"]
     call("PUT", "/policy", admin, {"licenses": ["MIT"], "pairs": []})
     return admin
+
+
+def hire(admin, organization, name):
+    """Returns the token of another admin."""
+    code = call("POST", "/staff", admin, {"name": name, "role": "admin"}, 201)["code"]
+    call("POST", "/join", None, {"code": code, "password": PASSWORD}, 204)
+    login = {"organization": organization, "name": name, "password": PASSWORD}
+    return call("POST", "/login", None, login)["token"]
 
 
 def new_project(admin, name):
