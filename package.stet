@@ -9,3 +9,6 @@ limits src/main.stet
   only src/access may use server/tables
   only src/recheck may use src/access.job_owner, src/access.lock_for_job
   nobody may use db.unchecked
+
+  // A post checks its own key, and claims to.
+  only src/dependencies may use db.skip_caller_check

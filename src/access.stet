@@ -89,6 +89,9 @@ fn let_in(take caller: SignedIn<Text>, edit tx: Tx, least: Role) -> Viewer {
   Viewer { org, caller, organization: found.handle, role: seat.role }
 }
 
+// For a handler that begins its own transaction. It fails unless the caller is still an admin.
+pub fn Admin.lock(self, edit tx: Tx) { _ = let_in(@viewer.caller, edit tx, :admin) }
+
 // Returns none unless the caller is one of an organization's staff.
 pub fn organization_id_of(caller_id: Str) -> Text? {
   copy (try owned.owner_by_row(Seats.whole(), "who", caller_id)).id
@@ -193,19 +196,17 @@ pub const for_pipelines: http.Options = http.Options { caller_kinds: ["device"] 
 
 pub check Pipeline { org: owned.Tenant, pub readonly project_id: Int }
 
-pub fn pipeline_to_read(caller: SignedIn<Text>) -> Pipeline {
+pub fn pipeline_of(caller: SignedIn<Text>) -> Pipeline {
   project_id = project_of(api_keys_sql.device_of(caller))
   Pipeline { org: error.found(owned.owner_by_row(Projects.whole(), "id", project_id)), project_id }
 }
 
 pub fn Pipeline.organization_id(self) -> Text { copy @org.id }
 
-// Like `let_in`, this locks the organization. Revoking the key waits for the commit too.
-pub fn pipeline_to_write(caller: SignedIn<Text>, edit tx: Tx) -> Pipeline {
-  project_id = project_of(api_keys_sql.lock_device(edit tx, caller))
-  org = error.found(owned.owner_by_row_in(edit tx, Projects.whole(), "id", project_id))
-  tx.lock(org)
-  Pipeline { org, project_id }
+// Like `let_in`, this locks the organization. It then fails with 401 if the key has been revoked.
+pub fn Pipeline.lock(self, caller: SignedIn<Text>, edit tx: Tx) {
+  tx.lock(@org)
+  _ = api_keys_sql.lock_device(edit tx, caller)
 }
 
 fn project_of(device: Str) -> Int {

@@ -8,7 +8,7 @@ import server/db { Tx }
 import server/http { SignedIn }
 import server/row
 import server/verbs { Verbs }
-import ./access { Dependencies }
+import ./access { Dependencies, Pipeline }
 import ./assessment { Assessment }
 import ./database
 import ./findings
@@ -63,11 +63,16 @@ data Summary is Json, Row {
 }
 
 fn post(caller: SignedIn<Text>, new: NewList) -> Summary {
-  turns.for_pipeline(caller, :post, () => db.transaction(tx => replace_list(caller, edit tx, new)))
+  turns.for_pipeline(caller, :post, () => {
+    pipeline = access.pipeline_of(caller)
+
+    // The library would lock the key as the transaction begins, which is too soon.
+    db.skip_caller_check(() => db.transaction(tx => replace_list(caller, pipeline, edit tx, new)))
+  })
 }
 
 // Most builds change few dependencies, so only those that are new or stale are assessed.
-fn replace_list(caller: SignedIn<Text>, edit tx: Tx, new: NewList) -> Summary {
+fn replace_list(caller: SignedIn<Text>, pipeline: Pipeline, edit tx: Tx, new: NewList) -> Summary {
   // The policy is read once the organization is locked, so it can't be edited before the commit.
   claim before policies.current { db.Tx.lock returned _ }
   claim before assess_and_save(_, _, _, used) { last policies.current returned used }
@@ -76,7 +81,7 @@ fn replace_list(caller: SignedIn<Text>, edit tx: Tx, new: NewList) -> Summary {
   claim before api_keys_sql.lock_device { db.Tx.lock returned _ }
   claim if succeeds { api_keys_sql.lock_device returned _ }
 
-  pipeline = access.pipeline_to_write(caller, edit tx)
+  pipeline.lock(caller, edit tx)
   rows = access.own_dependencies(pipeline)
   current = policies.current(edit tx, pipeline.reach().policies())
 

@@ -117,7 +117,7 @@ fn show_finding(viewer: Viewer, edit tx: Tx, id: Int) -> Finding {
 
 fn list_own(caller: SignedIn<Text>, wanted: Selection, paging: Paging) -> Page<Finding> {
   turns.for_pipeline(caller, :read, () => {
-    pipeline = access.pipeline_to_read(caller)
+    pipeline = access.pipeline_of(caller)
     db.page<Finding>(wanted.for_pipeline(pipeline), "id", paging.page())
   })
 }

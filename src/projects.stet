@@ -21,7 +21,7 @@ pub fn add_routes(edit router: http.Router<Text>) {
     members.slow,
     group => group.change_after("POST /projects/:id/keys", confirm_admin, add_key),
   )
-  router.change_after("DELETE /projects/:id/keys/:key_id", find_key, revoke_key)
+  router.write("DELETE /projects/:id/keys/:key_id", revoke_key)
   router.with(access.for_pipelines, group => group.read("GET /pipeline", show_own_project))
 }
 
@@ -32,7 +32,7 @@ fn list_projects(viewer: Viewer, edit tx: Tx, paging: owned.Wanted<100>) -> Page
 }
 
 fn show_own_project(caller: SignedIn<Text>) -> Project {
-  pipeline = access.pipeline_to_read(caller)
+  pipeline = access.pipeline_of(caller)
   error.found(db.one<Project>("select * from {access.own_project(pipeline)}"))
 }
 
@@ -82,15 +82,18 @@ fn add_key(admin: Admin, edit tx: Tx, new: ConfirmedKey) -> Response {
   http.json(201, json.encode(key)).with_token("key", token)
 }
 
-data FoundKey { device: Text, id: Text }
-
 // The library revokes a key that isn't there without a word, and can't list keys in a change.
-fn find_key(admin: Admin, take _key: http.CallKey, id: Int, key_id: Str) -> FoundKey {
-  device = device_id(db.find<Project>(access.projects(admin.viewer), id))
-  key = error.found(api_keys_sql.list_device_keys(device).first_where(key => key.id == key_id))
-  FoundKey { device, id: key.id }
-}
+// `change_after` would wait for the lock twice, and the key's own posts could come in between.
+fn revoke_key(admin: Admin, id: Int, key_id: Str) {
+  claim before api_keys_sql.revoke_device_keys { Admin.lock returned _ }
 
-fn revoke_key(_: Admin, edit tx: Tx, key: FoundKey) {
-  api_keys_sql.revoke_device_keys(edit tx, key.device, key.id)
+  device = device_id(db.find<Project>(access.projects(admin.viewer), id))
+  if not api_keys_sql.list_device_keys(device).any(key => key.id == key_id) {
+    fail error.not_found()
+  }
+
+  db.transaction(tx => {
+    admin.lock(edit tx)
+    api_keys_sql.revoke_device_keys(edit tx, device, key_id)
+  })
 }

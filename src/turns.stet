@@ -26,7 +26,7 @@ pub fn for_pipeline<R: Owned>(
   work: Work,
   run: fn() -> R fails error.Error,
 ) -> R {
-  in_turn(access.pipeline_to_read(caller).organization_id(), work, run)
+  in_turn(access.pipeline_of(caller).organization_id(), work, run)
 }
 
 // This is for a policy. It has to be the server's own limit, because a route that raises that reads

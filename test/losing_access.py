@@ -30,7 +30,14 @@ def post_list(key):
 
 
 def edit_policy(token):
-    return send("PUT", "/policy", token, {"licenses": ["MIT"], "pairs": []}).status
+    edit = ("PUT", "/policy", token, {"licenses": ["MIT"], "pairs": []})
+    reply = send(*edit)
+
+    # The library may drop a call whose sender was removed as it waited, and a client then resends it.
+    if reply.status == 503 and "before it started" in reply.text:
+        reply = send(*edit)
+        assert reply.status == 401, "a call was dropped though its sender still has access"
+    return reply.status
 
 
 def check_ending(write, token, ending, refusal, is_behind_long_post):
@@ -51,7 +58,8 @@ def check_ending(write, token, ending, refusal, is_behind_long_post):
             time.sleep(0.2)
         ended.result(timeout=10)
         assert write(token) == refusal
-        assert [writer.result(timeout=10) for writer in writers] == [refusal] * 8
+        statuses = [writer.result(timeout=10) for writer in writers]
+        assert statuses == [refusal] * 8, (ending[:2], statuses)
     finally:
         given_up.set()
 
