@@ -1,7 +1,22 @@
 # Notes
 
 ## Open questions about the spec
-None.
+- **Will strangers be able to reach the service?** Anyone may create organizations, and each gets its
+  own share of the database. So two that run slow filters can hold up everyone's sheets. One filter
+  with nested `license.any` can use its whole time limit. The alternative is to have an operator
+  approve each organization.
+- **Should the search try harder before it gives up?** `(A0 OR B0 AND L0) AND …`, with 12 such choices
+  each written twice, is 535 bytes, and gets 24 licenses where 12 would do. It says
+  `"is_smallest": false`. A larger budget would make the hardest lists slower.
+- **Does a sheet have to hold any number of findings?** It's built in 1 GiB of memory, and past that
+  it gets 507 and has to be narrowed. 1.2 million ordinary findings fit. 1,000 contrived ones don't,
+  since each can have 1 MB of explanation, which is also more than a spreadsheet shows in a cell. The
+  alternatives are to stream the sheet, or to shorten explanations.
+- **Should one organization's posts run side by side?** They take turns, so if 24 new lists of 50,000
+  come at once, 16 get 503 and have to be sent again. Lists of 2,000 all succeed.
+- **Should a filter be refused if it asks for what no finding can have?** `status = "alowed"` and
+  `license.id = "MIT WITH X"` find nothing, and a misspelled parameter is ignored. Refusing them
+  could break saved filters and clients.
 
 ## Rules that must always hold
 1. The licenses chosen for a dependency are enough to use it, and our policy allows each of them.
@@ -51,7 +66,8 @@ None.
   It outlasts policy edits.
 - A new override of a finding ends its last one.
 - Projects aren't deleted. To retire one, post an empty list and revoke its keys.
-- A project's key works until it's revoked, even if the admin who made it has left.
+- A project's key works until it's revoked, even if the admin who made it has left. It's revoked by its
+  `id`, and anything that isn't one of that project's keys gets 404.
 - An invitation works once, for a week, and only while whoever sent it is an admin.
 - Admins can't change their own role or remove themselves, so an organization always has one.
 - No mail is sent. Someone who forgets their password is removed and invited again, so keep two admins.

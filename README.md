@@ -7,7 +7,8 @@ rules out each alternative. Reviewers filter the findings, override them and dow
 ## Running it
 It needs Postgres 14 or later. `stet run` serves it at http://127.0.0.1:8080 on a development
 database, and `stet release` builds it into out/. A release reads DATABASE_URL, HOST, PORT, and HOSTS
-(the names that it answers to). Any number of copies can share a database.
+(the names that it answers to). Any number of copies can share a database. Each opens up to 16
+connections, of which one organization can use 10, so don't set SQL_POOL any lower.
 
     url=http://127.0.0.1:8080
     field() { python3 -c "import json, sys; print(json.load(sys.stdin)['$1'])"; }
@@ -83,7 +84,9 @@ For posts and re-checks:
 - Every dependency that's picked for checking is sent to the database with the result for its own
   expression, under the version of the policy that its row names. That version is read after taking
   a lock.
-- An edit of the policy adds a job, which only ends after it has saved a batch that wasn't cut short.
+- An edit of the policy adds a job, which only says that it's done after it has saved a batch that
+  wasn't cut short. That it's tried again after a failure is only tested.
+- A post only succeeds if its key passed a check that came after taking a lock.
 
 The proofs stop at the parser and at SQL. They don't say that text is read or written correctly, or
 which rows a statement reads, locks or changes.
@@ -105,6 +108,9 @@ which rows a statement reads, locks or changes.
   and whether it's stale, and that an override applies to just its own. Drawn posts, edits, overrides
   and crashes are compared with a model, and other tests add lost replies and races.
 - Sign-in, roles, and that nobody can change another organization's data.
+- That a removal succeeds exactly when what it names was there, and that a key or a person can be
+  cut off even while they keep writing.
+- That an override, a policy's version or a post is dated when it's made, even if it had to wait.
 - That no reply depends on another organization's data, or a key's on another project's. Two scenes
   are played with and without that data, and outsiders must get the same bytes from every route. That
   leaves out `POST /join`, since an invitation works for whoever holds it, and how long a reply takes.
@@ -112,5 +118,7 @@ which rows a statement reads, locks or changes.
 - That each page and sheet comes in under 2 s on the built server, for organizations with 20,000
   dependencies and thousands of projects or overrides, whether or not Postgres has statistics for
   them. Those scripts need `psql`. A filter that matches little reads all of the organization's
-  findings, at 1 to 2 s a million.
+  findings, at 1 to 3 s a million.
+- That an organization is served in under 2 s while another sends crowds of writes, slow filters or
+  stalled uploads. Several busy organizations together can still hold up the rest.
 - The largest policy and lists, on the built server. Posting 50,000 dependencies takes about 3 s.
