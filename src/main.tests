@@ -846,6 +846,46 @@ test "a filter is saved only if it can be used, and goes when its owner does" {
   })
 }
 
+// ## Mistakes in a request
+
+// Returns the admin and web's pipeline. The policy allows MIT alone.
+fn with_web_and_api() -> (TestClient, TestClient) {
+  ann = found("acme")
+  _ = allow(ann, ["MIT"])
+  web = new_pipeline(ann, "web")
+  _ = post_list(web, [
+    ("a", "MIT"),
+    ("b", "GPL-3.0-only"),
+    ("c", "MIT OR ISC"),
+    ("d", List.filled_by(10, i => "L{i}").join(" OR ")),
+  ])
+  _ = post_list(new_pipeline(ann, "api"), [("e", "MIT")])
+  (ann, web)
+}
+
+fn is_refusal_of(reply: Reply, culprit: Str) -> Bool {
+  reply.status() == 400 and reply.text_at("error").contains(culprit)
+}
+
+test "a parameter that a list or a sheet doesn't take is refused by name, after sign-in" {
+  with_server(() => {
+    (ann, web) = with_web_and_api()
+    expect is_refusal_of(ann.get("/audit-sheet?projet=web"), "projet")
+    expect is_refusal_of(ann.get("/findings?licence=MIT"), "licence")
+    expect is_refusal_of(web.get("/pipeline/findings?statsu=invalid"), "statsu")
+    expect is_refusal_of(ann.get("/overrides?project=web"), "project")
+    expect is_refusal_of(ann.get("/audit-sheet?limit=1"), "limit")
+    for path in ["/findings", "/pipeline/findings", "/audit-sheet", "/overrides"] {
+      expect anonymous().get("{path}?licence=MIT").status() == 401
+    }
+
+    query = "project=web&license=MIT&limit=1"
+    first = ann.get("/findings?{query}")
+    expect column(first, "package") == ["a"]
+    expect packages(ann, "{query}&after={first.text_at("next")}") == "c"
+  })
+}
+
 // ## Audit sheets
 
 fn sheet_rows(client: TestClient, query: Str) -> List<List<Text>> {
