@@ -886,6 +886,74 @@ test "a parameter that a list or a sheet doesn't take is refused by name, after 
   })
 }
 
+// Ways to get a name nearly right. The second of each pair is how it's written in a URL.
+fn slips_of(name: Str) -> List<(Text, Text)> {
+  slips: List<Text> = [
+    name[..name.size - 1],
+    "{name}s",
+    name.upper_ascii(),
+    "{name}[]",
+    " {name}",
+    "?{name}",
+    "{name}=",
+    "{name}&{name}",
+    "{name}\u{0}",
+    "{name}é",
+    name.repeat(100),
+  ]
+
+  slips.map(slip => (copy slip, slip.percent_encode())) + [("{name} ", "{name}+")]
+}
+
+test "every parameter of a list or a sheet either narrows it or is refused by name" {
+  set_time_limit(2m)
+  with_server(() => {
+    (ann, web) = with_web_and_api()
+    for id in column(ann.get("/findings"), "id")[..2] { _ = override(ann, id, "accepted") }
+    saved = save_filter(ann, "own", `package = "a"`).text_at("id")
+    conditions: List<Text> = ["project", "license", "status", "filter"]
+    routes: List<(TestClient, Text, List<Text>)> = [
+      (copy ann, "/findings", conditions + ["filter_id", "limit", "after"]),
+      (web, "/pipeline/findings", conditions + ["limit", "after"]),
+      (copy ann, "/audit-sheet", conditions + ["filter_id"]),
+      (ann, "/overrides", ["limit", "after"]),
+    ]
+
+    for (client, path, taken) in routes {
+      whole = client.get(path).body
+      next = if taken.has("after") { client.get("{path}?limit=1").text_at("next") } else { "1" }
+      narrowing: List<(Text, Text)> = [
+        ("project", "api"),
+        ("license", "ISC"),
+        ("status", "allowed"),
+        ("filter", "is_stale"),
+        ("filter_id", copy saved),
+        ("limit", "1"),
+        ("after", next),
+      ]
+
+      for (name, value) in narrowing {
+        if taken.has(name) {
+          narrowed = client.get("{path}?{name}={value}")
+          expect narrowed.status() == 200 and narrowed.body != whole
+          escaped = "%{Int(name[0]).hex(2)}{name[1..]}"
+          expect client.get("{path}?&{escaped}={value}&").body == narrowed.body
+        }
+
+        var wrong = slips_of(name)
+        if not taken.has(name) { wrong.push((copy name, copy name)) }
+        blank = "{taken[taken.size - 1]}="
+        for (meant, sent) in wrong {
+          for query in ["{sent}={value}&{blank}", "{blank}&{sent}"] {
+            reply = client.get("{path}?{query}")
+            expect reply.status() == 400 and reply.text_at("field") == meant
+          }
+        }
+      }
+    }
+  })
+}
+
 // ## Audit sheets
 
 fn sheet_rows(client: TestClient, query: Str) -> List<List<Text>> {
