@@ -15,8 +15,7 @@
 - **Should one organization's posts run side by side?** They take turns, so if 24 new lists of 50,000
   come at once, 16 get 503 and have to be sent again. Lists of 2,000 all succeed.
 - **Should a filter be refused if it asks for what no finding can have?** `status = "alowed"` and
-  `license.id = "MIT WITH X"` find nothing, and a misspelled parameter is ignored. Refusing them
-  could break saved filters and clients.
+  `license.id = "MIT WITH X"` find nothing. Refusing them could break saved filters.
 
 ## Rules that must always hold
 1. The licenses chosen for a dependency are enough to use it, and our policy allows each of them.
@@ -33,6 +32,8 @@
 8. Our findings can be filtered and downloaded promptly, however new our organization or project is,
    and whatever other organizations have stored, or any one of them is doing.
 9. A filter gives exactly our own findings that match it.
+10. A list of findings or overrides, or a sheet, is narrowed by all that we asked for, or we're told
+    what's wrong with our request.
 
 ## Other rules
 - Smallest means fewest. Finding the fewest is NP-hard, so the search has a budget. When it gives up,

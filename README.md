@@ -63,6 +63,10 @@ filter) and `filter`, as in `license.id starts_with "GPL" and not is_compliant`.
 `id`, `project`, `package`, `version`, `expression`, `license.id`, `status`, `override`,
 `is_compliant`, `is_stale` and `is_smallest`.
 
+`/findings`, `/pipeline/findings`, `/audit-sheet` and `/overrides` answer 400 to a parameter that they
+don't take, and name it. A sheet takes no `limit` or `after`, a pipeline no `filter_id`, and
+`/overrides` only `limit` and `after`.
+
 ## What's proved, and what's tested
 ### Proved
 For every policy, and for whatever expression the parser returns:
@@ -115,6 +119,8 @@ which rows a statement reads, locks or changes.
   are played with and without that data, and outsiders must get the same bytes from every route. That
   leaves out `POST /join`, since an invitation works for whoever holds it, and how long a reply takes.
 - That a filter finds exactly the caller's findings that match it. Drawn filters are compared with a model.
+- That each parameter of a list of findings or overrides, or of a sheet, narrows the reply, and that
+  any other is refused by name.
 - That each page and sheet comes in under 2 s on the built server, for organizations with 20,000
   dependencies and thousands of projects or overrides, whether or not Postgres has statistics for
   them. Those scripts need `psql`. A filter that matches little reads all of the organization's

@@ -7,7 +7,8 @@ import server/verbs { Verbs }
 import ./access { Viewer }
 import ./expression { Term }
 import ./findings { Finding }
-import ./selection { Selection }
+import ./parameters { read_by }
+import ./selection { Saved, Selection }
 
 pub fn add_routes(edit router: http.Router<Text>) {
   options = http.Options { time_limit: 2m, memory: 1 << 30, cpu: 2s }
@@ -33,8 +34,14 @@ table Column     | heading: Str          | format: csv.ColumnFormat {
 
 // It's read by one statement, so it never has half of a pipeline's list, and it's finished before
 // it's sent, so a slow client holds no connection.
-fn download(viewer: Viewer, wanted: Selection) -> http.Response {
-  rows = db.snapshot(tx => wanted.for_staff(viewer, edit tx))
+fn download(
+  viewer: Viewer,
+  request: http.Request,
+  wanted: Selection,
+  saved: Saved,
+) -> http.Response {
+  parameters.refuse_others(request, read_by<Selection> + read_by<Saved>)
+  rows = db.snapshot(tx => wanted.for_staff(saved, viewer, edit tx))
   var sheet = csv.Writer.for_people(',', Column.all.map(column => column.format))
   sheet.write_row(Column.all.map(column => copy column.heading))
 

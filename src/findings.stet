@@ -10,7 +10,8 @@ import ./access { Reach, Viewer }
 import ./assessment { Alternative, Status }
 import ./expression { Term }
 import ./overrides { Decision }
-import ./selection { Selection }
+import ./parameters { read_by }
+import ./selection { Saved, Selection }
 import ./turns
 
 pub fn add_routes(edit router: http.Router<Text>) {
@@ -106,8 +107,16 @@ pub fn outcomes(reach: Reach) -> sql.Rows<Outcome> {
 
 type Paging = owned.Wanted<100>
 
-fn list_findings(viewer: Viewer, edit tx: Tx, wanted: Selection, paging: Paging) -> Page<Finding> {
-  rows = wanted.for_staff(viewer, edit tx)
+fn list_findings(
+  viewer: Viewer,
+  edit tx: Tx,
+  request: http.Request,
+  wanted: Selection,
+  saved: Saved,
+  paging: Paging,
+) -> Page<Finding> {
+  parameters.refuse_others(request, read_by<Selection> + read_by<Saved> + read_by<Paging>)
+  rows = wanted.for_staff(saved, viewer, edit tx)
   tx.page<Finding>(rows, "id", paging.page())
 }
 
@@ -115,7 +124,13 @@ fn show_finding(viewer: Viewer, edit tx: Tx, id: Int) -> Finding {
   error.found(tx.find<Finding>(findings(viewer.reach()), id))
 }
 
-fn list_own(caller: SignedIn<Text>, wanted: Selection, paging: Paging) -> Page<Finding> {
+fn list_own(
+  caller: SignedIn<Text>,
+  request: http.Request,
+  wanted: Selection,
+  paging: Paging,
+) -> Page<Finding> {
+  parameters.refuse_others(request, read_by<Selection> + read_by<Paging>)
   turns.for_pipeline(caller, :read, () => {
     pipeline = access.pipeline_of(caller)
     db.page<Finding>(wanted.for_pipeline(pipeline), "id", paging.page())

@@ -14,6 +14,7 @@ import server/verbs { Verbs }
 import ./access { Reviewer, Viewer }
 import ./database
 import ./dependencies { Dependency }
+import ./parameters { read_by }
 
 pub fn add_routes(edit router: http.Router<Text>) {
   router.change("POST /findings/:id/override", record)
@@ -85,6 +86,14 @@ fn ending(reviewer: Reviewer, name: Str, at: Moment, dependency: Dependency) -> 
     """
 }
 
-fn list_history(viewer: Viewer, edit tx: Tx, paging: owned.Wanted<100>) -> Page<Override> {
+type Paging = owned.Wanted<100>
+
+fn list_history(
+  viewer: Viewer,
+  edit tx: Tx,
+  request: http.Request,
+  paging: Paging,
+) -> Page<Override> {
+  parameters.refuse_others(request, read_by<Paging>)
   tx.page<Override>(viewer.reach().overrides(), "id desc", paging.page())
 }

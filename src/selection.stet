@@ -1,5 +1,4 @@
 // Narrows findings by project, license, status, or a condition in the language of `filters`.
-import error
 import filters { Filter }
 import sql
 import server/db { Tx }
@@ -16,25 +15,21 @@ pub type Condition = Text where it.size <= 4_096, "must be at most 4096 bytes"
 type License = Text
   where parser.is_identifier(it), "must be one identifier, with no exception, and with %2B for a +"
 
-// A finding has to meet all that are given. `filter_id` names one of the caller's saved filters.
-pub data Selection {
-  project: Text?,
-  license: License?,
-  status: Status?,
-  filter: Condition?,
-  filter_id: Int?,
-}
-
+// A finding has to meet all that are given.
+pub data Selection { project: Text?, license: License?, status: Status?, filter: Condition? }
 pub Selection is http.Query
 
-pub fn Selection.for_staff(self, viewer: Viewer, edit tx: Tx) -> sql.Rows<Finding> {
+// Staff can also name one of their saved filters.
+pub data Saved { filter_id: Int? }
+pub Saved is http.Query
+
+pub fn Selection.for_staff(self, saved: Saved, viewer: Viewer, edit tx: Tx) -> sql.Rows<Finding> {
   var parts = @conditions()
-  if @filter_id is some(id) { parts.push(saved_filters.load(viewer, edit tx, id)) }
+  if saved.filter_id is some(id) { parts.push(saved_filters.load(viewer, edit tx, id)) }
   matching(viewer.reach(), :all_of(parts))
 }
 
 pub fn Selection.for_pipeline(self, pipeline: Pipeline) -> sql.Rows<Finding> {
-  error.check(@filter_id is none, "A pipeline has no saved filters.")
   matching(pipeline.reach(), :all_of(@conditions()))
 }
 
