@@ -954,6 +954,65 @@ test "every parameter of a list or a sheet either narrows it or is refused by na
   })
 }
 
+// Gives the condition to each route that takes one.
+fn expect_refused_everywhere(
+  admin: TestClient,
+  pipeline: TestClient,
+  condition: Str,
+  culprit: Str,
+) {
+  query = "filter={condition.percent_encode()}"
+  expect is_refusal_of(admin.get("/findings?{query}"), culprit)
+  expect is_refusal_of(admin.get("/audit-sheet?{query}"), culprit)
+  expect is_refusal_of(pipeline.get("/pipeline/findings?{query}"), culprit)
+  expect is_refusal_of(save_filter(admin, "refused", condition), culprit)
+  expect column(admin.get("/filters"), "name").is_empty()
+}
+
+test "a filter that asks for a status, an override or a license that can't exist is refused" {
+  with_server(() => {
+    (ann, web) = with_web_and_api()
+    for (condition, culprit) in [
+      (`status = "Unsatisfiable"`, "Unsatisfiable"),
+      (`"alowed" != status`, "alowed"),
+      (`status in ("allowed", "invalld")`, "invalld"),
+      (`not (override = "acepted")`, "acepted"),
+      (`license.id = "MIT WITH X"`, "MIT WITH X"),
+      (`license.any(id in ("MIT", "Apache 2.0"))`, "Apache 2.0"),
+    ] {
+      expect_refused_everywhere(ann, web, condition, culprit)
+    }
+
+    expect passing(ann, `status = "unsatisfiable"`) == "bd"
+    expect passing(ann, `status starts_with "UNSAT"`) == "bd"
+    expect passing(ann, `override = null`) == "abcde"
+    expect passing(ann, `license.id = "GPL-2.0+"`) == ""
+      and passing(ann, `package = "nothing"`) == ""
+    expect packages(ann, "project=wbe") == ""
+  })
+}
+
+// Saves a condition without checking it, as an earlier version might have, and returns its id.
+fn save_unchecked(client: TestClient, condition: Str) -> Int {
+  id = save_filter(client, "old", "true").int_at("id")
+  with db.Pool = db.new_pool(), db.Db = test_db.of_scene() {
+    _ = db.execute(db.unchecked("update saved_filter set filter = {condition} where id = {id}"))
+  }
+
+  id
+}
+
+test "a mistyped filter that was saved earlier is refused when it's used, and can be deleted" {
+  with_server(() => {
+    cy = hire(with_web_and_api().0, "cy", "viewer")
+    id = save_unchecked(cy, `status = "alowed"`)
+    expect is_refusal_of(cy.get("/findings?filter_id={id}"), "alowed")
+    expect is_refusal_of(cy.get("/audit-sheet?filter_id={id}"), "alowed")
+    expect column(cy.get("/filters"), "filter") == [`status = "alowed"`]
+    expect cy.delete("/filters/{id}").status() == 204
+  })
+}
+
 // ## Audit sheets
 
 fn sheet_rows(client: TestClient, query: Str) -> List<List<Text>> {
