@@ -636,8 +636,8 @@ fn operands(kind: Int, depth: Int, ids: [Text]) -> (List<Text>, List<Text>) {
     else => (
       ["project", "package", "version", "expression", "status", "override"],
       [
-        "", "b", "B", "web", "mit", "Mit", "gpl-2.0", "GPL-2.0", "accepted", "%", "m_t%", "_",
-        "%\\\\", "é",
+        "", "b", "B", "web", "mit", "Mit", "gpl-2.0", "GPL-2.0", "accepted", "allowed", "%", "m_t%",
+        "_", "%\\\\", "é",
       ].map(text => "'{text}'"),
     )
   }
@@ -726,7 +726,31 @@ fn passes(filter: Filter, finding: json.Node, licenses: [Text], entered: List<Te
   filled_in.matches(Map()) else panic("each drawn condition has a meaning")
 }
 
-test "a drawn condition finds exactly the findings that the filter language says it's true of" {
+// Whether the operand could ever have that text, for the texts in `operands`.
+fn can_be(operand: filters.Operand, value: filters.Value, entered: [Text]) -> Bool {
+  (:field(name), :text(text)) = (operand, value) else return true
+  if is_license(operand, entered) { return not ["", "%", "m_t%", "_", "%\\", "é"].has(text) }
+  match name.text {
+    "status" => text == "allowed"
+    "override" => text == "accepted"
+    else => true
+  }
+}
+
+fn is_acceptable(filter: Filter, entered: List<Text> = []) -> Bool {
+  match filter {
+    :all_of(parts) | :any_of(parts) | :none_of(parts) =>
+      parts.all(part => is_acceptable(part, entered))
+    :exists(_, inner) => is_acceptable(inner, entered + ["any license"])
+    :compare(operand, :equal, :value(value)) if operand is :field(_) =>
+      can_be(operand, value, entered)
+    :compare(:value(value), :equal, operand) => can_be(operand, value, entered)
+    :one_of(operand, values) => values.all(value => can_be(operand, value, entered))
+    :compare(_, _, _) | :is_null(_) => true
+  }
+}
+
+test "a drawn condition finds exactly the findings that it's true of, unless it has to be refused" {
   set_time_limit(2m)
   with_server(() => {
     ann = with_findings()
@@ -737,7 +761,12 @@ test "a drawn condition finds exactly the findings that the filter language says
     licenses: List<List<Text>> = [["MIT", "GPL-2.0"], ["GPL-2.0"], ["MIT-0"], ["gpl-2.0"], []]
 
     var rng = random.new(1)
-    var conditions = List.filled_by(500, _ => draw_condition(edit rng, 3, 0, ids))
+    var conditions = List<Text>(), acceptable = 0
+    while acceptable < 500 {
+      condition = draw_condition(edit rng, 3, 0, ids)
+      if is_acceptable(filters.parse(condition)) { acceptable += 1 }
+      conditions.push(condition)
+    }
 
     // Few of those compare a license with any one thing, so these try each.
     (fields, values) = operands(2, 1, ids)
@@ -746,6 +775,12 @@ test "a drawn condition finds exactly the findings that the filter language says
     }
 
     for condition in conditions {
+      if not is_acceptable(filters.parse(condition)) {
+        status = ann.get("/findings?filter={condition.percent_encode()}").status()
+        expect "{condition}: {status}" == "{condition}: 400"
+        continue
+      }
+
       var expected = ""
       for i, mentioned in licenses {
         finding = page.at("items").item(i)
@@ -792,7 +827,9 @@ test "any name can be compared with what's of its kind, and anything else gets 4
         for other in numbers + bools + texts + others {
           for comparison in ["=", "<", "like"] {
             condition = "{name} {comparison} {other}"
-            is_valid = kind.has(other) and (comparison != "like" or kind == texts)
+            is_impossible = condition is "status = 'x'" | "override = 'x'"
+            is_valid =
+              kind.has(other) and (comparison != "like" or kind == texts) and not is_impossible
             status = ann.get("/findings?filter={condition.percent_encode()}").status()
             expect (condition[..], status) == (condition[..], if is_valid { 200 } else { 400 })
           }
@@ -989,6 +1026,62 @@ test "a filter that asks for a status, an override or a license that can't exist
     expect passing(ann, `license.id = "GPL-2.0+"`) == ""
       and passing(ann, `package = "nothing"`) == ""
     expect packages(ann, "project=wbe") == ""
+  })
+}
+
+// Ways to ask whether a field is a text.
+fn equalities(field: Str, text: Str, possible: Str) -> List<Text> {
+  [
+    "{field} = '{text}'",
+    "'{text}' = {field}",
+    "{field} != '{text}'",
+    "'{text}' != {field}",
+    "{field} in ('{text}', '{possible}')",
+    "{field} not in ('{possible}', '{text}')",
+  ]
+}
+
+test "wherever a filter asks if a field is some text, it's refused exactly if the field can't be" {
+  set_time_limit(2m)
+  with_server(() => {
+    (ann, _) = with_web_and_api()
+    statuses: List<Text> = ["allowed", "unsatisfiable", "invalid"]
+    decisions: List<Text> = ["accepted", "rejected"]
+    identifiers = statuses + decisions + ["Allowed", "REJECTED", "GPL-2.0+", "L".repeat(300)]
+    texts =
+      identifiers + ["", "allowed ", "with", "MIT OR ISC", "GPL%", `"{value}"`, "é".repeat(900)]
+
+    // Each has a place for a comparison, a name for a field there, and what that field can be.
+    places: List<(Text, Text, List<Text>)> = [
+      ("@", "status", copy statuses),
+      ("true or not (@)", "status", copy statuses),
+      ("license.any(^license.any(@))", "^^status", statuses),
+      ("is_stale and (id = 0 or @)", "override", copy decisions),
+      ("not license.any(false and @)", "^override", decisions),
+      ("@", "license.id", copy identifiers),
+      ("license.any(@)", "^license.id", copy identifiers),
+      ("license.any(^license.any(@))", "^id", identifiers),
+      ("project = 'x' or @", "expression", copy texts),
+    ]
+
+    for (place, field, possible) in places {
+      ask = "/findings?filter="
+      for text in texts {
+        for equality in equalities(field, text, possible[0]) {
+          reply = ann.get(ask + place.replace("@", equality).percent_encode())
+          expect if possible.has(text) {
+            reply.status() == 200
+          } else {
+            is_refusal_of(reply, "\"{text}\"")
+          }
+        }
+      }
+
+      for comparison in ["<", "<=", ">", ">=", "contains", "starts_with", "like", "not like"] {
+        other = place.replace("@", "{field} {comparison} 'no such thing'")
+        expect ann.get(ask + other.percent_encode()).status() == 200
+      }
+    }
   })
 }
 
