@@ -14,8 +14,6 @@
   alternatives are to stream the sheet, or to shorten explanations.
 - **Should one organization's posts run side by side?** They take turns, so if 24 new lists of 50,000
   come at once, 16 get 503 and have to be sent again. Lists of 2,000 all succeed.
-- **Should a filter be refused if it asks for what no finding can have?** `status = "alowed"` and
-  `license.id = "MIT WITH X"` find nothing. Refusing them could break saved filters.
 
 ## Rules that must always hold
 1. The licenses chosen for a dependency are enough to use it, and our policy allows each of them.

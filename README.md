@@ -67,6 +67,14 @@ filter) and `filter`, as in `license.id starts_with "GPL" and not is_compliant`.
 don't take, and name it. A sheet takes no `limit` or `after`, a pipeline no `filter_id`, and
 `/overrides` only `limit` and `after`.
 
+A filter gets 400, which names the value, if it uses `=`, `!=` or `in` to compare a field with a text
+that it can never be. `status` is exactly `allowed`, `unsatisfiable` or `invalid`, `override` is exactly
+`accepted` or `rejected`, and a license's `id` is one identifier. A project, a package or a well-formed
+license that you don't have just finds nothing.
+
+`POST /filters` refuses the same filters. One that was saved before a rule came in gets its 400 when
+it's used, and can still be listed and deleted.
+
 ## What's proved, and what's tested
 ### Proved
 For every policy, and for whatever expression the parser returns:
@@ -118,7 +126,8 @@ which rows a statement reads, locks or changes.
 - That no reply depends on another organization's data, or a key's on another project's. Two scenes
   are played with and without that data, and outsiders must get the same bytes from every route. That
   leaves out `POST /join`, since an invitation works for whoever holds it, and how long a reply takes.
-- That a filter finds exactly the caller's findings that match it. Drawn filters are compared with a model.
+- That a filter finds exactly the caller's findings that match it, and is refused if it asks for a
+  value that can't exist. Drawn filters are compared with a model.
 - That each parameter of a list of findings or overrides, or of a sheet, narrows the reply, and that
   any other is refused by name.
 - That each page and sheet comes in under 2 s on the built server, for organizations with 20,000

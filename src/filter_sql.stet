@@ -2,11 +2,15 @@
 //
 // server/db_query would follow `license` by joining the dependencies to themselves, which takes
 // quadratic time whenever Postgres thinks that an organization has few of them.
+import error
 import filters { Comparison, Filter, Name, Operand, Value }
 import sql
 import server/db_query
 import ./access { Dependencies, Reach }
+import ./assessment { Status }
 import ./findings { Finding, Searchable }
+import ./overrides { Decision }
+import ./parser
 
 // What a filter may name. Its checks and its SQL both come from these, so they can't disagree.
 pub type Field =
@@ -79,16 +83,57 @@ fn table_for(reach: Reach, name: Str) -> db_query.Table {
   }
 }
 
-// Fails with 400 if the filter names an unknown field, compares values of different kinds or is too
-// large. The rest of this file relies on that check.
+// Fails with 400 if the filter names an unknown field, compares values of different kinds, asks for
+// a value that can't exist or is too large. The rest of this file relies on those checks.
 pub fn passing(reach: Reach, rows: sql.Rows<Searchable>, filter: Filter) -> sql.Rows<Finding> {
   _ = db_query.build("findings", filter, [], name => table_for(reach, name))
+  check_values(filter, 0)
 
   // `entered.ids` has the license that each enclosing `license.any(…)` is at, outermost first.
   """
     select finding.* from {rows} finding cross join (select array[]::text[] as ids) entered
     where {holds(filter, 0)}
     """
+}
+
+// `depth` is how many `license.any(…)` the filter is inside. The parser reads `!=` as `not =`.
+fn check_values(filter: Filter, depth: Int) {
+  match filter {
+    :all_of(parts) | :any_of(parts) | :none_of(parts) => for part in parts {
+      check_values(part, depth)
+    }
+    :exists(_, inner) => check_values(inner, depth + 1)
+    :compare(left, :equal, right) => {
+      if right is :value(value) { check_value(left, value, depth) }
+      if left is :value(value) { check_value(right, value, depth) }
+    }
+    :one_of(operand, values) => for value in values { check_value(operand, value, depth) }
+    :compare(_, _, _) | :is_null(_) => {}
+  }
+}
+
+// Fails with 400 if the operand is a field that can never have that value.
+fn check_value(operand: Operand, value: Value, depth: Int) {
+  (:field(name), :text(text)) = (operand, value) else return
+  if is_license(operand, depth) and not parser.is_identifier(text) {
+    fail impossible(
+      text,
+      `A license's id is one identifier, with no exception, and never "{value}".`,
+    )
+  }
+
+  if name.text == "status" and Status.from_name(text) is none {
+    fail impossible(text, `A status is allowed, unsatisfiable or invalid, and never "{value}".`)
+  }
+
+  if name.text == "override" and Decision.from_name(text) is none {
+    fail impossible(text, `An override is accepted or rejected, and never "{value}".`)
+  }
+}
+
+// An error's own message is logged, so the caller's text goes beside it, for `show_error` in main.
+fn impossible(text: Str, sentence: Literal) -> error.Error {
+  error.with_sentence(error.bad_request(code: "impossible_value"), sentence, [("value", text)])
 }
 
 // It may be null where the filter is false, so it's negated by `is_false`.

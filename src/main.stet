@@ -2,6 +2,8 @@
 // of copies can share the database. NOTES.md lists the rules that must always hold.
 
 import cores
+import error
+import json
 import settings
 import system
 import server/config
@@ -53,6 +55,13 @@ fn add_routes(edit router: http.Router<Text>) {
   router.health("/healthz", () => true)
 }
 
+// Like `http.json_errors`, but it can repeat a value that the caller sent.
+fn show_error(request: http.Request, e: error.Error) -> http.Response {
+  some((sentence, [("value", value)])) = e.sentence() else return http.json_errors(request, e)
+  message = sentence.replace(`{value}`, value)
+  http.json(e.status, json.object().put("error", message).put("code", e.client_code()).finish())
+}
+
 // HOSTS lists the names that the server answers to, and DATABASE_URL names the database.
 fn main() {
   system.private_file_modes()  // so that this machine's other users can't read what it saves
@@ -78,7 +87,7 @@ fn main() {
           port,
           http_config,
           access.sign_in,
-          http.json_errors,
+          show_error,
           add_routes,
           order: turns.ForStaff {},
         )

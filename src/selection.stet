@@ -48,7 +48,7 @@ fn Selection.conditions(self) -> List<Filter> {
   parts
 }
 
-// Fails with 400 if the filter names an unknown field, or compares values of different kinds.
+// Fails with 400 if `filter_sql.passing` refuses the filter.
 pub fn matching(reach: Reach, filter: Filter) -> sql.Rows<Finding> {
   var rows = findings.findings(reach)
   if only_project(filter) is some(name) {
