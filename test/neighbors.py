@@ -4,6 +4,7 @@ crowd is larger than the server's pool of connections, and its calls can't finis
 import contextlib
 import http.client
 import os
+import select
 import time
 import urllib.parse
 
@@ -14,8 +15,8 @@ from service import (
 
 CROWD = 20
 
-# It tries every three of a finding's licenses, and none of them pass.
-SLOW_FILTER = "license.any(^license.any(^^license.any(id < ^id and ^id < ^^id and ^^id < id)))"
+# It tries every two of a finding's licenses, many times over, and none of them pass.
+SLOW_FILTER = " or ".join(["license.any(^license.any(id < ^id and ^id < id))"] * 24)
 MANY_LICENSES = " AND ".join(f"L{i}" for i in range(900))
 
 
@@ -32,13 +33,16 @@ def check_quiet():
 @contextlib.contextmanager
 def unanswered(calls):
     """Sends each call, with any start of a body that never ends, and hangs up after the block."""
+    sockets = []
     with contextlib.ExitStack() as stack:
         for method, path, token, start in calls:
             connection = http.client.HTTPConnection(urllib.parse.urlsplit(os.environ["URL"]).netloc)
             stack.callback(connection.close)
             headers = {"authorization": f"Bearer {token}", "content-length": 2 * len(start)}
             connection.request(method, path, start, headers)
+            sockets.append(connection.sock)
         yield
+        assert not select.select(sockets, [], [], 0)[0], "a call was answered, so it held up nobody"
 
 
 def slow_reads(path, tokens):
