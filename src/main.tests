@@ -1106,6 +1106,32 @@ test "a mistyped filter that was saved earlier is refused when it's used, and ca
   })
 }
 
+fn nested(depth: Int, innermost: Str) -> Text {
+  List.filled_by(depth, level => "{"^".repeat(level)}license.any(").join("")
+    + innermost
+    + ")".repeat(depth)
+}
+
+test "one `license.any` may be inside another, and anything deeper is refused" {
+  with_server(() => {
+    (ann, web) = with_web_and_api()
+    expect passing(ann, `license.any(^license.any(id != ^id))`) == "cd"
+    expect passing(
+      ann,
+      `license.id = "mit" and license.id = "ISC" and license.any(id starts_with "i")`,
+    ) == "c"
+
+    limit = "at most 2 deep"
+    for depth in [3, 8] {
+      expect_refused_everywhere(ann, web, nested(depth, `id = "zz" or ^id = "zz"`), limit)
+    }
+
+    expect_refused_everywhere(ann, web, nested(2, `^^license.id = "MIT"`), limit)
+    id = save_unchecked(ann, nested(3, ""))
+    expect is_refusal_of(ann.get("/findings?filter_id={id}"), limit)
+  })
+}
+
 // ## Audit sheets
 
 fn sheet_rows(client: TestClient, query: Str) -> List<List<Text>> {
