@@ -741,7 +741,7 @@ fn is_acceptable(filter: Filter, entered: List<Text> = []) -> Bool {
   match filter {
     :all_of(parts) | :any_of(parts) | :none_of(parts) =>
       parts.all(part => is_acceptable(part, entered))
-    :exists(_, inner) => is_acceptable(inner, entered + ["any license"])
+    :exists(_, inner) => entered.size < 2 and is_acceptable(inner, entered + ["any license"])
     :compare(operand, :equal, :value(value)) if operand is :field(_) =>
       can_be(operand, value, entered)
     :compare(:value(value), :equal, operand) => can_be(operand, value, entered)
