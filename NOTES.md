@@ -2,9 +2,8 @@
 
 ## Open questions about the spec
 - **Will strangers be able to reach the service?** Anyone may create organizations, and each gets its
-  own share of the database. So two that run slow filters can hold up everyone's sheets. One filter
-  with nested `license.any` can use its whole time limit. The alternative is to have an operator
-  approve each organization.
+  own share of the database. So two that run slow filters can hold up everyone's sheets.
+  The alternative is to have an operator approve each organization.
 - **Should the search try harder before it gives up?** `(A0 OR B0 AND L0) AND …`, with 12 such choices
   each written twice, is 535 bytes, and gets 24 licenses where 12 would do. It says
   `"is_smallest": false`. A larger budget would make the hardest lists slower.

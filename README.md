@@ -72,6 +72,10 @@ that it can never be. `status` is exactly `allowed`, `unsatisfiable` or `invalid
 `accepted` or `rejected`, and a license's `id` is one identifier. A project, a package or a well-formed
 license that you don't have just finds nothing.
 
+`license.any(…)` tests each of a finding's licenses, as in `license.any(^license.any(id != ^id))`, where
+`^` steps out of one. It may be nested at most 2 deep, and anything deeper gets 400. Each `license.id`
+counts as one, so `license.id != license.id` is 2 deep.
+
 `POST /filters` refuses the same filters. One that was saved before a rule came in gets its 400 when
 it's used, and can still be listed and deleted.
 
@@ -134,6 +138,8 @@ which rows a statement reads, locks or changes.
   dependencies and thousands of projects or overrides, whether or not Postgres has statistics for
   them. Those scripts need `psql`. A filter that matches little reads all of the organization's
   findings, at 1 to 3 s a million.
+- That a filter which is nested too deeply is refused in under 2 s. One that's 2 deep tries every pair
+  of a finding's licenses, which takes half a second for each finding that mentions 900.
 - That an organization is served in under 2 s while another sends crowds of writes, slow filters or
   stalled uploads. Several busy organizations together can still hold up the rest.
 - The largest policy and lists, on the built server. Posting 50,000 dependencies takes about 3 s.

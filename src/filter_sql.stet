@@ -83,9 +83,18 @@ fn table_for(reach: Reach, name: Str) -> db_query.Table {
   }
 }
 
+// Each level multiplies the work by the number of a finding's licenses.
+const max_nesting = 2
+
 // Fails with 400 if the filter names an unknown field, compares values of different kinds, asks for
-// a value that can't exist or is too large. The rest of this file relies on those checks.
+// a value that can't exist or is too deep or too large. The rest of this file relies on those
+// checks.
 pub fn passing(reach: Reach, rows: sql.Rows<Searchable>, filter: Filter) -> sql.Rows<Finding> {
+  // This comes first, since `build` refuses a very deep filter without giving our limit.
+  error.check(
+    nesting(filter) <= max_nesting,
+    "`license.any` may be nested at most {max_nesting} deep, and `license.id` counts as one.",
+  )
   _ = db_query.build("findings", filter, [], name => table_for(reach, name))
   check_values(filter, 0)
 
@@ -94,6 +103,15 @@ pub fn passing(reach: Reach, rows: sql.Rows<Searchable>, filter: Filter) -> sql.
     select finding.* from {rows} finding cross join (select array[]::text[] as ids) entered
     where {holds(filter, 0)}
     """
+}
+
+// The parser reads `license.id = …` as `license.any(id = …)`.
+fn nesting(filter: Filter) -> Int {
+  match filter {
+    :all_of(parts) | :any_of(parts) | :none_of(parts) => parts.map(nesting).max() else 0
+    :exists(_, inner) => 1 + nesting(inner)
+    :compare(_, _, _) | :one_of(_, _) | :is_null(_) => 0
+  }
 }
 
 // `depth` is how many `license.any(…)` the filter is inside. The parser reads `!=` as `not =`.
