@@ -1132,6 +1132,18 @@ test "one `license.any` may be inside another, and anything deeper is refused" {
   })
 }
 
+test "as many `license.any` may stand side by side as a filter has room for" {
+  with_server(() => {
+    (ann, _) = with_web_and_api()
+    last = `license.id="ISC"`
+    for part in [`license.id="x"or `, "license.any()and ", "license.id<=license.id and "] {
+      widest = part.repeat((4_096 - last.size) / part.size) + last
+      id = save_filter(ann, part, widest).int_at("id")
+      expect packages(ann, "filter_id={id}&license=MIT&filter={widest.percent_encode()}") == "c"
+    }
+  })
+}
+
 // ## Audit sheets
 
 fn sheet_rows(client: TestClient, query: Str) -> List<List<Text>> {
