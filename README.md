@@ -74,7 +74,8 @@ license that you don't have just finds nothing.
 
 `license.any(…)` tests each of a finding's licenses, as in `license.any(^license.any(id != ^id))`, where
 `^` steps out of one. It may be nested at most 2 deep, and anything deeper gets 400. Each `license.id`
-counts as one, so `license.id != license.id` is 2 deep.
+counts as one, so `license.id != license.id` is 2 deep. Any number may stand side by side, in a filter's
+4,096 bytes.
 
 `POST /filters` refuses the same filters. One that was saved before a rule came in gets its 400 when
 it's used, and can still be listed and deleted.

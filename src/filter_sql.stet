@@ -5,6 +5,7 @@
 import error
 import filters { Comparison, Filter, Name, Operand, Value }
 import sql
+import system
 import server/db_query
 import ./access { Dependencies, Reach }
 import ./assessment { Status }
@@ -86,6 +87,9 @@ fn table_for(reach: Reach, name: Str) -> db_query.Table {
 // Each level multiplies the work by the number of a finding's licenses.
 const max_nesting = 2
 
+// Any number of `license.any` may stand side by side, since their work only adds up.
+const limits = db_query.Limits { max_relations: system.no_limit }
+
 // Fails with 400 if the filter names an unknown field, compares values of different kinds, asks for
 // a value that can't exist or is too deep or too large. The rest of this file relies on those
 // checks.
@@ -95,7 +99,7 @@ pub fn passing(reach: Reach, rows: sql.Rows<Searchable>, filter: Filter) -> sql.
     nesting(filter) <= max_nesting,
     "`license.any` may be nested at most {max_nesting} deep, and `license.id` counts as one.",
   )
-  _ = db_query.build("findings", filter, [], name => table_for(reach, name))
+  _ = db_query.build("findings", filter, [], name => table_for(reach, name), limits)
   check_values(filter, 0)
 
   // `entered.ids` has the license that each enclosing `license.any(…)` is at, outermost first.
