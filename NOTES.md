@@ -1,18 +1,14 @@
 # Notes
 
 ## Open questions about the spec
-- **Will strangers be able to reach the service?** Anyone may create organizations, and each gets its
-  own share of the database. So two that run slow filters can hold up everyone's sheets.
-  The alternative is to have an operator approve each organization.
-- **Should the search try harder before it gives up?** `(A0 OR B0 AND L0) AND …`, with 12 such choices
-  each written twice, is 535 bytes, and gets 24 licenses where 12 would do. It says
-  `"is_smallest": false`. A larger budget would make the hardest lists slower.
-- **Does a sheet have to hold any number of findings?** It's built in 1 GiB of memory, and past that
-  it gets 507 and has to be narrowed. 1.2 million ordinary findings fit. 1,000 contrived ones don't,
-  since each can have 1 MB of explanation, which is also more than a spreadsheet shows in a cell. The
-  alternatives are to stream the sheet, or to shorten explanations.
-- **Should one organization's posts run side by side?** They take turns, so if 24 new lists of 50,000
-  come at once, 16 get 503 and have to be sent again. Lists of 2,000 all succeed.
+- **Should an empty parameter be refused?** `/audit-sheet?project=`, as from a script whose variable
+  isn't set, counts as no `project`, and returns every project's findings. Refusing it would break a
+  form that sends its blank fields.
+- **Should the other routes refuse a parameter that they don't take?** `/projects?name=web`, `/staff`
+  and `/filters` still ignore one, since only findings, sheets and overrides were asked for.
+- **Should a filter's whole cost be limited?** One that's within the limits can still time out on a
+  large organization. On 50,000 findings, 200 `license.id` side by side take 11 s, and 110 pairs of
+  them get 504 after 30 s. A cap on how many may stand side by side would bound most of that.
 
 ## Rules that must always hold
 1. The licenses chosen for a dependency are enough to use it, and our policy allows each of them.
@@ -33,8 +29,7 @@
     what's wrong with our request.
 
 ## Other rules
-- Smallest means fewest. Finding the fewest is NP-hard, so the search has a budget. When it gives up,
-  the choice is still allowed and has nothing to drop, and says `"is_smallest": false`.
+- Smallest means fewest.
 - WITH binds tightest, then AND, then OR. Operators and identifiers ignore case.
 - Identifiers aren't checked against SPDX's list, and none stands for another. So `GPL-2.0+`,
   `GPL-2.0-or-later` and `NOASSERTION` are each allowed only if the policy lists them.
@@ -46,8 +41,7 @@
 - An expression that's missing, malformed or nested over 100 deep is an `invalid` finding, and the
   rest of its list is still saved.
 - A list may have 50,000 dependencies in 8 MiB, with 8,192 bytes in an expression, 1,024 in a
-  package's name and 256 in a version. Past any of those it's refused whole. So is one that takes over
-  30 s, with 503. That counts its wait for the organization's earlier posts. A policy may be 1 MiB.
+  package's name and 256 in a version. Past any of those it's refused whole. A policy may be 1 MiB.
 - A server runs up to two posts, two other writes, three reads and two sheets at once for each
   organization. The rest wait for up to 30 s, and then get 503 and change nothing.
 - Identical entries in a list count once. A package that's listed with two expressions has two findings.
@@ -55,8 +49,7 @@
 - An id doesn't tell how many rows there are. A project's is random, and a finding's, an override's or
   a saved filter's rises with the time and is unique within its organization. They're all below 2^53.
 - An organization's name is public, since it can be taken only once. Who works there isn't.
-- Anyone may create an organization, within a rate limit for each address, and there are no quotas on
-  what it stores. Its other staff join only by invitation.
+- An organization's founder is its first admin, and its other staff join only by invitation.
 - A new organization's policy allows nothing. Each edit replaces the whole policy, and the last wins.
 - The `license` filter finds every expression that mentions the license, chosen or not, and with or
   without an exception. It takes one identifier, and anything else gets 400. In a URL, + is `%2B`.

@@ -74,11 +74,25 @@ license that you don't have just finds nothing.
 
 `license.any(…)` tests each of a finding's licenses, as in `license.any(^license.any(id != ^id))`, where
 `^` steps out of one. It may be nested at most 2 deep, and anything deeper gets 400. Each `license.id`
-counts as one, so `license.id != license.id` is 2 deep. Any number may stand side by side, in a filter's
-4,096 bytes.
+counts as one, so `license.id != license.id` is 2 deep. Any number may stand side by side, within a
+filter's 4,096 bytes.
 
 `POST /filters` refuses the same filters. One that was saved before a rule came in gets its 400 when
 it's used, and can still be listed and deleted.
+
+## Limits
+- Anyone may create an organization, within a rate limit for each address, and there are no quotas on
+  what it stores. Each gets its own share of the database, so two that run slow filters can hold up
+  everyone's sheets.
+- Finding the fewest licenses is NP-hard, so the search has a budget. When it gives up, the choice is
+  still allowed and has nothing to drop, and says `"is_smallest": false`. A contrived expression of 535
+  bytes gets 24 licenses where 12 would do.
+- A sheet is built in 1 GiB of memory. Past that it gets 507, and has to be narrowed. 1.2 million
+  ordinary findings fit, but 1,000 with the longest explanations don't.
+- An organization's posts take turns. One that takes over 30 s, counting its wait, gets 503, changes
+  nothing and has to be sent again. If 24 new lists of 50,000 come at once, about 16 do.
+
+NOTES.md has the limits on the size of a list and a policy, and on calls at once.
 
 ## What's proved, and what's tested
 ### Proved
