@@ -1,14 +1,9 @@
 # Notes
 
 ## Open questions about the spec
-- **Should an empty parameter be refused?** `/audit-sheet?project=`, as from a script whose variable
-  isn't set, counts as no `project`, and returns every project's findings. Refusing it would break a
-  form that sends its blank fields.
-- **Should the other routes refuse a parameter that they don't take?** `/projects?name=web`, `/staff`
-  and `/filters` still ignore one, since only findings, sheets and overrides were asked for.
-- **Should a filter's whole cost be limited?** One that's within the limits can still time out on a
-  large organization. On 50,000 findings, 200 `license.id` side by side take 11 s, and 110 pairs of
-  them get 504 after 30 s. A cap on how many may stand side by side would bound most of that.
+- **Should a conclusion set aside a rejection?** It sets aside any override that was recorded without
+  it, as asked. So a finding that was rejected in one project becomes compliant once its package is
+  concluded as a license that we allow, and nobody is told.
 
 ## Rules that must always hold
 1. The licenses chosen for a dependency are enough to use it, and our policy allows each of them.
@@ -25,8 +20,13 @@
 8. Our findings can be filtered and downloaded promptly, however new our organization or project is,
    and whatever other organizations have stored, or any one of them is doing.
 9. A filter gives exactly our own findings that match it.
-10. A list of findings or overrides, or a sheet, is narrowed by all that we asked for, or we're told
-    what's wrong with our request.
+10. A list of findings, overrides or conclusions, or a sheet, is narrowed by all that we asked for, or
+    we're told what's wrong with our request.
+11. A finding is always judged by exactly the expression that it shows: its concluded one, or else its
+    posted one. No order of posts, conclusions, policy edits and crashes changes that.
+12. A conclusion covers only what it names, in our organization alone, and who recorded it and why is
+    never lost.
+13. Posts, re-checks, lists and sheets stay prompt, even with thousands of conclusions.
 
 ## Other rules
 - Smallest means fewest.
@@ -46,16 +46,32 @@
   organization. The rest wait for up to 30 s, and then get 503 and change nothing.
 - Identical entries in a list count once. A package that's listed with two expressions has two findings.
 - A finding keeps its id for as long as it's posted unchanged, and no later finding gets that id.
-- An id doesn't tell how many rows there are. A project's is random, and a finding's, an override's or
-  a saved filter's rises with the time and is unique within its organization. They're all below 2^53.
+- An id doesn't tell how many rows there are. A project's is random, and a finding's, an override's, a
+  conclusion's or a saved filter's rises with the time and is unique within its organization. They're
+  all below 2^53.
 - An organization's name is public, since it can be taken only once. Who works there isn't.
 - An organization's founder is its first admin, and its other staff join only by invitation.
 - A new organization's policy allows nothing. Each edit replaces the whole policy, and the last wins.
-- The `license` filter finds every expression that mentions the license, chosen or not, and with or
-  without an exception. It takes one identifier, and anything else gets 400. In a URL, + is `%2B`.
+- The `license` filter finds every finding whose concluded expression, or else its posted one, mentions
+  the license, chosen or not, and with or without an exception. It takes one identifier, and anything
+  else gets 400. In a URL, + is `%2B`.
+- On findings, sheets, overrides and conclusions, an empty parameter gets 400 and is named.
+- A filter may have 50 `license.any` in all, counting each `license.id`. A request's `filter` and its
+  saved filter may each have 50, and its `license` parameter isn't counted.
+- A conclusion applies in all our projects, to stored and later dependencies whose package and posted
+  expression match it letter for letter, and whose version does too if it gives one. One with a version
+  beats one without. A `version` of `""` is a version, as it is in a post.
+- A new conclusion ends the current one with the same package, version (or none) and `declared`.
+  Ending the new one doesn't bring the old one back.
+- By the time that recording or ending a conclusion is answered, every finding whose conclusion changed
+  has been judged again under the latest policy.
+- A conclusion's package, version and expressions have a post's limits, and its reason an override's,
+  which is 4,000 characters.
 - An override is for one project, package, version and expression, and applies again if those return.
   It outlasts policy edits.
-- A new override of a finding ends its last one.
+- An override applies only while its finding has the concluded expression that its reviewer saw, or
+  still has none. Otherwise it's set aside until that returns.
+- A new override of a finding, or a withdrawal, ends its last one, even one that's set aside.
 - Projects aren't deleted. To retire one, post an empty list and revoke its keys.
 - A project's key works until it's revoked, even if the admin who made it has left. It's revoked by its
   `id`, and anything that isn't one of that project's keys gets 404.
