@@ -923,6 +923,18 @@ test "a parameter that a list or a sheet doesn't take is refused by name, after 
   })
 }
 
+test "an empty parameter of a list or a sheet is refused by name, and other routes ignore theirs" {
+  with_server(() => {
+    (ann, web) = with_web_and_api()
+    expect is_refusal_of(ann.get("/audit-sheet?project="), "project")
+    expect is_refusal_of(ann.get("/findings?status="), "status")
+    expect is_refusal_of(web.get("/pipeline/findings?filter="), "filter")
+    expect is_refusal_of(ann.get("/findings?project=web&project="), "project")
+    expect ann.get("/projects?name=web").status() == 200
+    expect ann.get("/projects?after=").status() == 200
+  })
+}
+
 // Ways to get a name nearly right. The second of each pair is how it's written in a URL.
 fn slips_of(name: Str) -> List<(Text, Text)> {
   slips: List<Text> = [
@@ -975,6 +987,9 @@ test "every parameter of a list or a sheet either narrows it or is refused by na
           expect narrowed.status() == 200 and narrowed.body != whole
           escaped = "%{Int(name[0]).hex(2)}{name[1..]}"
           expect client.get("{path}?&{escaped}={value}&").body == narrowed.body
+          for empty in ["{name}=", copy name, "&{escaped}=&"] {
+            expect is_refusal_of(client.get("{path}?{empty}"), name)
+          }
         }
 
         var wrong = slips_of(name)
