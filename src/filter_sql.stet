@@ -87,18 +87,30 @@ fn table_for(reach: Reach, name: Str) -> db_query.Table {
 // Each level multiplies the work by the number of a finding's licenses.
 const max_nesting = 2
 
-// Any number of `license.any` may stand side by side, since their work only adds up.
+// Each one is another pass over a finding's licenses.
+const max_license_tests = 50
+
+// Reads a filter that a caller wrote. Fails with 400 if it's malformed, or would be too much work.
+pub fn parse(text: Str) -> Filter {
+  filter = filters.parse(text)
+  error.check(
+    nesting(filter) <= max_nesting,
+    "`license.any` may be nested at most {max_nesting} deep, and `license.id` counts as one.",
+  )
+  error.check(
+    license_tests(filter) <= max_license_tests,
+    "A filter may have at most {max_license_tests} `license.any`, and `license.id` counts as one.",
+  )
+  filter
+}
+
+// A request may join two filters and a license, so `parse` counts each filter's by themselves.
 const limits = db_query.Limits { max_relations: system.no_limit }
 
 // Fails with 400 if the filter names an unknown field, compares values of different kinds, asks for
 // a value that can't exist or is too deep or too large. The rest of this file relies on those
 // checks.
 pub fn passing(reach: Reach, rows: sql.Rows<Searchable>, filter: Filter) -> sql.Rows<Finding> {
-  // This comes first, since `build` refuses a very deep filter without giving our limit.
-  error.check(
-    nesting(filter) <= max_nesting,
-    "`license.any` may be nested at most {max_nesting} deep, and `license.id` counts as one.",
-  )
   _ = db_query.build("findings", filter, [], name => table_for(reach, name), limits)
   check_values(filter, 0)
 
@@ -114,6 +126,14 @@ fn nesting(filter: Filter) -> Int {
   match filter {
     :all_of(parts) | :any_of(parts) | :none_of(parts) => parts.map(nesting).max() else 0
     :exists(_, inner) => 1 + nesting(inner)
+    :compare(_, _, _) | :one_of(_, _) | :is_null(_) => 0
+  }
+}
+
+fn license_tests(filter: Filter) -> Int {
+  match filter {
+    :all_of(parts) | :any_of(parts) | :none_of(parts) => parts.sum(license_tests)
+    :exists(_, inner) => 1 + license_tests(inner)
     :compare(_, _, _) | :one_of(_, _) | :is_null(_) => 0
   }
 }

@@ -1147,15 +1147,37 @@ test "one `license.any` may be inside another, and anything deeper is refused" {
   })
 }
 
-test "as many `license.any` may stand side by side as a filter has room for" {
+test "a filter may have 50 `license.any` in all, whatever else its request has, and no more" {
   with_server(() => {
-    (ann, _) = with_web_and_api()
-    last = `license.id="ISC"`
-    for part in [`license.id="x"or `, "license.any()and ", "license.id<=license.id and "] {
-      widest = part.repeat((4_096 - last.size) / part.size) + last
+    (ann, web) = with_web_and_api()
+    limit = "at most 50"
+    parts: List<(Text, Int)> = [
+      (`license.id = "ISC" or `, 1),
+      (`license.id in ("x", "y") or `, 1),
+      (`not license.id = "x" and `, 1),
+      ("license.any() and ", 1),
+      ("license.id <= license.id and ", 2),
+      ("license.any(^license.any() and ^license.id != null) and ", 3),
+    ]
+
+    for (part, count) in parts {
+      widest = part.repeat(48 / count) + `license.id = "MIT" and license.id = "ISC"`
+      too_wide = "{widest} or license.id = 'ISC'"
+      expect_refused_everywhere(ann, web, too_wide, limit)
+      old = save_unchecked(ann, too_wide)
+      expect is_refusal_of(ann.get("/findings?filter_id={old}"), limit)
+
       id = save_filter(ann, part, widest).int_at("id")
-      expect packages(ann, "filter_id={id}&license=MIT&filter={widest.percent_encode()}") == "c"
+      found = packages(ann, "filter_id={id}&license=ISC&filter={widest.percent_encode()}")
+      expect found == "c"
+      for each in [old, id] { expect ann.delete("/filters/{each}").status() == 204 }
     }
+
+    mit = List.filled(51, Text(`license.id = "MIT"`))
+    expect passing(ann, mit[..50].join(" or ")) == "ace"
+    expect_refused_everywhere(ann, web, mit.join(" or "), limit)
+    others = List.filled_by(199, i => "'Other-{i}'").join(", ")
+    expect passing(ann, "license.id in ('MIT', {others})") == "ace"
   })
 }
 

@@ -44,7 +44,7 @@ fn Selection.conditions(self) -> List<Filter> {
     parts.push(filters.parse("license.id = $id", [("id", :text(id))]))
   }
 
-  if @filter is some(condition) { parts.push(filters.parse(condition)) }
+  if @filter is some(condition) { parts.push(filter_sql.parse(condition)) }
   parts
 }
 
