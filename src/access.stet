@@ -285,6 +285,27 @@ pub fn editable_overrides(reviewer: Reviewer) -> sql.Writable<Overrides> {
   Overrides.writable(reviewer.viewer.org)
 }
 
+// ## Conclusions
+
+pub type Conclusions {}
+
+// An update can only end one.
+Conclusions is tables.OfTenant {
+  name = "conclusion"
+  tenant_column = "org"
+  fixed = [
+    "fingerprint", "package", "version", "declared", "concluded", "reason", "reviewer",
+    "reviewer_id", "recorded_at",
+  ]
+}
+
+// They apply in every project, so a pipeline reaches them all.
+pub fn Reach.conclusions(self) -> sql.Rows<Conclusions> { Conclusions.readable(@org) }
+
+pub fn editable_conclusions(reviewer: Reviewer) -> sql.Writable<Conclusions> {
+  Conclusions.writable(reviewer.viewer.org)
+}
+
 // ## Saved filters
 
 pub type SavedFilters {}

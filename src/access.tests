@@ -4,8 +4,8 @@ import keys { FakeKeys }
 import server/scenarios { Reply, TestClient, anonymous }
 import server/two_worlds
 import ./main {
-  allow, credentials, found, invite, join, log_in, new_pipeline, override, post_list, save_filter,
-  with_server,
+  allow, conclude, credentials, found, invite, join, log_in, new_pipeline, override, post_list,
+  save_filter, with_server,
 }
 
 with scenarios
@@ -25,6 +25,7 @@ fn post_and_review(reviewer: TestClient, pipeline: TestClient) -> Reply {
 fn do_some_of_everything(admin: TestClient, secret: Str) -> Reply {
   _ = allow(admin, ["MIT"])
   _ = (join(invite(admin, "bo", "viewer"), secret), invite(admin, "cy", "viewer"))
+  _ = conclude(admin, "a", "MIT", "ISC")
   _ = save_filter(admin, "copyleft", `license.id = "GPL"`)
   post_and_review(admin, new_pipeline(admin, "api"))
 }

@@ -246,5 +246,51 @@ pub Migrations is db.Schema {
       "key_saved_filter_by_org",
       "alter table saved_filter drop constraint saved_filter_pkey, add primary key (org, id)",
     ),
+
+    // A conclusion is found by its fingerprint, and is kept as an override is.
+    db.step(
+      "create_conclusion",
+      """
+        create table conclusion (
+          id bigint not null,
+          org text not null references organization,
+          fingerprint text not null check (fingerprint = encode(
+            sha256(convert_to(to_json(array[package, version, declared])::text, 'UTF8')), 'hex')),
+          package text not null,
+          version text,
+          declared text not null,
+          concluded text not null,
+          reason text not null check (trim(reason) <> ''),
+          reviewer text not null check (reviewer <> ''),
+          reviewer_id text not null,
+          recorded_at timestamptz not null,
+          ended_by text,
+          ended_at timestamptz check ((ended_at is null) = (ended_by is null)),
+          primary key (org, id));
+        create unique index one_current_conclusion on conclusion (org, fingerprint)
+          where ended_at is null
+        """,
+    ),
+    db_rules.on_insert(
+      "conclusion_is_by_a_reviewer",
+      "conclusion",
+      """
+        exists (
+          select 1 from st_seat
+          where tenant = new.org and who = new.reviewer_id and role in ('reviewer', 'admin'))
+        """,
+    ),
+    db_rules.on_update(
+      "conclusion_only_ends",
+      "conclusion",
+      """
+        old.ended_at is null and new.ended_at is not null
+          and (new.id, new.org, new.fingerprint, new.concluded)
+            = (old.id, old.org, old.fingerprint, old.concluded)
+          and (new.reason, new.reviewer, new.reviewer_id, new.recorded_at)
+            = (old.reason, old.reviewer, old.reviewer_id, old.recorded_at)
+        """,
+    ),
+    db_rules.on_delete("conclusion_is_kept", "conclusion", "false"),
   ]
 }

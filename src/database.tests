@@ -4,7 +4,7 @@ import keys { FakeKeys }
 import sql
 import server/scenarios { wait }
 import server/test_db
-import ./main { allow, found, hire, new_pipeline, override, post_list, with_server }
+import ./main { allow, conclude, found, hire, new_pipeline, override, post_list, with_server }
 
 with scenarios
 with Keys, KeyChecks = FakeKeys.with_keys([("DATABASE_URL", "".bytes)])
@@ -154,6 +154,70 @@ test "a new override names its own dependency, a reviewer and a reason, and is t
     expect add_override(decision: "maybe").starts_with(check_violation)
     expect add_override(reason: " ").starts_with(check_violation)
     expect add_override() == "saved"
+  })
+}
+
+// ## Conclusions
+
+// Runs `scene` once acme has concluded that every version of a, declared as "GPL", is MIT.
+fn with_conclusion(scene: fn()) {
+  with_server(() => {
+    ann = found("acme")
+    _ = (hire(ann, "bo", "reviewer"), hire(ann, "cy", "viewer"), found("globex", "eve"))
+    expect conclude(ann, "a", "GPL", "MIT").status() == 201
+    scene()
+  })
+}
+
+test "a conclusion can be ended once, and is never changed otherwise or deleted" {
+  with_conclusion(() => {
+    changes: List<Sql> = [
+      "id = id + 1",
+      "org = (select id from organization where handle = 'globex')",
+      `package = 'b', fingerprint = encode(sha256('["b",null,"GPL"]'), 'hex')`,
+      "concluded = 'ISC'",
+      "reason = 'another'",
+      "reviewer = 'bo'",
+      "reviewer_id = 'bo'",
+      "recorded_at = recorded_at - interval '1 day'",
+    ]
+
+    for change in changes {
+      expect outcome("update conclusion set {change}, {ending}").contains("conclusion_only_ends")
+    }
+
+    subjects: List<Sql> = ["package = 'b'", "version = ''", "declared = 'gpl'"]
+    for change in subjects {
+      expect outcome("update conclusion set {change}, {ending}").starts_with(check_violation)
+    }
+
+    expect outcome("update conclusion set {ending}") == "saved"
+    expect outcome("update conclusion set ended_by = 'cy'").contains("conclusion_only_ends")
+    expect outcome("update conclusion set ended_by = null, ended_at = null")
+      .contains("conclusion_only_ends")
+    expect outcome("delete from conclusion").contains("conclusion_is_kept")
+    expect outcome("truncate conclusion").starts_with(truncate_refused)
+  })
+}
+
+// Adds a conclusion for the first one's package.
+fn add_conclusion(login: Str = "bo@acme", reason: Str = "why") -> Text {
+  outcome("""
+    insert into conclusion (id, org, fingerprint, package, declared, concluded, reason, reviewer, reviewer_id, recorded_at)
+    select id + 1, org, fingerprint, package, declared, concluded, {reason}, 'someone',
+      (select id from st_member where name = {login}), now()
+    from conclusion
+    """)
+}
+
+test "a new conclusion names a reviewer and a reason, and is the only current one" {
+  with_conclusion(() => {
+    expect add_conclusion().starts_with(unique_violation)
+    expect outcome("update conclusion set {ending}") == "saved"
+    expect add_conclusion(login: "cy@acme").contains("conclusion_is_by_a_reviewer")
+    expect add_conclusion(login: "eve@globex").contains("conclusion_is_by_a_reviewer")
+    expect add_conclusion(reason: " ").starts_with(check_violation)
+    expect add_conclusion() == "saved"
   })
 }
 

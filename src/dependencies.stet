@@ -22,9 +22,9 @@ pub fn add_routes(edit router: http.Router<Text>) {
   router.with(options, group => group.write("POST /pipeline/dependencies", post))
 }
 
-type PackageName = Text where not it.is_blank() and it.size <= 1_024, "must be 1 to 1024 bytes"
-type PackageVersion = Text where it.size <= 256, "must be at most 256 bytes"
-type ExpressionText = Text where it.size <= 8_192, "must be at most 8192 bytes"
+pub type PackageName = Text where not it.is_blank() and it.size <= 1_024, "must be 1 to 1024 bytes"
+pub type PackageVersion = Text where it.size <= 256, "must be at most 256 bytes"
+pub type ExpressionText = Text where it.size <= 8_192, "must be at most 8192 bytes"
 
 // A package that declares no license is still recorded, as an invalid finding.
 data Posted is Json { package: PackageName, version: PackageVersion, expression: ExpressionText? }
@@ -45,10 +45,15 @@ pub data Dependency {
 
 pub Dependency is Row
 
+// It's short enough for an index. Only a conclusion can be without a version.
+pub fn fingerprint_of(package: Str, version: Str?, expression: Str) -> Text {
+  codec.hex(sha256.sha256(json.encode([some(package), version, some(expression)])))
+}
+
 // Its id is left for the caller to set.
 fn Posted.in_project(self, project_id: Int) -> Dependency {
   expression = copy (@expression else "")
-  fingerprint = codec.hex(sha256.sha256(json.encode([@package[..], @version[..], expression[..]])))
+  fingerprint = fingerprint_of(@package, @version, expression)
   Dependency { id: 0, project_id, fingerprint, package: @package, version: @version, expression }
 }
 

@@ -15,6 +15,7 @@ import server/slots { Slots }
 import ./access
 import ./accounts
 import ./audit_sheet
+import ./conclusions
 import ./database
 import ./dependencies
 import ./findings
@@ -40,6 +41,7 @@ claim never uses access.editable_policies except [policies.replace_policy]
 fn add_routes(edit router: http.Router<Text>) {
   router.ignore_idempotency_keys()
   policies.add_routes(edit router)
+  conclusions.add_routes(edit router)
   router.with(http.Options { max_body: 65_536 }, group => {
     accounts.add_routes(edit group)
     staff.add_routes(edit group)

@@ -67,7 +67,7 @@ pub fn hire(admin: TestClient, name: Str, role: Str) -> TestClient {
   as_user(name).with_login(log_in(admin.get("/me").text_at("organization"), name))
 }
 
-fn staff_path(person: TestClient) -> Text { "/staff/{person.get("/me").text_at("id")}" }
+pub fn staff_path(person: TestClient) -> Text { "/staff/{person.get("/me").text_at("id")}" }
 
 test "staff sign in within their own organization" {
   with_server(() => {
@@ -505,6 +505,32 @@ test "the history keeps an override that's replaced or withdrawn, after its subj
   })
 }
 
+// ## Conclusions, whose scenes are in src/conclusions.tests
+
+data NewConclusion is json.Json {
+  package: Text,
+  version: Text?,
+  declared: Text,
+  concluded: Text,
+  reason: Text,
+}
+
+pub fn conclude(
+  reviewer: TestClient,
+  package: Str,
+  declared: Str,
+  concluded: Str,
+  version: Str? = none,
+  reason: Str = "Read its LICENSE.",
+) -> Reply {
+  body = NewConclusion { package, version, declared, concluded, reason }
+  reviewer.post("/conclusions", json.encode(body))
+}
+
+pub fn end_conclusion(reviewer: TestClient, recorded: Reply) -> Int {
+  reviewer.delete("/conclusions/{recorded.text_at("id")}").status()
+}
+
 // ## Filters
 
 // Returns the admin of an organization with five findings, whose packages are "a" to "e".
@@ -900,7 +926,7 @@ fn with_web_and_api() -> (TestClient, TestClient) {
   (ann, web)
 }
 
-fn is_refusal_of(reply: Reply, culprit: Str) -> Bool {
+pub fn is_refusal_of(reply: Reply, culprit: Str) -> Bool {
   reply.status() == 400 and reply.text_at("error").contains(culprit)
 }
 
@@ -912,7 +938,8 @@ test "a parameter that a list or a sheet doesn't take is refused by name, after 
     expect is_refusal_of(web.get("/pipeline/findings?statsu=invalid"), "statsu")
     expect is_refusal_of(ann.get("/overrides?project=web"), "project")
     expect is_refusal_of(ann.get("/audit-sheet?limit=1"), "limit")
-    for path in ["/findings", "/pipeline/findings", "/audit-sheet", "/overrides"] {
+    expect is_refusal_of(ann.get("/conclusions?package=a"), "package")
+    for path in ["/findings", "/pipeline/findings", "/audit-sheet", "/overrides", "/conclusions"] {
       expect anonymous().get("{path}?licence=MIT").status() == 401
     }
 
@@ -959,13 +986,15 @@ test "every parameter of a list or a sheet either narrows it or is refused by na
   with_server(() => {
     (ann, web) = with_web_and_api()
     for id in column(ann.get("/findings"), "id")[..2] { _ = override(ann, id, "accepted") }
+    for package in ["y", "z"] { _ = conclude(ann, package, "", "MIT") }
     saved = save_filter(ann, "own", `package = "a"`).text_at("id")
     conditions: List<Text> = ["project", "license", "status", "filter"]
     routes: List<(TestClient, Text, List<Text>)> = [
       (copy ann, "/findings", conditions + ["filter_id", "limit", "after"]),
       (web, "/pipeline/findings", conditions + ["limit", "after"]),
       (copy ann, "/audit-sheet", conditions + ["filter_id"]),
-      (ann, "/overrides", ["limit", "after"]),
+      (copy ann, "/overrides", ["limit", "after"]),
+      (ann, "/conclusions", ["limit", "after"]),
     ]
 
     for (client, path, taken) in routes {
@@ -1276,6 +1305,7 @@ fn add_removables(admin: TestClient, projects: [Int]) -> List<Text> {
   findings = column(admin.get("/findings"), "id")
   names + findings + [
     override(admin, findings[0], "accepted").text_at("id"),
+    conclude(admin, "b", "GPL", "MIT").text_at("id"),
     invite(admin, "bo", "viewer").text_at("id"),
     save_filter(admin, "stale", "is_stale").text_at("id"),
   ]
@@ -1287,6 +1317,10 @@ fn removable_paths(admin: TestClient, projects: [Int]) -> List<Text> {
   paths += column(admin.get("/filters"), "id").map(id => "/filters/{id}")
   paths += column(admin.get("/findings?filter=override!%3Dnull"), "id")
     .map(id => "/findings/{id}/override")
+  for each in json.parse(admin.get("/conclusions").body).at("items").items() {
+    if each.at("ended_at").as_text() is none { paths.push("/conclusions/{each.at("id").int()}") }
+  }
+
   for project in projects {
     keys = admin.get("/projects/{project}/keys")
     for i in 0..keys.int_at("size") {
@@ -1305,8 +1339,12 @@ test "a removal succeeds exactly when it removes what it names, and removes noth
     names = add_removables(ann, projects) + add_removables(eve, [add_project(eve, "web")])
     var left = removable_paths(ann, projects)
     for name in names {
-      paths = ["/staff/{name}", "/filters/{name}", "/findings/{name}/override"]
-        + projects.map(project => "/projects/{project}/keys/{name}")
+      paths = [
+        "/staff/{name}",
+        "/filters/{name}",
+        "/findings/{name}/override",
+        "/conclusions/{name}",
+      ] + projects.map(project => "/projects/{project}/keys/{name}")
       for path in paths + paths {
         status = if left.has(path) { 204 } else { 404 }
         expect "{path}: {ann.delete(path).status()}" == "{path}: {status}"
@@ -1369,13 +1407,15 @@ fn set_up_organization(name: Str) -> Customer {
     _ = override(reviewer, id, "accepted", "{name}'s reason")
   }
 
+  _ = end_conclusion(reviewer, conclude(reviewer, "{name}-b", "GPL OR {name}", "{name}-old"))
+  _ = conclude(reviewer, "{name}-a", "LicenseRef-{name}", "{name}-real", "1.0", "{name} read it")
   saved = save_filter(admin, "{name}'s filter", "license.id != '{name}'").int_at("id")
   for path in ["/findings", "/audit-sheet"] { _ = admin.get("{path}?filter_id={saved}") }
   Customer {
     people: [copy admin, copy reviewer, copy viewer, copy pipeline],
     refused: [
       (copy reviewer, "POST PUT DELETE /staff/* /policy /projects/*"),
-      (copy viewer, "POST PUT DELETE /staff/* /policy /projects/* /findings/*"),
+      (copy viewer, "POST PUT DELETE /staff/* /policy /projects/* /findings/* /conclusions/*"),
       (pipeline, "/* except /pipeline/* /organizations /login /join /healthz"),
     ],
     leavers: [(copy spare, admin.new_request("DELETE", staff_path(spare), ""))],

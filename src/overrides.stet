@@ -41,7 +41,7 @@ data Override is Json, Row {
   ended_at: Moment?,
 }
 
-type Reason = Text
+pub type Reason = Text
   where not unicode.trim(it).is_empty() and it.char_count() <= 4_000, "must be 1 to 4000 characters"
 
 data NewOverride is Json { decision: Decision, reason: Reason }
