@@ -1,7 +1,8 @@
 // A reviewer records a package's real license, for all of the organization's projects.
 //
-// A conclusion is only ever ended, and has its own copy of its reviewer's name, since it outlasts
-// them.
+// Each dependency's row names the conclusion that covers it, and has a copy of its expression. A
+// post finds that for the rows that it saves, and recording or ending a conclusion changes the rows
+// that are stored. Both hold the organization's lock, so neither can miss the other.
 import error
 import json { Json }
 import sql { Row }
@@ -10,16 +11,20 @@ import server/http { Created }
 import server/owned
 import server/row
 import server/verbs { Verbs }
-import ./access { Reviewer, Viewer }
+import ./access { Reach, Reviewer, Viewer }
 import ./database
-import ./dependencies { ExpressionText, PackageName, PackageVersion }
+import ./dependencies { Dependency, ExpressionText, PackageName, PackageVersion }
 import ./overrides { Reason }
 import ./parameters { read_by }
 import ./parser
 
 pub fn add_routes(edit router: http.Router<Text>) {
-  router.change("POST /conclusions", record)
-  router.change("DELETE /conclusions/:id", end)
+  // Each of these assesses an expression, which may be one of the hardest.
+  router.with(http.Options { cpu: 2s }, group => {
+    group.change("POST /conclusions", record)
+    group.change("DELETE /conclusions/:id", end)
+  })
+
   router.query("GET /conclusions", list_history)
 }
 
@@ -36,6 +41,10 @@ data Conclusion is Json, Row {
   ended_by: Text?,  // Who replaced or ended it.
   ended_at: Moment?,
 }
+
+// As much of a conclusion as a dependency's row has.
+pub data Concluded { id: Int, concluded: Text }
+pub Concluded is Row
 
 data NewConclusion is Json {
   package: PackageName,
@@ -58,13 +67,13 @@ fn record(reviewer: Reviewer, edit tx: Tx, new: NewConclusion) -> Created<Conclu
   me = access.own_entry(reviewer.viewer, edit tx)
   now = database.now(edit tx)
   fingerprint = dependencies.fingerprint_of(new.package, new.version, new.declared)
-  tx.execute("""
+  replaced = tx.execute_one<Int>("""
     update {rows} set ended_by = {me.name}, ended_at = {now}
-    where fingerprint = {fingerprint} and ended_at is null
+    where fingerprint = {fingerprint} and ended_at is null returning id
     """)
 
   id = reviewer.viewer.new_id(edit tx)
-  Created(row.required(tx.execute_one<Conclusion>("""
+  recorded = row.required(tx.execute_one<Conclusion>("""
     insert into {rows}
       (id, fingerprint, package, version, declared, concluded, reason, reviewer, reviewer_id,
         recorded_at)
@@ -72,16 +81,60 @@ fn record(reviewer: Reviewer, edit tx: Tx, new: NewConclusion) -> Created<Conclu
       {id}, {fingerprint}, {new.package}, {new.version}, {new.declared}, {new.concluded},
       {new.reason}, {me.name}, {me.id}, {now})
     returning *
-    """)))
+    """))
+
+  // One without a version leaves alone the dependencies that have one for their own version.
+  covered = access.dependencies_to_conclude(reviewer, new.package).where(match new.version {
+    some(version) => "version = {version}"
+    none => "conclusion_id is null or conclusion_id = {replaced}"
+  })
+
+  concluded = Concluded { id, concluded: new.concluded }
+  dependencies.conclude(reviewer, edit tx, covered, new.declared, concluded)
+  Created(recorded)
 }
 
 fn end(reviewer: Reviewer, edit tx: Tx, id: Int) {
+  rows = access.editable_conclusions(reviewer)
   me = access.own_entry(reviewer.viewer, edit tx)
   now = database.now(edit tx)
-  tx.must_change("""
-    update {access.editable_conclusions(reviewer)} set ended_by = {me.name}, ended_at = {now}
-    where id = {id} and ended_at is null
+  ended = error.found(tx.execute_one<Conclusion>("""
+    update {rows} set ended_by = {me.name}, ended_at = {now}
+    where id = {id} and ended_at is null returning *
+    """))
+
+  // Its dependencies fall back on the one for every version, if there's still one.
+  every_version = dependencies.fingerprint_of(ended.package, none, ended.declared)
+  fallback = tx.one<Concluded>("""
+    select id, concluded from {rows} where fingerprint = {every_version} and ended_at is null
     """)
+  uncovered = access.dependencies_to_conclude(reviewer, ended.package).where("conclusion_id = {id}")
+  dependencies.conclude(reviewer, edit tx, uncovered, ended.declared, fallback)
+}
+
+data Current is Row { fingerprint: Text, id: Int }
+
+// Gives each posted dependency the conclusion that covers it. The organization has to be locked.
+// They're matched here and not by a join, and only the expressions that are needed are read.
+pub fn apply(edit tx: Tx, reach: Reach, edit posted: [Dependency]) {
+  if posted.is_empty() { return }
+
+  rows = reach.conclusions()
+  current = tx.all<Current>("select fingerprint, id from {rows} where ended_at is null")
+  if current.is_empty() { return }
+
+  ids = Map.of(current, each => (copy each.fingerprint, each.id))
+  for edit each in posted {
+    each.conclusion_id = ids.get(each.fingerprint)
+      else ids.get(dependencies.fingerprint_of(each.package, none, each.expression))
+  }
+
+  used = Set.of(posted.filter_map(each => each.conclusion_id)).keys()
+  found = tx.all<Concluded>("select id, concluded from {rows} where id = any({used})")
+  expressions = Map.of(found, each => (each.id, copy each.concluded))
+  for edit each in posted {
+    if each.conclusion_id is some(id) { each.concluded = expressions[id] }
+  }
 }
 
 type Paging = owned.Wanted<100>

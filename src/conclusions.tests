@@ -1,9 +1,12 @@
 import keys { FakeKeys }
 import tasks
 import time
-import server/scenarios { TestClient }
+import server/scenarios { Reply, TestClient, wait }
+import server/test_db
+import ./expression { Term }
+import ./findings { Finding }
 import ./main {
-  column, conclude, end_conclusion, found, hire, is_refusal_of, new_pipeline, staff_path,
+  allow, column, conclude, end_conclusion, found, hire, is_refusal_of, new_pipeline, staff_path,
   with_server,
 }
 
@@ -121,5 +124,155 @@ test "a viewer can't end a conclusion, and a key or another organization can't r
     expect history(eve).is_empty() and end_conclusion(eve, recorded) == 404
     expect conclude(eve, "a", "", "ISC").status() == 201
     expect history(ann) == [json.decode<Conclusion>(recorded.body)]
+  })
+}
+
+// ## What they cover
+
+// Each entry is a package, a version and an expression, between bars.
+fn post_versions(pipeline: TestClient, entries: [Text]) -> Reply {
+  list = entries.map(entry => {
+    [package, version, expression] = entry.split('|').list() else panic("it has three parts")
+    Entry { package, version, expression: if expression.is_empty() { none } else { expression } }
+  })
+
+  pipeline.post("/pipeline/dependencies", json.object().put("dependencies", list).finish())
+}
+
+data Entry is Json { package: Text, version: Text, expression: Text? }
+
+const web_list: List<Text> = ["a|1.0|Apache 2.0", "a|2.0|Apache 2.0", "b|1.0|", "c|1.0|MIT"]
+
+// Returns the admin and web's pipeline. The findings are web's four, and then api's two.
+fn with_badly_declared() -> (TestClient, TestClient) {
+  ann = found("acme")
+  _ = allow(ann, ["MIT", "Apache-2.0"])
+  web = new_pipeline(ann, "web")
+  _ = post_versions(web, web_list)
+  _ = post_versions(new_pipeline(ann, "api"), ["a|1.0|Apache 2.0", "a|3.0|BUSL-1.1"])
+  (ann, web)
+}
+
+fn listed(client: TestClient, query: Str = "") -> List<Finding> {
+  json.decode<Page<Finding>>(client.get("/findings?{query}").body).items
+}
+
+// Each finding's status, and its concluded expression if it has one.
+fn judged(client: TestClient) -> List<Text> {
+  listed(client).map(each => "{each.status} {each.concluded else ""}".trim_end())
+}
+
+fn totals(posted: Reply) -> List<Int> {
+  ["allowed", "unsatisfiable", "invalid", "noncompliant"].map(name => posted.int_at(name))[..]
+}
+
+test "a conclusion covers stored and later dependencies in all of our projects, letter for letter" {
+  with_server(() => {
+    (ann, web) = with_badly_declared()
+    eve = found("globex", "eve")
+    _ = allow(eve, ["Apache-2.0"])
+    others = new_pipeline(eve, "web")
+    _ = post_versions(others, ["a|1.0|Apache 2.0"])
+
+    before = listed(ann)
+    recorded = json.decode<Conclusion>(conclude(ann, "a", "Apache 2.0", "Apache-2.0").body)
+    after = listed(ann)
+    covered = [0, 1, 4].map(at => Finding {
+      ..copy before[at],
+      status: :allowed,
+      chosen: json.AsText([Term { license: "Apache-2.0" }]),
+      is_smallest: true,
+      problem: none,
+      is_compliant: true,
+      concluded: "Apache-2.0",
+      conclusion_reason: "Read its LICENSE.",
+      concluded_by: "ann",
+      concluded_at: recorded.recorded_at,
+    })
+
+    expect [0, 1, 4].map(at => copy after[at]) == covered
+    expect [2, 3, 5].all(at => after[at] == before[at]) and after[5].status == :unsatisfiable
+    expect listed(ann, "license=Apache-2.0") == covered
+
+    expect totals(post_versions(web, web_list + ["a|2.1|Apache 2.0", "a|2.2|apache 2.0"]))
+      == [4, 0, 2, 2]
+    expect listed(ann)[6].concluded_at == some(recorded.recorded_at)
+    expect totals(post_versions(web, ["A|1.0|Apache 2.0", "a|1.0|Apache 2.0 "])) == [0, 0, 2, 2]
+
+    _ = post_versions(others, ["a|1.0|Apache 2.0", "a|2.0|Apache 2.0"])
+    expect judged(eve) == ["invalid", "invalid"]
+  })
+}
+
+test "a conclusion with a version beats one without, until it's ended" {
+  with_server(() => {
+    (ann, _) = with_badly_declared()
+    before = listed(ann)
+    first = conclude(ann, "a", "Apache 2.0", "GPL-3.0-only OR SSPL-1.0", "2.0")
+    second = conclude(ann, "a", "Apache 2.0", "Apache-2.0")
+    apache: Text = "allowed Apache-2.0"
+    expect judged(ann)[..2] == [copy apache, "unsatisfiable GPL-3.0-only OR SSPL-1.0"]
+    expect judged(ann)[4] == apache
+    expect listed(ann)[1].alternatives.map(all => all.value.map(each => copy each.alternative))
+      == some(["GPL-3.0-only", "SSPL-1.0"])
+
+    expect end_conclusion(ann, first) == 204 and judged(ann)[1] == apache
+    expect end_conclusion(ann, first) == 404
+    expect end_conclusion(ann, second) == 204 and listed(ann) == before
+    expect history(ann).map(each => each.id) == [second.int_at("id"), first.int_at("id")]
+    expect history(ann).all(each => each.ended_by == some("ann") and each.ended_at is not none)
+  })
+}
+
+test "a post picks the conclusion for a dependency's own version, even an empty one" {
+  with_server(() => {
+    ann = found("acme")
+    _ = (conclude(ann, "a", "", "A", "1"), conclude(ann, "a", "", "B"))
+    _ = conclude(ann, "a", "", "C", "")
+    _ = post_versions(new_pipeline(ann, "web"), ["a|1|", "a|2|", "a||"])
+    expect column(ann.get("/findings"), "concluded") == ["A", "B", "C"]
+  })
+}
+
+test "a re-check and the license filter go by the concluded expression" {
+  with_server(() => {
+    (ann, _) = with_badly_declared()
+    first = conclude(ann, "c", "MIT", "MIT AND Zlib", "1.0")
+    expect judged(ann)[3] == "unsatisfiable MIT AND Zlib"
+    expect ann.get("/findings").json_at("items.3.alternatives.0.ruled_out_by")
+      == `[{"license":"Zlib"}]`
+
+    _ = allow(ann, ["MIT", "Apache-2.0", "Zlib"])
+    wait(5s)
+    expect ann.get("/findings").json_at("items.3.chosen")
+      == `[{"license":"MIT"},{"license":"Zlib"}]`
+
+    _ = conclude(ann, "c", "MIT", "Zlib", "1.0")
+    expect end_conclusion(ann, first) == 404
+    expect judged(ann)[3] == "allowed Zlib" and listed(ann, "license=MIT").is_empty()
+  })
+}
+
+test "a stale finding is judged under the latest policy as soon as its conclusion changes" {
+  with_server(() => {
+    (ann, web) = with_badly_declared()
+    ended = conclude(ann, "c", "MIT", "Zlib")
+    _ = conclude(ann, "a", "Apache 2.0", "Zlib")
+
+    // This is an edit whose job hasn't run.
+    with db.Pool = db.new_pool(), db.Db = test_db.of_scene() {
+      _ = db.execute(db.unchecked("""
+        insert into policy (org, version, licenses, pairs, edited_by)
+        select id, 2, array['Zlib'], '[]', 'ann' from organization
+        """))
+    }
+
+    _ = (conclude(ann, "b", "", "Zlib"), end_conclusion(ann, ended))
+    expect judged(ann)[2..4] == ["allowed Zlib", "unsatisfiable"]
+    expect listed(ann).map(each => each.is_stale) == [true, true, false, false, true, true]
+
+    // A post brings the others up to date, and they keep their conclusion.
+    expect totals(post_versions(web, web_list)) == [3, 1, 0, 1]
+    expect judged(ann)[..2] == ["allowed Zlib", "allowed Zlib"]
   })
 }

@@ -292,5 +292,11 @@ pub Migrations is db.Schema {
         """,
     ),
     db_rules.on_delete("conclusion_is_kept", "conclusion", "false"),
+
+    // An older build would judge a concluded dependency by its posted expression.
+    db.step(
+      "add_dependency_conclusion",
+      "alter table dependency add column conclusion_id bigint, add column concluded text",
+    ).block_rollback(),
   ]
 }

@@ -8,8 +8,9 @@ import server/db { Tx }
 import server/http { SignedIn }
 import server/row
 import server/verbs { Verbs }
-import ./access { Dependencies, Pipeline }
+import ./access { Dependencies, Pipeline, Reviewer }
 import ./assessment { Assessment }
+import ./conclusions { Concluded }
 import ./database
 import ./findings
 import ./policies
@@ -41,6 +42,10 @@ pub data Dependency {
   package: Text,
   version: Text,
   expression: Text,
+
+  // The conclusion that covers it. These are only ever saved together with the assessment.
+  conclusion_id: Int? = none,
+  concluded: Text? = none,
 }
 
 pub Dependency is Row
@@ -50,7 +55,7 @@ pub fn fingerprint_of(package: Str, version: Str?, expression: Str) -> Text {
   codec.hex(sha256.sha256(json.encode([some(package), version, some(expression)])))
 }
 
-// Its id is left for the caller to set.
+// Its id and its conclusion are left for the caller to set.
 fn Posted.in_project(self, project_id: Int) -> Dependency {
   expression = copy (@expression else "")
   fingerprint = fingerprint_of(@package, @version, expression)
@@ -109,6 +114,7 @@ fn replace_list(caller: SignedIn<Text>, pipeline: Pipeline, edit tx: Tx, new: Ne
   var to_save = unsaved.values()
   first_id = pipeline.new_ids(edit tx, to_save.size)
   for index, edit dependency in to_save { dependency.id = first_id + index }
+  conclusions.apply(edit tx, pipeline.reach(), edit to_save)
   assess_and_save(edit tx, rows, to_save, current)
   now = database.now(edit tx)
   tx.must_change("update {access.own_project(pipeline)} set posted_at = {now}")
@@ -135,7 +141,8 @@ pub fn assess_and_save(
   dependencies: [Dependency],
   current: policies.Version,
 ) {
-  // Each saved row has its own expression's assessment, under the version that it names.
+  // Each saved row has the assessment of its own concluded expression, or else of its posted one,
+  // under the version that it names.
   claim before save_batch(_, _, saved) {
     every each in saved { is_under(each, current) }
   }
@@ -160,9 +167,9 @@ pub fn assess_and_save(
       }
     }
 
-    found = assessment.assess(dependency.expression, policy)
+    found = assessment.assess(dependency.concluded else dependency.expression, policy)
     batch.push(Assessed { dependency, policy_version: current.version, assessment: found })
-    batch_bytes += dependency.expression.size
+    batch_bytes += dependency.expression.size + (dependency.concluded?.size else 0)
     if batch_bytes < max_batch_bytes and index + 1 < dependencies.size { continue }
 
     save_batch(edit tx, rows, batch)
@@ -173,15 +180,52 @@ pub fn assess_and_save(
 
 spec fn is_under(saved: Assessed, version: policies.Version) -> Bool {
   policy = Policy(version.licenses, version.pairs.value)
-  saved.policy_version == version.version
-    and saved.assessment == assessment.assess(saved.dependency.expression, policy)
+  saved.policy_version == version.version and match saved.dependency.concluded {
+    some(concluded) => saved.assessment == assessment.assess(concluded, policy)
+    none => saved.assessment == assessment.assess(saved.dependency.expression, policy)
+  }
 }
 
 fn save_batch(edit tx: Tx, rows: sql.Writable<Dependencies>, batch: [Assessed]) {
   _ = tx.insert_all(rows, batch, on_conflict: """
     (org, project_id, fingerprint) do update set
+      conclusion_id = excluded.conclusion_id, concluded = excluded.concluded,
       policy_version = excluded.policy_version, status = excluded.status,
       licenses = excluded.licenses, chosen = excluded.chosen, is_smallest = excluded.is_smallest,
       alternatives = excluded.alternatives, problem = excluded.problem
+    """)
+}
+
+// Gives a conclusion, or none, to each of `rows` that was posted as `declared`, and judges it
+// again. They all have one expression, so it's assessed once, however many they are. A reviewer's
+// change has already locked the organization.
+pub fn conclude(
+  reviewer: Reviewer,
+  edit tx: Tx,
+  rows: sql.Writable<Dependencies>,
+  declared: Str,
+  conclusion: Concluded?,
+) {
+  current = policies.current(edit tx, access.policies(reviewer.viewer))
+  policy = Policy(current.licenses, current.pairs.value)
+  found = assessment.assess(conclusion?.concluded else declared, policy)
+  save_alike(edit tx, rows, declared, conclusion, current.version, found)
+}
+
+fn save_alike(
+  edit tx: Tx,
+  rows: sql.Writable<Dependencies>,
+  declared: Str,
+  conclusion: Concluded?,
+  policy_version: Int,
+  found: Assessment,
+) {
+  tx.execute("""
+    update {rows} set
+      conclusion_id = {conclusion?.id}, concluded = {conclusion?.concluded},
+      policy_version = {policy_version}, status = {found.status},
+      licenses = {found.licenses}::text[], chosen = {found.chosen}, is_smallest = {found.is_smallest},
+      alternatives = {found.alternatives}, problem = {found.problem}
+    where expression = {declared}
     """)
 }

@@ -38,6 +38,10 @@ pub data Finding {
   overridden_by: Text?,
   overridden_at: Moment?,
   is_compliant: Bool,  // The override decides if there is one, and otherwise the status does.
+  concluded: Text?,    // If there is one, the finding is judged by this and not by `expression`.
+  conclusion_reason: Text?,
+  concluded_by: Text?,
+  concluded_at: Moment?,
 }
 
 pub Finding is Json
@@ -49,14 +53,17 @@ pub Searchable is Row
 
 // Postgres plans for one row if its statistics haven't seen an organization or a project, and a
 // join then takes the product of its tables' sizes. So the projects and the current overrides are
-// each read once, into a JSON object, and only a lookup by id is left for each override's text.
+// each read once, into a JSON object, and only a lookup by id is left for the text of each override
+// and conclusion.
 pub fn findings(reach: Reach) -> sql.Rows<Searchable> {
   """
     select d.id, p.name as project, d.package, d.version, d.expression, d.status, d.chosen,
       d.is_smallest, d.alternatives, d.problem, d.policy_version, d.project_id, d.licenses,
       d.policy_version < (select coalesce(max(version), 0) from {reach.policies()}) as is_stale,
       o.decision as override, why.reason as override_reason, why.reviewer as overridden_by,
-      why.recorded_at as overridden_at, {is_compliant} as is_compliant
+      why.recorded_at as overridden_at, {is_compliant} as is_compliant,
+      d.concluded, c.reason as conclusion_reason, c.reviewer as concluded_by,
+      c.recorded_at as concluded_at
     from {reach.dependencies()} d
     cross join jsonb_to_record((select entries from {projects_by_id(reach)}) -> d.project_id::text)
       as p(name text)
@@ -65,6 +72,10 @@ pub fn findings(reach: Reach) -> sql.Rows<Searchable> {
     left join lateral (
       select * from {reach.overrides()} why where o.id is not null and why.id = o.id offset 0
     ) why on true
+    left join lateral (
+      select * from {reach.conclusions()} c
+      where d.conclusion_id is not null and c.id = d.conclusion_id offset 0
+    ) c on true
     """
 }
 

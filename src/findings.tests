@@ -149,6 +149,10 @@ fn Model.compare(self) {
       overridden_by: decided.map(_ => Text("ann")),
       overridden_at: finding.overridden_at,
       is_compliant: @is_compliant(subject, version),
+      concluded: none,
+      conclusion_reason: none,
+      concluded_by: none,
+      concluded_at: none,
     }
   }
 

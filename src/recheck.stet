@@ -57,7 +57,8 @@ fn recheck_batch(edit tx: Tx, org: owned.Tenant) -> Bool {
   current = policies.current(edit tx, worker.policies())
   (stale, was_cut) = tx.all_up_to_bytes<Dependency>(
     """
-      select id, project_id, fingerprint, package, version, expression from {rows}
+      select id, project_id, fingerprint, package, version, expression, conclusion_id, concluded
+      from {rows}
       where policy_version < {current.version} order by policy_version, id limit {max_batch_rows}
       """,
     max_batch_bytes,
