@@ -271,8 +271,8 @@ Overrides is tables.OfTenant {
   name = "override"
   tenant_column = "org"
   fixed = [
-    "project_id", "fingerprint", "package", "version", "expression", "decision", "reason",
-    "reviewer", "reviewer_id", "recorded_at",
+    "project_id", "fingerprint", "package", "version", "expression", "concluded", "decision",
+    "reason", "reviewer", "reviewer_id", "recorded_at",
   ]
 }
 

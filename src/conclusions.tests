@@ -3,12 +3,14 @@ import tasks
 import time
 import server/scenarios { Reply, TestClient, wait }
 import server/test_db
+import ./assessment { Status }
 import ./expression { Term }
 import ./findings { Finding }
 import ./main {
-  allow, column, conclude, end_conclusion, found, hire, is_refusal_of, new_pipeline, staff_path,
-  with_server,
+  allow, column, conclude, end_conclusion, found, hire, is_refusal_of, new_pipeline, override,
+  staff_path, with_server,
 }
+import ./overrides { Decision }
 
 with scenarios
 with Keys, KeyChecks = FakeKeys.with_keys([("DATABASE_URL", "".bytes)])
@@ -274,5 +276,88 @@ test "a stale finding is judged under the latest policy as soon as its conclusio
     // A post brings the others up to date, and they keep their conclusion.
     expect totals(post_versions(web, web_list)) == [3, 1, 0, 1]
     expect judged(ann)[..2] == ["allowed Zlib", "allowed Zlib"]
+  })
+}
+
+// ## Overrides
+
+const agpl: Str = "AGPL-3.0-only"
+
+// b's status, its override and whether it's compliant.
+fn standing(client: TestClient) -> (Status, Decision?, Bool) {
+  b = listed(client)[2]
+  expect (b.override_reason is none) == (b.override is none)
+  (b.status, b.override, b.is_compliant)
+}
+
+// Whether each override has ended, newest first.
+fn ended_overrides(client: TestClient) -> List<Bool> {
+  page = client.get("/overrides")
+  List.filled_by(page.int_at("items.size"), at => page.json_at("items.{at}").contains("ended_at"))
+}
+
+test "a conclusion sets an override aside, and it applies again once the conclusion ends" {
+  with_server(() => {
+    (ann, web) = with_badly_declared()
+    b = "{listed(ann)[2].id}"
+    expect override(ann, b, "accepted").status() == 201
+    recorded = conclude(ann, "b", "", agpl)
+    expect standing(ann) == (:unsatisfiable, none, false)
+    expect totals(post_versions(web, web_list)) == [1, 1, 2, 3]
+
+    expect override(ann, b, "accepted").status() == 409
+    for other in ["", "agpl-3.0-only", "AGPL-3.0-only "] {
+      expect override(ann, b, "accepted", concluded: other).status() == 409
+    }
+
+    expect ended_overrides(ann) == [false]
+    expect end_conclusion(ann, recorded) == 204
+    expect standing(ann) == (:invalid, some(:accepted), true)
+    expect override(ann, b, "accepted", concluded: "").status() == 409
+  })
+}
+
+test "an override of a concluded finding applies just while it has that expression" {
+  with_server(() => {
+    (ann, web) = with_badly_declared()
+    b = "{listed(ann)[2].id}"
+    _ = (override(ann, b, "accepted"), conclude(ann, "b", "", agpl))
+    expect override(ann, b, "accepted", concluded: agpl).status() == 201
+    expect standing(ann) == (:unsatisfiable, some(:accepted), true)
+    expect totals(post_versions(web, web_list)) == [1, 1, 2, 2]
+    expect ended_overrides(ann) == [false, true]
+    expect ann.get("/overrides").text_at("items.0.concluded") == agpl
+
+    better = conclude(ann, "b", "", agpl, reason: "Its author confirmed it.")
+    expect standing(ann) == (:unsatisfiable, some(:accepted), true)
+    expect end_conclusion(ann, better) == 204 and standing(ann) == (:invalid, none, false)
+    expect override(ann, b, "accepted", concluded: agpl).status() == 409
+
+    _ = conclude(ann, "b", "", agpl.lower_ascii())
+    expect standing(ann) == (:unsatisfiable, none, false)
+    _ = conclude(ann, "b", "", agpl, "1.0")
+    expect standing(ann) == (:unsatisfiable, some(:accepted), true)
+  })
+}
+
+test "a withdrawal ends an override that's set aside" {
+  with_server(() => {
+    (ann, _) = with_badly_declared()
+    b = "{listed(ann)[2].id}"
+    _ = override(ann, b, "accepted")
+    recorded = conclude(ann, "b", "", agpl)
+    expect ann.delete("/findings/{b}/override").status() == 204
+    expect end_conclusion(ann, recorded) == 204 and standing(ann) == (:invalid, none, false)
+  })
+}
+
+test "an override has room for the longest reason and concluded expression, however they're escaped" {
+  with_server(() => {
+    (ann, _) = with_badly_declared()
+    _ = conclude(ann, "b", "", "L".repeat(8_192))
+    (reason, concluded) = (`\ud83d\ude00`.repeat(4_000), `\u004c`.repeat(8_192))
+    body = `{"decision":"accepted","reason":"` + reason + `","concluded":"` + concluded + `"}`
+    expect ann.post("/findings/{listed(ann)[2].id}/override", body).status() == 201
+    expect standing(ann) == (:unsatisfiable, some(:accepted), true)
   })
 }

@@ -298,5 +298,11 @@ pub Migrations is db.Schema {
       "add_dependency_conclusion",
       "alter table dependency add column conclusion_id bigint, add column concluded text",
     ).block_rollback(),
+    db.step("add_override_concluded", "alter table override add column concluded text"),
+    db_rules.on_update(
+      "override_keeps_what_was_concluded",
+      "override",
+      "new.concluded is not distinct from old.concluded",
+    ),
   ]
 }

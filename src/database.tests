@@ -4,7 +4,9 @@ import keys { FakeKeys }
 import sql
 import server/scenarios { wait }
 import server/test_db
-import ./main { allow, conclude, found, hire, new_pipeline, override, post_list, with_server }
+import ./main {
+  allow, conclude, end_conclusion, found, hire, new_pipeline, override, post_list, with_server,
+}
 
 with scenarios
 with Keys, KeyChecks = FakeKeys.with_keys([("DATABASE_URL", "".bytes)])
@@ -103,6 +105,8 @@ test "an override can be ended once, and is never changed otherwise or deleted" 
       expect outcome("update override set {change}, {ending}").contains("override_only_ends")
     }
 
+    expect outcome("update override set concluded = 'MIT', {ending}")
+      .contains("override_keeps_what_was_concluded")
     expect outcome("update override set {ending}") == "saved"
     expect outcome("update override set ended_by = 'cy'").contains("override_only_ends")
     expect outcome("update override set ended_by = null, ended_at = null")
@@ -223,16 +227,18 @@ test "a new conclusion names a reviewer and a reason, and is the only current on
 
 // ## Upgrading
 
+const old_org: Sql = "'tenant:00000000000000000000000000000001'"
+
 // These are as the release before the rules saved them, with a stale finding and ids from
 // sequences.
 const old_rows: List<Sql> = [
-  "insert into organization values ('o', 'acme')",
-  "insert into policy (org, version, licenses, pairs, edited_by) values ('o', 1, '\{MIT\}', '[]', 'ann')",
-  "insert into project (org, name) values ('o', 'web')",
+  "insert into organization values ({old_org}, 'acme')",
+  "insert into policy (org, version, licenses, pairs, edited_by) values ({old_org}, 1, '\{MIT\}', '[]', 'ann')",
+  "insert into project (org, name) values ({old_org}, 'web')",
   """
     insert into dependency
       (org, project_id, fingerprint, package, version, expression, policy_version, status, licenses, problem)
-    values ('o', 1,
+    values ({old_org}, 1,
       'a1872408c6fa9e6f9c468e75c73a2ec225c483799f608426403e0bf228bf564c',
       'a', '1.0', '', 0, 'invalid', '\{\}', 'expected a license')
     """,
@@ -249,5 +255,22 @@ test "the rules and the new ids can be added to a database that has rows" {
     expect test_db.rows("select d.id, o.id from dependency d join override o using (fingerprint)")
       == [[some("1"), some("1")]]
     expect outcome("delete from override").contains("override_is_kept")
+  })
+}
+
+test "an override from before conclusions applies just while its finding has none" {
+  test_db.run(main.main, Migrations.steps[..16], inserts: old_rows, () => {
+    ann = found("new")
+    expect outcome("update st_seat set tenant = {old_org}") == "saved"
+    before = ann.get("/findings")
+    expect before.text_at("items.0.override") == "accepted"
+
+    recorded = conclude(ann, "a", "", "AGPL-3.0-only")
+    expect ann.get("/findings").text_at("items.0.is_compliant") == "false"
+    expect end_conclusion(ann, recorded) == 204
+    after = ann.get("/findings")
+    for field in ["id", "status", "override", "override_reason", "is_compliant"] {
+      expect after.text_at("items.0.{field}") == before.text_at("items.0.{field}")
+    }
   })
 }

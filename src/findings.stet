@@ -88,8 +88,12 @@ fn projects_by_id(reach: Reach) -> sql.Rows<Lookup> {
     """
 }
 
-// The same for a dependency and its overrides, as `d`.
-const override_key: Sql = "(d.fingerprint || d.project_id::text)"
+// The same for a dependency and the override that applies to it, as `d`. A concluded expression is
+// hashed, since thousands of long ones wouldn't fit in one object.
+const override_key: Sql = """
+  (d.fingerprint || d.project_id::text
+    || coalesce(' ' || encode(sha256(convert_to(d.concluded, 'UTF8')), 'hex'), ''))
+  """
 
 fn current_overrides(reach: Reach) -> sql.Rows<Lookup> {
   """

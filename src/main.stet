@@ -40,15 +40,18 @@ claim never uses access.editable_policies except [policies.replace_policy]
 
 fn add_routes(edit router: http.Router<Text>) {
   router.ignore_idempotency_keys()
+
+  // These may need more than 64 KiB, as the longest reason and expression do once they're escaped.
   policies.add_routes(edit router)
   conclusions.add_routes(edit router)
+  overrides.add_routes(edit router)
+
   router.with(http.Options { max_body: 65_536 }, group => {
     accounts.add_routes(edit group)
     staff.add_routes(edit group)
     projects.add_routes(edit group)
     dependencies.add_routes(edit group)
     findings.add_routes(edit group)
-    overrides.add_routes(edit group)
     saved_filters.add_routes(edit group)
     audit_sheet.add_routes(edit group)
   })

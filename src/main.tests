@@ -397,14 +397,17 @@ test "whatever fails as two edits race a post, every finding ends up under the l
 
 // ## Overrides
 
+data NewOverride is json.Json { decision: Text, reason: Text, concluded: Text? }
+
 pub fn override(
   reviewer: TestClient,
   finding: Str,
   decision: Str,
   reason: Str = "Counsel agreed.",
+  concluded: Str? = none,
 ) -> Reply {
-  body = json.object().put("decision", decision).put("reason", reason).finish()
-  reviewer.post("/findings/{finding}/override", body)
+  body = NewOverride { decision, reason, concluded }
+  reviewer.post("/findings/{finding}/override", json.encode(body))
 }
 
 test "an override decides compliance, but leaves the status, and outlasts a re-check" {
@@ -1409,6 +1412,8 @@ fn set_up_organization(name: Str) -> Customer {
 
   _ = end_conclusion(reviewer, conclude(reviewer, "{name}-b", "GPL OR {name}", "{name}-old"))
   _ = conclude(reviewer, "{name}-a", "LicenseRef-{name}", "{name}-real", "1.0", "{name} read it")
+  concluded = admin.get("/findings").text_at("items.0.id")
+  _ = override(reviewer, concluded, "accepted", "{name}'s new reason", "{name}-real")
   saved = save_filter(admin, "{name}'s filter", "license.id != '{name}'").int_at("id")
   for path in ["/findings", "/audit-sheet"] { _ = admin.get("{path}?filter_id={saved}") }
   Customer {

@@ -2,6 +2,7 @@
 //
 // An override is tied to its dependency's fingerprint, so it never covers another version or
 // expression. It has its own copy of those, and of its reviewer's name, since it outlasts them.
+// It's set aside while the dependency's concluded expression isn't the one that its reviewer saw.
 import error
 import json { Json }
 import sql { Row }
@@ -32,6 +33,7 @@ data Override is Json, Row {
   package: Text,
   version: Text,
   expression: Text,
+  concluded: Text?,
   decision: Decision,
   reason: Text,
   reviewer: Text,
@@ -44,23 +46,30 @@ data Override is Json, Row {
 pub type Reason = Text
   where not unicode.trim(it).is_empty() and it.char_count() <= 4_000, "must be 1 to 4000 characters"
 
-data NewOverride is Json { decision: Decision, reason: Reason }
+data NewOverride is Json { decision: Decision, reason: Reason, concluded: Text? }
 
 // `id` is the finding's.
 fn record(reviewer: Reviewer, edit tx: Tx, id: Int, new: NewOverride) -> Created<Override> {
   dependency = subject(reviewer, edit tx, id)
+  if new.concluded != dependency.concluded {
+    fail error.conflict(
+      "`concluded` has to be the finding's concluded expression, or be left out if it has none.",
+      code: "conclusion_changed",
+    )
+  }
+
   me = access.own_entry(reviewer.viewer, edit tx)
   now = database.now(edit tx)
   tx.execute(ending(reviewer, me.name, now, dependency))
   override_id = reviewer.viewer.new_id(edit tx)
   Created(row.required(tx.execute_one<Override>("""
     insert into {access.editable_overrides(reviewer)}
-      (id, project_id, fingerprint, package, version, expression, decision, reason, reviewer,
-        reviewer_id, recorded_at)
+      (id, project_id, fingerprint, package, version, expression, concluded, decision, reason,
+        reviewer, reviewer_id, recorded_at)
     values (
       {override_id}, {dependency.project_id}, {dependency.fingerprint}, {dependency.package},
-      {dependency.version}, {dependency.expression}, {new.decision}, {new.reason}, {me.name}, {me.id},
-      {now})
+      {dependency.version}, {dependency.expression}, {new.concluded}, {new.decision}, {new.reason},
+      {me.name}, {me.id}, {now})
     returning *
     """)))
 }
@@ -77,7 +86,7 @@ fn subject(reviewer: Reviewer, edit tx: Tx, finding_id: Int) -> Dependency {
   error.found(tx.one<Dependency>("select * from {rows} where id = {finding_id}"))
 }
 
-// Ends the dependency's current override, if it has one.
+// Ends the dependency's current override, if it has one, even if that's set aside.
 fn ending(reviewer: Reviewer, name: Str, at: Moment, dependency: Dependency) -> sql.Statement {
   """
     update {access.editable_overrides(reviewer)} set ended_by = {name}, ended_at = {at}
