@@ -30,6 +30,10 @@ table Column     | heading: Str          | format: csv.ColumnFormat {
   overridden_at  | "Overridden at"       | :general
   policy_version | "Policy version"      | :general
   stale          | "Awaiting re-check"   | :general
+  concluded      | "Concluded license"   | :words
+  why_concluded  | "Conclusion reason"   | :words
+  concluded_by   | "Concluded by"        | :words
+  concluded_at   | "Concluded at"        | :general
 }
 
 // It's read by one statement, so it never has half of a pipeline's list, and it's finished before
@@ -75,6 +79,10 @@ fn cell(finding: Finding, column: Column) -> Text {
     :overridden_at => if finding.overridden_at is some(at) { "{at}" } else { "" }
     :policy_version => "{finding.policy_version}"
     :stale => yes_or_no(finding.is_stale)
+    :concluded => finding.concluded else ""
+    :why_concluded => finding.conclusion_reason else ""
+    :concluded_by => finding.concluded_by else ""
+    :concluded_at => if finding.concluded_at is some(at) { "{at}" } else { "" }
   }
 }
 

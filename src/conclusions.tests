@@ -8,7 +8,7 @@ import ./expression { Term }
 import ./findings { Finding }
 import ./main {
   allow, column, conclude, end_conclusion, found, hire, is_refusal_of, new_pipeline, override,
-  staff_path, with_server,
+  sheet_rows, staff_path, with_server,
 }
 import ./overrides { Decision }
 
@@ -195,6 +195,7 @@ test "a conclusion covers stored and later dependencies in all of our projects, 
     expect [0, 1, 4].map(at => copy after[at]) == covered
     expect [2, 3, 5].all(at => after[at] == before[at]) and after[5].status == :unsatisfiable
     expect listed(ann, "license=Apache-2.0") == covered
+    expect listed(ann, "filter={"concluded != null".percent_encode()}") == covered
 
     expect totals(post_versions(web, web_list + ["a|2.1|Apache 2.0", "a|2.2|apache 2.0"]))
       == [4, 0, 2, 2]
@@ -236,7 +237,7 @@ test "a post picks the conclusion for a dependency's own version, even an empty 
   })
 }
 
-test "a re-check and the license filter go by the concluded expression" {
+test "a re-check, the license filter and the sheet go by the concluded expression" {
   with_server(() => {
     (ann, _) = with_badly_declared()
     first = conclude(ann, "c", "MIT", "MIT AND Zlib", "1.0")
@@ -249,9 +250,15 @@ test "a re-check and the license filter go by the concluded expression" {
     expect ann.get("/findings").json_at("items.3.chosen")
       == `[{"license":"MIT"},{"license":"Zlib"}]`
 
-    _ = conclude(ann, "c", "MIT", "Zlib", "1.0")
+    at = conclude(ann, "c", "MIT", "Zlib", "1.0").text_at("recorded_at")
     expect end_conclusion(ann, first) == 404
     expect judged(ann)[3] == "allowed Zlib" and listed(ann, "license=MIT").is_empty()
+
+    [heading, _, _, b, c] = sheet_rows(ann, "project=web") else panic("web has four findings")
+    expect heading[14..]
+      == ["Concluded license", "Conclusion reason", "Concluded by", "Concluded at"]
+    expect c[3] == "MIT" and c[6] == "Zlib" and c[14..] == ["Zlib", "Read its LICENSE.", "ann", at]
+    expect b[14..] == ["", "", "", ""]
   })
 }
 

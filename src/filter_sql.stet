@@ -20,6 +20,7 @@ pub type Field =
   | package
   | version
   | expression
+  | concluded
   | status
   | override
   | is_smallest
@@ -37,6 +38,7 @@ fn column(field: Field) -> Column {
     :package => :text("finding.package")
     :version => :text("finding.version")
     :expression => :text("finding.expression")
+    :concluded => :text("finding.concluded")
     :status => :text("finding.status")
     :override => :text("finding.override")
     :is_smallest => :bool("finding.is_smallest::int")

@@ -663,7 +663,7 @@ fn operands(kind: Int, depth: Int, ids: [Text]) -> (List<Text>, List<Text>) {
     )
     1 => (["is_smallest", "is_stale", "is_compliant"], ["true", "false"])
     else => (
-      ["project", "package", "version", "expression", "status", "override"],
+      ["project", "package", "version", "expression", "concluded", "status", "override"],
       [
         "", "b", "B", "web", "mit", "Mit", "gpl-2.0", "GPL-2.0", "accepted", "allowed", "%", "m_t%",
         "_", "%\\\\", "é",
@@ -786,8 +786,17 @@ test "a drawn condition finds exactly the findings that it's true of, unless it 
     ids = column(ann.get("/findings"), "id")
     _ = (override(ann, ids[1], "accepted"), override(ann, ids[3], "rejected"))
     _ = post_list(new_pipeline(found("globex"), "web"), [("z", "MIT OR GPL-2.0")])
+    _ = post_list(new_pipeline(ann, "docs"), [("f", "GPL-2.0")])
+    _ = conclude(ann, "f", "GPL-2.0", "Mit")
     page = json.parse(ann.get("/findings").body)
-    licenses: List<List<Text>> = [["MIT", "GPL-2.0"], ["GPL-2.0"], ["MIT-0"], ["gpl-2.0"], []]
+    licenses: List<List<Text>> = [
+      ["MIT", "GPL-2.0"],
+      ["GPL-2.0"],
+      ["MIT-0"],
+      ["gpl-2.0"],
+      [],
+      ["Mit"],
+    ]
 
     var rng = random.new(1)
     var conditions = List<Text>(), acceptable = 0
@@ -834,7 +843,8 @@ test "any name can be compared with what's of its kind, and anything else gets 4
     numbers: List<Text> = ["id", "license.finding_id", "3", "2.5", "1e400"]
     bools: List<Text> = ["is_smallest", "is_stale", "is_compliant", "true"]
     texts: List<Text> = [
-      "project", "package", "version", "expression", "status", "override", "license.id", "'x'",
+      "project", "package", "version", "expression", "concluded", "status", "override",
+      "license.id", "'x'",
     ]
     others: List<Text> = [
       "org",
@@ -1109,6 +1119,7 @@ test "wherever a filter asks if a field is some text, it's refused exactly if th
       ("license.any(@)", "^license.id", copy identifiers),
       ("license.any(^license.any(@))", "^id", identifiers),
       ("project = 'x' or @", "expression", copy texts),
+      ("@", "concluded", copy texts),
     ]
 
     for (place, field, possible) in places {
@@ -1215,7 +1226,7 @@ test "a filter may have 50 `license.any` in all, whatever else its request has, 
 
 // ## Audit sheets
 
-fn sheet_rows(client: TestClient, query: Str) -> List<List<Text>> {
+pub fn sheet_rows(client: TestClient, query: Str) -> List<List<Text>> {
   csv.rows(client.get("/audit-sheet?{query}").body, ',')
 }
 
@@ -1232,7 +1243,7 @@ test "the audit sheet has each finding's choice, explanation and override" {
     rows = sheet_rows(ann, "")
     expect rows.map(row => row[1]) == ["Package", "d", "e", "f", "a", "b", "c"]
     expect rows[1].join("|")
-      == "api|d|'1.0|gpl-2.0 WITH Classpath|yes|allowed|gpl-2.0 WITH Classpath||||||1|no"
+      == "api|d|'1.0|gpl-2.0 WITH Classpath|yes|allowed|gpl-2.0 WITH Classpath||||||1|no||||"
     expect rows[2][7] == "The expression can't be read: line 1, column 8: expected a license"
     expect rows[3][4] == "no"
     expect rows[3][7] == "MIT AND A: not allowed: A\nMIT AND B WITH X: not allowed: B WITH X"
@@ -1249,6 +1260,8 @@ test "a spreadsheet won't run a package's text, or take version 1.10 for 1.1" {
     list = `{"dependencies":[{"package":"=1+1","version":"1.10","expression":"@SUM(A1)"}]}`
     _ = new_pipeline(ann, "web").post("/pipeline/dependencies", list)
     expect sheet_rows(ann, "")[1][1..4] == ["'=1+1", "'1.10", "'@SUM(A1)"]
+    _ = conclude(ann, "=1+1", "@SUM(A1)", "1.10", reason: "=2+2")
+    expect sheet_rows(ann, "")[1][14..16] == ["'1.10", "'=2+2"]
   })
 }
 
