@@ -304,5 +304,32 @@ pub Migrations is db.Schema {
       "override",
       "new.concluded is not distinct from old.concluded",
     ),
+
+    // A function keeps its first plan, so this one mustn't choose a scan because there are few
+    // conclusions, or be compiled at every call because the first saved many rows.
+    db.step(
+      "saved_with_own_conclusion",
+      """
+        create function require_own_conclusion() returns trigger language plpgsql
+        set enable_seqscan = off set jit = off as $$
+        begin
+          if exists (
+            select 1 from saved d
+            where (d.conclusion_id is not null or d.concluded is not null) and (
+              select c.ended_at is null
+                and (c.package, coalesce(c.version, d.version), c.declared, c.concluded)
+                  = (d.package, d.version, d.expression, d.concluded)
+              from conclusion c where c.org = d.org and c.id = d.conclusion_id) is not true
+          ) then
+            raise exception 'a dependency breaks the rule saved_with_own_conclusion';
+          end if;
+          return null;
+        end $$;
+        create trigger posted_with_own_conclusion after insert on dependency
+          referencing new table as saved execute function require_own_conclusion();
+        create trigger updated_with_own_conclusion after update on dependency
+          referencing new table as saved execute function require_own_conclusion()
+        """,
+    ),
   ]
 }

@@ -225,6 +225,40 @@ test "a new conclusion names a reviewer and a reason, and is the only current on
   })
 }
 
+test "a dependency is saved only with a current conclusion of its organization's that names it" {
+  with_server(() => {
+    (ann, eve) = (found("acme"), found("globex", "eve"))
+    _ = post_list(new_pipeline(ann, "web"), [("a", "GPL")])
+    others = [
+      conclude(ann, "a", "GPL", "MIT"),  // This is replaced below.
+      conclude(ann, "b", "GPL", "MIT"),
+      conclude(ann, "a", "gpl", "MIT"),
+      conclude(ann, "a", "GPL", "MIT", "2.0"),
+      conclude(eve, "a", "GPL", "MIT"),
+    ]
+
+    own = conclude(ann, "a", "GPL", "MIT").int_at("id")
+    for other in others {
+      expect outcome("update dependency set conclusion_id = {other.int_at("id")}")
+        .starts_with(raised)
+    }
+
+    changes: List<Sql> = ["conclusion_id = null", "concluded = null", "concluded = 'mit'"]
+    for change in changes {
+      expect outcome("update dependency set {change}").starts_with(raised)
+    }
+
+    expect outcome("update dependency set conclusion_id = {own}") == "saved"
+    expect outcome("""
+      insert into dependency
+        (org, project_id, fingerprint, package, version, expression, policy_version, status, licenses, problem, conclusion_id, concluded)
+      select org, project_id, 'b', 'b', version, expression, 0, 'invalid', licenses, '', conclusion_id, concluded
+      from dependency
+      """)
+      .starts_with(raised)
+  })
+}
+
 // ## Upgrading
 
 const old_org: Sql = "'tenant:00000000000000000000000000000001'"
