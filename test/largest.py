@@ -1,12 +1,12 @@
 #!/usr/bin/env python3
 """Runs the built server on the largest policy and lists that it accepts, and on the hardest
-expressions, through a post, a re-check, a filter and an audit sheet."""
+expressions, through a post, a re-check, a filter, an audit sheet and a conclusion."""
 import csv
 import io
 import random
 import urllib.parse
 
-from service import call, new_organization, new_project, running, wait_until
+from service import call, conclude, new_organization, new_project, running, wait_until
 
 
 def post_list(admin, project, expressions, status=200, name_size=8):
@@ -55,6 +55,16 @@ def check_server():
     rows = list(csv.DictReader(io.StringIO(call("GET", "/audit-sheet", admin), newline="")))
     assert len(rows) == 52_040
     assert sum(row["Compliant"] == "yes" for row in rows) == 12_500 + 1_000 + 40
+
+    # A conclusion's expression is assessed once, however many findings it covers.
+    for package, size, concluded in [("many", 50_000, "Apache-2.0"), ("hard", 1_000, tangle(0))]:
+        key = new_project(admin, package)
+        versions = {"dependencies": [{"package": package, "version": str(i)} for i in range(size)]}
+        assert call("POST", "/pipeline/dependencies", key, versions)["invalid"] == size
+        ending = conclude(admin, package, "", concluded)
+        assert call("POST", "/pipeline/dependencies", key, versions)["allowed"] == size
+        call("DELETE", ending, admin, None, 204)
+        assert call("POST", "/pipeline/dependencies", key, versions)["invalid"] == size
 
 
 with running():

@@ -9,8 +9,8 @@ import time
 import urllib.parse
 
 from service import (
-    call, hire, in_background, long_post, new_organization, new_project, post_one, promptly,
-    running, sheet
+    call, conclude, hire, in_background, long_post, new_organization, new_project, post_one,
+    promptly, running, sheet
 )
 
 CROWD = 20
@@ -69,6 +69,8 @@ with running():
         lambda i: call("POST", "/projects", staff[i], {"name": f"q{i}"}, 201),
         lambda i: call("POST", f"/findings/{finding}/override", staff[i], decision, 201),
         lambda i: call("DELETE", "/findings/0/override", staff[i], None, 404),
+        lambda i: conclude(staff[i], "b", "", "MIT"),
+        lambda i: call("DELETE", "/conclusions/0", staff[i], None, 404),
         lambda i: call("POST", "/filters", staff[i], {"name": f"f{i}", "filter": "true"}, 201),
         lambda i: call("POST", "/staff", staff[i], {"name": f"s{i}", "role": "viewer"}, 201),
         lambda i: call("DELETE", "/staff/nobody", staff[i], None, 404),

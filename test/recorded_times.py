@@ -6,7 +6,7 @@ import re
 import time
 
 from service import (
-    call, in_background, long_post, new_organization, new_project, post_one, running
+    call, conclude, in_background, long_post, new_organization, new_project, post_one, running
 )
 
 
@@ -15,7 +15,8 @@ def now():
 
 
 def times_shown(admin):
-    replies = [call("GET", path, admin) for path in ["/findings", "/overrides", "/policy", "/projects"]]
+    paths = ["/findings", "/overrides", "/conclusions", "/policy", "/projects"]
+    replies = [call("GET", path, admin) for path in paths]
     return set(map(datetime.datetime.fromisoformat, re.findall(r'_at": "(.*?)"', json.dumps(replies))))
 
 
@@ -24,11 +25,15 @@ with running():
     web, api = new_project(admin, "web"), new_project(admin, "api")
     post_one(web)
     override = f"/findings/{call('GET', '/findings', admin)['items'][0]['id']}/override"
+    conclusion = {"package": "a", "declared": "GPL", "concluded": "MIT", "reason": "Read its LICENSE."}
 
     for change in [
         ("POST", override, admin, {"decision": "accepted", "reason": "Counsel agreed."}, 201),
         ("POST", override, admin, {"decision": "rejected", "reason": "It thought again."}, 201),
         ("DELETE", override, admin, None, 204),
+        ("POST", "/conclusions", admin, conclusion, 201),
+        ("POST", "/conclusions", admin, conclusion, 201),
+        ("DELETE", conclude(admin, "b", "", "MIT"), admin, None, 204),
         ("PUT", "/policy", admin, {"licenses": ["GPL"], "pairs": []}),
         ("POST", "/pipeline/dependencies", web, {"dependencies": []}),
     ]:

@@ -99,6 +99,12 @@ def post_one(key, expression="GPL"):
     return call("POST", "/pipeline/dependencies", key, {"dependencies": [dependency]})
 
 
+def conclude(reviewer, package, declared, concluded, reason="Read its LICENSE."):
+    """Returns the path that ends it."""
+    body = {"package": package, "declared": declared, "concluded": concluded, "reason": reason}
+    return f"/conclusions/{call('POST', '/conclusions', reviewer, body, 201)['id']}"
+
+
 def in_background(function, *args):
     """Returns a future."""
     return concurrent.futures.ThreadPoolExecutor(1).submit(function, *args)
@@ -121,7 +127,7 @@ def long_post(organization, key):
     post.result()
 
 
-TABLES = ["dependency", "project", "override", "policy", "st_seat"]
+TABLES = ["dependency", "project", "override", "conclusion", "policy", "st_seat"]
 
 
 def freeze_statistics():
