@@ -286,6 +286,43 @@ test "a stale finding is judged under the latest policy as soon as its conclusio
   })
 }
 
+test "whatever fails as conclusions race a post and an edit, a finding is judged by what it shows" {
+  set_time_limit(5m)
+  with_server(() => {
+    ann = found("acme")
+    (web, api) = (new_pipeline(ann, "web"), new_pipeline(ann, "api"))
+    _ = post_versions(api, ["a|1|", "a|2|"])
+    first = conclude(ann, "a", "", "ISC", "1")
+    simulate(() => {
+      _ = tasks.map_index(4, i => match i {
+        0 => conclude(ann, "a", "", "MIT")
+        1 => post_versions(web, ["a|1|", "a|2|"])
+        2 => ann.delete("/conclusions/{first.text_at("id")}")
+        else => allow(ann, ["MIT"])
+      })
+
+      wait(1s)
+    })
+
+    wait(2m)
+    current = history(ann).filter(each => each.ended_at is none)
+    is_mit_allowed = ann.get("/policy").int_at("version") > 0
+    expect listed(ann).size >= 2
+    for finding in listed(ann) {
+      (concluded, status): (Text?, Status) = if finding.version == "1"
+          and current.any(each => each.concluded == "ISC") {
+        ("ISC", :unsatisfiable)
+      } else if current.any(each => each.concluded == "MIT") {
+        ("MIT", if is_mit_allowed { :allowed } else { :unsatisfiable })
+      } else {
+        (none, :invalid)
+      }
+
+      expect (finding.concluded, finding.status, finding.is_stale) == (concluded, status, false)
+    }
+  })
+}
+
 // ## Overrides
 
 const agpl: Str = "AGPL-3.0-only"

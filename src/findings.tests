@@ -1,9 +1,10 @@
-// Takes drawn steps on the server and in a model, and compares the findings and the history of
-// overrides after each. `assess` is proved, so the model uses it for what a finding should say.
+// Takes drawn steps on the server and in a model, and compares the findings and the histories of
+// overrides and conclusions after each. `assess` is proved, so the model uses it for what a finding
+// should say.
 import keys { FakeKeys }
 import server/scenarios { TestClient, becomes_true, kill, start, wait }
 import ./assessment
-import ./main { allow, column, found, new_pipeline, override, with_server }
+import ./main { allow, column, conclude, found, new_pipeline, override, with_server }
 import ./policy { Identifier, Policy }
 
 with scenarios
@@ -27,19 +28,43 @@ table Allowed | licenses: List<Identifier> {
   both        | ["A", "B"]
 }
 
+// What a conclusion names.
+table Scope     | package: Str | version: Str? | declared: Str {
+  every_version | "a"          | none          | "A OR B"
+  one_version   | "a"          | "1"           | "A OR B"
+  misdeclared   | "a"          | none          | "A OR"
+}
+
+table Real | expression: Str {
+  just_a   | "A"
+  just_b   | "B"
+  either   | "A OR B"
+}
+
 data Subject { project: Project, package: Package }
 
 type Step =
   | post(Project, List<Package>)
   | edit_policy(Allowed)
   | decide(Subject, Decision)
+  | decide_unseen(Subject, Real?)  // The reviewer may have seen another concluded expression.
   | withdraw(Subject)
+  | conclude(Scope, Real)
+  | end_conclusion(Scope)
   | crash
   | rest
 
 type Steps = List<Step> where it.size <= 16
 
-data Decided { subject: Subject, decision: Decision, reason: Text, is_ended: Bool = false }
+data Decided {
+  subject: Subject,
+  seen: Real?,
+  decision: Decision,
+  reason: Text,
+  is_ended: Bool = false,
+}
+
+data Concluded { id: Int, scope: Scope, real: Real, reason: Text, is_ended: Bool = false }
 
 type Model {
   ann: TestClient,
@@ -48,6 +73,7 @@ type Model {
   stored: List<Subject> = [],
   ids: Map<Subject, Text> = Map(),  // The last that each has had, even if it's gone.
   history: List<Decided> = [],
+  conclusions: List<Concluded> = [],
 }
 
 data Entry is Json { package: Text, version: Text, expression: Text }
@@ -81,6 +107,46 @@ fn Model.current_override(self, subject: Subject) -> Decided? {
   copy try @history.first_where(each => each.subject == subject and not each.is_ended)
 }
 
+fn Model.applying_override(self, subject: Subject) -> Decided? {
+  decided = try @current_override(subject)
+  if decided.seen == @conclusion_of(subject)?.real { decided } else { none }
+}
+
+fn Model.conclusion_of(self, subject: Subject) -> Concluded? {
+  package = subject.package
+  named = @conclusions.filter(each => {
+    not each.is_ended
+      and each.scope.package == package.package
+      and each.scope.declared == package.expression
+  })
+
+  copy try (named.first_where(each => each.scope.version == some(package.version))
+    else named.first_where(each => each.scope.version is none))
+}
+
+// Ends the scope's current conclusion, and records any new one. Whatever that changes isn't stale.
+fn Model.replace_conclusion(edit self, scope: Scope, take new: Concluded?) {
+  before = @stored.map(subject => @conclusion_of(subject))
+  for edit each in @conclusions {
+    if each.scope == scope { each.is_ended = true }
+  }
+
+  if new is some(recorded) { @conclusions.push(recorded) }
+  for at, is_stale in column(@ann.get("/findings"), "is_stale") {
+    expect is_stale == "false" or @conclusion_of(@stored[at]) == before[at]
+  }
+}
+
+fn Model.decide(edit self, subject: Subject, decision: Decision, seen: Real?) {
+  reason = "reason {@history.size}"
+  status = override(@ann, @ids[subject], decision.name, reason, seen?.expression).status()
+  is_current = seen == @conclusion_of(subject)?.real
+  expect status == if not @stored.has(subject) { 404 } else if is_current { 201 } else { 409 }
+  if status != 201 { return }
+  @end_override(subject)
+  @history.push(Decided { subject, seen, decision, reason })
+}
+
 fn Model.end_override(edit self, subject: Subject) {
   for edit each in @history {
     if each.subject == subject { each.is_ended = true }
@@ -88,11 +154,12 @@ fn Model.end_override(edit self, subject: Subject) {
 }
 
 fn Model.assessed(self, subject: Subject, version: Int) -> assessment.Assessment {
-  assessment.assess(subject.package.expression, Policy(@policies[version].licenses, []))
+  expression = @conclusion_of(subject)?.real.expression else subject.package.expression
+  assessment.assess(expression, Policy(@policies[version].licenses, []))
 }
 
 fn Model.is_compliant(self, subject: Subject, version: Int) -> Bool {
-  decided = @current_override(subject) else return @assessed(subject, version).status == :allowed
+  decided = @applying_override(subject) else return @assessed(subject, version).status == :allowed
   decided.decision == :accepted
 }
 
@@ -103,19 +170,23 @@ fn Model.take_step(edit self, step: Step) {
       expect allow(@ann, allowed.licenses.map(license => Text(license))).status() == 200
       @policies.push(allowed)
     }
-    :decide(subject, decision) => {
-      reason = "reason {@history.size}"
-      status = override(@ann, @ids[subject], decision.name, reason).status()
-      expect status == if @stored.has(subject) { 201 } else { 404 }
-      if status != 201 { return }
-      @end_override(subject)
-      @history.push(Decided { subject, decision, reason })
-    }
+    :decide(subject, decision) => @decide(subject, decision, @conclusion_of(subject)?.real)
+    :decide_unseen(subject, seen) => @decide(subject, :accepted, seen)
     :withdraw(subject) => {
       status = @ann.delete("/findings/{@ids[subject]}/override").status()
       expect status
         == if @stored.has(subject) and @current_override(subject) is not none { 204 } else { 404 }
       if status == 204 { @end_override(subject) }
+    }
+    :conclude(scope, real) => {
+      reason = "conclusion {@conclusions.size}"
+      reply = conclude(@ann, scope.package, scope.declared, real.expression, scope.version, reason)
+      @replace_conclusion(scope, Concluded { id: reply.int_at("id"), scope, real, reason })
+    }
+    :end_conclusion(scope) => {
+      last = @conclusions.last_where(each => each.scope == scope) else return
+      expect @ann.delete("/conclusions/{last.id}").status() == if last.is_ended { 404 } else { 204 }
+      @replace_conclusion(scope, none)
     }
     :crash => {
       kill()
@@ -130,7 +201,8 @@ fn Model.compare(self) {
   expect page.items.map(finding => "{finding.id}") == @stored.map(subject => copy @ids[subject])
   for at, finding in page.items {
     (subject, version) = (@stored[at], finding.policy_version)
-    (assessed, decided) = (@assessed(subject, version), @current_override(subject))
+    (assessed, decided) = (@assessed(subject, version), @applying_override(subject))
+    conclusion = @conclusion_of(subject)
     expect finding == Finding {
       id: finding.id,
       project: subject.project.name,
@@ -149,10 +221,10 @@ fn Model.compare(self) {
       overridden_by: decided.map(_ => Text("ann")),
       overridden_at: finding.overridden_at,
       is_compliant: @is_compliant(subject, version),
-      concluded: none,
-      conclusion_reason: none,
-      concluded_by: none,
-      concluded_at: none,
+      concluded: conclusion.map(each => Text(each.real.expression)),
+      conclusion_reason: conclusion?.reason,
+      concluded_by: conclusion.map(_ => Text("ann")),
+      concluded_at: finding.concluded_at,
     }
   }
 
@@ -166,10 +238,20 @@ fn Model.compare(self) {
     expect shown.join("|")
       == "{package.package}|{package.version}|{package.expression}|{decided.decision.name}|{decided.reason}|ann"
     expect history.json_at("items.{at}").contains("ended_by") == decided.is_ended
+    expect json.parse(history.json_at("items.{at}")).at("concluded").as_text()
+      == decided.seen.map(real => Text(real.expression))
+  }
+
+  conclusions = @ann.get("/conclusions")
+  expect column(conclusions, "reason") == @conclusions.reversed().map(each => copy each.reason)
+  for at, each in @conclusions.reversed() {
+    expect conclusions.json_at("items.{at}").contains("ended_by") == each.is_ended
   }
 }
 
-test "findings and overrides agree with a model, through posts, edits and crashes" (steps: Steps) {
+test "findings, overrides and conclusions agree with a model, through posts, edits and crashes" (
+  steps: Steps,
+) {
   set_time_limit(5m)
   with_server(() => {
     ann = found("acme")
