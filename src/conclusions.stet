@@ -55,6 +55,15 @@ data NewConclusion is Json {
 }
 
 fn record(reviewer: Reviewer, edit tx: Tx, new: NewConclusion) -> Created<Conclusion> {
+  // It isn't answered until what it covers has been judged by its expression, which can be read.
+  claim if succeeds {
+    any dependencies.conclude(_, _, _, declared, given) returned _ {
+      declared == new.declared and given is some(it) and it.concluded == new.concluded
+    }
+  }
+
+  claim if succeeds { parser.parse(new.concluded) returns _ }
+
   _ = parser.parse(new.concluded) catch e {
     fail error.with_sentence(
       error.bad_request(code: "unreadable_expression"),
@@ -95,6 +104,8 @@ fn record(reviewer: Reviewer, edit tx: Tx, new: NewConclusion) -> Created<Conclu
 }
 
 fn end(reviewer: Reviewer, edit tx: Tx, id: Int) {
+  claim if succeeds { dependencies.conclude returned _ }
+
   rows = access.editable_conclusions(reviewer)
   me = access.own_entry(reviewer.viewer, edit tx)
   now = database.now(edit tx)

@@ -87,6 +87,10 @@ fn replace_list(caller: SignedIn<Text>, pipeline: Pipeline, edit tx: Tx, new: Ne
   claim before policies.current { db.Tx.lock returned _ }
   claim before assess_and_save(_, _, _, used) { last policies.current returned used }
 
+  // So are the conclusions.
+  claim before conclusions.apply { db.Tx.lock returned _ }
+  claim before assess_and_save { conclusions.apply returned _ }
+
   // A revocation locks the organization and then the key, so the other order would deadlock.
   claim before api_keys_sql.lock_device { db.Tx.lock returned _ }
   claim if succeeds { api_keys_sql.lock_device returned _ }
@@ -206,6 +210,20 @@ pub fn conclude(
   declared: Str,
   conclusion: Concluded?,
 ) {
+  // The rows get the assessment of the expression that they'll show, under the version they name.
+  claim before save_alike(_, _, posted, given, version, saved) {
+    last policies.current returned used and version == used.version and match given {
+      some(it) => saved == assessment.assess(it.concluded, Policy(used.licenses, used.pairs.value))
+      none => saved == assessment.assess(posted, Policy(used.licenses, used.pairs.value))
+    }
+  }
+
+  claim if succeeds {
+    any save_alike(_, _, posted, given, _, _) returned _ {
+      posted == declared and given == conclusion
+    }
+  }
+
   current = policies.current(edit tx, access.policies(reviewer.viewer))
   policy = Policy(current.licenses, current.pairs.value)
   found = assessment.assess(conclusion?.concluded else declared, policy)

@@ -27,13 +27,17 @@ import ./saved_filters
 import ./staff
 import ./turns
 
-// Only these two save assessments, and each claims to do so under the policy that's in force.
+// Only these three save assessments, and each claims to do so under the policy that's in force.
 claim never uses dependencies.assess_and_save except [
   dependencies.replace_list,
   recheck.recheck_batch,
 ]
 
 claim never uses dependencies.save_batch except [dependencies.assess_and_save]
+claim never uses dependencies.save_alike except [dependencies.conclude]
+
+// Only these two change conclusions, and each claims to judge the dependencies again.
+claim never uses access.editable_conclusions except [conclusions.record, conclusions.end]
 
 // Only this edits a policy, and it claims to queue a re-check.
 claim never uses access.editable_policies except [policies.replace_policy]
