@@ -2,6 +2,7 @@
 // overrides and conclusions after each. `assess` is proved, so the model uses it for what a finding
 // should say.
 import keys { FakeKeys }
+import random
 import server/scenarios { TestClient, becomes_true, kill, start, wait }
 import ./assessment
 import ./main { allow, column, conclude, found, new_pipeline, override, with_server }
@@ -249,10 +250,7 @@ fn Model.compare(self) {
   }
 }
 
-test "findings, overrides and conclusions agree with a model, through posts, edits and crashes" (
-  steps: Steps,
-) {
-  set_time_limit(5m)
+fn play(steps: [Step]) {
   with_server(() => {
     ann = found("acme")
     var model = Model {
@@ -270,4 +268,36 @@ test "findings, overrides and conclusions agree with a model, through posts, edi
     expect becomes_true(2m, () => not column(ann.get("/findings"), "is_stale").has("true"))
     model.compare()
   })
+}
+
+test "findings, overrides and conclusions agree with a model, through posts, edits and crashes" (
+  steps: Steps,
+) {
+  set_time_limit(5m)
+  play(steps)
+}
+
+fn pick<T: Copy>(edit rng: random.Rng, choices: [T]) -> T { copy choices[rng.below(choices.size)] }
+
+fn draw_step(edit rng: random.Rng) -> Step {
+  project = pick(edit rng, Project.all)
+  subject = Subject { project, package: pick(edit rng, Package.all) }
+  (scope, real) = (pick(edit rng, Scope.all), pick(edit rng, Real.all))
+  match rng.below(16) {
+    0..=2 => :post(project, Package.all.filter(_ => rng.below(4) > 0))
+    3 => :edit_policy(pick(edit rng, Allowed.all))
+    4..=6 => :decide(subject, pick(edit rng, Decision.all))
+    7 => :decide_unseen(subject, if rng.below(2) == 0 { none } else { real })
+    8 => :withdraw(subject)
+    9..=12 => :conclude(scope, real)
+    13 | 14 => :end_conclusion(scope)
+    else => pick<Step>(edit rng, [:crash, :rest])
+  }
+}
+
+// A short run seldom has two conclusions and an override meet on one finding.
+test "they agree with the model through a long run too" {
+  set_time_limit(2m)
+  var rng = random.new(1)
+  play(List.filled_by(300, _ => draw_step(edit rng)))
 }
