@@ -2,13 +2,16 @@
 
 An HTTP service on Postgres. Build pipelines post their dependencies, and for each one it chooses the
 fewest licenses that satisfy both its SPDX expression and the organization's policy, or says what
-rules out each alternative. Reviewers filter the findings, override them and download audit sheets.
+rules out each alternative. Reviewers filter the findings, override them, record a package's real
+license and download audit sheets.
 
 ## Running it
 It needs Postgres 14 or later. `stet run` serves it at http://127.0.0.1:8080 on a development
 database, and `stet release` builds it into out/. A release reads DATABASE_URL, HOST, PORT, and HOSTS
 (the names that it answers to). Any number of copies can share a database. Each opens up to 16
-connections, of which one organization can use 10, so don't set SQL_POOL any lower.
+connections, of which one organization can use 10, so don't set SQL_POOL any lower. A build from
+before conclusions would ignore them, so it won't start on a database that this one has opened. Stop any
+that's still running before the first conclusion is recorded.
 
     url=http://127.0.0.1:8080
     field() { python3 -c "import json, sys; print(json.load(sys.stdin)['$1'])"; }
@@ -44,9 +47,10 @@ and a reviewer all that a viewer may. A list has `items` and `next`, and takes `
 | viewer | `GET /me`, `POST /logout`, `POST /password` | The last takes `old_password`, `new_password` |
 | viewer | `GET /staff`, `/projects`, `/policy`, `/policy/:version` | |
 | viewer | `GET /findings`, `/findings/:id`, `/audit-sheet` | The sheet is CSV |
-| viewer | `GET /overrides` | Every override, even those that have ended |
+| viewer | `GET /overrides`, `/conclusions` | Every one, newest first, even those that have ended |
 | viewer | `GET`, `POST /filters`, `DELETE /filters/:id` | `name`, `filter`. Each person has their own |
-| reviewer | `POST`, `DELETE /findings/:id/override` | `decision` (`accepted` or `rejected`), `reason` |
+| reviewer | `POST`, `DELETE /findings/:id/override` | `decision` (`accepted` or `rejected`), `reason`, and the finding's `concluded` if it has one |
+| reviewer | `POST /conclusions`, `DELETE /conclusions/:id` | `package`, an optional `version`, `declared`, `concluded`, `reason` |
 | admin | `PUT /policy` | `licenses`, `pairs`. Queues a re-check |
 | admin | `POST /staff` | `name`, `role`. Returns a `code` to hand over |
 | admin | `PUT`, `DELETE /staff/:id` | `role` |
@@ -58,24 +62,36 @@ and a reviewer all that a viewer may. A list has `items` and `next`, and takes `
 A finding's `status` is `allowed`, `unsatisfiable` or `invalid` (the expression can't be read). An
 override leaves that alone, and decides `is_compliant`. `is_stale` means that it awaits a re-check.
 
+A conclusion records a package's real license, for all projects. `declared` is the expression exactly
+as it's posted, or `""` for none:
+
+    post /conclusions '{"package": "c", "declared": "MIT License", "concluded": "MIT",
+      "reason": "Read its LICENSE."}' --oauth2-bearer $token
+
+Each finding that it covers keeps its `id` and `expression`, and gains `concluded`, `conclusion_reason`,
+`concluded_by` and `concluded_at`, which are the sheet's last four columns. Its status, choice,
+explanation and licenses then come from `concluded`. An override gets 409 unless it has the finding's
+`concluded`, or neither has one, and it's set aside while they differ. NOTES.md has the rules in full.
+
 Findings and sheets are narrowed by `project` (a name), `license`, `status`, `filter_id` (a saved
 filter) and `filter`, as in `license.id starts_with "GPL" and not is_compliant`. A filter can name
-`id`, `project`, `package`, `version`, `expression`, `license.id`, `status`, `override`,
-`is_compliant`, `is_stale` and `is_smallest`.
+`id`, `project`, `package`, `version`, `expression`, `concluded` (null if there's none), `license.id`,
+`status`, `override`, `is_compliant`, `is_stale` and `is_smallest`.
 
-`/findings`, `/pipeline/findings`, `/audit-sheet` and `/overrides` answer 400 to a parameter that they
-don't take, and name it. A sheet takes no `limit` or `after`, a pipeline no `filter_id`, and
-`/overrides` only `limit` and `after`.
+`/findings`, `/pipeline/findings`, `/audit-sheet`, `/overrides` and `/conclusions` answer 400 to a
+parameter that's empty or that they don't take, and name it. A sheet takes no `limit` or `after`, a
+pipeline no `filter_id`, and the last two only `limit` and `after`. Other routes ignore a parameter that
+they don't take.
 
 A filter gets 400, which names the value, if it uses `=`, `!=` or `in` to compare a field with a text
 that it can never be. `status` is exactly `allowed`, `unsatisfiable` or `invalid`, `override` is exactly
-`accepted` or `rejected`, and a license's `id` is one identifier. A project, a package or a well-formed
-license that you don't have just finds nothing.
+`accepted` or `rejected`, and a license's `id` is one identifier. A project, a package, an expression or
+a well-formed license that you don't have just finds nothing.
 
 `license.any(…)` tests each of a finding's licenses, as in `license.any(^license.any(id != ^id))`, where
 `^` steps out of one. It may be nested at most 2 deep, and anything deeper gets 400. Each `license.id`
-counts as one, so `license.id != license.id` is 2 deep. Any number may stand side by side, within a
-filter's 4,096 bytes.
+counts as one, so `license.id != license.id` is 2 deep. A filter may have 50 in all, within its 4,096
+bytes, and more get 400. `license.id in (…)` counts once, however long its list is.
 
 `POST /filters` refuses the same filters. One that was saved before a rule came in gets its 400 when
 it's used, and can still be listed and deleted.
@@ -91,6 +107,11 @@ it's used, and can still be listed and deleted.
   ordinary findings fit, but 1,000 with the longest explanations don't.
 - An organization's posts take turns. One that takes over 30 s, counting its wait, gets 503, changes
   nothing and has to be sent again. If 24 new lists of 50,000 come at once, about 16 do.
+- Recording or ending a conclusion reads all of the organization's findings, at about 0.5 s a million,
+  and rewrites those that it changes, at about 2 s for 50,000. It too gets 503 after 30 s and changes
+  nothing, as it does if it gives 50,000 findings an expression of 8 KB.
+- A post assesses the concluded expression of each new dependency. So it takes as long as if the list
+  had those expressions, and one that would come to hundreds of megabytes fails whole, with 500.
 
 NOTES.md has the limits on the size of a list and a policy, and on calls at once.
 
@@ -111,10 +132,14 @@ For every policy, and for whatever expression the parser returns:
 - What's made ready to save has that same status, choice and explanation, and lists exactly the
   licenses that the expression mentions. It's `invalid` exactly when the parser refuses the text.
 
-For posts and re-checks:
-- Every dependency that's picked for checking is sent to the database with the result for its own
-  expression, under the version of the policy that its row names. That version is read after taking
-  a lock.
+For posts, re-checks and conclusions:
+- Every dependency that a post or a re-check picks is sent to the database with the result for the
+  concluded expression that's sent with it, or else for its posted one, under the version of the policy
+  that its row names. That version, and a post's conclusions, are read after taking a lock.
+- A conclusion is only recorded if its expression can be read. Recording or ending one only succeeds
+  after a result has been sent to the database, which is for the concluded expression that's sent with
+  it, or else for the declared one, under the policy that was just read. Which conclusion covers which
+  dependency is only tested, apart from the database's check below.
 - An edit of the policy adds a job, which only says that it's done after it has saved a batch that
   wasn't cut short. That it's tried again after a failure is only tested.
 - A post only succeeds if its key passed a check that came after taking a lock.
@@ -129,6 +154,10 @@ which rows a statement reads, locks or changes.
 - An override has a reason, names someone who was then a reviewer or an admin of its organization, and
   has the fingerprint of the package, version and expression that it records. A dependency has at
   most one current override. It can be ended once, and is never changed otherwise or deleted.
+- The same goes for a conclusion, and there's at most one current for a package, a version (or none) and
+  a declared expression.
+- A dependency is saved with a concluded expression only if that's from a current conclusion of its
+  organization, which names its package, its posted expression, and its version or none.
 
 ### Only tested
 - Parsing, and writing verdicts as text, JSON and CSV. Drawn expressions in mixed case are compared
@@ -136,23 +165,26 @@ which rows a statement reads, locks or changes.
 - That one license in two spellings counts once, and that ordinary expressions, even long ones, get
   `is_smallest`.
 - That a post or a re-check picks every dependency that needs it, that a finding shows what was saved
-  and whether it's stale, and that an override applies to just its own. Drawn posts, edits, overrides
-  and crashes are compared with a model, and other tests add lost replies and races.
+  and whether it's stale, and that it has the conclusion that covers it, and that an override applies to
+  just its own, unless it's set aside. Drawn posts, edits, overrides, conclusions and crashes are
+  compared with a model, and other tests add lost replies and races.
 - Sign-in, roles, and that nobody can change another organization's data.
 - That a removal succeeds exactly when what it names was there, and that a key or a person can be
   cut off even while they keep writing.
-- That an override, a policy's version or a post is dated when it's made, even if it had to wait.
+- That an override, a conclusion, a policy's version or a post is dated when it's made, even if it had to wait.
 - That no reply depends on another organization's data, or a key's on another project's. Two scenes
   are played with and without that data, and outsiders must get the same bytes from every route. That
   leaves out `POST /join`, since an invitation works for whoever holds it, and how long a reply takes.
 - That a filter finds exactly the caller's findings that match it, and is refused if it asks for a
   value that can't exist. Drawn filters are compared with a model.
-- That each parameter of a list of findings or overrides, or of a sheet, narrows the reply, and that
-  any other is refused by name.
+- That each parameter of a list of findings, overrides or conclusions, or of a sheet, narrows the
+  reply, and that any other, or an empty one, is refused by name.
 - That each page and sheet comes in under 2 s on the built server, for organizations with 20,000
   dependencies and thousands of projects or overrides, whether or not Postgres has statistics for
   them. Those scripts need `psql`. A filter that matches little reads all of the organization's
   findings, at 1 to 3 s a million.
+- That with 2,000 conclusions, a post of 50,000 dependencies and its re-check take about as long as with
+  none, and that its first page and its sheet come in under 2 s.
 - That a filter which is nested too deeply is refused in under 2 s. One that's 2 deep tries every pair
   of a finding's licenses, which takes half a second for each finding that mentions 900.
 - That an organization is served in under 2 s while another sends crowds of writes, slow filters or
