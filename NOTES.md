@@ -1,9 +1,11 @@
 # Notes
 
 ## Open questions about the spec
-- **Should a conclusion set aside a rejection?** It sets aside any override that was recorded without
-  it, as asked. So a finding that was rejected in one project becomes compliant once its package is
-  concluded as a license that we allow, and nobody is told.
+- **Should we take on more licenses in order to avoid one?** With the GPL avoided,
+  `GPL-3.0-only OR (MIT AND Apache-2.0)` still chooses the GPL. The ticket for `avoid` asks for the
+  fewest avoided licenses, but SPEC.md and rule 2 ask for the smallest set, and the ticket doesn't lift
+  that. So `avoid` only decides among the smallest sets. If it should come first, both have to change,
+  and so does what `is_smallest` means.
 
 ## Rules that must always hold
 1. The licenses chosen for a dependency are enough to use it, and our policy allows each of them.
@@ -14,7 +16,8 @@
    what ruled out each alternative.
 5. After we edit the policy, every stored dependency is checked against it, and until then its
    finding says that it's stale.
-6. An override covers only what its reviewer saw, and who recorded it and why is never lost.
+6. An override covers only what its reviewer saw, and who recorded it and why is never lost. The one
+   exception is that a rejection applies whatever its finding's concluded expression is or becomes.
 7. Nobody outside our organization sees or changes our data, and a project's credential reaches only
    that project.
 8. Our findings can be filtered and downloaded promptly, however new our organization or project is,
@@ -27,6 +30,9 @@
 12. A conclusion covers only what it names, in our organization alone, and who recorded it and why is
     never lost.
 13. Posts, re-checks, lists and sheets stay prompt, even with thousands of conclusions.
+14. `avoid` never changes a finding's status, explanation or compliance, and with an empty one every
+    choice is as it was before there was `avoid`.
+15. No conclusion makes a rejected finding compliant.
 
 ## Other rules
 - Smallest means fewest.
@@ -34,6 +40,10 @@
 - Identifiers aren't checked against SPDX's list, and none stands for another. So `GPL-2.0+`,
   `GPL-2.0-or-later` and `NOASSERTION` are each allowed only if the policy lists them.
 - A license with an exception counts as one license, and isn't the same one as the bare license.
+- Of the smallest sets, we choose one with the fewest avoided licenses, unless the finding says
+  `"is_smallest": false`. That goes for posts, re-checks and concluded expressions alike.
+- An entry of `avoid` covers that license in any case, with or without an exception. So `A AND A WITH X`
+  has two avoided licenses if A is listed. It needn't be a license that we allow.
 - The same expression and policy always get the same choice. For a plain `A OR B`, a tie goes to A.
 - An alternative is one complete way to meet the expression, so `(A OR B) AND C` has two. An
   expression is multiplied out if its alternatives times its licenses come to at most 1,024. A larger
@@ -52,6 +62,7 @@
 - An organization's name is public, since it can be taken only once. Who works there isn't.
 - An organization's founder is its first admin, and its other staff join only by invitation.
 - A new organization's policy allows nothing. Each edit replaces the whole policy, and the last wins.
+  One that leaves out `avoid` empties it.
 - The `license` filter finds every finding whose concluded expression, or else its posted one, mentions
   the license, chosen or not, and with or without an exception. It takes one identifier, and anything
   else gets 400. In a URL, + is `%2B`.
@@ -69,8 +80,9 @@
   which is 4,000 characters.
 - An override is for one project, package, version and expression, and applies again if those return.
   It outlasts policy edits.
-- An override applies only while its finding has the concluded expression that its reviewer saw, or
-  still has none. Otherwise it's set aside until that returns.
+- An acceptance applies only while its finding has the concluded expression that its reviewer saw, or
+  still has none. Otherwise it's set aside until that returns. A rejection is never set aside, however
+  old it is, and applies until it's withdrawn or replaced.
 - A new override of a finding, or a withdrawal, ends its last one, even one that's set aside.
 - Projects aren't deleted. To retire one, post an empty list and revoke its keys.
 - A project's key works until it's revoked, even if the admin who made it has left. It's revoked by its
