@@ -340,7 +340,7 @@ fn ended_overrides(client: TestClient) -> List<Bool> {
   List.filled_by(page.int_at("items.size"), at => page.json_at("items.{at}").contains("ended_at"))
 }
 
-test "a conclusion sets an override aside, and it applies again once the conclusion ends" {
+test "a conclusion sets an acceptance aside, and it applies again once the conclusion ends" {
   with_server(() => {
     (ann, web) = with_badly_declared()
     b = "{listed(ann)[2].id}"
@@ -361,7 +361,7 @@ test "a conclusion sets an override aside, and it applies again once the conclus
   })
 }
 
-test "an override of a concluded finding applies just while it has that expression" {
+test "an acceptance of a concluded finding applies just while it has that expression" {
   with_server(() => {
     (ann, web) = with_badly_declared()
     b = "{listed(ann)[2].id}"
@@ -381,6 +381,73 @@ test "an override of a concluded finding applies just while it has that expressi
     expect standing(ann) == (:unsatisfiable, none, false)
     _ = conclude(ann, "b", "", agpl, "1.0")
     expect standing(ann) == (:unsatisfiable, some(:accepted), true)
+  })
+}
+
+test "a conclusion doesn't lift a rejection, wherever it's shown, and a withdrawal does" {
+  with_server(() => {
+    ann = found("acme")
+    _ = allow(ann, ["MIT", "Apache-2.0"])
+    (web, api) = (new_pipeline(ann, "web"), new_pipeline(ann, "api"))
+    _ = (post_versions(web, ["c|1.0|MIT"]), post_versions(api, ["c|1.0|MIT"]))
+    id = listed(ann)[0].id
+    expect override(ann, "{id}", "rejected", "It's abandoned.").status() == 201
+    expect conclude(ann, "c", "MIT", "Apache-2.0").status() == 201
+
+    expect judged(ann) == ["allowed Apache-2.0", "allowed Apache-2.0"]
+    [rejected, other] = listed(ann) else panic("there are two")
+    expect rejected.override == some(:rejected) and not rejected.is_compliant
+    expect rejected.override_reason == some("It's abandoned.")
+    expect other.override is none and other.is_compliant
+    expect json.decode<Finding>(ann.get("/findings/{id}").body) == rejected
+    expect column(web.get("/pipeline/findings"), "is_compliant") == ["false"]
+    expect sheet_rows(ann, "")[1..].map(row => "{row[0]}|{row[4]}|{row[6]}|{row[8]}|{row[9]}")
+      == ["api|yes|Apache-2.0||", "web|no|Apache-2.0|rejected|It's abandoned."]
+    expect listed(ann, "filter={`override = "rejected"`.percent_encode()}") == [rejected]
+    expect totals(post_versions(web, ["c|1.0|MIT"])) == [1, 0, 0, 1]
+    expect totals(post_versions(api, ["c|1.0|MIT"])) == [1, 0, 0, 0]
+
+    // It still covers only its own version, and applies again when that returns.
+    expect totals(post_versions(web, ["c|2.0|MIT"])) == [1, 0, 0, 0]
+    expect totals(post_versions(web, ["c|1.0|MIT"])) == [1, 0, 0, 1]
+
+    expect ann.delete("/findings/{listed(ann)[1].id}/override").status() == 204
+    expect listed(ann).map(each => each.is_compliant) == [true, true]
+  })
+}
+
+test "a rejection has to name the concluded expression, and then lasts until it's replaced" {
+  with_server(() => {
+    (ann, _) = with_badly_declared()
+    b = "{listed(ann)[2].id}"
+    first = conclude(ann, "b", "", "MIT")
+    expect override(ann, b, "rejected").status() == 409
+    expect override(ann, b, "rejected", concluded: "MIT").status() == 201
+    expect end_conclusion(ann, first) == 204 and standing(ann) == (:invalid, some(:rejected), false)
+
+    _ = conclude(ann, "b", "", "MIT")
+    last = conclude(ann, "b", "", "Apache-2.0")
+    expect standing(ann) == (:allowed, some(:rejected), false)
+    expect override(ann, b, "rejected", concluded: "MIT").status() == 409
+    expect override(ann, b, "accepted", concluded: "Apache-2.0").status() == 201
+    expect standing(ann) == (:allowed, some(:accepted), true)
+    expect end_conclusion(ann, last) == 204 and standing(ann) == (:invalid, none, false)
+  })
+}
+
+test "a rejection that races a conclusion is either refused or applies" {
+  with_server(() => {
+    (ann, _) = with_badly_declared()
+    c = "{listed(ann)[3].id}"
+    rejecting = each(0, 1)
+    statuses = tasks.map_index(2, i => if i == rejecting {
+      override(ann, c, "rejected").status()
+    } else {
+      conclude(ann, "c", "MIT", "Apache-2.0").status()
+    })
+
+    expect judged(ann)[3] == "allowed Apache-2.0"
+    expect statuses[rejecting] == if listed(ann)[3].is_compliant { 409 } else { 201 }
   })
 }
 

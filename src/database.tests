@@ -292,7 +292,7 @@ test "the rules and the new ids can be added to a database that has rows" {
   })
 }
 
-test "an override from before conclusions applies just while its finding has none" {
+test "an acceptance from before conclusions applies just while its finding has none" {
   test_db.run(main.main, Migrations.steps[..16], inserts: old_rows, () => {
     ann = found("new")
     expect outcome("update st_seat set tenant = {old_org}") == "saved"
@@ -306,5 +306,22 @@ test "an override from before conclusions applies just while its finding has non
     for field in ["id", "status", "override", "override_reason", "is_compliant"] {
       expect after.text_at("items.0.{field}") == before.text_at("items.0.{field}")
     }
+  })
+}
+
+test "a rejection from before conclusions applies whatever is concluded" {
+  rejection: Sql = """
+    insert into override
+      (org, project_id, fingerprint, package, version, expression, decision, reason, reviewer, reviewer_id)
+    select org, project_id, fingerprint, package, version, expression, 'rejected', 'why', 'bo', 'has left'
+    from dependency
+    """
+  test_db.run(main.main, Migrations.steps[..16], inserts: old_rows[..4] + [rejection], () => {
+    ann = found("new")
+    expect outcome("update st_seat set tenant = {old_org}") == "saved"
+    expect conclude(ann, "a", "", "MIT").status() == 201
+    page = ann.get("/findings")
+    expect ["status", "override", "is_compliant"].map(field => page.text_at("items.0.{field}"))
+      == ["allowed", "rejected", "false"]
   })
 }

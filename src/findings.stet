@@ -67,8 +67,8 @@ pub fn findings(reach: Reach) -> sql.Rows<Searchable> {
     from {reach.dependencies()} d
     cross join jsonb_to_record((select entries from {projects_by_id(reach)}) -> d.project_id::text)
       as p(name text)
-    cross join jsonb_to_record((select entries from {current_overrides(reach)}) -> {override_key})
-      as o(id bigint, decision text)
+    left join jsonb_to_record((select entries from {current_overrides(reach)}) -> {override_key})
+      as o(id bigint, decision text, seen text) on {override_applies}
     left join lateral (
       select * from {reach.overrides()} why where o.id is not null and why.id = o.id offset 0
     ) why on true
@@ -88,17 +88,22 @@ fn projects_by_id(reach: Reach) -> sql.Rows<Lookup> {
     """
 }
 
-// The same for a dependency and the override that applies to it, as `d`. A concluded expression is
-// hashed, since thousands of long ones wouldn't fit in one object.
-const override_key: Sql = """
-  (d.fingerprint || d.project_id::text
-    || coalesce(' ' || encode(sha256(convert_to(d.concluded, 'UTF8')), 'hex'), ''))
+// The same for a dependency and its current override, as `d`.
+const override_key: Sql = "(d.fingerprint || d.project_id::text)"
+
+// Thousands of long concluded expressions wouldn't fit in one object.
+const concluded_hash: Sql = "encode(sha256(convert_to(d.concluded, 'UTF8')), 'hex')"
+
+// A rejection always applies, and an acceptance while the dependency is as its reviewer saw it.
+const override_applies: Sql = """
+  (o.decision = 'rejected' or o.decision = 'accepted' and o.seen is not distinct from {concluded_hash})
   """
 
 fn current_overrides(reach: Reach) -> sql.Rows<Lookup> {
   """
-    select jsonb_object_agg({override_key}, jsonb_build_object('id', id, 'decision', decision))
-      as entries
+    select jsonb_object_agg(
+      {override_key}, jsonb_build_object('id', id, 'decision', decision, 'seen', {concluded_hash})
+    ) as entries
     from {reach.overrides()} d where ended_at is null
     """
 }
@@ -113,10 +118,8 @@ pub fn outcomes(reach: Reach) -> sql.Rows<Outcome> {
   """
     select d.status, {is_compliant} as is_compliant
     from {reach.dependencies()} d
-    cross join lateral (
-      select (select entries from {current_overrides(reach)}) -> {override_key} ->> 'decision'
-        as decision
-    ) o
+    left join jsonb_to_record((select entries from {current_overrides(reach)}) -> {override_key})
+      as o(decision text, seen text) on {override_applies}
     """
 }
 

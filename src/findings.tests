@@ -110,7 +110,8 @@ fn Model.current_override(self, subject: Subject) -> Decided? {
 
 fn Model.applying_override(self, subject: Subject) -> Decided? {
   decided = try @current_override(subject)
-  if decided.seen == @conclusion_of(subject)?.real { decided } else { none }
+  is_set_aside = decided.decision == :accepted and decided.seen != @conclusion_of(subject)?.real
+  if is_set_aside { none } else { decided }
 }
 
 fn Model.conclusion_of(self, subject: Subject) -> Concluded? {
@@ -204,6 +205,7 @@ fn Model.compare(self) {
     (subject, version) = (@stored[at], finding.policy_version)
     (assessed, decided) = (@assessed(subject, version), @applying_override(subject))
     conclusion = @conclusion_of(subject)
+    if @current_override(subject)?.decision == some(:rejected) { expect not finding.is_compliant }
     expect finding == Finding {
       id: finding.id,
       project: subject.project.name,

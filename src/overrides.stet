@@ -2,7 +2,8 @@
 //
 // An override is tied to its dependency's fingerprint, so it never covers another version or
 // expression. It has its own copy of those, and of its reviewer's name, since it outlasts them.
-// It's set aside while the dependency's concluded expression isn't the one that its reviewer saw.
+// An acceptance is set aside while the dependency's concluded expression isn't the one that its
+// reviewer saw. A rejection never is.
 import error
 import json { Json }
 import sql { Row }
