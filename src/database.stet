@@ -331,5 +331,11 @@ pub Migrations is db.Schema {
           referencing new table as saved execute function require_own_conclusion()
         """,
     ),
+
+    // An older build would save choices that ignore it, and let a conclusion lift a rejection.
+    db.step(
+      "add_policy_avoid",
+      "alter table policy add column avoid text[] not null default array[]::text[]",
+    ).block_rollback(),
   ]
 }

@@ -292,6 +292,15 @@ test "the rules and the new ids can be added to a database that has rows" {
   })
 }
 
+test "a version of the policy from before `avoid` has an empty one" {
+  test_db.run(main.main, Migrations.steps[..16], inserts: old_rows, () => {
+    ann = found("new")
+    expect outcome("update st_seat set tenant = {old_org}") == "saved"
+    first = ann.get("/policy/1")
+    expect first.json_at("licenses") == `["MIT"]` and first.json_at("avoid") == "[]"
+  })
+}
+
 test "an acceptance from before conclusions applies just while its finding has none" {
   test_db.run(main.main, Migrations.steps[..16], inserts: old_rows, () => {
     ann = found("new")

@@ -146,13 +146,18 @@ pub fn allow(admin: TestClient, licenses: List<Text>) -> Reply {
   admin.put("/policy", "\{\"licenses\":{json.encode(licenses)},\"pairs\":[]\}")
 }
 
+pub fn allow_but_avoid(admin: TestClient, licenses: List<Text>, avoid: List<Text>) -> Reply {
+  body = json.object().put("licenses", licenses).put("pairs", List<Text>()).put("avoid", avoid)
+  admin.put("/policy", body.finish())
+}
+
 const policy_with_pair: Str =
   `{"licenses":["MIT","Zlib"],"pairs":[{"license":"GPL-2.0","exception":"Classpath"}]}`
 
 test "each edit of the policy is a version that can be read later" {
   with_server(() => {
     ann = found("acme")
-    expect ann.get("/policy").body == `{"version":0,"licenses":[],"pairs":[]}`
+    expect ann.get("/policy").body == `{"version":0,"licenses":[],"pairs":[],"avoid":[]}`
     expect ann.put("/policy", policy_with_pair).int_at("version") == 1
     expect allow(ann, ["ISC"]).int_at("version") == 2
     expect ann.get("/policy").json_at("licenses") == `["ISC"]`
@@ -168,6 +173,31 @@ test "only an admin edits the policy, and each entry is one identifier" {
     expect allow(hire(ann, "bo", "reviewer"), ["MIT"]).status() == 403
     for entry in ["", "MIT OR ISC", "GPL-2.0 WITH Classpath", "or", " MIT"] {
       expect allow(ann, [entry]).status() == 400
+    }
+
+    expect ann.get("/policy").int_at("version") == 0
+  })
+}
+
+test "each version shows `avoid` as it was given, and it's empty if it's left out" {
+  with_server(() => {
+    ann = found("acme")
+    given: List<Text> = ["gpl-3.0-only", "MPL-2.0", "GPL-3.0-only", "MPL-2.0", "NULL"]
+    expect allow_but_avoid(ann, ["MIT"], given).json_at("avoid") == json.encode(given)
+    expect ann.get("/policy").json_at("avoid") == json.encode(given)
+    expect allow(ann, ["MIT"]).json_at("avoid") == "[]"
+    expect ann.get("/policy").json_at("avoid") == "[]"
+    expect [0, 1, 2].map(version => ann.get("/policy/{version}").json_at("avoid"))
+      == ["[]", json.encode(given), "[]"]
+  })
+}
+
+test "each entry of `avoid` is one identifier" {
+  with_server(() => {
+    ann = found("acme")
+    entries: List<Text> = ["GPL 3", "MIT WITH X", "", "or", "L".repeat(257)]
+    for entry in entries {
+      expect is_refusal_of(allow_but_avoid(ann, ["MIT"], [entry]), "avoid")
     }
 
     expect ann.get("/policy").int_at("version") == 0

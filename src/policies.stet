@@ -22,6 +22,7 @@ pub data Version {
   version: Int = 0,
   licenses: List<Identifier> = [],
   pairs: json.AsText<List<Pair>> = json.AsText([]),
+  avoid: List<Identifier> = [],
   edited_by: Text? = none,
   edited_at: Moment? = none,
 }
@@ -42,7 +43,11 @@ fn show_version(viewer: Viewer, edit tx: Tx, version: Int) -> Version {
   error.found(tx.find<Version>(access.policies(viewer), version))
 }
 
-data NewPolicy is Json { licenses: List<Identifier>, pairs: List<Pair> }
+data NewPolicy is Json {
+  licenses: List<Identifier>,
+  pairs: List<Pair>,
+  avoid: List<Identifier> = [],
+}
 
 fn replace_policy(admin: Admin, edit tx: Tx, new: NewPolicy) -> Version {
   // No edit is saved without a job that re-checks the same organization.
@@ -56,8 +61,10 @@ fn replace_policy(admin: Admin, edit tx: Tx, new: NewPolicy) -> Version {
   recheck.queue(edit tx, admin, version)
   now = database.now(edit tx)
   row.required(tx.execute_one<Version>("""
-    insert into {policies} (version, licenses, pairs, edited_by, edited_at)
-    values ({version}, {new.licenses}::text[], {json.AsText(new.pairs)}, {editor.name}, {now})
+    insert into {policies} (version, licenses, pairs, avoid, edited_by, edited_at)
+    values (
+      {version}, {new.licenses}::text[], {json.AsText(new.pairs)}, {new.avoid}::text[],
+      {editor.name}, {now})
     returning *
     """))
 }
