@@ -1,6 +1,8 @@
 // Compares verdicts with a model that tries every subset. It has its own expressions, and reaches
 // the real code only as text, so the parser is compared too.
+import codec
 import random
+import sha256
 import ./parser
 import ./policy { Identifier, Pair }
 
@@ -189,6 +191,20 @@ test "an explanation has each alternative, and just what rules it out" (seed: u6
       expect is_met(shown, granted) == alternatives[at].is_true(mask)
     }
   }
+}
+
+// The model lets a tie go either way. This hash is of the choices from before there was `avoid`.
+test "with nothing avoided, ties go the way that they always have" {
+  var rng = random.new(1), shown = ""
+  for round in 0..2_000 {
+    (model, allowed) = (draw(edit rng, 3), rng.below(256) | rng.below(256))
+    steps: u16 = if round % 4 == 0 { 0 } else { usual_steps_per_term }
+    :allowed(choice) = verdict_on(model, allowed, steps, edit rng) else continue
+    shown.add("{choice.terms.map(term => term.text()).join(", ")} {choice.is_smallest}\n")
+  }
+
+  expect codec.hex(sha256.sha256(shown))
+    == "4c60cd9c5be7ef58e3e8291972eaec423f53b89d29972e3b5d1c0ae39e51d421"
 }
 
 fn choose_with_all_allowed(text: Str) -> Choice {
