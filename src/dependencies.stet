@@ -160,7 +160,7 @@ pub fn assess_and_save(
     }
   }
 
-  policy = Policy(current.licenses, current.pairs.value)
+  policy = Policy(current.licenses, current.pairs.value, current.avoid)
   var batch = List<Assessed>(), batch_bytes = 0
   for index, dependency in dependencies {
     invariant every each in batch { is_under(each, current) }
@@ -183,7 +183,7 @@ pub fn assess_and_save(
 }
 
 spec fn is_under(saved: Assessed, version: policies.Version) -> Bool {
-  policy = Policy(version.licenses, version.pairs.value)
+  policy = Policy(version.licenses, version.pairs.value, version.avoid)
   saved.policy_version == version.version and match saved.dependency.concluded {
     some(concluded) => saved.assessment == assessment.assess(concluded, policy)
     none => saved.assessment == assessment.assess(saved.dependency.expression, policy)
@@ -213,8 +213,10 @@ pub fn conclude(
   // The rows get the assessment of the expression that they'll show, under the version they name.
   claim before save_alike(_, _, posted, given, version, saved) {
     last policies.current returned used and version == used.version and match given {
-      some(it) => saved == assessment.assess(it.concluded, Policy(used.licenses, used.pairs.value))
-      none => saved == assessment.assess(posted, Policy(used.licenses, used.pairs.value))
+      some(it) => saved
+        == assessment.assess(it.concluded, Policy(used.licenses, used.pairs.value, used.avoid))
+      none =>
+        saved == assessment.assess(posted, Policy(used.licenses, used.pairs.value, used.avoid))
     }
   }
 
@@ -225,7 +227,7 @@ pub fn conclude(
   }
 
   current = policies.current(edit tx, access.policies(reviewer.viewer))
-  policy = Policy(current.licenses, current.pairs.value)
+  policy = Policy(current.licenses, current.pairs.value, current.avoid)
   found = assessment.assess(conclusion?.concluded else declared, policy)
   save_alike(edit tx, rows, declared, conclusion, current.version, found)
 }

@@ -2,7 +2,7 @@ import ./parser
 import ./policy { Identifier }
 
 fn explained(text: Str, allowed: [Identifier]) -> List<Text> {
-  explain(parser.parse(text), Policy(allowed, [])).map(each => {
+  explain(parser.parse(text), Policy(allowed, [], [])).map(each => {
     "{each.alternative.text()}: {each.ruled_out_by.map(term => term.text()).join(", ")}"
   })
 }

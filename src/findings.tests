@@ -157,7 +157,7 @@ fn Model.end_override(edit self, subject: Subject) {
 
 fn Model.assessed(self, subject: Subject, version: Int) -> assessment.Assessment {
   expression = @conclusion_of(subject)?.real.expression else subject.package.expression
-  assessment.assess(expression, Policy(@policies[version].licenses, []))
+  assessment.assess(expression, Policy(@policies[version].licenses, [], []))
 }
 
 fn Model.is_compliant(self, subject: Subject, version: Int) -> Bool {

@@ -425,6 +425,89 @@ test "whatever fails as two edits race a post, every finding ends up under the l
   })
 }
 
+// ## Avoided licenses
+
+const allowing: Str = `"licenses":["MIT","Apache-2.0","MPL-2.0","GPL-3.0-only"],`
+  + `"pairs":[{"license":"GPL-2.0-only","exception":"Classpath-exception-2.0"}]`
+
+const copyleft: Str = `["gpl-3.0-only","MPL-2.0","GPL-2.0-only"]`
+
+fn avoid_copyleft(admin: TestClient) {
+  expect admin.put("/policy", "\{{allowing},\"avoid\":{copyleft}\}").status() == 200
+}
+
+// The chosen licenses of each finding, as its row in the sheet has them.
+fn choices(client: TestClient) -> List<Text> { sheet_rows(client, "")[1..].map(row => copy row[6]) }
+
+test "a post chooses the fewest avoided licenses, and a filter still finds those passed over" {
+  with_server(() => {
+    ann = found("acme")
+    avoid_copyleft(ann)
+    cases: List<(Text, Text, Text)> = [
+      ("a", "GPL-3.0-only OR MIT", "MIT"),
+      ("b", "GPL-2.0-only WITH Classpath-exception-2.0 OR MIT", "MIT"),
+      ("c", "MPL-2.0 OR GPL-3.0-only OR Apache-2.0", "Apache-2.0"),
+      ("d", "Apache-2.0 OR MIT", "Apache-2.0"),
+      ("e", "(GPL-3.0-only OR MIT) AND (MPL-2.0 OR Apache-2.0)", "MIT, Apache-2.0"),
+      ("f", "(GPL-3.0-only AND MPL-2.0) OR (MPL-2.0 AND MIT)", "MPL-2.0, MIT"),
+      ("g", "(GPL-3.0-only OR MIT) AND (MIT OR GPL-3.0-only)", "MIT"),
+    ]
+
+    _ = post_list(new_pipeline(ann, "web"), cases.map(each => (copy each.0, copy each.1)))
+    expect choices(ann) == cases.map(each => copy each.2)
+    expect column(ann.get("/findings"), "is_smallest").all(is_smallest => is_smallest == "true")
+    expect packages(ann, "license=GPL-3.0-only") == "acefg"
+  })
+}
+
+test "avoiding a license doesn't forbid it or allow it" {
+  with_server(() => {
+    ann = found("acme")
+    avoid_copyleft(ann)
+    _ = post_list(new_pipeline(ann, "web"), [
+      ("a", "GPL-3.0-only"),
+      ("b", "GPL-3.0-only OR ISC"),
+      ("c", "MPL-2.0 OR GPL-3.0-only"),
+      ("d", "GPL-2.0-only"),
+    ])
+
+    page = ann.get("/findings")
+    expect column(page, "status") == ["allowed", "allowed", "allowed", "unsatisfiable"]
+    expect column(page, "is_compliant") == ["true", "true", "true", "false"]
+    expect choices(ann) == ["GPL-3.0-only", "GPL-3.0-only", "MPL-2.0", ""]
+    expect page.json_at("items.3.alternatives.0.ruled_out_by") == `[{"license":"GPL-2.0-only"}]`
+  })
+}
+
+test "changing `avoid` re-checks each finding, which keeps its id" {
+  with_server(() => {
+    ann = found("acme")
+    avoid_copyleft(ann)
+    _ = post_list(new_pipeline(ann, "web"), [("a", "GPL-3.0-only OR MIT")])
+    finding = "/findings/{ann.get("/findings").text_at("items.0.id")}"
+    expect ann.put("/policy", "\{{allowing}\}").json_at("avoid") == "[]"
+    expect ann.get("/policy/1").json_at("avoid") == copyleft
+    wait(5s)
+    expect ann.get(finding).json_at("chosen") == `[{"license":"GPL-3.0-only"}]`
+
+    avoid_copyleft(ann)
+    wait(5s)
+    expect ann.get(finding).json_at("chosen") == `[{"license":"MIT"}]` and choices(ann) == ["MIT"]
+  })
+}
+
+test "a concluded expression avoids them too, at once and in a later post" {
+  with_server(() => {
+    ann = found("acme")
+    avoid_copyleft(ann)
+    _ = post_list(new_pipeline(ann, "web"), [("d", "Dual License")])
+    expect conclude(ann, "d", "Dual License", "GPL-3.0-only OR MIT").status() == 201
+    expect column(ann.get("/findings"), "status") == ["allowed"] and choices(ann) == ["MIT"]
+    expect post_list(new_pipeline(ann, "api"), [("d", "Dual License")]).int_at("allowed") == 1
+    expect choices(ann) == ["MIT", "MIT"]
+  })
+}
+
 // ## Overrides
 
 data NewOverride is json.Json { decision: Text, reason: Text, concluded: Text? }

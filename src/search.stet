@@ -1,10 +1,11 @@
-// Finds the fewest allowed terms that make an expression true.
+// Finds the fewest allowed terms that make an expression true. Of the sets of that size, it takes
+// one with the fewest that the policy avoids.
 //
 // The best for an OR is the better of its sides, and for an AND it's both sides' best together, as
 // long as they have no term in common. If they do, it's tried both granted and withheld. So only
 // repeated terms cost much, but they can take exponential time, and the search has a budget.
 import ./expression { Expression, Term, granting_more, holds, mentions }
-import ./policy { Policy, satisfies }
+import ./policy { Policy, avoided_count, satisfies }
 
 // How many more terms the search may look at.
 pub data Budget { steps: Int }
@@ -24,7 +25,7 @@ pub fn fewest_terms(expression: Expression, policy: Policy, edit budget: Budget)
   claim if succeeds {
     every other: List<Term> {
       if satisfies(other, expression, policy) {
-        result is some(chosen) and chosen.size <= used(other, expression)
+        result is some(chosen) and is_as_good(chosen, other, expression, policy)
       }
     }
   }
@@ -34,12 +35,12 @@ pub fn fewest_terms(expression: Expression, policy: Policy, edit budget: Budget)
     :either(left, right) => {
       // allow(may-not-terminate): every recursive call has an expression with fewer terms.
       from_left = fewest_terms(left, policy, edit budget)
-      shorter(from_left, fewest_terms(right, policy, edit budget))
+      better(from_left, fewest_terms(right, policy, edit budget), policy)
     }
     :both(left, right) => {
       if shared_term(left, right, edit budget) is some(shared) {
         granted = fewest_with(shared, expression, policy, edit budget)
-        return shorter(granted, fewest_without(shared, expression, policy, edit budget))
+        return better(granted, fewest_without(shared, expression, policy, edit budget), policy)
       }
 
       // The sides have no term in common, so any other set pays for each of them separately.
@@ -60,6 +61,24 @@ pub spec fn used(terms: [Term], expression: Expression) -> Int {
   terms.count(term => mentions(expression, term))
 }
 
+// How many of those the policy avoids.
+pub spec fn used_avoided(terms: [Term], expression: Expression, policy: Policy) -> Int {
+  terms.count(term => mentions(expression, term) and policy.avoids(term))
+}
+
+// Whether `chosen` is smaller than what the expression uses of `other`, or else is the same size
+// and has no more avoided terms.
+pub spec fn is_as_good(
+  chosen: [Term],
+  other: [Term],
+  expression: Expression,
+  policy: Policy,
+) -> Bool {
+  chosen.size < used(other, expression)
+    or chosen.size == used(other, expression)
+      and avoided_count(chosen, policy) <= used_avoided(other, expression, policy)
+}
+
 // Like `fewest_terms`, among the sets that have `shared`.
 fn fewest_with(
   shared: Term,
@@ -75,7 +94,7 @@ fn fewest_with(
   claim if succeeds {
     every other: List<Term> {
       if satisfies(other, expression, policy) and other.has(shared) {
-        result is some(chosen) and chosen.size <= used(other, expression)
+        result is some(chosen) and is_as_good(chosen, other, expression, policy)
       }
     }
   }
@@ -111,7 +130,7 @@ fn fewest_without(
   claim if succeeds {
     every other: List<Term> {
       if satisfies(other, expression, policy) and not other.has(shared) {
-        result is some(chosen) and chosen.size <= used(other, expression)
+        result is some(chosen) and is_as_good(chosen, other, expression, policy)
       }
     }
   }
@@ -123,8 +142,18 @@ fn fewest_without(
   }
 }
 
-fn shorter(take first: List<Term>?, take second: List<Term>?) -> List<Term>? {
-  if second is some(b) and not (first is some(a) and a.size <= b.size) { second } else { first }
+// A tie goes to the first.
+fn better(take first: List<Term>?, take second: List<Term>?, policy: Policy) -> List<Term>? {
+  if second is some(b) and not (first is some(a) and not beats(b, a, policy)) {
+    second
+  } else {
+    first
+  }
+}
+
+fn beats(terms: [Term], others: [Term], policy: Policy) -> Bool {
+  if terms.size != others.size { return terms.size < others.size }
+  terms.count(term => policy.avoids(term)) < others.count(term => policy.avoids(term))
 }
 
 fn shared_term(left: Expression, right: Expression, edit budget: Budget) -> Term? {

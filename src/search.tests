@@ -1,9 +1,10 @@
 import ./parser
 import ./policy { Identifier }
 
-fn fewest(text: Str, allowed: [Identifier], steps: Int = 10_000) -> Text {
+fn fewest(text: Str, allowed: [Identifier], avoid: [Identifier] = [], steps: Int = 10_000) -> Text {
   var budget = Budget { steps }
-  chosen = fewest_terms(parser.parse(text), Policy(allowed, []), edit budget) else return "none"
+  policy = Policy(allowed, [], avoid)
+  chosen = fewest_terms(parser.parse(text), policy, edit budget) else return "none"
   chosen.map(term => term.text()).sorted().join(", ")
 }
 
@@ -24,6 +25,24 @@ test "a license that serves several parts is preferred to each part's own" {
 test "the commonest license isn't always in the best set" {
   text = "(X OR A) AND (X OR B) AND (X OR C) AND (A OR D) AND (B OR E) AND (C OR F)"
   expect fewest(text, ["X", "A", "B", "C", "D", "E", "F"]) == "A, B, C"
+}
+
+test "of the smallest sets, one with the fewest avoided licenses is taken" {
+  all: List<Identifier> = ["A", "B", "C", "D"]
+  expect fewest("A OR B", all, avoid: ["A"]) == "B"
+  expect fewest("B OR A", all, avoid: ["A", "B"]) == "B"
+  expect fewest("A AND B OR B AND C", all, avoid: ["A", "B"]) == "B, C"
+  expect fewest("(A OR B) AND (B OR A)", all, avoid: ["A"]) == "B"
+
+  // A serves both parts, so avoiding B alone changes nothing.
+  expect fewest("(A OR B) AND (A OR C) AND (C OR D)", all, avoid: ["B"]) == "A, C"
+  expect fewest("(A OR B) AND (A OR C) AND (C OR D)", all, avoid: ["A"]) == "B, C"
+}
+
+// This is the open question in NOTES.md.
+test "a larger set isn't taken in order to avoid a license" {
+  expect fewest("A OR B AND C", ["A", "B", "C"], avoid: ["A"]) == "A"
+  expect fewest("(B OR A) AND (C OR A)", ["A", "B", "C"], avoid: ["A"]) == "A"
 }
 
 test "the search stops when its budget is spent" {

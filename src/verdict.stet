@@ -1,10 +1,11 @@
 // Decides one expression under one policy.
 import ./explanation { RuledOut, blames_exactly, covers, is_to_blame, names_each }
 import ./expression { Expression, Term, granting_more, holds, mentions }
-import ./policy { Policy, is_unsatisfiable, satisfies }
+import ./policy { Policy, avoided_count, is_unsatisfiable, satisfies }
 import ./search
 
-// `is_smallest` is false if the search ran out of steps, so that a smaller set may exist.
+// `is_smallest` is false if the search ran out of steps, so that a smaller set may exist, or one
+// with fewer avoided terms.
 pub data Choice { terms: List<Term>, is_smallest: Bool }
 pub type Verdict = allowed(Choice) | unsatisfiable(List<RuledOut>)
 
@@ -24,6 +25,15 @@ pub fn decide(
   claim if result is :allowed(choice) and choice.is_smallest {
     every other: List<Term> {
       if satisfies(other, expression, policy) { choice.terms.size <= other.size }
+    }
+  }
+
+  // No other set of that size would take on fewer avoided licenses.
+  claim if result is :allowed(choice) and choice.is_smallest {
+    every other: List<Term> {
+      if satisfies(other, expression, policy) and other.size == choice.terms.size {
+        avoided_count(choice.terms, policy) <= avoided_count(other, policy)
+      }
     }
   }
 

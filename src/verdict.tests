@@ -119,7 +119,7 @@ fn granting(mask: Int) -> Set<Term> {
   Set.of(names_in(mask).flat_map(name => parser.parse(name).terms()))
 }
 
-fn policy_of(allowed: Int, edit rng: random.Rng) -> Policy {
+fn policy_of(allowed: Int, avoid: [Text], edit rng: random.Rng) -> Policy {
   var licenses = List<Identifier>(), pairs = List<Pair>()
   for name in names_in(allowed) {
     (license, rest) = name.cut_text(" WITH ")
@@ -133,13 +133,13 @@ fn policy_of(allowed: Int, edit rng: random.Rng) -> Policy {
     }
   }
 
-  Policy(licenses, pairs)
+  Policy(licenses, pairs, avoid.map(license => Identifier(scrambled(license, edit rng))))
 }
 
 // The expression and the policy are each spelled in their own way.
 fn verdict_on(model: Model, allowed: Int, steps: u16, edit rng: random.Rng) -> Verdict {
   parsed = parser.parse(scrambled(model.written(), edit rng))
-  decide(parsed, policy_of(allowed, edit rng), steps)
+  decide(parsed, policy_of(allowed, [], edit rng), steps)
 }
 
 fn read_back(shown: Str) -> Expression { parser.parse(shown.upper_ascii()) }
@@ -193,6 +193,39 @@ test "an explanation has each alternative, and just what rules it out" (seed: u6
   }
 }
 
+fn avoided_in(mask: Int, avoid: [Text]) -> Int {
+  names_in(mask).count(name => avoid.any(license => name.cut(' ').0 == license))
+}
+
+// Each seed tries many, since few expressions have smallest sets that differ in what's avoided.
+test "`avoid` picks among the smallest sets, and changes nothing else" (seed: u64) {
+  var rng = random.new(seed)
+  for _ in 0..20 {
+    (model, allowed) = (draw(edit rng, 3), rng.below(256) | rng.below(256))
+    candidates: List<Text> = ["A", "B", "C", "D", "E", "X"]
+    avoid = candidates.filter(_ => rng.below(2) == 0)
+    steps: u16 = if rng.below(4) == 0 { u16(rng.below(8)) } else { usual_steps_per_term }
+    parsed = parser.parse(scrambled(model.written(), edit rng))
+    plain = decide(parsed, policy_of(allowed, [], edit rng), steps)
+    avoiding = decide(parsed, policy_of(allowed, avoid, edit rng), steps)
+    if not (plain is :allowed(usual) and usual.is_smallest) {
+      expect avoiding == plain
+      continue
+    }
+
+    :allowed(choice) = avoiding else panic("what's avoided is still allowed")
+    working = List
+      .filled_by(256, mask => mask)
+      .filter(mask => (mask & ~allowed) == 0 and model.is_true(mask))
+    chosen = mask_of(choice.terms)
+    expect choice.is_smallest and working.has(chosen)
+    for mask in working {
+      expect (choice.terms.size, avoided_in(chosen, avoid))
+        <= (bits_in(mask).size, avoided_in(mask, avoid))
+    }
+  }
+}
+
 // The model lets a tie go either way. This hash is of the choices from before there was `avoid`.
 test "with nothing avoided, ties go the way that they always have" {
   var rng = random.new(1), shown = ""
@@ -212,7 +245,7 @@ fn choose_with_all_allowed(text: Str) -> Choice {
   licenses = parsed.terms().map(term => Identifier(term.license))
   pairs =
     parsed.terms().filter_map(term => Pair { license: term.license, exception: try term.exception })
-  :allowed(choice) = decide(parsed, Policy(licenses, pairs)) else panic("every term is allowed")
+  :allowed(choice) = decide(parsed, Policy(licenses, pairs, [])) else panic("every term is allowed")
   choice
 }
 
