@@ -5,7 +5,7 @@ import keys { FakeKeys }
 import random
 import server/scenarios { TestClient, becomes_true, kill, start, wait }
 import ./assessment
-import ./main { allow, column, conclude, found, new_pipeline, override, with_server }
+import ./main { allow_but_avoid, column, conclude, found, new_pipeline, override, with_server }
 import ./policy { Identifier, Policy }
 
 with scenarios
@@ -22,11 +22,13 @@ table Package | package: Str | version: Str | expression: Str {
   unreadable  | "a"          | "1"          | "A OR"
 }
 
-table Allowed | licenses: List<Identifier> {
-  neither     | []
-  first       | ["A"]
-  second      | ["B"]
-  both        | ["A", "B"]
+table Allowed | licenses: List<Identifier> | avoid: List<Identifier> {
+  neither     | []                         | []
+  first       | ["A"]                      | []
+  second      | ["B"]                      | []
+  both        | ["A", "B"]                 | []
+  rather_b    | ["A", "B"]                 | ["a"]
+  unwilling_a | ["A"]                      | ["A", "B"]
 }
 
 // What a conclusion names.
@@ -157,7 +159,8 @@ fn Model.end_override(edit self, subject: Subject) {
 
 fn Model.assessed(self, subject: Subject, version: Int) -> assessment.Assessment {
   expression = @conclusion_of(subject)?.real.expression else subject.package.expression
-  assessment.assess(expression, Policy(@policies[version].licenses, [], []))
+  allowed = @policies[version]
+  assessment.assess(expression, Policy(allowed.licenses, [], allowed.avoid))
 }
 
 fn Model.is_compliant(self, subject: Subject, version: Int) -> Bool {
@@ -169,7 +172,9 @@ fn Model.take_step(edit self, step: Step) {
   match step {
     :post(project, packages) => @post(project, packages)
     :edit_policy(allowed) => {
-      expect allow(@ann, allowed.licenses.map(license => Text(license))).status() == 200
+      licenses = allowed.licenses.map(license => Text(license))
+      avoid = allowed.avoid.map(license => Text(license))
+      expect allow_but_avoid(@ann, licenses, avoid).status() == 200
       @policies.push(allowed)
     }
     :decide(subject, decision) => @decide(subject, decision, @conclusion_of(subject)?.real)

@@ -1,6 +1,7 @@
 #!/usr/bin/env python3
 """Runs the built server on the largest policy and lists that it accepts, and on the hardest
-expressions, through a post, a re-check, a filter, an audit sheet and a conclusion."""
+expressions, through a post, a re-check, a filter, an audit sheet and a conclusion. Then it does
+the same with the largest `avoid`."""
 import csv
 import io
 import random
@@ -67,5 +68,31 @@ def check_server():
         assert call("POST", "/pipeline/dependencies", key, versions)["invalid"] == size
 
 
+def check_avoiding():
+    admin = new_organization("picky")
+    licenses = ["MIT"] + [f"L{i}" for i in range(1_000)]
+    call("PUT", "/policy", admin, {"licenses": licenses, "pairs": []})
+    widest = " OR ".join(licenses[1:] + ["MIT"])
+    post_list(admin, "most", ["L0 OR MIT"] * 50_000)
+    post_list(admin, "widest", [widest] * 100)
+
+    def choosing_mit():
+        rows = csv.DictReader(io.StringIO(call("GET", "/audit-sheet", admin), newline=""))
+        return sum(row["Chosen licenses"] == "MIT" for row in rows)
+
+    assert choosing_mit() == 0
+    avoid = [f"L{i}" for i in range(115_000)]
+    policy = {"licenses": licenses, "pairs": [], "avoid": avoid}
+    assert call("PUT", "/policy", admin, policy)["avoid"] == avoid
+    wait_until("re-check", lambda: not matching(admin, "is_stale"))
+    assert choosing_mit() == 50_100
+
+    assert post_list(admin, "hardest", map(tangle, range(10)))["allowed"] == 10
+    assert len(matching(admin, "is_smallest = false")) == 10
+    conclude(admin, "ppppppp0", "L0 OR MIT", tangle(0))
+    assert len(matching(admin, "is_smallest = false and is_compliant")) == 11
+
+
 with running():
     check_server()
+    check_avoiding()
