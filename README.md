@@ -10,8 +10,8 @@ It needs Postgres 14 or later. `stet run` serves it at http://127.0.0.1:8080 on 
 database, and `stet release` builds it into out/. A release reads DATABASE_URL, HOST, PORT, and HOSTS
 (the names that it answers to). Any number of copies can share a database. Each opens up to 16
 connections, of which one organization can use 10, so don't set SQL_POOL any lower. A build from
-before conclusions would ignore them, so it won't start on a database that this one has opened. Stop any
-that's still running before the first conclusion is recorded.
+before `avoid` would ignore it, and could let a conclusion lift a rejection, so it won't start on a
+database that this one has opened. Stop any that's still running before `avoid` is first set.
 
     url=http://127.0.0.1:8080
     field() { python3 -c "import json, sys; print(json.load(sys.stdin)['$1'])"; }
@@ -51,7 +51,7 @@ and a reviewer all that a viewer may. A list has `items` and `next`, and takes `
 | viewer | `GET`, `POST /filters`, `DELETE /filters/:id` | `name`, `filter`. Each person has their own |
 | reviewer | `POST`, `DELETE /findings/:id/override` | `decision` (`accepted` or `rejected`), `reason`, and the finding's `concluded` if it has one |
 | reviewer | `POST /conclusions`, `DELETE /conclusions/:id` | `package`, an optional `version`, `declared`, `concluded`, `reason` |
-| admin | `PUT /policy` | `licenses`, `pairs`. Queues a re-check |
+| admin | `PUT /policy` | `licenses`, `pairs`, and an optional `avoid`. Queues a re-check |
 | admin | `POST /staff` | `name`, `role`. Returns a `code` to hand over |
 | admin | `PUT`, `DELETE /staff/:id` | `role` |
 | admin | `POST /projects` | `name` |
@@ -62,6 +62,10 @@ and a reviewer all that a viewer may. A list has `items` and `next`, and takes `
 A finding's `status` is `allowed`, `unsatisfiable` or `invalid` (the expression can't be read). An
 override leaves that alone, and decides `is_compliant`. `is_stale` means that it awaits a re-check.
 
+A policy's `avoid` lists licenses that you'd rather not take on, and allows and forbids nothing. With
+`"avoid": ["GPL-3.0-only"]`, `GPL-3.0-only OR MIT` chooses MIT, if that's allowed. It only decides among
+the smallest sets, so `GPL-3.0-only OR (MIT AND Zlib)` still chooses the GPL, if that's allowed.
+
 A conclusion records a package's real license, for all projects. `declared` is the expression exactly
 as it's posted, or `""` for none:
 
@@ -71,7 +75,8 @@ as it's posted, or `""` for none:
 Each finding that it covers keeps its `id` and `expression`, and gains `concluded`, `conclusion_reason`,
 `concluded_by` and `concluded_at`, which are the sheet's last four columns. Its status, choice,
 explanation and licenses then come from `concluded`. An override gets 409 unless it has the finding's
-`concluded`, or neither has one, and it's set aside while they differ. NOTES.md has the rules in full.
+`concluded`, or neither has one. An acceptance is set aside while they differ, and a rejection never is.
+NOTES.md has the rules in full.
 
 Findings and sheets are narrowed by `project` (a name), `license`, `status`, `filter_id` (a saved
 filter) and `filter`, as in `license.id starts_with "GPL" and not is_compliant`. A filter can name
@@ -103,6 +108,10 @@ it's used, and can still be listed and deleted.
 - Finding the fewest licenses is NP-hard, so the search has a budget. When it gives up, the choice is
   still allowed and has nothing to drop, and says `"is_smallest": false`. A contrived expression of 535
   bytes gets 24 licenses where 12 would do.
+- That choice ignores `avoid` too, so it may have more avoided licenses than it needs, even in an easy
+  part of the expression. The budget is 1,000 steps for each time that the expression names a license,
+  and a step is one look at a license under an AND. It runs out on expressions that repeat many licenses
+  across an AND, and `avoid` makes no difference to which. The filter `is_smallest = false` finds them.
 - A sheet is built in 1 GiB of memory. Past that it gets 507, and has to be narrowed. 1.2 million
   ordinary findings fit, but 1,000 with the longest explanations don't.
 - An organization's posts take turns. One that takes over 30 s, counting its wait, gets 503, changes
@@ -119,7 +128,10 @@ NOTES.md has the limits on the size of a list and a policy, and on calls at once
 ### Proved
 For every policy, and for whatever expression the parser returns:
 - The chosen licenses make the expression true, each is allowed, and none can be dropped.
-- If a choice says `is_smallest`, no smaller allowed set would do.
+- If a choice says `is_smallest`, no smaller allowed set would do, and none of the same size that would
+  do has fewer avoided licenses.
+- A license is avoided exactly when `avoid` lists it, ignoring case and any exception. That changes
+  nothing about what's allowed, and so nothing about an expression's status.
 - A license with an exception is allowed exactly when that pair is listed, and a bare license exactly
   when it's listed, ignoring case.
 - An expression is called unsatisfiable exactly when no set of allowed licenses and pairs satisfies it.
@@ -164,6 +176,9 @@ which rows a statement reads, locks or changes.
   with a model that tries every subset, and malformed ones with a second reader.
 - That one license in two spellings counts once, and that ordinary expressions, even long ones, get
   `is_smallest`.
+- That `avoid` changes neither an explanation nor `is_smallest`, that a tie goes to the first, and that
+  with an empty one 2,000 drawn expressions get the choices that they got before there was `avoid`.
+- That no conclusion lifts a rejection, even one that an earlier build saved.
 - That a post or a re-check picks every dependency that needs it, that a finding shows what was saved
   and whether it's stale, and that it has the conclusion that covers it, and that an override applies to
   just its own, unless it's set aside. Drawn posts, edits, overrides, conclusions and crashes are
@@ -189,4 +204,4 @@ which rows a statement reads, locks or changes.
   of a finding's licenses, which takes half a second for each finding that mentions 900.
 - That an organization is served in under 2 s while another sends crowds of writes, slow filters or
   stalled uploads. Several busy organizations together can still hold up the rest.
-- The largest policy and lists, on the built server. Posting 50,000 dependencies takes about 3 s.
+- The largest policy, `avoid` and lists, on the built server. Posting 50,000 dependencies takes about 3 s.
