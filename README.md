@@ -176,8 +176,8 @@ which rows a statement reads, locks or changes.
   with a model that tries every subset, and malformed ones with a second reader.
 - That one license in two spellings counts once, and that ordinary expressions, even long ones, get
   `is_smallest`.
-- That `avoid` changes neither an explanation nor `is_smallest`, that a tie goes to the first, and that
-  with an empty one 2,000 drawn expressions get the choices that they got before there was `avoid`.
+- That `avoid` changes neither an explanation nor `is_smallest`, that a tie in `A OR B` goes to A, and
+  that with an empty one, drawn expressions get the choices that they got before there was `avoid`.
 - That no conclusion lifts a rejection, even one that an earlier build saved.
 - That a post or a re-check picks every dependency that needs it, that a finding shows what was saved
   and whether it's stale, and that it has the conclusion that covers it, and that an override applies to
