@@ -126,7 +126,7 @@ NOTES.md has the limits on the size of a list and a policy, and on calls at once
 
 ## What's proved, and what's tested
 ### Proved
-For every policy, and for whatever expression the parser returns:
+For every policy, and every expression once it has been read:
 - The chosen licenses make the expression true, each is allowed, and none can be dropped.
 - If a choice says `is_smallest`, no smaller allowed set would do, and none of the same size that would
   do has fewer avoided licenses.
@@ -135,29 +135,31 @@ For every policy, and for whatever expression the parser returns:
 - A license with an exception is allowed exactly when that pair is listed, and a bare license exactly
   when it's listed, ignoring case.
 - An expression is called unsatisfiable exactly when no set of allowed licenses and pairs satisfies it.
-- An explanation names each complete way to meet the expression, and nothing else. Past the limit in
-  NOTES.md, it names each branch of the outermost OR instead. Together they mean the same as the
-  expression.
-- Each alternative is blamed on exactly those of its licenses and pairs that aren't allowed, leaving
-  out any that are only in choices which already work. There's at least one, and allowing them would
-  be enough.
-- What's made ready to save has that same status, choice and explanation, and lists exactly the
-  licenses that the expression mentions. It's `invalid` exactly when the parser refuses the text.
+- An explanation names each complete way to meet the expression, and nothing else. If those ways times
+  its licenses come to over 1,024, it names each branch of the outermost OR instead, or the whole
+  expression if there's no such OR. Either way, the alternatives together mean the same as the expression.
+- Each alternative is blamed on at least one license or pair, and allowing all that are blamed would be
+  enough. They're exactly its licenses and pairs that aren't allowed, apart from any that come only
+  inside an OR which the policy already satisfies.
+- The result that's handed over to be saved has that same status, choice and explanation, and lists
+  exactly the licenses that the expression mentions. It's `invalid` exactly when the text can't be read.
 
 For posts, re-checks and conclusions:
-- Every dependency that a post or a re-check picks is sent to the database with the result for the
-  concluded expression that's sent with it, or else for its posted one, under the version of the policy
-  that its row names. That version, and a post's conclusions, are read after taking a lock.
-- A conclusion is only recorded if its expression can be read. Recording or ending one only succeeds
-  after a result has been sent to the database, which is for the concluded expression that's sent with
-  it, or else for the declared one, under the policy that was just read. Which conclusion covers which
-  dependency is only tested, apart from the database's check below.
-- An edit of the policy adds a job, which only says that it's done after it has saved a batch that
-  wasn't cut short. That it's tried again after a failure is only tested.
-- A post only succeeds if its key passed a check that came after taking a lock.
+- Each dependency that a post or a re-check saves is judged by its concluded expression, or else by its
+  posted one, under the version of the policy that it names. That they save every dependency that needs
+  it is only tested.
+- A post and a re-check take a lock before they read the policy. A post also reads the conclusions and
+  checks its key after that, and fails if the key is refused.
+- A conclusion is only recorded if its expression can be read, and that expression is judged under the
+  policy before the call succeeds.
+- Ending a conclusion also judges an expression before it succeeds. That it's the right one to fall back
+  on is only tested, as is which conclusion covers which dependency, apart from the database's check below.
+- Each edit of the policy queues a re-check. That works in batches, and only finishes after it has saved
+  one that wasn't full. That it's started, and tried again after a failure, is only tested.
 
 The proofs stop at the parser and at SQL. They don't say that text is read or written correctly, or
-which rows a statement reads, locks or changes.
+which rows a statement reads, locks or changes. SQL also works out `is_compliant` and a post's totals, so
+the `noncompliant` count that a build fails on is only tested.
 
 ### Checked by the database at each write
 - A policy's versions come in order, and none is changed or deleted.
