@@ -132,7 +132,7 @@ test "a viewer can't end a conclusion, and a key or another organization can't r
 // ## What they cover
 
 // Each entry is a package, a version and an expression, between bars.
-fn post_versions(pipeline: TestClient, entries: [Text]) -> Reply {
+pub fn post_versions(pipeline: TestClient, entries: [Text]) -> Reply {
   list = entries.map(entry => {
     [package, version, expression] = entry.split('|').list() else panic("it has three parts")
     Entry { package, version, expression: if expression.is_empty() { none } else { expression } }
@@ -142,6 +142,14 @@ fn post_versions(pipeline: TestClient, entries: [Text]) -> Reply {
 }
 
 data Entry is Json { package: Text, version: Text, expression: Text? }
+
+// Returns the admin and web's pipeline.
+pub fn with_permissive_policy() -> (TestClient, TestClient) {
+  ann = found("acme")
+  _ = allow(ann, ["MIT", "Zlib", "Apache-2.0"])
+  web = new_pipeline(ann, "web")
+  (ann, web)
+}
 
 const web_list: List<Text> = ["a|1.0|Apache 2.0", "a|2.0|Apache 2.0", "b|1.0|", "c|1.0|MIT"]
 
@@ -155,7 +163,7 @@ fn with_badly_declared() -> (TestClient, TestClient) {
   (ann, web)
 }
 
-fn listed(client: TestClient, query: Str = "") -> List<Finding> {
+pub fn listed(client: TestClient, query: Str = "") -> List<Finding> {
   json.decode<Page<Finding>>(client.get("/findings?{query}").body).items
 }
 
@@ -164,7 +172,7 @@ fn judged(client: TestClient) -> List<Text> {
   listed(client).map(each => "{each.status} {each.concluded else ""}".trim_end())
 }
 
-fn totals(posted: Reply) -> List<Int> {
+pub fn totals(posted: Reply) -> List<Int> {
   ["allowed", "unsatisfiable", "invalid", "noncompliant"].map(name => posted.int_at(name))[..]
 }
 
