@@ -5,7 +5,8 @@ import sql
 import server/scenarios { wait }
 import server/test_db
 import ./main {
-  allow, conclude, end_conclusion, found, hire, new_pipeline, override, post_list, with_server,
+  allow, column, conclude, end_conclusion, found, hire, new_pipeline, override, post_list,
+  with_server,
 }
 
 with scenarios
@@ -332,5 +333,25 @@ test "a rejection from before conclusions applies whatever is concluded" {
     page = ann.get("/findings")
     expect ["status", "override", "is_compliant"].map(field => page.text_at("items.0.{field}"))
       == ["allowed", "rejected", "false"]
+  })
+}
+
+test "of an earlier build's rejections of one version, the newest shows, and all end together" {
+  with_server(() => {
+    ann = found("acme")
+    _ = post_list(new_pipeline(ann, "web"), [("a", "MIT"), ("a", "ISC"), ("a", "Zlib")])
+    expect outcome("""
+      insert into override
+        (id, org, project_id, fingerprint, package, version, expression, decision, reason, reviewer, reviewer_id)
+      select id, org, project_id, fingerprint, package, version, expression,
+        case expression when 'Zlib' then 'accepted' else 'rejected' end, expression, 'ann', who
+      from dependency, st_seat order by id desc
+      """)
+      == "saved"
+
+    page = ann.get("/findings")
+    expect column(page, "override_reason") == ["ISC", "ISC", "ISC"]
+    expect ann.delete("/findings/{page.text_at("items.0.id")}/override").status() == 204
+    expect column(ann.get("/findings?filter=override!%3Dnull"), "override_reason") == ["Zlib"]
   })
 }

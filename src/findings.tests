@@ -20,6 +20,7 @@ table Package | package: Str | version: Str | expression: Str {
   upgraded    | "a"          | "2"          | "A OR B"
   relicensed  | "a"          | "1"          | "A AND B"
   unreadable  | "a"          | "1"          | "A OR"
+  respelled   | "a"          | "1"          | "(a or b) "
 }
 
 table Allowed | licenses: List<Identifier> | avoid: List<Identifier> {
@@ -46,6 +47,9 @@ table Real | expression: Str {
 
 data Subject { project: Project, package: Package }
 
+// A version of a package in a project, whatever its expression.
+fn Subject.release(self) -> Text { "{@project} {@package.package} {@package.version}" }
+
 type Step =
   | post(Project, List<Package>)
   | edit_policy(Allowed)
@@ -67,6 +71,14 @@ data Decided {
   is_ended: Bool = false,
 }
 
+// Whether it's one of the subject's current overrides, even if it's set aside or beaten.
+fn Decided.covers(self, subject: Subject) -> Bool {
+  not @is_ended and match @decision {
+    :accepted => @subject == subject
+    :rejected => @subject.release() == subject.release()
+  }
+}
+
 data Concluded { id: Int, scope: Scope, real: Real, reason: Text, is_ended: Bool = false }
 
 type Model {
@@ -76,6 +88,7 @@ type Model {
   stored: List<Subject> = [],
   ids: Map<Subject, Text> = Map(),  // The last that each has had, even if it's gone.
   history: List<Decided> = [],
+  banned: Set<Text> = Set(),  // The releases on which a reviewer's last word was a rejection.
   conclusions: List<Concluded> = [],
 }
 
@@ -107,7 +120,8 @@ fn Model.post(edit self, project: Project, packages: [Package]) {
 }
 
 fn Model.current_override(self, subject: Subject) -> Decided? {
-  copy try @history.first_where(each => each.subject == subject and not each.is_ended)
+  covering = @history.filter(each => each.covers(subject))
+  copy try (covering.last_where(each => each.decision == :rejected) else covering.last())
 }
 
 fn Model.applying_override(self, subject: Subject) -> Decided? {
@@ -149,12 +163,15 @@ fn Model.decide(edit self, subject: Subject, decision: Decision, seen: Real?) {
   if status != 201 { return }
   @end_override(subject)
   @history.push(Decided { subject, seen, decision, reason })
+  if decision == :rejected { @banned.add(subject.release()) }
 }
 
 fn Model.end_override(edit self, subject: Subject) {
   for edit each in @history {
-    if each.subject == subject { each.is_ended = true }
+    if each.covers(subject) { each.is_ended = true }
   }
+
+  @banned.retain(release => release != subject.release())
 }
 
 fn Model.assessed(self, subject: Subject, version: Int) -> assessment.Assessment {
@@ -210,7 +227,7 @@ fn Model.compare(self) {
     (subject, version) = (@stored[at], finding.policy_version)
     (assessed, decided) = (@assessed(subject, version), @applying_override(subject))
     conclusion = @conclusion_of(subject)
-    if @current_override(subject)?.decision == some(:rejected) { expect not finding.is_compliant }
+    if @banned.has(subject.release()) { expect not finding.is_compliant }
     expect finding == Finding {
       id: finding.id,
       project: subject.project.name,
