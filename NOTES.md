@@ -17,7 +17,7 @@
 5. After we edit the policy, every stored dependency is checked against it, and until then its
    finding says that it's stale.
 6. An override covers only what its reviewer saw, and who recorded it and why is never lost. The one
-   exception is that a rejection applies whatever its finding's concluded expression is or becomes.
+   exception is that a rejection applies whatever expression is posted or concluded.
 7. Nobody outside our organization sees or changes our data, and a project's credential reaches only
    that project.
 8. Our findings can be filtered and downloaded promptly, however new our organization or project is,
@@ -32,7 +32,8 @@
 13. Posts, re-checks, lists and sheets stay prompt, even with thousands of conclusions.
 14. `avoid` never changes a finding's status, explanation or compliance, and with an empty one every
     choice is as it was before there was `avoid`.
-15. No conclusion makes a rejected finding compliant.
+15. A rejected version of a package stays noncompliant in its project, whatever is posted or concluded,
+    until a reviewer withdraws or replaces the rejection.
 
 ## Other rules
 - Smallest means fewest.
@@ -78,12 +79,14 @@
   has been judged again under the latest policy.
 - A conclusion's package, version and expressions have a post's limits, and its reason an override's,
   which is 4,000 characters.
-- An override is for one project, package, version and expression, and applies again if those return.
-  It outlasts policy edits.
+- An acceptance is for one project, package, version and expression, letter for letter, and a rejection
+  for one project, package and version. Each applies again if those return, and outlasts policy edits.
+- A rejection beats any acceptance, and a finding shows the newest rejection that covers it.
 - An acceptance applies only while its finding has the concluded expression that its reviewer saw, or
   still has none. Otherwise it's set aside until that returns. A rejection is never set aside, however
   old it is, and applies until it's withdrawn or replaced.
-- A new override of a finding, or a withdrawal, ends its last one, even one that's set aside.
+- A new override of a finding, or a withdrawal, ends its last one, even one that's set aside or beaten,
+  and every rejection that covers it. So that lifts the rejection from the version's other findings too.
 - Projects aren't deleted. To retire one, post an empty list and revoke its keys.
 - A project's key works until it's revoked, even if the admin who made it has left. It's revoked by its
   `id`, and anything that isn't one of that project's keys gets 404.

@@ -61,6 +61,8 @@ and a reviewer all that a viewer may. A list has `items` and `next`, and takes `
 
 A finding's `status` is `allowed`, `unsatisfiable` or `invalid` (the expression can't be read). An
 override leaves that alone, and decides `is_compliant`. `is_stale` means that it awaits a re-check.
+An acceptance covers only the very text that its reviewer saw. A rejection covers that version of the
+package in its project, whatever expression it's posted with, and beats any acceptance.
 
 A policy's `avoid` lists licenses that you'd rather not take on, and allows and forbids nothing. With
 `"avoid": ["GPL-3.0-only"]`, `GPL-3.0-only OR MIT` chooses MIT, if that's allowed. It only decides among
@@ -180,7 +182,7 @@ the `noncompliant` count that a build fails on is only tested.
   `is_smallest`.
 - That `avoid` changes neither an explanation nor `is_smallest`, that a tie in `A OR B` goes to A, and
   that with an empty one, drawn expressions get the choices that they got before there was `avoid`.
-- That no conclusion lifts a rejection, even one that an earlier build saved.
+- That no post or conclusion lifts a rejection, even one that an earlier build saved.
 - That a post or a re-check picks every dependency that needs it, that a finding shows what was saved
   and whether it's stale, and that it has the conclusion that covers it, and that an override applies to
   just its own, unless it's set aside. Drawn posts, edits, overrides, conclusions and crashes are

@@ -337,5 +337,8 @@ pub Migrations is db.Schema {
       "add_policy_avoid",
       "alter table policy add column avoid text[] not null default array[]::text[]",
     ).block_rollback(),
+
+    // An older build would let a new expression lift a rejection.
+    db.step("rejections_cover_versions", "select 1 as rejections_cover_versions").block_rollback(),
   ]
 }

@@ -54,7 +54,7 @@ pub Searchable is Row
 // Postgres plans for one row if its statistics haven't seen an organization or a project, and a
 // join then takes the product of its tables' sizes. So the projects and the current overrides are
 // each read once, into a JSON object, and only a lookup by id is left for the text of each override
-// and conclusion.
+// and conclusion. A rejection is looked for first, since it beats any acceptance.
 pub fn findings(reach: Reach) -> sql.Rows<Searchable> {
   """
     select d.id, p.name as project, d.package, d.version, d.expression, d.status, d.chosen,
@@ -67,8 +67,10 @@ pub fn findings(reach: Reach) -> sql.Rows<Searchable> {
     from {reach.dependencies()} d
     cross join jsonb_to_record((select entries from {projects_by_id(reach)}) -> d.project_id::text)
       as p(name text)
-    left join jsonb_to_record((select entries from {current_overrides(reach)}) -> {override_key})
-      as o(id bigint, decision text, seen text) on {override_applies}
+    left join jsonb_to_record(coalesce(
+      (select entries from {rejections(reach)}) -> {rejection_key},
+      (select entries from {acceptances(reach)}) -> {acceptance_key}
+    )) as o(id bigint, decision text, seen text) on {override_applies}
     left join lateral (
       select * from {reach.overrides()} why where o.id is not null and why.id = o.id offset 0
     ) why on true
@@ -88,8 +90,9 @@ fn projects_by_id(reach: Reach) -> sql.Rows<Lookup> {
     """
 }
 
-// The same for a dependency and its current override, as `d`.
-const override_key: Sql = "(d.fingerprint || d.project_id::text)"
+// Each is the same for a dependency and an override of that kind that covers it, as `d`.
+const acceptance_key: Sql = "(d.fingerprint || d.project_id::text)"
+const rejection_key: Sql = "array[d.project_id::text, d.package, d.version]::text"
 
 // Thousands of long concluded expressions wouldn't fit in one object.
 const concluded_hash: Sql = "encode(sha256(convert_to(d.concluded, 'UTF8')), 'hex')"
@@ -99,12 +102,22 @@ const override_applies: Sql = """
   (o.decision = 'rejected' or o.decision = 'accepted' and o.seen is not distinct from {concluded_hash})
   """
 
-fn current_overrides(reach: Reach) -> sql.Rows<Lookup> {
+// An earlier build may have left several with one key, and the object keeps the last.
+fn rejections(reach: Reach) -> sql.Rows<Lookup> {
   """
     select jsonb_object_agg(
-      {override_key}, jsonb_build_object('id', id, 'decision', decision, 'seen', {concluded_hash})
+      {rejection_key}, jsonb_build_object('id', id, 'decision', decision) order by id
     ) as entries
-    from {reach.overrides()} d where ended_at is null
+    from {reach.overrides()} d where ended_at is null and decision = 'rejected'
+    """
+}
+
+fn acceptances(reach: Reach) -> sql.Rows<Lookup> {
+  """
+    select jsonb_object_agg(
+      {acceptance_key}, jsonb_build_object('id', id, 'decision', decision, 'seen', {concluded_hash})
+    ) as entries
+    from {reach.overrides()} d where ended_at is null and decision = 'accepted'
     """
 }
 
@@ -118,8 +131,10 @@ pub fn outcomes(reach: Reach) -> sql.Rows<Outcome> {
   """
     select d.status, {is_compliant} as is_compliant
     from {reach.dependencies()} d
-    left join jsonb_to_record((select entries from {current_overrides(reach)}) -> {override_key})
-      as o(decision text, seen text) on {override_applies}
+    left join jsonb_to_record(coalesce(
+      (select entries from {rejections(reach)}) -> {rejection_key},
+      (select entries from {acceptances(reach)}) -> {acceptance_key}
+    )) as o(decision text, seen text) on {override_applies}
     """
 }
 

@@ -1,9 +1,9 @@
 // A reviewer accepts or rejects a dependency, whatever the policy says of it.
 //
-// An override is tied to its dependency's fingerprint, so it never covers another version or
-// expression. It has its own copy of those, and of its reviewer's name, since it outlasts them.
-// An acceptance is set aside while the dependency's concluded expression isn't the one that its
-// reviewer saw. A rejection never is.
+// An acceptance is tied to its dependency's fingerprint, so it never covers another version or
+// expression, and it's set aside while the concluded expression isn't the one that its reviewer
+// saw. A rejection covers its package and version, whatever is posted or concluded of them. Each
+// has its own copy of what its reviewer saw, and of their name, since it outlasts them.
 import error
 import json { Json }
 import sql { Row }
@@ -87,12 +87,13 @@ fn subject(reviewer: Reviewer, edit tx: Tx, finding_id: Int) -> Dependency {
   error.found(tx.one<Dependency>("select * from {rows} where id = {finding_id}"))
 }
 
-// Ends the dependency's current override, if it has one, even if that's set aside.
+// Ends the dependency's own override, even if that's set aside, and every rejection that covers it.
 fn ending(reviewer: Reviewer, name: Str, at: Moment, dependency: Dependency) -> sql.Statement {
   """
     update {access.editable_overrides(reviewer)} set ended_by = {name}, ended_at = {at}
-    where project_id = {dependency.project_id} and fingerprint = {dependency.fingerprint}
-      and ended_at is null
+    where project_id = {dependency.project_id} and ended_at is null and (
+      fingerprint = {dependency.fingerprint}
+      or decision = 'rejected' and package = {dependency.package} and version = {dependency.version})
     """
 }
 
