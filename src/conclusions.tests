@@ -331,6 +331,45 @@ test "whatever fails as conclusions race a post and an edit, a finding is judged
   })
 }
 
+// ## Spellings
+
+test "a conclusion covers other spellings of what was declared, and so does one that replaces it" {
+  with_server(() => {
+    (ann, web) = with_permissive_policy()
+    first = conclude(ann, "c", "MIT", agpl)
+    list: List<Text> = [
+      "c|1|mit", "c|2|(MIT)", "c|3|MIT ", "c|4|( (Mit) )", "c|5|MIT OR MIT", "C|6|MIT",
+    ]
+    expect totals(post_versions(web, list)) == [2, 4, 0, 4]
+    expect listed(ann).map(each => "{each.package}|{each.version}|{each.expression}") == list
+    expect judged(ann) == List.filled(4, "unsatisfiable {agpl}") + ["allowed", "allowed"]
+
+    second = conclude(ann, "c", "(mit)", "Zlib")
+    expect end_conclusion(ann, first) == 404
+    expect history(ann).map(each => copy each.declared) == ["(mit)", "MIT"]
+    expect column(ann.get("/findings"), "chosen.0.license")
+      == ["Zlib", "Zlib", "Zlib", "Zlib", "MIT", "MIT"]
+
+    expect end_conclusion(ann, second) == 204 and judged(ann).all(each => each == "allowed")
+    expect column(ann.get("/findings"), "chosen.0.license")
+      == ["mit", "MIT", "MIT", "Mit", "MIT", "MIT"]
+  })
+}
+
+test "a conclusion with a version beats one without, however each is spelled" {
+  with_server(() => {
+    (ann, web) = with_permissive_policy()
+    list: List<Text> = ["d|1|(mit or zlib)", "d|2|MIT OR Zlib", "d|3|Zlib OR MIT"]
+    is_posted_first = each(false, true)
+    if is_posted_first { _ = post_versions(web, list) }
+    _ = conclude(ann, "d", "MIT OR Zlib", agpl, "1")
+    _ = conclude(ann, "d", "(mit or zlib)", "Apache-2.0")
+    if not is_posted_first { _ = post_versions(web, list) }
+    expect judged(ann) == ["unsatisfiable {agpl}", "allowed Apache-2.0", "allowed"]
+    expect sheet_rows(ann, "")[1..].map(row => copy row[6]) == ["", "Apache-2.0", "Zlib"]
+  })
+}
+
 // ## Overrides
 
 const agpl: Str = "AGPL-3.0-only"

@@ -2,11 +2,12 @@
 // statements.
 import keys { FakeKeys }
 import sql
-import server/scenarios { wait }
+import server/scenarios { TestClient, wait }
 import server/test_db
+import ./conclusions { listed, post_versions, totals }
 import ./main {
-  allow, column, conclude, end_conclusion, found, hire, new_pipeline, override, post_list,
-  with_server,
+  add_key, with_key, allow, column, conclude, end_conclusion, found, hire, new_pipeline, override,
+  post_list, with_server,
 }
 
 with scenarios
@@ -354,4 +355,57 @@ test "of an earlier build's rejections of one version, the newest shows, and all
     expect ann.delete("/findings/{page.text_at("items.0.id")}/override").status() == 204
     expect column(ann.get("/findings?filter=override!%3Dnull"), "override_reason") == ["Zlib"]
   })
+}
+
+fn fingerprint(texts: Sql) -> Sql {
+  "encode(sha256(convert_to(to_json({texts})::text, 'UTF8')), 'hex')"
+}
+
+// Starts on rows from the last build that matched conclusions letter for letter, and gives `scene`
+// the admin and web's pipeline. Each dependency was allowed, and those of p were once rejected.
+fn with_exact_matches(conclusions: Sql, dependencies: Sql, scene: fn(TestClient, TestClient)) {
+  rows: List<Sql> = [
+    "insert into st_seat (tenant, who, role) values ({old_org}, 'bo', 'reviewer')",
+    """
+      insert into conclusion
+        (org, fingerprint, reason, reviewer, reviewer_id, recorded_at, id, package, version, declared, concluded)
+      select {old_org}, {fingerprint("array[package, version, declared]")}, 'why', 'bo', 'bo', now(), *
+      from (values {conclusions}) c(id, package, version, declared, concluded)
+      """,
+    """
+      insert into dependency
+        (org, project_id, fingerprint, policy_version, status, licenses, chosen, is_smallest, concluded,
+          id, package, version, expression, conclusion_id)
+      select {old_org}, 1, {fingerprint("array[package, version, expression]")}, 1, 'allowed', array['mit'],
+        jsonb_build_array(jsonb_build_object('license', 'MIT')), true,
+        (select concluded from conclusion where id = conclusion_id), *
+      from (values {dependencies}) d(id, package, version, expression, conclusion_id)
+      """,
+    """
+      insert into override
+        (org, project_id, fingerprint, package, version, expression, decision, reason, reviewer, reviewer_id)
+      select org, 1, {fingerprint("array[package, version, 'MIT']")}, package, version, 'MIT', 'rejected', 'why', 'bo', 'bo'
+      from dependency where package = 'p'
+      """,
+  ]
+
+  test_db.run(main.main, Migrations.steps[..40], inserts: old_rows[..3] + rows, () => {
+    ann = found("new")
+    expect outcome("update st_seat set tenant = {old_org}") == "saved"
+    scene(ann, with_key(add_key(ann, 1)))
+  })
+}
+
+test "a stored rejection covers other spellings at once, and a stored conclusion by the next post" {
+  with_exact_matches(
+    "(1, 'c', null, 'MIT', 'Zlib'), (2, 'c', null, 'mit', 'AGPL-3.0-only')",
+    "(3, 'p', '1', 'mit', null), (4, 'c', '1', 'MIT', 1), (5, 'c', '2', '(MIT)', null)",
+    (ann, web) => {
+      expect column(ann.get("/findings"), "is_compliant") == ["false", "true", "true"]
+      expect listed(ann)[0].override == some(:rejected)
+      expect totals(post_versions(web, ["p|1|mit", "c|1|MIT", "c|2|(MIT)"])) == [1, 2, 0, 3]
+      expect listed(ann).map(each => "{each.id} {each.concluded else "none"}")
+        == ["3 none", "4 AGPL-3.0-only", "5 AGPL-3.0-only"]
+    },
+  )
 }
