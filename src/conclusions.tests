@@ -370,6 +370,64 @@ test "a conclusion with a version beats one without, however each is spelled" {
   })
 }
 
+// The texts in each list match one another, and none of another list's.
+const spellings: List<List<Text>> = [
+  ["MIT", "mit", " MIT ", "( (Mit) )", "(MIT", ")mIT("],
+  ["MIT\t", "(mit\t)"],
+  ["\nMIT"],
+  ["MIT\u{a0}"],
+  ["M\u{130}T"],
+  ["[MIT]"],
+  ["MIT OR Zlib", "(mit or ZLIB)"],
+  ["MIT  OR Zlib"],
+  ["Zlib OR MIT"],
+  ["(MIT) OR (Zlib)", "mit) or (zlib"],
+  ["(MIT OR Zlib) AND ISC"],
+  ["MIT OR Zlib AND ISC"],
+  ["É", "(É)"],
+  ["é"],
+  ["", " ", "()"],
+]
+
+test "a conclusion covers and ends exactly those that match it, and leaves no trace once it's ended" {
+  set_time_limit(2m)
+  with_server(() => {
+    (ann, web) = with_permissive_policy()
+    api = new_pipeline(ann, "api")
+    texts = spellings.flat_map(alike => copy alike)
+    list = texts.map(text => "c|1|{text}")
+    _ = post_versions(web, list)
+    before = listed(ann)
+    version: Str? = each(none, some("1"))
+    for alike in spellings {
+      for declared in alike {
+        // Web's findings are stored before it's recorded, and api's after.
+        recorded = conclude(ann, "c", declared, agpl, version)
+        _ = post_versions(api, list)
+        expect listed(ann, "license={agpl}").map(each => copy each.expression) == alike + alike
+        _ = post_versions(api, [])
+        expect end_conclusion(ann, recorded) == 204 and listed(ann) == before
+      }
+    }
+
+    for declared in texts { _ = conclude(ann, "c", declared, agpl, version) }
+    current = history(ann).reversed().filter(each => each.ended_at is none)
+    expect current.map(each => copy each.declared)
+      == spellings.map(alike => copy alike[alike.size - 1])
+  })
+}
+
+test "ending a conclusion reaches thousands of spellings" {
+  with_server(() => {
+    (ann, web) = with_permissive_policy()
+    recorded = conclude(ann, "c", "MIT", agpl)
+    list = List.filled_by(2_500, i => "c|1|{"(".repeat(i / 50)}MIT{")".repeat(i % 50)}")
+    expect totals(post_versions(web, list)) == [0, 2_500, 0, 2_500]
+    expect end_conclusion(ann, recorded) == 204
+    expect listed(ann, "status=allowed").size == 50 and listed(ann, "license={agpl}").is_empty()
+  })
+}
+
 // ## Overrides
 
 const agpl: Str = "AGPL-3.0-only"

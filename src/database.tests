@@ -409,3 +409,51 @@ test "a stored rejection covers other spellings at once, and a stored conclusion
     },
   )
 }
+
+test "whatever is recorded or ended among stored conclusions that tie, the right one comes to apply" {
+  set_time_limit(2m)
+  with_exact_matches(
+    """
+      (1, 'd', '1', 'MIT', 'L1'), (2, 'd', '1', '(mit)', 'L2'),
+      (3, 'd', null, 'mit', 'L3'), (4, 'd', null, '(MIT)', 'L4')
+      """,
+    """
+      (5, 'd', '1', 'MIT', 1), (6, 'd', '1', '(mit)', 2), (7, 'd', '1', 'mit', 3),
+      (8, 'd', '1', '(MIT)', 4), (9, 'd', '1', 'Mit', null),
+      (10, 'd', '2', 'mit', 3), (11, 'd', '2', '(MIT)', 4), (12, 'd', '2', 'Mit', null)
+      """,
+    (ann, web) => {
+      before = listed(ann)
+      ended: List<Int> = each([], [1], [2], [3], [4], [2, 1], [4, 3])
+      for id in ended { expect ann.delete("/conclusions/{id}").status() == 204 }
+
+      // These are oldest first.
+      var for_one = [1, 2].filter(id => not ended.has(id)).map(id => "L{id}")
+      var for_all = [3, 4].filter(id => not ended.has(id)).map(id => "L{id}")
+      if ended.is_empty() and each(false, true) {
+        version: Str? = each(none, some("1"))
+        expect conclude(ann, "d", "Mit", "New", version).status() == 201
+        if version is none { for_all = ["New"] } else { for_one = ["New"] }
+      }
+
+      current = for_all + for_one
+      right = before.map(each => copy (if each.version == "1" { current } else { for_all }).last())
+
+      // Until then a finding may keep what it had, so long as that hasn't ended.
+      for at, finding in listed(ann) {
+        expect finding.concluded == right[at] or finding == before[at]
+        if finding.concluded is some(shown) { expect current.has(shown) }
+      }
+
+      if each(false, true) {
+        _ = post_versions(web, before.map(each => "d|{each.version}|{each.expression}"))
+      } else {
+        _ = allow(ann, ["MIT"])
+        wait(5s)
+      }
+
+      expect listed(ann).map(each => copy each.concluded) == right
+      expect listed(ann).map(each => each.id) == before.map(each => each.id)
+    },
+  )
+}

@@ -13,14 +13,15 @@ with Keys, KeyChecks = FakeKeys.with_keys([("DATABASE_URL", "".bytes)])
 
 type Project = web | api
 
-// Each differs from the first in one way.
-table Package | package: Str | version: Str | expression: Str {
-  plain       | "a"          | "1"          | "A OR B"
-  renamed     | "b"          | "1"          | "A OR B"
-  upgraded    | "a"          | "2"          | "A OR B"
-  relicensed  | "a"          | "1"          | "A AND B"
-  unreadable  | "a"          | "1"          | "A OR"
-  respelled   | "a"          | "1"          | "(a or b) "
+// Each differs from the first in one way. Expressions match if they have the same `gist`.
+table Package | package: Str | version: Str | expression: Str | gist: Str {
+  plain       | "a"          | "1"          | "A OR B"        | "a or b"
+  renamed     | "b"          | "1"          | "A OR B"        | "a or b"
+  upgraded    | "a"          | "2"          | "A OR B"        | "a or b"
+  relicensed  | "a"          | "1"          | "A AND B"       | "a and b"
+  unreadable  | "a"          | "1"          | "A OR"          | "a or"
+  respelled   | "a"          | "1"          | "(a or b) "     | "a or b"
+  unclosed    | "a"          | "1"          | "(A OR B"       | "a or b"
 }
 
 table Allowed | licenses: List<Identifier> | avoid: List<Identifier> {
@@ -33,10 +34,12 @@ table Allowed | licenses: List<Identifier> | avoid: List<Identifier> {
 }
 
 // What a conclusion names.
-table Scope     | package: Str | version: Str? | declared: Str {
-  every_version | "a"          | none          | "A OR B"
-  one_version   | "a"          | "1"           | "A OR B"
-  misdeclared   | "a"          | none          | "A OR"
+table Scope       | package: Str | version: Str? | declared: Str | gist: Str {
+  every_version   | "a"          | none          | "A OR B"      | "a or b"
+  every_respelled | "a"          | none          | "(a OR b)"    | "a or b"
+  one_version     | "a"          | "1"           | "A OR B"      | "a or b"
+  one_respelled   | "a"          | "1"           | " A or B"     | "a or b"
+  misdeclared     | "a"          | none          | "A OR"        | "a or"
 }
 
 table Real | expression: Str {
@@ -133,9 +136,7 @@ fn Model.applying_override(self, subject: Subject) -> Decided? {
 fn Model.conclusion_of(self, subject: Subject) -> Concluded? {
   package = subject.package
   named = @conclusions.filter(each => {
-    not each.is_ended
-      and each.scope.package == package.package
-      and each.scope.declared == package.expression
+    not each.is_ended and each.scope.package == package.package and each.scope.gist == package.gist
   })
 
   copy try (named.first_where(each => each.scope.version == some(package.version))
@@ -146,7 +147,9 @@ fn Model.conclusion_of(self, subject: Subject) -> Concluded? {
 fn Model.replace_conclusion(edit self, scope: Scope, take new: Concluded?) {
   before = @stored.map(subject => @conclusion_of(subject))
   for edit each in @conclusions {
-    if each.scope == scope { each.is_ended = true }
+    if each.scope.version == scope.version and each.scope.gist == scope.gist {
+      each.is_ended = true
+    }
   }
 
   if new is some(recorded) { @conclusions.push(recorded) }
@@ -210,7 +213,7 @@ fn Model.take_step(edit self, step: Step) {
     :end_conclusion(scope) => {
       last = @conclusions.last_where(each => each.scope == scope) else return
       expect @ann.delete("/conclusions/{last.id}").status() == if last.is_ended { 404 } else { 204 }
-      @replace_conclusion(scope, none)
+      if not last.is_ended { @replace_conclusion(scope, none) }
     }
     :crash => {
       kill()
