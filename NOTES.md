@@ -34,6 +34,8 @@
     choice is as it was before there was `avoid`.
 15. A rejected version of a package stays noncompliant in its project, whatever is posted or concluded,
     until a reviewer withdraws or replaces the rejection.
+16. Expressions that match, by README.md's rule for `declared`, get the same conclusion for the same
+    package and version.
 
 ## Other rules
 - Smallest means fewest.
@@ -70,11 +72,11 @@
 - On findings, sheets, overrides and conclusions, an empty parameter gets 400 and is named.
 - A filter may have 50 `license.any` in all, counting each `license.id`. A request's `filter` and its
   saved filter may each have 50, and its `license` parameter isn't counted.
-- A conclusion applies in all our projects, to stored and later dependencies whose package and posted
-  expression match it letter for letter, and whose version does too if it gives one. One with a version
-  beats one without. A `version` of `""` is a version, as it is in a post.
-- A new conclusion ends the current one with the same package, version (or none) and `declared`.
-  Ending the new one doesn't bring the old one back.
+- A conclusion applies in all our projects, to stored and later dependencies whose package matches
+  it letter for letter, as its version does if it gives one, and whose posted expression matches `declared`
+  by README.md's rule. One with a version beats one without. A `version` of `""` is a version, as it is
+  in a post.
+- Ending a conclusion doesn't bring back those that it replaced.
 - By the time that recording or ending a conclusion is answered, every finding whose conclusion changed
   has been judged again under the latest policy.
 - A conclusion's package, version and expressions have a post's limits, and its reason an override's,

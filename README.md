@@ -9,9 +9,9 @@ license and download audit sheets.
 It needs Postgres 14 or later. `stet run` serves it at http://127.0.0.1:8080 on a development
 database, and `stet release` builds it into out/. A release reads DATABASE_URL, HOST, PORT, and HOSTS
 (the names that it answers to). Any number of copies can share a database. Each opens up to 16
-connections, of which one organization can use 10, so don't set SQL_POOL any lower. A build from
-before `avoid` would ignore it, and could let a conclusion lift a rejection, so it won't start on a
-database that this one has opened. Stop any that's still running before `avoid` is first set.
+connections, of which one organization can use 10, so don't set SQL_POOL any lower. An older build
+would let a new spelling get round a rejection or a conclusion, so it won't start on a database that
+this one has opened. Stop any that's still running.
 
     url=http://127.0.0.1:8080
     field() { python3 -c "import json, sys; print(json.load(sys.stdin)['$1'])"; }
@@ -68,13 +68,23 @@ A policy's `avoid` lists licenses that you'd rather not take on, and allows and 
 `"avoid": ["GPL-3.0-only"]`, `GPL-3.0-only OR MIT` chooses MIT, if that's allowed. It only decides among
 the smallest sets, so `GPL-3.0-only OR (MIT AND Zlib)` still chooses the GPL, if that's allowed.
 
-A conclusion records a package's real license, for all projects. `declared` is the expression exactly
-as it's posted, or `""` for none:
+A conclusion records a package's real license, for all projects. `declared` is the expression as
+it's posted, or `""` for none:
 
     post /conclusions '{"package": "c", "declared": "MIT License", "concluded": "MIT",
       "reason": "Read its LICENSE."}' --oauth2-bearer $token
 
-Each finding that it covers keeps its `id` and `expression`, and gains `concluded`, `conclusion_reason`,
+A posted expression matches `declared` if they're equal, ignoring the case of A to Z, and any spaces and
+parentheses at the start or the end. So `MIT` matches `mit`, `(MIT)` and even `(MIT`. Any other difference
+escapes the conclusion, even if it means the same: `MIT OR Zlib` doesn't match `Zlib OR MIT`,
+`(MIT) OR (Zlib)`, or itself with a second space inside or a tab or a newline at the end. Packages and
+versions match letter for letter, and every text is shown as it was given.
+
+A new conclusion ends each current one that has its package and version (or none), and a matching
+`declared`. One with a version beats one without. If an earlier build left several that tie, the newest
+wins, and the findings that it stored follow these rules by their next post or re-check.
+
+Each finding that a conclusion covers keeps its `id` and `expression`, and gains `concluded`, `conclusion_reason`,
 `concluded_by` and `concluded_at`, which are the sheet's last four columns. Its status, choice,
 explanation and licenses then come from `concluded`. An override gets 409 unless it has the finding's
 `concluded`, or neither has one. An acceptance is set aside while they differ, and a rejection never is.
@@ -171,9 +181,9 @@ the `noncompliant` count that a build fails on is only tested.
   has the fingerprint of the package, version and expression that it records. A dependency has at
   most one current override. It can be ended once, and is never changed otherwise or deleted.
 - The same goes for a conclusion, and there's at most one current for a package, a version (or none) and
-  a declared expression.
+  the very same declared text.
 - A dependency is saved with a concluded expression only if that's from a current conclusion of its
-  organization, which names its package, its posted expression, and its version or none.
+  organization, which names its package, its version or none, and an expression that matches its own.
 
 ### Only tested
 - Parsing, and writing verdicts as text, JSON and CSV. Drawn expressions in mixed case are compared

@@ -259,7 +259,7 @@ pub fn lock_for_job(edit tx: Tx, org: owned.Tenant) -> Worker {
   Worker { org }
 }
 
-pub fn Worker.policies(self) -> sql.Rows<Policies> { Policies.readable(@org) }
+pub fn Worker.reach(self) -> Reach { Reach { org: @org, only_project: none } }
 pub fn Worker.dependencies(self) -> sql.Writable<Dependencies> { Dependencies.writable(@org) }
 
 // ## Overrides

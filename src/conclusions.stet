@@ -1,8 +1,8 @@
 // A reviewer records a package's real license, for all of the organization's projects.
 //
 // Each dependency's row names the conclusion that covers it, and has a copy of its expression. A
-// post finds that for the rows that it saves, and recording or ending a conclusion changes the rows
-// that are stored. Both hold the organization's lock, so neither can miss the other.
+// post or a re-check finds that for its own rows, and recording or ending a conclusion changes the
+// rows that are stored. All hold the organization's lock, so none can miss another.
 import error
 import json { Json }
 import sql { Row }
@@ -11,12 +11,13 @@ import server/http { Created }
 import server/owned
 import server/row
 import server/verbs { Verbs }
-import ./access { Reach, Reviewer, Viewer }
+import ./access { Conclusions, Dependencies, Reach, Reviewer, Viewer }
 import ./database
 import ./dependencies { Dependency, ExpressionText, PackageName, PackageVersion }
 import ./overrides { Reason }
 import ./parameters { read_by }
 import ./parser
+import ./spelling { gist, gist_of_declared }
 
 pub fn add_routes(edit router: http.Router<Text>) {
   // Each of these assesses an expression, which may be one of the hardest.
@@ -76,9 +77,11 @@ fn record(reviewer: Reviewer, edit tx: Tx, new: NewConclusion) -> Created<Conclu
   me = access.own_entry(reviewer.viewer, edit tx)
   now = database.now(edit tx)
   fingerprint = dependencies.fingerprint_of(new.package, new.version, new.declared)
-  replaced = tx.execute_one<Int>("""
+  replaced = tx.execute_all<Int>("""
     update {rows} set ended_by = {me.name}, ended_at = {now}
-    where fingerprint = {fingerprint} and ended_at is null returning id
+    where ended_at is null and package = {new.package} and version is not distinct from {new.version}
+      and {gist_of_declared} = {gist(new.declared)}
+    returning id
     """)
 
   id = reviewer.viewer.new_id(edit tx)
@@ -92,14 +95,15 @@ fn record(reviewer: Reviewer, edit tx: Tx, new: NewConclusion) -> Created<Conclu
     returning *
     """))
 
-  // One without a version leaves alone the dependencies that have one for their own version.
-  covered = access.dependencies_to_conclude(reviewer, new.package).where(match new.version {
-    some(version) => "version = {version}"
-    none => "conclusion_id is null or conclusion_id = {replaced}"
-  })
-
   concluded = Concluded { id, concluded: new.concluded }
-  dependencies.conclude(reviewer, edit tx, covered, new.declared, concluded)
+  dependencies.conclude(
+    reviewer,
+    edit tx,
+    within_scope(reviewer, recorded),
+    new.declared,
+    concluded,
+  )
+  dependencies.judge_left_over(reviewer, edit tx, new.package, replaced)
   Created(recorded)
 }
 
@@ -114,37 +118,96 @@ fn end(reviewer: Reviewer, edit tx: Tx, id: Int) {
     where id = {id} and ended_at is null returning *
     """))
 
-  // Its dependencies fall back on the one for every version, if there's still one.
-  every_version = dependencies.fingerprint_of(ended.package, none, ended.declared)
+  // Its dependencies fall back on the next that covers them, if there's still one.
   fallback = tx.one<Concluded>("""
-    select id, concluded from {rows} where fingerprint = {every_version} and ended_at is null
+    select id, concluded from {matching(reviewer, ended.package, ended.declared)}
+    where version = {ended.version} or version is null order by version is null, id desc limit 1
     """)
-  uncovered = access.dependencies_to_conclude(reviewer, ended.package).where("conclusion_id = {id}")
+  uncovered = within_scope(reviewer, ended).where("conclusion_id = {id}")
   dependencies.conclude(reviewer, edit tx, uncovered, ended.declared, fallback)
+  dependencies.judge_left_over(reviewer, edit tx, ended.package, [id])
 }
 
-data Current is Row { fingerprint: Text, id: Int }
+// The package's current conclusions whose declared expression matches, whatever their version.
+fn matching(reviewer: Reviewer, package: Str, declared: Str) -> sql.Rows<Conclusions> {
+  reviewer.viewer.reach().conclusions().where("""
+    ended_at is null and package = {package} and {gist_of_declared} = {gist(declared)}
+    """)
+}
 
-// Gives each posted dependency the conclusion that covers it. The organization has to be locked.
-// They're matched here and not by a join, and only the expressions that are needed are read.
-pub fn apply(edit tx: Tx, reach: Reach, edit posted: [Dependency]) {
-  if posted.is_empty() { return }
+// The dependencies that have the conclusion's package and version. One without a version leaves out
+// the versions that have their own.
+fn within_scope(reviewer: Reviewer, conclusion: Conclusion) -> sql.Writable<Dependencies> {
+  rows = access.dependencies_to_conclude(reviewer, conclusion.package)
+  if conclusion.version is some(version) { return rows.where("version = {version}") }
+  others = matching(reviewer, conclusion.package, conclusion.declared)
+  rows.where("version not in (select c.version from {others} c where c.version is not null)")
+}
 
-  rows = reach.conclusions()
-  current = tx.all<Current>("select fingerprint, id from {rows} where ended_at is null")
-  if current.is_empty() { return }
+data Scope { package: Text, version: Text?, gist: Text }
 
-  ids = Map.of(current, each => (copy each.fingerprint, each.id))
-  for edit each in posted {
-    each.conclusion_id = ids.get(each.fingerprint)
-      else ids.get(dependencies.fingerprint_of(each.package, none, each.expression))
+// The id of the current conclusion for each scope. An earlier build may have left several, and then
+// it's the newest.
+pub type InForce { ids: Map<Scope, Int> }
+
+data Current is Row { id: Int, package: Text, version: Text?, declared: Text }
+
+// Reads those for some packages. The organization has to be locked.
+pub fn in_force(edit tx: Tx, reach: Reach, packages: [Text]) -> InForce {
+  // `is true` has Postgres hash the packages, where it would otherwise join them.
+  current = tx.all<Current>("""
+    select id, package, version, declared from {reach.conclusions()}
+    where ended_at is null and (package in (select unnest((select {packages}::text[])))) is true
+    order by id
+    """)
+
+  var ids = Map<Scope, Int>()
+  for each in current {
+    ids[Scope { package: each.package, version: each.version, gist: gist(each.declared) }] = each.id
   }
 
-  used = Set.of(posted.filter_map(each => each.conclusion_id)).keys()
-  found = tx.all<Concluded>("select id, concluded from {rows} where id = any({used})")
-  expressions = Map.of(found, each => (each.id, copy each.concluded))
+  InForce { ids }
+}
+
+pub fn InForce.covering(self, dependency: Dependency) -> Int? {
+  own = Scope {
+    package: dependency.package,
+    version: dependency.version,
+    gist: gist(dependency.expression),
+  }
+
+  @ids.get(own) else @ids.get(Scope { ..copy own, version: none })
+}
+
+// No spelling escapes a conclusion, and nor does any project.
+claim every current: InForce, a: Dependency, b: Dependency {
+  if a.package == b.package
+      and a.version == b.version
+      and gist(a.expression) == gist(b.expression) {
+    current.covering(a) == current.covering(b)
+  }
+}
+
+// Gives each dependency the conclusion that covers it. Only the expressions that are needed are
+// read.
+pub fn apply(edit tx: Tx, reach: Reach, current: InForce, edit posted: [Dependency]) {
+  claim if succeeds {
+    every at, each in posted {
+      dependencies.is_same(each, (old posted)[at]) and each.conclusion_id == current.covering(each)
+    }
+  }
+
+  used = Set.of(posted.filter_map(each => current.covering(each))).keys()
+  var expressions = Map<Int, Text>()
+  if not used.is_empty() {
+    found =
+      tx.all<Concluded>("select id, concluded from {reach.conclusions()} where id = any({used})")
+    expressions = Map.of(found, each => (each.id, copy each.concluded))
+  }
+
   for edit each in posted {
-    if each.conclusion_id is some(id) { each.concluded = expressions[id] }
+    each.conclusion_id = current.covering(each)
+    each.concluded = each.conclusion_id.map(id => copy expressions[id])
   }
 }
 

@@ -53,7 +53,7 @@ test "the history has each conclusion, newest first, and outlasts its reviewer" 
   })
 }
 
-test "a new conclusion ends only one with the same package, version and declared expression" {
+test "a new conclusion ends only one with its package and version, and a matching declared expression" {
   with_server(() => {
     ann = found("acme")
     subjects: List<(Text, Text?, Text)> = [
@@ -63,6 +63,7 @@ test "a new conclusion ends only one with the same package, version and declared
       ("A", none, "BSD"),
       ("a", none, "bsd"),
       ("a", none, ""),
+      ("a", none, "BSD License"),
     ]
 
     for (package, version, declared) in subjects + subjects[..2] {
@@ -70,7 +71,7 @@ test "a new conclusion ends only one with the same package, version and declared
     }
 
     expect history(ann).reversed().map(each => each.ended_at is not none)
-      == [true, true, false, false, false, false, false, false]
+      == [true, true, false, false, true, false, false, false, false]
   })
 }
 
@@ -176,7 +177,7 @@ pub fn totals(posted: Reply) -> List<Int> {
   ["allowed", "unsatisfiable", "invalid", "noncompliant"].map(name => posted.int_at(name))[..]
 }
 
-test "a conclusion covers stored and later dependencies in all of our projects, letter for letter" {
+test "a conclusion covers stored and later dependencies in all of our projects, and no others" {
   with_server(() => {
     (ann, web) = with_badly_declared()
     eve = found("globex", "eve")
@@ -206,9 +207,10 @@ test "a conclusion covers stored and later dependencies in all of our projects, 
     expect listed(ann, "filter={"concluded != null".percent_encode()}") == covered
 
     expect totals(post_versions(web, web_list + ["a|2.1|Apache 2.0", "a|2.2|apache 2.0"]))
-      == [4, 0, 2, 2]
+      == [5, 0, 1, 1]
     expect listed(ann)[6].concluded_at == some(recorded.recorded_at)
-    expect totals(post_versions(web, ["A|1.0|Apache 2.0", "a|1.0|Apache 2.0 "])) == [0, 0, 2, 2]
+    expect totals(post_versions(web, ["A|1.0|Apache 2.0", "a|1.0|Apache  2.0"])) == [0, 0, 2, 2]
+    expect totals(post_versions(web, ["a|1.0|Apache 2.0 "])) == [1, 0, 0, 0]
 
     _ = post_versions(others, ["a|1.0|Apache 2.0", "a|2.0|Apache 2.0"])
     expect judged(eve) == ["invalid", "invalid"]

@@ -340,5 +340,29 @@ pub Migrations is db.Schema {
 
     // An older build would let a new expression lift a rejection.
     db.step("rejections_cover_versions", "select 1 as rejections_cover_versions").block_rollback(),
+
+    // A conclusion now covers other spellings, which an older build would leave with an ended one.
+    db.step(
+      "conclusions_cover_spellings",
+      """
+        create or replace function require_own_conclusion() returns trigger language plpgsql
+        set enable_seqscan = off set jit = off as $$
+        begin
+          if exists (
+            select 1 from saved d
+            where (d.conclusion_id is not null or d.concluded is not null) and (
+              select c.ended_at is null
+                and (c.package, coalesce(c.version, d.version), c.concluded)
+                  = (d.package, d.version, d.concluded)
+                and lower(btrim(c.declared, ' ()') collate "C")
+                  = lower(btrim(d.expression, ' ()') collate "C")
+              from conclusion c where c.org = d.org and c.id = d.conclusion_id) is not true
+          ) then
+            raise exception 'a dependency breaks the rule saved_with_own_conclusion';
+          end if;
+          return null;
+        end $$
+        """,
+    ).block_rollback(),
   ]
 }

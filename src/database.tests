@@ -234,7 +234,7 @@ test "a dependency is saved only with a current conclusion of its organization's
     others = [
       conclude(ann, "a", "GPL", "MIT"),  // This is replaced below.
       conclude(ann, "b", "GPL", "MIT"),
-      conclude(ann, "a", "gpl", "MIT"),
+      conclude(ann, "a", "GPL+", "MIT"),
       conclude(ann, "a", "GPL", "MIT", "2.0"),
       conclude(eve, "a", "GPL", "MIT"),
     ]

@@ -15,6 +15,7 @@ import ./database
 import ./findings
 import ./policies
 import ./policy { Policy }
+import ./spelling { gist, gist_of_expression }
 import ./turns
 
 pub fn add_routes(edit router: http.Router<Text>) {
@@ -50,6 +51,14 @@ pub data Dependency {
 
 pub Dependency is Row
 
+pub const columns: Sql =
+  "id, project_id, fingerprint, package, version, expression, conclusion_id, concluded"
+
+// Whether they differ in nothing but their conclusion.
+pub spec fn is_same(a: Dependency, b: Dependency) -> Bool {
+  a == Dependency { ..b, conclusion_id: a.conclusion_id, concluded: a.concluded }
+}
+
 // It's short enough for an index. Only a conclusion can be without a version.
 pub fn fingerprint_of(package: Str, version: Str?, expression: Str) -> Text {
   codec.hex(sha256.sha256(json.encode([some(package), version, some(expression)])))
@@ -62,7 +71,7 @@ fn Posted.in_project(self, project_id: Int) -> Dependency {
   Dependency { id: 0, project_id, fingerprint, package: @package, version: @version, expression }
 }
 
-data Stored is Row { id: Int, fingerprint: Text, policy_version: Int }
+data Stored is Row { id: Int, fingerprint: Text, policy_version: Int, conclusion_id: Int? }
 
 data Summary is Json, Row {
   policy_version: Int,
@@ -81,15 +90,20 @@ fn post(caller: SignedIn<Text>, new: NewList) -> Summary {
   })
 }
 
-// Most builds change few dependencies, so only those that are new or stale are assessed.
+// Most builds change few dependencies, so one is only assessed if it's new or stale, or has the
+// wrong conclusion.
 fn replace_list(caller: SignedIn<Text>, pipeline: Pipeline, edit tx: Tx, new: NewList) -> Summary {
   // The policy is read once the organization is locked, so it can't be edited before the commit.
   claim before policies.current { db.Tx.lock returned _ }
   claim before assess_and_save(_, _, _, used) { last policies.current returned used }
 
   // So are the conclusions.
-  claim before conclusions.apply { db.Tx.lock returned _ }
+  claim before conclusions.in_force { db.Tx.lock returned _ }
   claim before assess_and_save { conclusions.apply returned _ }
+  claim before assess_and_save(_, _, saved, _) {
+    last conclusions.in_force returned found
+      and every each in saved { each.conclusion_id == found.covering(each) }
+  }
 
   // A revocation locks the organization and then the key, so the other order would deadlock.
   claim before api_keys_sql.lock_device { db.Tx.lock returned _ }
@@ -105,20 +119,31 @@ fn replace_list(caller: SignedIn<Text>, pipeline: Pipeline, edit tx: Tx, new: Ne
     unsaved[dependency.fingerprint] = dependency
   }
 
+  packages = new.dependencies.map(each => Text(each.package))
+  in_force = conclusions.in_force(edit tx, pipeline.reach(), packages)
   var dropped = List<Int>(), up_to_date = Set<Text>()
-  for stored in tx.all<Stored>("select id, fingerprint, policy_version from {rows}") {
-    if not unsaved.has(stored.fingerprint) { dropped.push(stored.id) }
-    if stored.policy_version == current.version { _ = up_to_date.add(stored.fingerprint) }
+  for stored in tx.all<Stored>(
+    "select id, fingerprint, policy_version, conclusion_id from {rows}"
+  ) {
+    posted = unsaved.get(stored.fingerprint) else {
+      dropped.push(stored.id)
+      continue
+    }
+
+    if stored.policy_version == current.version
+        and stored.conclusion_id == in_force.covering(posted) {
+      _ = up_to_date.add(stored.fingerprint)
+    }
   }
 
   unsaved.retain((fingerprint, _) => not up_to_date.has(fingerprint))
   tx.execute("delete from {rows} where id = any({dropped})")
 
-  // A row that's only stale keeps the id that it has.
+  // A row that's already stored keeps the id that it has.
   var to_save = unsaved.values()
   first_id = pipeline.new_ids(edit tx, to_save.size)
   for index, edit dependency in to_save { dependency.id = first_id + index }
-  conclusions.apply(edit tx, pipeline.reach(), edit to_save)
+  conclusions.apply(edit tx, pipeline.reach(), in_force, edit to_save)
   assess_and_save(edit tx, rows, to_save, current)
   now = database.now(edit tx)
   tx.must_change("update {access.own_project(pipeline)} set posted_at = {now}")
@@ -200,9 +225,9 @@ fn save_batch(edit tx: Tx, rows: sql.Writable<Dependencies>, batch: [Assessed]) 
     """)
 }
 
-// Gives a conclusion, or none, to each of `rows` that was posted as `declared`, and judges it
-// again. They all have one expression, so it's assessed once, however many they are. A reviewer's
-// change has already locked the organization.
+// Gives a conclusion to each of `rows` whose expression matches `declared`, or none to each that
+// was posted as just that, and judges it again. They're all judged by one expression, so it's
+// assessed once, however many they are. A reviewer's change has already locked the organization.
 pub fn conclude(
   reviewer: Reviewer,
   edit tx: Tx,
@@ -246,6 +271,30 @@ fn save_alike(
       policy_version = {policy_version}, status = {found.status},
       licenses = {found.licenses}::text[], chosen = {found.chosen}, is_smallest = {found.is_smallest},
       alternatives = {found.alternatives}, problem = {found.problem}
-    where expression = {declared}
+    where {gist_of_expression} = {gist(declared)}
+      and ({conclusion is not none} or expression = {declared})
     """)
+}
+
+// Judges one by one the dependencies that `conclude` has left with an ended conclusion. They go
+// back to a spelling of their own, or an earlier build missed the conclusion for their version.
+pub fn judge_left_over(reviewer: Reviewer, edit tx: Tx, package: Str, ended: [Int]) {
+  claim before assess_and_save(_, _, _, used) { last policies.current returned used }
+
+  if ended.is_empty() { return }
+
+  rows = access.dependencies_to_conclude(reviewer, package)
+  reach = reviewer.viewer.reach()
+  current = policies.current(edit tx, reach.policies())
+  in_force = conclusions.in_force(edit tx, reach, [package])
+  var last_id = 0
+  loop {
+    var batch = tx.all<Dependency>("""
+      select {columns} from {rows}
+      where conclusion_id = any({ended}) and id > {last_id} order by id limit 1000
+      """)
+    last_id = batch.last()?.id else return
+    conclusions.apply(edit tx, reach, in_force, edit batch)
+    assess_and_save(edit tx, rows, batch, current)
+  }
 }

@@ -27,9 +27,10 @@ import ./saved_filters
 import ./staff
 import ./turns
 
-// Only these three save assessments, and each claims to do so under the policy that's in force.
+// Only these four save assessments, and each claims to do so under the policy that's in force.
 claim never uses dependencies.assess_and_save except [
   dependencies.replace_list,
+  dependencies.judge_left_over,
   recheck.recheck_batch,
 ]
 

@@ -5,6 +5,7 @@ import server/jobs
 import server/jobs_sql
 import server/owned
 import ./access { Admin }
+import ./conclusions
 import ./dependencies { Dependency }
 import ./policies
 
@@ -43,27 +44,36 @@ const max_batch_bytes = 200_000
 fn recheck_batch(edit tx: Tx, org: owned.Tenant) -> Bool {
   claim before policies.current { db.Tx.lock returned _ }
   claim before dependencies.assess_and_save(_, _, _, used) { last policies.current returned used }
+  claim before conclusions.in_force { db.Tx.lock returned _ }
+  claim before dependencies.assess_and_save(_, _, saved, _) {
+    last conclusions.in_force returned found
+      and every each in saved { each.conclusion_id == found.covering(each) }
+  }
 
   // The job only ends once it has saved a batch that neither limit cut short.
   claim if succeeds and not result {
     last db.Tx.all_up_to_bytes<Dependency> returned (batch, is_cut)
       and not is_cut
       and batch.size != max_batch_rows
-      and any dependencies.assess_and_save(_, _, saved, _) returned _ { saved == batch }
+      and any dependencies.assess_and_save(_, _, saved, _) returned _ {
+        saved.size == batch.size
+          and every at, each in saved { dependencies.is_same(each, batch[at]) }
+      }
   }
 
   worker = access.lock_for_job(edit tx, org)
   rows = worker.dependencies()
-  current = policies.current(edit tx, worker.policies())
-  (stale, was_cut) = tx.all_up_to_bytes<Dependency>(
+  current = policies.current(edit tx, worker.reach().policies())
+  var (stale, was_cut) = tx.all_up_to_bytes<Dependency>(
     """
-      select id, project_id, fingerprint, package, version, expression, conclusion_id, concluded
-      from {rows}
+      select {dependencies.columns} from {rows}
       where policy_version < {current.version} order by policy_version, id limit {max_batch_rows}
       """,
     max_batch_bytes,
   )
 
+  in_force = conclusions.in_force(edit tx, worker.reach(), stale.map(each => copy each.package))
+  conclusions.apply(edit tx, worker.reach(), in_force, edit stale)
   dependencies.assess_and_save(edit tx, rows, stale, current)
   was_cut or stale.size == max_batch_rows
 }
