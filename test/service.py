@@ -99,6 +99,18 @@ def post_one(key, expression="GPL"):
     return call("POST", "/pipeline/dependencies", key, {"dependencies": [dependency]})
 
 
+USUAL = ["MIT", "MIT OR Apache-2.0", "(MIT OR Apache-2.0) AND Unicode-3.0", "GPL-2.0 WITH X"]
+
+
+def post_many(key, size, expressions=USUAL, version="1.0.0"):
+    """The dependencies have the expressions in turn."""
+    dependencies = [
+        {"package": f"p{i}", "version": version, "expression": expressions[i % len(expressions)]}
+        for i in range(size)
+    ]
+    return call("POST", "/pipeline/dependencies", key, {"dependencies": dependencies})
+
+
 def conclude(reviewer, package, declared, concluded, reason="Read its LICENSE."):
     """Returns the path that ends it."""
     body = {"package": package, "declared": declared, "concluded": concluded, "reason": reason}
@@ -140,12 +152,12 @@ def update_statistics():
     sql(f"vacuum analyze {', '.join(TABLES)}")
 
 
-def promptly(token, path, query):
+def promptly(token, path, query, within=2):
     url = f"{path}?{urllib.parse.urlencode(query)}"
     started = time.monotonic()
     reply = call("GET", url, token)
     seconds = time.monotonic() - started
-    assert seconds < 2, f"GET {url} took {seconds:.1f} s"
+    assert seconds < within, f"GET {url} took {seconds:.1f} s"
     return reply
 
 
