@@ -124,6 +124,16 @@ it's used, and can still be listed and deleted.
   part of the expression. The budget is 1,000 steps for each time that the expression names a license,
   and a step is one look at a license under an AND. It runs out on expressions that repeat many licenses
   across an AND, and `avoid` makes no difference to which. The filter `is_smallest = false` finds them.
+- A filter that matches little reads all of the organization's findings, at 1 to 3 s a million, if they
+  have about two licenses each. That includes a list of 50 `license.id` with `=` or `starts_with`, joined
+  by `or`, or each negated and joined by `and`. These are slower, and a page gets 504 after 30 s:
+  - Such a list with `contains`, or `like "%…"`, takes about 4 s a million.
+  - Each `license.id` or `license.any` that isn't in such a list adds up to 0.5 s a million. So 50 of
+    `(license.id = … and version = …)` take over 20 s a million. Write those as
+    `license.any(id = … and ^version = …)`, which can be listed.
+  - Each search of another field's text, as by `contains`, adds about 0.1 s a million.
+  - A `license.any` inside another tries every pair of a finding's licenses. For a finding that mentions
+    900, one takes 0.1 s, and 25 take half a second.
 - A sheet is built in 1 GiB of memory. Past that it gets 507, and has to be narrowed. 1.2 million
   ordinary findings fit, but 1,000 with the longest explanations don't.
 - An organization's posts take turns. One that takes over 30 s, counting its wait, gets 503, changes
@@ -210,12 +220,16 @@ the `noncompliant` count that a build fails on is only tested.
   reply, and that any other, or an empty one, is refused by name.
 - That each page and sheet comes in under 2 s on the built server, for organizations with 20,000
   dependencies and thousands of projects or overrides, whether or not Postgres has statistics for
-  them. Those scripts need `psql`. A filter that matches little reads all of the organization's
-  findings, at 1 to 3 s a million.
+  them. Those scripts need `psql`.
+- That a list of 50 licenses costs only a few times what `in` does, whatever its comparisons, and with
+  `=` or `starts_with` takes under 5 s on 500,000 findings.
 - That with 2,000 conclusions, a post of 50,000 dependencies and its re-check take about as long as with
   none, and that its first page and its sheet come in under 2 s.
-- That a filter which is nested too deeply is refused in under 2 s. One that's 2 deep tries every pair
-  of a finding's licenses, which takes half a second for each finding that mentions 900.
+- That a filter which is nested too deeply is refused in under 2 s.
 - That an organization is served in under 2 s while another sends crowds of writes, slow filters or
   stalled uploads. Several busy organizations together can still hold up the rest.
 - The largest policy, `avoid` and lists, on the built server. Posting 50,000 dependencies takes about 3 s.
+
+The gate doesn't run the scripts in slow/, which have the largest databases. After `stet build`, run one by:
+
+    DATA=$(mktemp -d) PROGRAM=tmp/main PORT=8081 URL=http://127.0.0.1:8081 kit/bin/with-database slow/banned_licenses.py

@@ -6,6 +6,7 @@ import error
 import filters { Comparison, Filter, Name, Operand, Value }
 import sql
 import system
+import server/db
 import server/db_query
 import ./access { Dependencies, Reach }
 import ./assessment { Status }
@@ -89,7 +90,7 @@ fn table_for(reach: Reach, name: Str) -> db_query.Table {
 // Each level multiplies the work by the number of a finding's licenses.
 const max_nesting = 2
 
-// Each one is another pass over a finding's licenses.
+// Each one may be another pass over a finding's licenses.
 const max_license_tests = 50
 
 // Reads a filter that a caller wrote. Fails with 400 if it's malformed, or would be too much work.
@@ -116,9 +117,11 @@ pub fn passing(reach: Reach, rows: sql.Rows<Searchable>, filter: Filter) -> sql.
   _ = db_query.build("findings", filter, [], name => table_for(reach, name), limits)
   check_values(filter, 0)
 
-  // `entered.ids` has the license that each enclosing `license.any(…)` is at, outermost first.
+  // `entered.id` is the license that the nearest `license.any(…)` is at, and `outer_id` is that of
+  // the one around it.
   """
-    select finding.* from {rows} finding cross join (select array[]::text[] as ids) entered
+    select finding.* from {rows} finding
+    cross join (select null::text as id, null::text as outer_id) entered
     where {holds(filter, 0)}
     """
 }
@@ -189,33 +192,59 @@ fn holds(filter: Filter, depth: Int) -> Test {
   if filter.matches(Map()) is some(is_true) { return "{is_true}" }
 
   match filter {
-    :all_of(parts) => all(parts.map(part => holds(part, depth)))
+    :all_of(parts) => none_holds(parts.map(negated), depth)
     :none_of(parts) => none_holds(parts, depth)
     :any_of(parts) => is_false(none_holds(parts, depth))
-    :exists(_, inner) => """
-      exists (
-        select 1 from (select entered.ids || unnest(finding.licenses) as ids) entered
-        where {holds(inner, depth + 1)})
-      """
+    :exists(_, inner) => any_license(inner, depth)
     :compare(left, comparison, right) => compare(left, comparison, right, depth)
-    :one_of(operand, values) => match side(operand, operand, depth) {
-      :text(text) => "{text} = any({values.map(value => text_of(value, operand, depth))})"
+    :one_of(operand, values) => match side(operand, depth) {
+      :text(text) =>
+        "{text} = any({values.map(value => text_of(value, is_license(operand, depth)))})"
       :number(number) => "{number} = any({values.map(digits_of)}::numeric[])"
     }
-    :is_null(operand) => match side(operand, operand, depth) {
+    :is_null(operand) => match side(operand, depth) {
       :text(text) => "{text} is null"
       :number(number) => "{number} is null"
     }
   }
 }
 
-// A statement can be only 130 brackets deep, so a nested `or` or `not` doesn't add any.
+// A pass over a finding's licenses costs as much as 50 comparisons, so the parts share one.
 fn none_holds(parts: [Filter], depth: Int) -> Test {
-  all(parts.map(part => match part {
-    :any_of(inner) => none_holds(inner, depth)
-    :none_of(inner) if inner.size == 1 => holds(inner[0], depth)
-    else => is_false(holds(part, depth))
-  }))
+  var conditions = List<Test>(), of_licenses = List<Filter>()
+  for part in parts.flat_map(alternatives) {
+    match part {
+      :exists(_, inner) => of_licenses.push(inner)
+      :none_of(inner) if inner.size == 1 => conditions.push(holds(inner[0], depth))
+      else => conditions.push(is_false(holds(part, depth)))
+    }
+  }
+
+  if not of_licenses.is_empty() {
+    conditions.push(is_false(any_license(:any_of(of_licenses), depth)))
+  }
+
+  all(conditions)
+}
+
+// The filter holds if any of these does. A statement can be only 130 brackets deep, and this also
+// keeps a nested `or` or `not` from adding any.
+fn alternatives(filter: Filter) -> List<Filter> {
+  match filter {
+    :any_of(parts) | :none_of([:none_of(parts)]) => parts.flat_map(alternatives)
+    :none_of([:all_of(parts)]) => parts.map(negated).flat_map(alternatives)
+    else => [filter]
+  }
+}
+
+fn negated(filter: Filter) -> Filter { :none_of([filter]) }
+
+fn any_license(inner: Filter, depth: Int) -> Test {
+  """
+    exists (
+      select 1 from (select unnest(finding.licenses) as id, entered.id as outer_id) entered
+      where {holds(inner, depth + 1)})
+    """
 }
 
 fn is_false(condition: Test) -> Test { "({condition}) is not true" }
@@ -227,7 +256,10 @@ fn all(conditions: [Test]) -> Test {
 }
 
 fn compare(left: Operand, comparison: Comparison, right: Operand, depth: Int) -> Test {
-  match (side(left, right, depth), side(right, left, depth)) {
+  ignores_case = comparison is :contains | :starts_with | :like
+    or is_license(left, depth)
+    or is_license(right, depth)
+  match (side(left, depth, ignores_case), side(right, depth, ignores_case)) {
     (:number(a), :number(b)) => match comparison {
       :equal => "{a} = {b}"
       :less => "{a} < {b}"
@@ -242,13 +274,19 @@ fn compare(left: Operand, comparison: Comparison, right: Operand, depth: Int) ->
       :at_most => "{a} collate \"C\" <= {b}"
       :greater => "{a} collate \"C\" > {b}"
       :at_least => "{a} collate \"C\" >= {b}"
-      :contains => "strpos({folded(a)}, {folded(b)}) > 0"
-      :starts_with => "starts_with({folded(a)}, {folded(b)})"
-      :like => "{folded(a)} like {folded(b)} escape ''"
+      :contains => "strpos({a}, {b}) > 0"
+      :starts_with => match right {
+        // `like` takes a third of the time.
+        :value(:text(start)) => "{a} like {pattern_for_start(start)}"
+        else => "starts_with({a}, {b})"
+      }
+      :like => "{a} like {b} escape ''"
     }
     else => panic("both sides are of one kind")
   }
 }
+
+fn pattern_for_start(start: Str) -> Text { "{db.escape_like(start.lower_ascii())}%" }
 
 fn folded(text: sql.Fragment<Texts>) -> sql.Fragment<Texts> { "lower({text} collate \"C\")" }
 
@@ -257,17 +295,17 @@ type Texts {}
 type Numbers {}  // A Bool is 0 or 1.
 type Side = text(sql.Fragment<Texts>) | number(sql.Fragment<Numbers>)
 
-// `other` is what the operand is compared with.
-fn side(operand: Operand, other: Operand, depth: Int) -> Side {
+fn side(operand: Operand, depth: Int, ignores_case: Bool = false) -> Side {
   from constants
 
   match operand {
     :field(name) => match take field(name, depth) {
-      :text(text) => :text(if is_license(other, depth) { folded(text) } else { text })
+      :text(text) =>
+        :text(if ignores_case and not is_license(operand, depth) { folded(text) } else { text })
       :number(number) => :number(number)
     }
     :value(:int(number)) => :number("{number}")
-    :value(value) if value is :text(_) => :text("{text_of(value, other, depth)}::text")
+    :value(value) if value is :text(_) => :text("{text_of(value, ignores_case)}::text")
     :value(value) => :number("{digits_of(value)}::numeric")
   }
 }
@@ -277,7 +315,11 @@ fn field(name: Name, depth: Int) -> Side {
 
   if name.levels_up < depth {
     return match LicenseField.from_name(name.text) else unchecked_name() {
-      :id => :text("(entered.ids)[{depth - name.levels_up}::int]")
+      :id => match name.levels_up {
+        0 => :text("entered.id")
+        1 => :text("entered.outer_id")
+        else => panic("`parse` refuses a filter that's nested any deeper")
+      }
       :finding_id => :number("finding.id")
     }
   }
@@ -297,9 +339,9 @@ fn is_license(operand: Operand, depth: Int) -> Bool {
   operand is :field(name) and name.text == "id" and name.levels_up < depth
 }
 
-fn text_of(value: Value, other: Operand, depth: Int) -> Text {
+fn text_of(value: Value, ignores_case: Bool) -> Text {
   :text(text) = value else panic("a text is only compared with a text")
-  if is_license(other, depth) { text.lower_ascii() } else { copy text }
+  if ignores_case { text.lower_ascii() } else { copy text }
 }
 
 fn digits_of(value: Value) -> Text {

@@ -761,6 +761,8 @@ test "a condition can be as long and as deep as the language allows" {
     expect passing(ann, "not ".repeat(100) + `package="b"`) == "b"
     mixed = "(id=0 or id>0 and ".repeat(24) + "not ".repeat(76) + `package="b"` + ")".repeat(24)
     expect passing(ann, mixed) == "b"
+    licensed = "(license.id='x' or id>0 and ".repeat(22) + "license.id='MIT-0'" + ")".repeat(22)
+    expect passing(ann, licensed) == "c"
   })
 }
 
@@ -810,6 +812,28 @@ fn draw_condition(edit rng: random.Rng, room: Int, depth: Int, ids: [Text]) -> T
     }
     else => "{"^".repeat(depth)}license.any({draw_condition(edit rng, room - 1, depth + 1, ids)})"
   }
+}
+
+// Joins many tests of a license, since those that are side by side may share a pass.
+fn draw_license_tests(edit rng: random.Rng, room: Int) -> Text {
+  sign = pick(edit rng, ["", "not "])
+  if room == 0 or rng.below(4) == 0 {
+    return sign + pick(edit rng, [
+      "license.id = 'MIT'",
+      "license.id != 'MIT'",
+      "license.id starts_with 'gpl'",
+      "license.id starts_with 'm_t'",
+      "license.id like 'M_T-%'",
+      "license.id < license.id",
+      "license.any(^override = 'accepted')",
+      "license.any()",
+      "is_smallest",
+      "false",
+    ])
+  }
+
+  parts = List.filled_by(2 + rng.below(3), _ => draw_license_tests(edit rng, room - 1))
+  "{sign}({parts.join(pick(edit rng, [" and ", " or "]))})"
 }
 
 fn value_in(finding: json.Node, name: Str) -> filters.Value {
@@ -922,9 +946,14 @@ test "a drawn condition finds exactly the findings that it's true of, unless it 
     // Few of those compare a license with any one thing, so these try each.
     (fields, values) = operands(2, 1, ids)
     for other in Set.of(fields + values) {
-      conditions += ["license.any(id = {other})", "license.any({other} < id)"]
+      conditions += [
+        "license.any(id = {other})",
+        "license.any({other} < id)",
+        "license.any(id starts_with {other})",
+      ]
     }
 
+    conditions += List.filled_by(200, _ => draw_license_tests(edit rng, 2))
     for condition in conditions {
       if not is_acceptable(filters.parse(condition)) {
         status = ann.get("/findings?filter={condition.percent_encode()}").status()

@@ -35,7 +35,8 @@ with running():
     by_in = "license.id in (" + ", ".join(f'"L{i}"' for i in range(50)) + ")"
     for kinds in [[test] for test in TESTS] + [TESTS]:
         for condition in filters_for([kinds[i % len(kinds)].replace("#", str(i)) for i in range(50)]):
-            # Other scripts run beside this one, so it compares the best of three.
+            # `contains` takes 5 times as long, and a pass for each test would take 30. Other scripts
+            # run beside this one, so it compares the best of three.
             tries = [(seconds_for(condition), seconds_for(by_in)) for _ in range(3)]
             seconds, usual = map(min, zip(*tries))
-            assert seconds < 8 * usual, f"{seconds:.2f} s, against {usual:.2f} s, for {condition}"
+            assert seconds < 12 * usual, f"{seconds:.2f} s, against {usual:.2f} s, for {condition}"
