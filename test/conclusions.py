@@ -1,29 +1,17 @@
 #!/usr/bin/env python3
 """Posts, re-checks, lists and sheets are as prompt with thousands of conclusions as with none,
 whether or not Postgres has heard of them."""
-import time
-
 from service import (
-    call, conclude, freeze_statistics, new_organization, new_project, pages, promptly, running,
-    sheet, update_statistics, wait_until
+    call, conclude, freeze_statistics, new_organization, new_project, pages, promptly, recheck,
+    running, sheet, timed, update_statistics
 )
 
 LIST = [{"package": f"p{i}", "version": "1.0", "expression": "MIT License"} for i in range(50_000)]
 
 
-def timed(function, *args):
-    started = time.monotonic()
-    return function(*args), time.monotonic() - started
-
-
 def post(key):
     totals = call("POST", "/pipeline/dependencies", key, {"dependencies": LIST})
     return totals["allowed"], totals["invalid"]
-
-
-def recheck(admin):
-    call("PUT", "/policy", admin, {"licenses": ["MIT", "Zlib"], "pairs": []})
-    wait_until("re-check", lambda: not call("GET", "/findings?filter=is_stale&limit=1", admin)["items"])
 
 
 def check_reads(admin, concluded):

@@ -117,6 +117,16 @@ def conclude(reviewer, package, declared, concluded, reason="Read its LICENSE.")
     return f"/conclusions/{call('POST', '/conclusions', reviewer, body, 201)['id']}"
 
 
+def recheck(admin, licenses=("MIT", "Zlib")):
+    call("PUT", "/policy", admin, {"licenses": licenses, "pairs": []})
+    wait_until("re-check", lambda: not call("GET", "/findings?filter=is_stale&limit=1", admin)["items"])
+
+
+def timed(function, *args):
+    started = time.monotonic()
+    return function(*args), time.monotonic() - started
+
+
 def in_background(function, *args):
     """Returns a future."""
     return concurrent.futures.ThreadPoolExecutor(1).submit(function, *args)
