@@ -1,0 +1,41 @@
+#!/usr/bin/env python3
+"""Whatever saves findings is as prompt as on an empty database, however large Postgres takes the
+tables to be. It goes by what it would cost to read their pages, so raising a page's cost stands in
+for other organizations' rows. slow/large_database.py has real ones."""
+from service import (
+    call, conclude, freeze_statistics, new_organization, new_project, post_many, recheck, running, sql,
+    timed, update_statistics
+)
+
+SIZE = 5_000
+
+
+def time_each_write(name):
+    admin = new_organization(name)
+    key = new_project(admin, "web")
+    seconds = {
+        "a first post": timed(post_many, key, SIZE)[1],
+        "a post that replaces it": timed(lambda: post_many(key, SIZE, version="2"))[1],
+        "a re-check": timed(recheck, admin)[1],
+    }
+
+    versions = [{"package": "a", "version": str(i), "expression": "(MIT OR Zlib)"} for i in range(SIZE)]
+    call("POST", "/pipeline/dependencies", key, {"dependencies": versions})
+    ending, seconds["a conclusion"] = timed(conclude, admin, "a", "MIT OR Zlib", "ISC")
+    _, seconds["its end"] = timed(call, "DELETE", ending, admin, None, 204)
+    return seconds
+
+
+with running():
+    freeze_statistics()
+    usual = time_each_write("first")
+
+for factor in [1_000, 1_000_000]:
+    update_statistics()
+    sql(f"""
+        alter role current_user in database :"DBNAME" set seq_page_cost = {factor};
+        alter role current_user in database :"DBNAME" set random_page_cost = {4 * factor}
+        """)
+    with running():
+        for write, seconds in time_each_write(f"times-{factor}").items():
+            assert seconds < 2 * usual[write] + 1, f"{write} took {seconds:.1f} s, against {usual[write]:.1f} s"
