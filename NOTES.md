@@ -36,6 +36,7 @@
     until a reviewer withdraws or replaces the rejection.
 16. Expressions that match, by README.md's rule for `declared`, get the same conclusion for the same
     package and version.
+17. Our posts and re-checks stay prompt, however much other organizations have stored.
 
 ## Other rules
 - Smallest means fewest.

@@ -225,6 +225,8 @@ the `noncompliant` count that a build fails on is only tested.
   `=` or `starts_with` takes under 5 s on 500,000 findings.
 - That with 2,000 conclusions, a post of 50,000 dependencies and its re-check take about as long as with
   none, and that its first page and its sheet come in under 2 s.
+- That posts, re-checks and conclusions take about as long however large Postgres takes the tables to
+  be, and that a post of 50,000 and its re-check each take under 10 s beside 9 million other findings.
 - That a filter which is nested too deeply is refused in under 2 s.
 - That an organization is served in under 2 s while another sends crowds of writes, slow filters or
   stalled uploads. Several busy organizations together can still hold up the rest.

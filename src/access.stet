@@ -82,6 +82,7 @@ pub Admin is verbs.Caller<Text> {
 
 // An account belongs to one organization. In a change, this locks it until the commit.
 fn let_in(take caller: SignedIn<Text>, edit tx: Tx, least: Role) -> Viewer {
+  database.turn_off_jit(edit tx)
   own = Organizations.readable_in(Seats.tenants_of(caller.owner()))
   found = error.found(tx.one<Organization>("select id, handle from {own}"))
   (org, seat) = Seats.admit_in(edit tx, caller.owner(), found.id)
@@ -205,6 +206,7 @@ pub fn Pipeline.organization_id(self) -> Text { copy @org.id }
 
 // Like `let_in`, this locks the organization. It then fails with 401 if the key has been revoked.
 pub fn Pipeline.lock(self, caller: SignedIn<Text>, edit tx: Tx) {
+  database.turn_off_jit(edit tx)
   tx.lock(@org)
   _ = api_keys_sql.lock_device(edit tx, caller)
 }
@@ -255,6 +257,7 @@ pub fn job_owner(admin: Admin) -> owned.Tenant { copy admin.viewer.org }
 pub check Worker { org: owned.Tenant }
 
 pub fn lock_for_job(edit tx: Tx, org: owned.Tenant) -> Worker {
+  database.turn_off_jit(edit tx)
   tx.lock(org)
   Worker { org }
 }

@@ -18,6 +18,12 @@ pub const accounts: members_sql.Accounts = members_sql.Accounts {
 // The time to record for a change. SQL's now() is from before the wait for the organization's lock.
 pub fn now(edit tx: db.Tx) -> Moment { row.required(tx.one<Moment>("select clock_timestamp()")) }
 
+// Postgres compiles a statement that it expects to be costly, which takes far longer than most of
+// ours take to run. In a large database it would do that for every batch of a post, since it costs
+// `insert_all` as a scan of the whole table. This lasts until the transaction ends, because a
+// setting for the session wouldn't get through a pooler.
+pub fn turn_off_jit(edit tx: db.Tx) { _ = tx.one<Text>("select set_config('jit', 'off', true)") }
+
 pub type Migrations {}
 
 // At startup the server runs any of these that it hasn't run before. To change a table, add a step

@@ -1,7 +1,7 @@
 #!/usr/bin/env python3
 """Whatever saves findings is as prompt as on an empty database, however large Postgres takes the
-tables to be. It goes by what it would cost to read their pages, so raising a page's cost stands in
-for other organizations' rows. slow/large_database.py has real ones."""
+tables to be. It goes by what it would cost to scan them, so raising that cost stands in for
+other organizations' rows. slow/large_database.py has real ones."""
 from service import (
     call, conclude, freeze_statistics, new_organization, new_project, post_many, recheck, running, sql,
     timed, update_statistics
@@ -32,10 +32,7 @@ with running():
 
 for factor in [1_000, 1_000_000]:
     update_statistics()
-    sql(f"""
-        alter role current_user in database :"DBNAME" set seq_page_cost = {factor};
-        alter role current_user in database :"DBNAME" set random_page_cost = {4 * factor}
-        """)
+    sql(f'alter role current_user in database :"DBNAME" set seq_page_cost = {factor}')
     with running():
         for write, seconds in time_each_write(f"times-{factor}").items():
             assert seconds < 2 * usual[write] + 1, f"{write} took {seconds:.1f} s, against {usual[write]:.1f} s"
