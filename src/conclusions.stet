@@ -95,14 +95,9 @@ fn record(reviewer: Reviewer, edit tx: Tx, new: NewConclusion) -> Created<Conclu
     returning *
     """))
 
+  covered = within_scope(reviewer, edit tx, recorded)
   concluded = Concluded { id, concluded: new.concluded }
-  dependencies.conclude(
-    reviewer,
-    edit tx,
-    within_scope(reviewer, recorded),
-    new.declared,
-    concluded,
-  )
+  dependencies.conclude(reviewer, edit tx, covered, new.declared, concluded)
   dependencies.judge_left_over(reviewer, edit tx, new.package, replaced)
   Created(recorded)
 }
@@ -123,7 +118,7 @@ fn end(reviewer: Reviewer, edit tx: Tx, id: Int) {
     select id, concluded from {matching(reviewer, ended.package, ended.declared)}
     where version = {ended.version} or version is null order by version is null, id desc limit 1
     """)
-  uncovered = within_scope(reviewer, ended).where("conclusion_id = {id}")
+  uncovered = within_scope(reviewer, edit tx, ended).where("conclusion_id = {id}")
   dependencies.conclude(reviewer, edit tx, uncovered, ended.declared, fallback)
   dependencies.judge_left_over(reviewer, edit tx, ended.package, [id])
 }
@@ -137,11 +132,18 @@ fn matching(reviewer: Reviewer, package: Str, declared: Str) -> sql.Rows<Conclus
 
 // The dependencies that have the conclusion's package and version. One without a version leaves out
 // the versions that have their own.
-fn within_scope(reviewer: Reviewer, conclusion: Conclusion) -> sql.Writable<Dependencies> {
+fn within_scope(
+  reviewer: Reviewer,
+  edit tx: Tx,
+  conclusion: Conclusion,
+) -> sql.Writable<Dependencies> {
   rows = access.dependencies_to_conclude(reviewer, conclusion.package)
   if conclusion.version is some(version) { return rows.where("version = {version}") }
+
+  // With a subquery, the library would read the dependencies twice.
   others = matching(reviewer, conclusion.package, conclusion.declared)
-  rows.where("version not in (select c.version from {others} c where c.version is not null)")
+  versions = tx.all<Text?>("select version from {others}").filter_map(each => copy each)
+  rows.where("version <> all({versions})")
 }
 
 data Scope { package: Text, version: Text?, gist: Text }

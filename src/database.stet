@@ -370,5 +370,12 @@ pub Migrations is db.Schema {
         end $$
         """,
     ).block_rollback(),
+    db.step(
+      "index_concluded_dependency",
+      """
+        create index concurrently if not exists concluded_dependency on dependency (org, id)
+          where conclusion_id is not null
+        """,
+    ),
   ]
 }

@@ -4,6 +4,7 @@ expressions, through a post, a re-check, a filter, an audit sheet and a conclusi
 the same with the largest `avoid`."""
 import csv
 import io
+import itertools
 import random
 import urllib.parse
 
@@ -66,6 +67,15 @@ def check_server():
         assert call("POST", "/pipeline/dependencies", key, versions)["allowed"] == size
         call("DELETE", ending, admin, None, 204)
         assert call("POST", "/pipeline/dependencies", key, versions)["invalid"] == size
+
+    # When one ends, each spelling is assessed by itself.
+    key = new_project(admin, "spellings")
+    cases = itertools.islice(itertools.product(*zip("abcdefghijklmnop", "ABCDEFGHIJKLMNOP")), 50_000)
+    spellings = {"dependencies": [{"package": "s", "version": "1", "expression": "".join(c)} for c in cases]}
+    ending = conclude(admin, "s", "abcdefghijklmnop", "Apache-2.0")
+    assert call("POST", "/pipeline/dependencies", key, spellings)["allowed"] == 50_000
+    call("DELETE", ending, admin, None, 204)
+    assert not matching(admin, 'project = "spellings" and status != "unsatisfiable"')
 
 
 def check_avoiding():
