@@ -276,8 +276,7 @@ test "a key outlasts the admin who made it" {
 data Entry is json.Json { package: Text, version: Text = "1.0", expression: Text }
 
 pub fn post_list(pipeline: TestClient, entries: [(Text, Text)]) -> Reply {
-  list = entries.map(((package, expression)) => Entry { package, expression })
-  pipeline.post("/pipeline/dependencies", json.object().put("dependencies", list).finish())
+  post_entries(pipeline, entries.map(((package, expression)) => Entry { package, expression }))
 }
 
 // One field of each item on a page.
@@ -332,8 +331,37 @@ test "a package with no license is recorded, and a malformed list changes nothin
     expect web.post("/pipeline/dependencies", unlicensed).int_at("invalid") == 1
     expect post_list(web, [("b", "MIT"), ("", "MIT")]).status() == 400
     expect post_list(web, [("b", "MIT"), ("c", "M".repeat(8_193))]).status() == 400
-    expect post_list(web, [("b", "MIT"), ("c", "MIT\u{0}")]).status() == 400
+    expect post_list(web, [("b", "MIT"), ("c\u{0}", "MIT")]).status() == 400
     expect column(web.get("/pipeline/findings"), "package") == ["a"]
+  })
+}
+
+fn post_entries(pipeline: TestClient, list: List<Entry>) -> Reply {
+  pipeline.post("/pipeline/dependencies", json.object().put("dependencies", list).finish())
+}
+
+test "a NUL makes an expression invalid, and is refused by name in a package or a version" {
+  with_server(() => {
+    ann = found("acme")
+    _ = allow(ann, ["MIT"])
+    web = new_pipeline(ann, "web")
+    a = Entry { package: "a", expression: "MIT" }
+    b = Entry { package: "b", expression: "MIT\u{0}" }
+    expect post_entries(web, [a, b]).status() == 200
+    page = ann.get("/findings")
+    expect column(page, "status") == ["allowed", "invalid"]
+    expect page.text_at("items.1.expression") == "MIT\u{fffd}"
+    expect post_entries(web, [a, b]).status() == 200
+
+    for (field, entry) in [
+      ("package", Entry { package: "b\u{0}", expression: "MIT" }),
+      ("version", Entry { package: "b", version: "1\u{0}", expression: "MIT" }),
+    ] {
+      refusal = post_entries(web, [a, entry])
+      expect refusal.status() == 400 and refusal.text_at("field") == "dependencies[1].{field}"
+    }
+
+    expect ann.get("/findings").body == page.body
   })
 }
 
