@@ -365,6 +365,40 @@ test "a NUL makes an expression invalid, and is refused by name in a package or 
   })
 }
 
+test "whatever characters an entry has, its list is saved whole, or refused with the field's name" {
+  set_time_limit(2m)
+  with_server(() => {
+    web = new_pipeline(found("acme"), "web")
+    plain = Entry { package: "a", expression: "MIT" }
+    var chars = "\u{80}\u{2028}\u{feff}\u{fffd}\u{ffff}\u{10ffff}"
+    for byte in 0..128 { chars.push_char(Char(u8(byte))) }
+    for (field, limit) in [("package", 1_024), ("version", 256), ("expression", 8_192)] {
+      // These are either side of the limit, whether a NUL counts for one byte or three.
+      longest = List.filled_by(4, spare => "\u{0}" + "x".repeat(limit - spare))
+      for text in chars.char_list().map(char => "{char}x{char}") + longest {
+        shown = if field == "expression" { text.replace("\u{0}", "\u{fffd}") } else { copy text }
+        reply = post_entries(web, [
+          plain,
+          match field {
+            "package" => Entry { ..copy plain, package: text }
+            "version" => Entry { ..copy plain, version: text }
+            else => Entry { ..copy plain, expression: text }
+          },
+        ])
+
+        if shown.size > limit or shown.contains("\u{0}") {
+          expect reply.status() == 400 and reply.text_at("field") == "dependencies[1].{field}"
+        } else {
+          expect reply.status() == 200
+          expect column(web.get("/pipeline/findings"), field)[1..] == [shown]
+        }
+      }
+    }
+
+    expect post_list(web, [("a", "\u{0}"), ("a", "\u{fffd}")]).int_at("invalid") == 1
+  })
+}
+
 test "two lists posted at once aren't mixed" {
   with_server(() => {
     web = new_pipeline(found("acme"), "web")
