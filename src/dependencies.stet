@@ -24,12 +24,21 @@ pub fn add_routes(edit router: http.Router<Text>) {
   router.with(options, group => group.write("POST /pipeline/dependencies", post))
 }
 
-pub type PackageName = Text where not it.is_blank() and it.size <= 1_024, "must be 1 to 1024 bytes"
-pub type PackageVersion = Text where it.size <= 256, "must be at most 256 bytes"
+// Postgres can't store a NUL.
+pub type Storable = Text where not it.contains("\u{0}"), "can't have a NUL"
+
+pub type PackageName = Storable
+  where not it.is_blank() and it.size <= 1_024, "must be 1 to 1024 bytes"
+
+pub type PackageVersion = Storable where it.size <= 256, "must be at most 256 bytes"
 pub type ExpressionText = Text where it.size <= 8_192, "must be at most 8192 bytes"
 
+type PostedExpression = Text where replace_nuls(it).size <= 8_192, "must be at most 8192 bytes"
+
+fn replace_nuls(text: Str) -> Text { text.replace("\u{0}", "\u{fffd}") }
+
 // A package that declares no license is still recorded, as an invalid finding.
-data Posted is Json { package: PackageName, version: PackageVersion, expression: ExpressionText? }
+data Posted is Json { package: PackageName, version: PackageVersion, expression: PostedExpression? }
 
 type PostedList = List<Posted> where it.size <= 50_000, "must have at most 50000 items"
 data NewList is Json { dependencies: PostedList }
@@ -66,7 +75,7 @@ pub fn fingerprint_of(package: Str, version: Str?, expression: Str) -> Text {
 
 // Its id and its conclusion are left for the caller to set.
 fn Posted.in_project(self, project_id: Int) -> Dependency {
-  expression = copy (@expression else "")
+  expression = replace_nuls(@expression else "")
   fingerprint = fingerprint_of(@package, @version, expression)
   Dependency { id: 0, project_id, fingerprint, package: @package, version: @version, expression }
 }
