@@ -1,12 +1,5 @@
 # Notes
 
-## Open questions about the spec
-- **Should we take on more licenses in order to avoid one?** With the GPL avoided,
-  `GPL-3.0-only OR (MIT AND Apache-2.0)` still chooses the GPL. The ticket for `avoid` asks for the
-  fewest avoided licenses, but SPEC.md and rule 2 ask for the smallest set, and the ticket doesn't lift
-  that. So `avoid` only decides among the smallest sets. If it should come first, both have to change,
-  and so does what `is_smallest` means.
-
 ## Rules that must always hold
 1. The licenses chosen for a dependency are enough to use it, and our policy allows each of them.
 2. We take on no more licenses than we have to: none can be dropped, and no smaller set would do
@@ -45,7 +38,8 @@
   `GPL-2.0-or-later` and `NOASSERTION` are each allowed only if the policy lists them.
 - A license with an exception counts as one license, and isn't the same one as the bare license.
 - Of the smallest sets, we choose one with the fewest avoided licenses, unless the finding says
-  `"is_smallest": false`. That goes for posts, re-checks and concluded expressions alike.
+  `"is_smallest": false`. That goes for posts, re-checks and concluded expressions alike. We never take
+  on more licenses in order to avoid one.
 - An entry of `avoid` covers that license in any case, with or without an exception. So `A AND A WITH X`
   has two avoided licenses if A is listed. It needn't be a license that we allow.
 - The same expression and policy always get the same choice. For a plain `A OR B`, a tie goes to A.
@@ -54,6 +48,8 @@
   one is explained by the branches of its outermost OR, each with what rules out the choices inside it.
 - An expression that's missing, malformed or nested over 100 deep is an `invalid` finding, and the
   rest of its list is still saved.
+- A posted expression is taken to have U+FFFD in place of each NUL, which so counts for three bytes. A
+  NUL in a package or a version gets 400, with a `field` that names it.
 - A list may have 50,000 dependencies in 8 MiB, with 8,192 bytes in an expression, 1,024 in a
   package's name and 256 in a version. Past any of those it's refused whole. A policy may be 1 MiB.
 - A server runs up to two posts, two other writes, three reads and two sheets at once for each

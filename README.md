@@ -138,9 +138,10 @@ it's used, and can still be listed and deleted.
   ordinary findings fit, but 1,000 with the longest explanations don't.
 - An organization's posts take turns. One that takes over 30 s, counting its wait, gets 503, changes
   nothing and has to be sent again. If 24 new lists of 50,000 come at once, about 16 do.
-- Recording or ending a conclusion reads all of the organization's findings, at about 0.5 s a million,
+- Recording or ending a conclusion may read all of the organization's findings, at about 0.5 s a million,
   and rewrites those that it changes, at about 2 s for 50,000. It too gets 503 after 30 s and changes
-  nothing, as it does if it gives 50,000 findings an expression of 8 KB.
+  nothing, as it does if it gives 50,000 findings an expression of 8 KB. Findings that go back to a
+  spelling other than `declared` are assessed one by one, which takes a little longer than posting them.
 - A post assesses the concluded expression of each new dependency. So it takes as long as if the list
   had those expressions, and one that would come to hundreds of megabytes fails whole, with 500.
 
@@ -170,8 +171,10 @@ For posts, re-checks and conclusions:
 - Each dependency that a post or a re-check saves is judged by its concluded expression, or else by its
   posted one, under the version of the policy that it names. That they save every dependency that needs
   it is only tested.
-- A post and a re-check take a lock before they read the policy. A post also reads the conclusions and
-  checks its key after that, and fails if the key is refused.
+- A post and a re-check take a lock before they read the policy and the conclusions. A post also checks
+  its key after that, and fails if the key is refused.
+- Of the dependencies that a post, or a batch of a re-check, saves, those with the same package and
+  version get the same conclusion if their expressions match. Which texts match is only tested.
 - A conclusion is only recorded if its expression can be read, and that expression is judged under the
   policy before the call succeeds.
 - Ending a conclusion also judges an expression before it succeeds. That it's the right one to fall back
@@ -203,9 +206,12 @@ the `noncompliant` count that a build fails on is only tested.
 - That `avoid` changes neither an explanation nor `is_smallest`, that a tie in `A OR B` goes to A, and
   that with an empty one, drawn expressions get the choices that they got before there was `avoid`.
 - That no post or conclusion lifts a rejection, even one that an earlier build saved.
+- That a conclusion covers and ends exactly what matches it, and that an earlier build's findings come to
+  have the right one.
+- That whatever characters an entry has, its list is saved whole, or refused with the field's name.
 - That a post or a re-check picks every dependency that needs it, that a finding shows what was saved
   and whether it's stale, and that it has the conclusion that covers it, and that an override applies to
-  just its own, unless it's set aside. Drawn posts, edits, overrides, conclusions and crashes are
+  just what it covers, unless it's set aside. Drawn posts, edits, overrides, conclusions and crashes are
   compared with a model, and other tests add lost replies and races.
 - Sign-in, roles, and that nobody can change another organization's data.
 - That a removal succeeds exactly when what it names was there, and that a key or a person can be
