@@ -457,3 +457,13 @@ test "whatever is recorded or ended among stored conclusions that tie, the right
     },
   )
 }
+
+test "a re-check finishes even if stored findings gain more concluded text than one batch has room for" {
+  var rows: Sql = "(2, 'd', '2', 'mit', null::bigint)"
+  for id in 3..62 { rows = "{rows}, ({id}, 'd', {id}::text, 'mit', null)" }
+  with_exact_matches("(1, 'd', null, 'MIT', repeat('L', 8000))", rows, (ann, _) => {
+    _ = allow(ann, ["MIT"])
+    wait(5s)
+    expect listed(ann).count(each => each.concluded is not none and not each.is_stale) == 60
+  })
+}

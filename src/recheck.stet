@@ -74,6 +74,20 @@ fn recheck_batch(edit tx: Tx, org: owned.Tenant) -> Bool {
 
   in_force = conclusions.in_force(edit tx, worker.reach(), stale.map(each => copy each.package))
   conclusions.apply(edit tx, worker.reach(), in_force, edit stale)
-  dependencies.assess_and_save(edit tx, rows, stale, current)
-  was_cut or stale.size == max_batch_rows
+  fitting = count_fitting(stale)
+  dependencies.assess_and_save(edit tx, rows, stale[..fitting], current)
+  was_cut or stale.size == max_batch_rows or fitting < stale.size
+}
+
+// A batch grows if it gains conclusions that an earlier build missed. The first always fits.
+fn count_fitting(batch: [Dependency]) -> Int {
+  claim 0 <= result <= batch.size
+
+  var bytes = 0
+  for count, each in batch {
+    if bytes > max_batch_bytes { return count }
+    bytes += (each.concluded else each.expression).size
+  }
+
+  batch.size
 }
