@@ -192,6 +192,7 @@ fn holds(filter: Filter, depth: Int) -> Test {
   if filter.matches(Map()) is some(is_true) { return "{is_true}" }
 
   match filter {
+    // allow(may-not-terminate): each round only regroups what's inside the filter.
     :all_of(parts) => none_holds(parts.map(negated), depth)
     :none_of(parts) => none_holds(parts, depth)
     :any_of(parts) => is_false(none_holds(parts, depth))
@@ -230,6 +231,7 @@ fn none_holds(parts: [Filter], depth: Int) -> Test {
 // The filter holds if any of these does. A statement can be only 130 brackets deep, and this also
 // keeps a nested `or` or `not` from adding any.
 fn alternatives(filter: Filter) -> List<Filter> {
+  // allow(may-not-terminate): each round is on a part of the filter, or on that part's negation.
   match filter {
     :any_of(parts) | :none_of([:none_of(parts)]) => parts.flat_map(alternatives)
     :none_of([:all_of(parts)]) => parts.map(negated).flat_map(alternatives)
