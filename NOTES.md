@@ -9,27 +9,22 @@
    what ruled out each alternative.
 5. After we edit the policy, every stored dependency is checked against it, and until then its
    finding says that it's stale.
-6. An override covers only what its reviewer saw, and who recorded it and why is never lost. The one
-   exception is that a rejection applies whatever expression is posted or concluded.
-7. Nobody outside our organization sees or changes our data, and a project's credential reaches only
-   that project.
-8. Our findings can be filtered and downloaded promptly, however new our organization or project is,
-   and whatever other organizations have stored, or any one of them is doing.
-9. A filter gives exactly our own findings that match it.
-10. A list of findings, overrides or conclusions, or a sheet, is narrowed by all that we asked for, or
-    we're told what's wrong with our request.
-11. A finding is always judged by exactly the expression that it shows: its concluded one, or else its
-    posted one. No order of posts, conclusions, policy edits and crashes changes that.
-12. A conclusion covers only what it names, in our organization alone, and who recorded it and why is
-    never lost.
-13. Posts, re-checks, lists and sheets stay prompt, even with thousands of conclusions.
-14. `avoid` never changes a finding's status, explanation or compliance, and with an empty one every
-    choice is as it was before there was `avoid`.
-15. A rejected version of a package stays noncompliant in its project, whatever is posted or concluded,
-    until a reviewer withdraws or replaces the rejection.
-16. Expressions that match, by README.md's rule for `declared`, get the same conclusion for the same
-    package and version.
-17. Our posts and re-checks stay prompt, however much other organizations have stored.
+6. An acceptance covers only what its reviewer saw. A rejection covers just that version of the package
+   in its project, which stays noncompliant whatever is posted or concluded, until a reviewer withdraws
+   or replaces the rejection.
+7. A conclusion covers only what it names, and expressions that match, by README.md's rule for
+   `declared`, get the same conclusion for the same package and version.
+8. Who recorded an override or a conclusion, and why, is never lost.
+9. A finding is always judged by exactly the expression that it shows: its concluded one, or else its
+   posted one. No order of posts, conclusions, policy edits and crashes changes that.
+10. `avoid` never changes a finding's status, explanation or compliance.
+11. Nobody outside our organization sees or changes our data, and our conclusions apply to nobody
+    else's. A project's credential reaches only that project.
+12. A filter gives exactly our own findings that match it. A list of findings, overrides or conclusions,
+    or a sheet, is narrowed by all that we asked for, or we're told what's wrong with our request.
+13. Our posts, re-checks, lists, filters and sheets are prompt, even with thousands of conclusions, and
+    however much other organizations have stored. Filters and sheets stay so however new our organization
+    or project is, and whatever any one other organization is doing.
 
 ## Other rules
 - Smallest means fewest.
