@@ -1,15 +1,16 @@
 // Each scene is played twice, with a secret and without it, and outsiders have to be sent the same
 // bytes in both. They call every route afterward.
-import keys { FakeKeys }
+import keys
 import server/scenarios { Reply, TestClient, anonymous }
 import server/two_worlds
-import ./main {
-  allow, conclude, credentials, found, invite, join, log_in, new_pipeline, override, post_list,
+import ./helpers {
+  allow, conclude, credentials, database_keys, found, invite, join, log_in, new_pipeline, override,
   save_filter, with_server,
 }
+import ./main { post_list }
 
 with scenarios
-with Keys, KeyChecks = FakeKeys.with_keys([("DATABASE_URL", "".bytes)])
+with Keys, keys.KeyChecks = database_keys()
 
 const list: List<(Text, Text)> = [("a", "MIT"), ("b", "GPL OR ISC")]
 

@@ -1,4 +1,4 @@
-import keys { FakeKeys }
+import keys
 import tasks
 import time
 import server/scenarios { Reply, TestClient, wait }
@@ -6,14 +6,14 @@ import server/test_db
 import ./assessment { Status }
 import ./expression { Term }
 import ./findings { Finding }
-import ./main {
-  allow, column, conclude, end_conclusion, found, hire, is_refusal_of, new_pipeline, override,
-  sheet_rows, staff_path, with_server,
+import ./helpers {
+  allow, column, conclude, database_keys, end_conclusion, found, hire, is_refusal_of, listed,
+  new_pipeline, override, sheet_rows, staff_path, totals, with_permissive_policy, with_server,
 }
 import ./overrides { Decision }
 
 with scenarios
-with Keys, KeyChecks = FakeKeys.with_keys([("DATABASE_URL", "".bytes)])
+with Keys, keys.KeyChecks = database_keys()
 
 // ## Recording them
 
@@ -144,14 +144,6 @@ pub fn post_versions(pipeline: TestClient, entries: [Text]) -> Reply {
 
 data Entry is Json { package: Text, version: Text, expression: Text? }
 
-// Returns the admin and web's pipeline.
-pub fn with_permissive_policy() -> (TestClient, TestClient) {
-  ann = found("acme")
-  _ = allow(ann, ["MIT", "Zlib", "Apache-2.0"])
-  web = new_pipeline(ann, "web")
-  (ann, web)
-}
-
 const web_list: List<Text> = ["a|1.0|Apache 2.0", "a|2.0|Apache 2.0", "b|1.0|", "c|1.0|MIT"]
 
 // Returns the admin and web's pipeline. The findings are web's four, and then api's two.
@@ -164,17 +156,9 @@ fn with_badly_declared() -> (TestClient, TestClient) {
   (ann, web)
 }
 
-pub fn listed(client: TestClient, query: Str = "") -> List<Finding> {
-  json.decode<Page<Finding>>(client.get("/findings?{query}").body).items
-}
-
 // Each finding's status, and its concluded expression if it has one.
 fn judged(client: TestClient) -> List<Text> {
   listed(client).map(each => "{each.status} {each.concluded else ""}".trim_end())
-}
-
-pub fn totals(posted: Reply) -> List<Int> {
-  ["allowed", "unsatisfiable", "invalid", "noncompliant"].map(name => posted.int_at(name))[..]
 }
 
 test "a conclusion covers stored and later dependencies in all of our projects, and no others" {

@@ -1,17 +1,18 @@
 // No route should be able to break a rule about the rows, so these scenes send their own
 // statements.
-import keys { FakeKeys }
+import keys
 import sql
 import server/scenarios { TestClient, wait }
 import server/test_db
-import ./conclusions { listed, post_versions, totals }
-import ./main {
-  add_key, with_key, allow, column, conclude, end_conclusion, found, hire, new_pipeline, override,
-  post_list, with_server,
+import ./conclusions { post_versions }
+import ./helpers {
+  add_key, allow, column, conclude, database_keys, end_conclusion, found, hire, listed,
+  new_pipeline, override, totals, with_key, with_server,
 }
+import ./main { post_list }
 
 with scenarios
-with Keys, KeyChecks = FakeKeys.with_keys([("DATABASE_URL", "".bytes)])
+with Keys, keys.KeyChecks = database_keys()
 
 // Returns why the database refused the statement, or "saved".
 fn outcome(statement: Sql) -> Text {

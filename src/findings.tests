@@ -1,15 +1,18 @@
 // Takes drawn steps on the server and in a model, and compares the findings and the histories of
 // overrides and conclusions after each. `assess` is proved, so the model uses it for what a finding
 // should say.
-import keys { FakeKeys }
+import keys
 import random
 import server/scenarios { TestClient, becomes_true, kill, start, wait }
 import ./assessment
-import ./main { allow_but_avoid, column, conclude, found, new_pipeline, override, with_server }
+import ./helpers {
+  allow_but_avoid, column, conclude, database_keys, end_conclusion, found, new_pipeline, override,
+  pick, with_server,
+}
 import ./policy { Identifier, Policy }
 
 with scenarios
-with Keys, KeyChecks = FakeKeys.with_keys([("DATABASE_URL", "".bytes)])
+with Keys, keys.KeyChecks = database_keys()
 
 type Project = web | api
 
@@ -303,8 +306,6 @@ test "findings, overrides and conclusions agree with a model, through posts, edi
   set_time_limit(5m)
   play(steps)
 }
-
-fn pick<T: Copy>(edit rng: random.Rng, choices: [T]) -> T { copy choices[rng.below(choices.size)] }
 
 fn draw_step(edit rng: random.Rng) -> Step {
   project = pick(edit rng, Project.all)

@@ -1,8 +1,6 @@
-// These tests run the real server beside an empty database, on a simulated network and clock.
-import csv
 import filters { Filter }
 import json
-import keys { FakeKeys }
+import keys
 import random
 import tasks
 import server/access_test { Customer }
@@ -10,19 +8,15 @@ import server/db { Schema }
 import server/scenarios { Reply, TestClient, anonymous, as_user, becomes_true, move_clock, wait }
 import server/test_db
 import ./filter_sql
+import ./helpers {
+  add_key, add_project, allow, allow_but_avoid, column, conclude, credentials, database_keys,
+  end_conclusion, found, hire, invite, is_refusal_of, join, log_in, new_pipeline, override,
+  packages, passing, password, pick, policy_with_pair, save_filter, sheet_rows, staff_path,
+  with_key, with_server,
+}
 
 with scenarios
-
-// The test database accepts any client, so its password is empty.
-with Keys, KeyChecks = FakeKeys.with_keys([("DATABASE_URL", "".bytes)])
-
-pub fn with_server(scene: fn()) { test_db.run(main, database.Migrations.steps, scene) }
-
-const password: Str = "a password for tests"
-
-pub fn credentials(organization: Str, name: Str, secret: Str = password) -> Text {
-  json.object().put("organization", organization).put("name", name).put("password", secret).finish()
-}
+with Keys, keys.KeyChecks = database_keys()
 
 // ## Organizations and their staff
 
@@ -44,30 +38,6 @@ test "the refusal of an organization's name doesn't say who works there" {
     expect staff.status() == 409 and stranger.status() == 409 and staff.body == stranger.body
   })
 }
-
-pub fn found(organization: Str, name: Str = "ann") -> TestClient {
-  as_user(name).with_login(anonymous().post("/organizations", credentials(organization, name)))
-}
-
-pub fn log_in(organization: Str, name: Str, secret: Str = password) -> Reply {
-  anonymous().post("/login", credentials(organization, name, secret))
-}
-
-pub fn invite(admin: TestClient, name: Str, role: Str) -> Reply {
-  admin.post("/staff", json.object().put("name", name).put("role", role).finish())
-}
-
-pub fn join(invitation: Reply, secret: Str = password) -> Reply {
-  code = invitation.text_at("code")
-  anonymous().post("/join", json.object().put("code", code).put("password", secret).finish())
-}
-
-pub fn hire(admin: TestClient, name: Str, role: Str) -> TestClient {
-  expect join(invite(admin, name, role)).status() == 204
-  as_user(name).with_login(log_in(admin.get("/me").text_at("organization"), name))
-}
-
-pub fn staff_path(person: TestClient) -> Text { "/staff/{person.get("/me").text_at("id")}" }
 
 test "staff sign in within their own organization" {
   with_server(() => {
@@ -142,18 +112,6 @@ test "an organization keeps an admin, even if two demote each other at once" {
 
 // ## Policies
 
-pub fn allow(admin: TestClient, licenses: List<Text>) -> Reply {
-  admin.put("/policy", "\{\"licenses\":{json.encode(licenses)},\"pairs\":[]\}")
-}
-
-pub fn allow_but_avoid(admin: TestClient, licenses: List<Text>, avoid: List<Text>) -> Reply {
-  body = json.object().put("licenses", licenses).put("pairs", List<Text>()).put("avoid", avoid)
-  admin.put("/policy", body.finish())
-}
-
-const policy_with_pair: Str =
-  `{"licenses":["MIT","Zlib"],"pairs":[{"license":"GPL-2.0","exception":"Classpath"}]}`
-
 test "each edit of the policy is a version that can be read later" {
   with_server(() => {
     ann = found("acme")
@@ -205,25 +163,6 @@ test "each entry of `avoid` is one identifier" {
 }
 
 // ## Projects and their keys
-
-pub fn add_project(admin: TestClient, name: Str) -> Int {
-  admin.post("/projects", json.object().put("name", name).finish()).int_at("id")
-}
-
-pub fn add_key(admin: TestClient, project: Int, secret: Str = password) -> Reply {
-  admin.post(
-    "/projects/{project}/keys",
-    json.object().put("label", "ci").put("password", secret).finish(),
-  )
-}
-
-pub fn with_key(key: Reply) -> TestClient {
-  as_user("pipeline").with_header("authorization", "Bearer {key.text_at("key")}")
-}
-
-pub fn new_pipeline(admin: TestClient, project: Str) -> TestClient {
-  with_key(add_key(admin, add_project(admin, project)))
-}
 
 test "a key works for its project until it's revoked, and only on a pipeline's routes" {
   with_server(() => {
@@ -277,11 +216,6 @@ data Entry is json.Json { package: Text, version: Text = "1.0", expression: Text
 
 pub fn post_list(pipeline: TestClient, entries: [(Text, Text)]) -> Reply {
   post_entries(pipeline, entries.map(((package, expression)) => Entry { package, expression }))
-}
-
-// One field of each item on a page.
-pub fn column(page: Reply, field: Str) -> List<Text> {
-  List.filled_by(page.int_at("items.size"), i => page.text_at("items.{i}.{field}"))
 }
 
 test "each posted dependency gets a choice, an explanation or a syntax error" {
@@ -572,19 +506,6 @@ test "a concluded expression avoids them too, at once and in a later post" {
 
 // ## Overrides
 
-data NewOverride is json.Json { decision: Text, reason: Text, concluded: Text? }
-
-pub fn override(
-  reviewer: TestClient,
-  finding: Str,
-  decision: Str,
-  reason: Str = "Counsel agreed.",
-  concluded: Str? = none,
-) -> Reply {
-  body = NewOverride { decision, reason, concluded }
-  reviewer.post("/findings/{finding}/override", json.encode(body))
-}
-
 test "an override decides compliance, but leaves the status, and outlasts a re-check" {
   with_server(() => {
     ann = found("acme")
@@ -683,32 +604,6 @@ test "the history keeps an override that's replaced or withdrawn, after its subj
   })
 }
 
-// ## Conclusions, whose scenes are in src/conclusions.tests
-
-data NewConclusion is json.Json {
-  package: Text,
-  version: Text?,
-  declared: Text,
-  concluded: Text,
-  reason: Text,
-}
-
-pub fn conclude(
-  reviewer: TestClient,
-  package: Str,
-  declared: Str,
-  concluded: Str,
-  version: Str? = none,
-  reason: Str = "Read its LICENSE.",
-) -> Reply {
-  body = NewConclusion { package, version, declared, concluded, reason }
-  reviewer.post("/conclusions", json.encode(body))
-}
-
-pub fn end_conclusion(reviewer: TestClient, recorded: Reply) -> Int {
-  reviewer.delete("/conclusions/{recorded.text_at("id")}").status()
-}
-
 // ## Filters
 
 // Returns the admin of an organization with five findings, whose packages are "a" to "e".
@@ -722,14 +617,6 @@ fn with_findings() -> TestClient {
   ])
   _ = post_list(new_pipeline(ann, "api"), [("d", "gpl-2.0 WITH Classpath"), ("e", "MIT AND")])
   ann
-}
-
-fn packages(client: TestClient, query: Str) -> Text {
-  column(client.get("/findings?{query}"), "package").join("")
-}
-
-fn passing(client: TestClient, condition: Str) -> Text {
-  packages(client, "filter={condition.percent_encode()}")
 }
 
 test "findings are filtered by project, license and status" {
@@ -827,8 +714,6 @@ test "a condition can be as long and as deep as the language allows" {
     expect passing(ann, licensed) == "c"
   })
 }
-
-fn pick(edit rng: random.Rng, choices: [Text]) -> Text { copy choices[rng.below(choices.size)] }
 
 // The fields and values of one kind, inside `depth` relations.
 fn operands(kind: Int, depth: Int, ids: [Text]) -> (List<Text>, List<Text>) {
@@ -1091,10 +976,6 @@ test "no filter takes a pipeline past its own project" {
   })
 }
 
-pub fn save_filter(client: TestClient, name: Str, condition: Str) -> Reply {
-  client.post("/filters", json.object().put("name", name).put("filter", condition).finish())
-}
-
 test "a saved filter can be used, narrowed and deleted, but only by its owner" {
   with_server(() => {
     ann = with_findings()
@@ -1141,10 +1022,6 @@ fn with_web_and_api() -> (TestClient, TestClient) {
   ])
   _ = post_list(new_pipeline(ann, "api"), [("e", "MIT")])
   (ann, web)
-}
-
-pub fn is_refusal_of(reply: Reply, culprit: Str) -> Bool {
-  reply.status() == 400 and reply.text_at("error").contains(culprit)
 }
 
 test "a parameter that a list or a sheet doesn't take is refused by name, after sign-in" {
@@ -1429,10 +1306,6 @@ test "a filter may have 50 `license.any` in all, whatever else its request has, 
 }
 
 // ## Audit sheets
-
-pub fn sheet_rows(client: TestClient, query: Str) -> List<List<Text>> {
-  csv.rows(client.get("/audit-sheet?{query}").body, ',')
-}
 
 test "the audit sheet has each finding's choice, explanation and override" {
   with_server(() => {

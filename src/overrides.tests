@@ -1,10 +1,13 @@
-import keys { FakeKeys }
+import keys
 import server/scenarios { TestClient }
-import ./conclusions { listed, post_versions, totals, with_permissive_policy }
-import ./main { column, new_pipeline, override, sheet_rows, with_server }
+import ./conclusions { post_versions }
+import ./helpers {
+  column, database_keys, listed, new_pipeline, override, sheet_rows, totals, with_permissive_policy,
+  with_server,
+}
 
 with scenarios
-with Keys, KeyChecks = FakeKeys.with_keys([("DATABASE_URL", "".bytes)])
+with Keys, keys.KeyChecks = database_keys()
 
 fn first_id(pipeline: TestClient) -> Text {
   pipeline.get("/pipeline/findings").text_at("items.0.id")

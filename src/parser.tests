@@ -1,4 +1,5 @@
 import random
+import ./helpers { pick }
 
 fn bare(license: Str) -> Expression { :term(Term { license }) }
 
@@ -87,8 +88,6 @@ fn first_mistake(given: [Text]) -> Int? {
 
   if depth == 0 and place is :after_license | :after_operand { none } else { given.size }
 }
-
-fn pick(edit rng: random.Rng, choices: [Text]) -> Text { copy choices[rng.below(choices.size)] }
 
 fn draw_words(edit rng: random.Rng, depth: Int) -> List<Text> {
   match rng.below(if depth > 0 { 7 } else { 2 }) {

@@ -1,0 +1,178 @@
+// What the tests share. A scene runs the real server beside an empty database, on a simulated
+// network and clock.
+import csv
+import json { Json }
+import keys { FakeKeys }
+import random
+import server/db { Page, Schema }
+import server/scenarios { Reply, TestClient, anonymous, as_user }
+import server/test_db
+import ./database
+import ./findings { Finding }
+import ./main
+
+pub fn pick<T: Copy>(edit rng: random.Rng, choices: [T]) -> T {
+  copy choices[rng.below(choices.size)]
+}
+
+// ## The server and its database
+
+// The test database accepts any client, so its password is empty.
+pub fn database_keys() -> FakeKeys { FakeKeys.with_keys([("DATABASE_URL", "".bytes)]) }
+
+pub fn with_server(scene: fn()) { test_db.run(main.main, database.Migrations.steps, scene) }
+
+// ## Replies
+
+// One field of each item on a page.
+pub fn column(page: Reply, field: Str) -> List<Text> {
+  List.filled_by(page.int_at("items.size"), i => page.text_at("items.{i}.{field}"))
+}
+
+pub fn is_refusal_of(reply: Reply, culprit: Str) -> Bool {
+  reply.status() == 400 and reply.text_at("error").contains(culprit)
+}
+
+// ## Organizations and their staff
+
+pub const password: Str = "a password for tests"
+
+pub fn credentials(organization: Str, name: Str, secret: Str = password) -> Text {
+  json.object().put("organization", organization).put("name", name).put("password", secret).finish()
+}
+
+pub fn found(organization: Str, name: Str = "ann") -> TestClient {
+  as_user(name).with_login(anonymous().post("/organizations", credentials(organization, name)))
+}
+
+pub fn log_in(organization: Str, name: Str, secret: Str = password) -> Reply {
+  anonymous().post("/login", credentials(organization, name, secret))
+}
+
+pub fn invite(admin: TestClient, name: Str, role: Str) -> Reply {
+  admin.post("/staff", json.object().put("name", name).put("role", role).finish())
+}
+
+pub fn join(invitation: Reply, secret: Str = password) -> Reply {
+  code = invitation.text_at("code")
+  anonymous().post("/join", json.object().put("code", code).put("password", secret).finish())
+}
+
+pub fn hire(admin: TestClient, name: Str, role: Str) -> TestClient {
+  expect join(invite(admin, name, role)).status() == 204
+  as_user(name).with_login(log_in(admin.get("/me").text_at("organization"), name))
+}
+
+pub fn staff_path(person: TestClient) -> Text { "/staff/{person.get("/me").text_at("id")}" }
+
+// ## Policies
+
+pub fn allow(admin: TestClient, licenses: List<Text>) -> Reply {
+  admin.put("/policy", "\{\"licenses\":{json.encode(licenses)},\"pairs\":[]\}")
+}
+
+pub fn allow_but_avoid(admin: TestClient, licenses: List<Text>, avoid: List<Text>) -> Reply {
+  body = json.object().put("licenses", licenses).put("pairs", List<Text>()).put("avoid", avoid)
+  admin.put("/policy", body.finish())
+}
+
+pub const policy_with_pair: Str =
+  `{"licenses":["MIT","Zlib"],"pairs":[{"license":"GPL-2.0","exception":"Classpath"}]}`
+
+// ## Projects and their keys
+
+pub fn add_project(admin: TestClient, name: Str) -> Int {
+  admin.post("/projects", json.object().put("name", name).finish()).int_at("id")
+}
+
+pub fn add_key(admin: TestClient, project: Int, secret: Str = password) -> Reply {
+  admin.post(
+    "/projects/{project}/keys",
+    json.object().put("label", "ci").put("password", secret).finish(),
+  )
+}
+
+pub fn with_key(key: Reply) -> TestClient {
+  as_user("pipeline").with_header("authorization", "Bearer {key.text_at("key")}")
+}
+
+pub fn new_pipeline(admin: TestClient, project: Str) -> TestClient {
+  with_key(add_key(admin, add_project(admin, project)))
+}
+
+// ## Posts
+
+pub fn totals(posted: Reply) -> List<Int> {
+  ["allowed", "unsatisfiable", "invalid", "noncompliant"].map(name => posted.int_at(name))[..]
+}
+
+// ## Findings, filters and sheets
+
+pub fn listed(client: TestClient, query: Str = "") -> List<Finding> {
+  json.decode<Page<Finding>>(client.get("/findings?{query}").body).items
+}
+
+pub fn packages(client: TestClient, query: Str) -> Text {
+  column(client.get("/findings?{query}"), "package").join("")
+}
+
+pub fn passing(client: TestClient, condition: Str) -> Text {
+  packages(client, "filter={condition.percent_encode()}")
+}
+
+pub fn save_filter(client: TestClient, name: Str, condition: Str) -> Reply {
+  client.post("/filters", json.object().put("name", name).put("filter", condition).finish())
+}
+
+pub fn sheet_rows(client: TestClient, query: Str) -> List<List<Text>> {
+  csv.rows(client.get("/audit-sheet?{query}").body, ',')
+}
+
+// ## Overrides and conclusions
+
+data NewOverride is Json { decision: Text, reason: Text, concluded: Text? }
+
+pub fn override(
+  reviewer: TestClient,
+  finding: Str,
+  decision: Str,
+  reason: Str = "Counsel agreed.",
+  concluded: Str? = none,
+) -> Reply {
+  body = NewOverride { decision, reason, concluded }
+  reviewer.post("/findings/{finding}/override", json.encode(body))
+}
+
+data NewConclusion is Json {
+  package: Text,
+  version: Text?,
+  declared: Text,
+  concluded: Text,
+  reason: Text,
+}
+
+pub fn conclude(
+  reviewer: TestClient,
+  package: Str,
+  declared: Str,
+  concluded: Str,
+  version: Str? = none,
+  reason: Str = "Read its LICENSE.",
+) -> Reply {
+  body = NewConclusion { package, version, declared, concluded, reason }
+  reviewer.post("/conclusions", json.encode(body))
+}
+
+pub fn end_conclusion(reviewer: TestClient, recorded: Reply) -> Int {
+  reviewer.delete("/conclusions/{recorded.text_at("id")}").status()
+}
+
+// ## Organizations to start from
+
+// Returns the admin and web's pipeline.
+pub fn with_permissive_policy() -> (TestClient, TestClient) {
+  ann = found("acme")
+  _ = allow(ann, ["MIT", "Zlib", "Apache-2.0"])
+  web = new_pipeline(ann, "web")
+  (ann, web)
+}
