@@ -4,15 +4,14 @@ import keys
 import server/scenarios { Reply, TestClient, anonymous }
 import server/two_worlds
 import ./helpers {
-  allow, conclude, credentials, database_keys, found, invite, join, log_in, new_pipeline, override,
-  save_filter, with_server,
+  Entry, allow, conclude, credentials, database_keys, found, invite, join, log_in, new_pipeline,
+  override, post_list, save_filter, with_server,
 }
-import ./main { post_list }
 
 with scenarios
 with Keys, keys.KeyChecks = database_keys()
 
-const list: List<(Text, Text)> = [("a", "MIT"), ("b", "GPL OR ISC")]
+const list: List<Entry> = [Entry("a", "1.0", "MIT"), Entry("b", "1.0", "GPL OR ISC")]
 
 // Posts a list, overrides its last finding and returns that finding.
 fn post_and_review(reviewer: TestClient, pipeline: TestClient) -> Reply {

@@ -7,8 +7,9 @@ import ./assessment { Status }
 import ./expression { Term }
 import ./findings { Finding }
 import ./helpers {
-  allow, column, conclude, database_keys, end_conclusion, found, hire, is_refusal_of, listed,
-  new_pipeline, override, sheet_rows, staff_path, totals, with_permissive_policy, with_server,
+  Entry, allow, column, conclude, database_keys, end_conclusion, found, hire, is_refusal_of, listed,
+  new_pipeline, override, post_list, sheet_rows, staff_path, totals, web_list, with_badly_declared,
+  with_permissive_policy, with_server,
 }
 import ./overrides { Decision }
 
@@ -132,30 +133,6 @@ test "a viewer can't end a conclusion, and a key or another organization can't r
 
 // ## What they cover
 
-// Each entry is a package, a version and an expression, between bars.
-pub fn post_versions(pipeline: TestClient, entries: [Text]) -> Reply {
-  list = entries.map(entry => {
-    [package, version, expression] = entry.split('|').list() else panic("it has three parts")
-    Entry { package, version, expression: if expression.is_empty() { none } else { expression } }
-  })
-
-  pipeline.post("/pipeline/dependencies", json.object().put("dependencies", list).finish())
-}
-
-data Entry is Json { package: Text, version: Text, expression: Text? }
-
-const web_list: List<Text> = ["a|1.0|Apache 2.0", "a|2.0|Apache 2.0", "b|1.0|", "c|1.0|MIT"]
-
-// Returns the admin and web's pipeline. The findings are web's four, and then api's two.
-fn with_badly_declared() -> (TestClient, TestClient) {
-  ann = found("acme")
-  _ = allow(ann, ["MIT", "Apache-2.0"])
-  web = new_pipeline(ann, "web")
-  _ = post_versions(web, web_list)
-  _ = post_versions(new_pipeline(ann, "api"), ["a|1.0|Apache 2.0", "a|3.0|BUSL-1.1"])
-  (ann, web)
-}
-
 // Each finding's status, and its concluded expression if it has one.
 fn judged(client: TestClient) -> List<Text> {
   listed(client).map(each => "{each.status} {each.concluded else ""}".trim_end())
@@ -167,7 +144,7 @@ test "a conclusion covers stored and later dependencies in all of our projects, 
     eve = found("globex", "eve")
     _ = allow(eve, ["Apache-2.0"])
     others = new_pipeline(eve, "web")
-    _ = post_versions(others, ["a|1.0|Apache 2.0"])
+    _ = post_list(others, [Entry("a", "1.0", "Apache 2.0")])
 
     before = listed(ann)
     recorded = json.decode<Conclusion>(conclude(ann, "a", "Apache 2.0", "Apache-2.0").body)
@@ -190,13 +167,17 @@ test "a conclusion covers stored and later dependencies in all of our projects, 
     expect listed(ann, "license=Apache-2.0") == covered
     expect listed(ann, "filter={"concluded != null".percent_encode()}") == covered
 
-    expect totals(post_versions(web, web_list + ["a|2.1|Apache 2.0", "a|2.2|apache 2.0"]))
-      == [5, 0, 1, 1]
+    expect totals(
+      post_list(web, web_list + [Entry("a", "2.1", "Apache 2.0"), Entry("a", "2.2", "apache 2.0")])
+    ) == [5, 0, 1, 1]
     expect listed(ann)[6].concluded_at == some(recorded.recorded_at)
-    expect totals(post_versions(web, ["A|1.0|Apache 2.0", "a|1.0|Apache  2.0"])) == [0, 0, 2, 2]
-    expect totals(post_versions(web, ["a|1.0|Apache 2.0 "])) == [1, 0, 0, 0]
+    expect totals(post_list(web, [
+      Entry("A", "1.0", "Apache 2.0"),
+      Entry("a", "1.0", "Apache  2.0"),
+    ])) == [0, 0, 2, 2]
+    expect totals(post_list(web, [Entry("a", "1.0", "Apache 2.0 ")])) == [1, 0, 0, 0]
 
-    _ = post_versions(others, ["a|1.0|Apache 2.0", "a|2.0|Apache 2.0"])
+    _ = post_list(others, [Entry("a", "1.0", "Apache 2.0"), Entry("a", "2.0", "Apache 2.0")])
     expect judged(eve) == ["invalid", "invalid"]
   })
 }
@@ -226,7 +207,11 @@ test "a post picks the conclusion for a dependency's own version, even an empty 
     ann = found("acme")
     _ = (conclude(ann, "a", "", "A", "1"), conclude(ann, "a", "", "B"))
     _ = conclude(ann, "a", "", "C", "")
-    _ = post_versions(new_pipeline(ann, "web"), ["a|1|", "a|2|", "a||"])
+    _ = post_list(new_pipeline(ann, "web"), [
+      Entry("a", "1", none),
+      Entry("a", "2", none),
+      Entry("a", "", none),
+    ])
     expect column(ann.get("/findings"), "concluded") == ["A", "B", "C"]
   })
 }
@@ -275,7 +260,7 @@ test "a stale finding is judged under the latest policy as soon as its conclusio
     expect listed(ann).map(each => each.is_stale) == [true, true, false, false, true, true]
 
     // A post brings the others up to date, and they keep their conclusion.
-    expect totals(post_versions(web, web_list)) == [3, 1, 0, 1]
+    expect totals(post_list(web, web_list)) == [3, 1, 0, 1]
     expect judged(ann)[..2] == ["allowed Zlib", "allowed Zlib"]
   })
 }
@@ -285,12 +270,12 @@ test "whatever fails as conclusions race a post and an edit, a finding is judged
   with_server(() => {
     ann = found("acme")
     (web, api) = (new_pipeline(ann, "web"), new_pipeline(ann, "api"))
-    _ = post_versions(api, ["a|1|", "a|2|"])
+    _ = post_list(api, [Entry("a", "1", none), Entry("a", "2", none)])
     first = conclude(ann, "a", "", "ISC", "1")
     simulate(() => {
       _ = tasks.map_index(4, i => match i {
         0 => conclude(ann, "a", "", "MIT")
-        1 => post_versions(web, ["a|1|", "a|2|"])
+        1 => post_list(web, [Entry("a", "1", none), Entry("a", "2", none)])
         2 => ann.delete("/conclusions/{first.text_at("id")}")
         else => allow(ann, ["MIT"])
       })
@@ -323,11 +308,16 @@ test "a conclusion covers other spellings of what was declared, and so does one 
   with_server(() => {
     (ann, web) = with_permissive_policy()
     first = conclude(ann, "c", "MIT", agpl)
-    list: List<Text> = [
-      "c|1|mit", "c|2|(MIT)", "c|3|MIT ", "c|4|( (Mit) )", "c|5|MIT OR MIT", "C|6|MIT",
+    list: List<Entry> = [
+      Entry("c", "1", "mit"),
+      Entry("c", "2", "(MIT)"),
+      Entry("c", "3", "MIT "),
+      Entry("c", "4", "( (Mit) )"),
+      Entry("c", "5", "MIT OR MIT"),
+      Entry("C", "6", "MIT"),
     ]
-    expect totals(post_versions(web, list)) == [2, 4, 0, 4]
-    expect listed(ann).map(each => "{each.package}|{each.version}|{each.expression}") == list
+    expect totals(post_list(web, list)) == [2, 4, 0, 4]
+    expect listed(ann).map(each => Entry(each.package, each.version, each.expression)) == list
     expect judged(ann) == List.filled(4, "unsatisfiable {agpl}") + ["allowed", "allowed"]
 
     second = conclude(ann, "c", "(mit)", "Zlib")
@@ -345,12 +335,16 @@ test "a conclusion covers other spellings of what was declared, and so does one 
 test "a conclusion with a version beats one without, however each is spelled" {
   with_server(() => {
     (ann, web) = with_permissive_policy()
-    list: List<Text> = ["d|1|(mit or zlib)", "d|2|MIT OR Zlib", "d|3|Zlib OR MIT"]
+    list: List<Entry> = [
+      Entry("d", "1", "(mit or zlib)"),
+      Entry("d", "2", "MIT OR Zlib"),
+      Entry("d", "3", "Zlib OR MIT"),
+    ]
     is_posted_first = each(false, true)
-    if is_posted_first { _ = post_versions(web, list) }
+    if is_posted_first { _ = post_list(web, list) }
     _ = conclude(ann, "d", "MIT OR Zlib", agpl, "1")
     _ = conclude(ann, "d", "(mit or zlib)", "Apache-2.0")
-    if not is_posted_first { _ = post_versions(web, list) }
+    if not is_posted_first { _ = post_list(web, list) }
     expect judged(ann) == ["unsatisfiable {agpl}", "allowed Apache-2.0", "allowed"]
     expect sheet_rows(ann, "")[1..].map(row => copy row[6]) == ["", "Apache-2.0", "Zlib"]
   })
@@ -381,17 +375,17 @@ test "a conclusion covers and ends exactly those that match it, and leaves no tr
     (ann, web) = with_permissive_policy()
     api = new_pipeline(ann, "api")
     texts = spellings.flat_map(alike => copy alike)
-    list = texts.map(text => "c|1|{text}")
-    _ = post_versions(web, list)
+    list = texts.map(text => Entry("c", "1", text))
+    _ = post_list(web, list)
     before = listed(ann)
     version: Str? = each(none, some("1"))
     for alike in spellings {
       for declared in alike {
         // Web's findings are stored before it's recorded, and api's after.
         recorded = conclude(ann, "c", declared, agpl, version)
-        _ = post_versions(api, list)
+        _ = post_list(api, list)
         expect listed(ann, "license={agpl}").map(each => copy each.expression) == alike + alike
-        _ = post_versions(api, [])
+        _ = post_list(api, [])
         expect end_conclusion(ann, recorded) == 204 and listed(ann) == before
       }
     }
@@ -407,8 +401,9 @@ test "ending a conclusion reaches thousands of spellings" {
   with_server(() => {
     (ann, web) = with_permissive_policy()
     recorded = conclude(ann, "c", "MIT", agpl)
-    list = List.filled_by(2_500, i => "c|1|{"(".repeat(i / 50)}MIT{")".repeat(i % 50)}")
-    expect totals(post_versions(web, list)) == [0, 2_500, 0, 2_500]
+    list =
+      List.filled_by(2_500, i => Entry("c", "1", "{"(".repeat(i / 50)}MIT{")".repeat(i % 50)}"))
+    expect totals(post_list(web, list)) == [0, 2_500, 0, 2_500]
     expect end_conclusion(ann, recorded) == 204
     expect listed(ann, "status=allowed").size == 50 and listed(ann, "license={agpl}").is_empty()
   })
@@ -438,7 +433,7 @@ test "a conclusion sets an acceptance aside, and it applies again once the concl
     expect override(ann, b, "accepted").status() == 201
     recorded = conclude(ann, "b", "", agpl)
     expect standing(ann) == (:unsatisfiable, none, false)
-    expect totals(post_versions(web, web_list)) == [1, 1, 2, 3]
+    expect totals(post_list(web, web_list)) == [1, 1, 2, 3]
 
     expect override(ann, b, "accepted").status() == 409
     for other in ["", "agpl-3.0-only", "AGPL-3.0-only "] {
@@ -459,7 +454,7 @@ test "an acceptance of a concluded finding applies just while it has that expres
     _ = (override(ann, b, "accepted"), conclude(ann, "b", "", agpl))
     expect override(ann, b, "accepted", concluded: agpl).status() == 201
     expect standing(ann) == (:unsatisfiable, some(:accepted), true)
-    expect totals(post_versions(web, web_list)) == [1, 1, 2, 2]
+    expect totals(post_list(web, web_list)) == [1, 1, 2, 2]
     expect ended_overrides(ann) == [false, true]
     expect ann.get("/overrides").text_at("items.0.concluded") == agpl
 
@@ -480,7 +475,7 @@ test "a conclusion doesn't lift a rejection, wherever it's shown, and a withdraw
     ann = found("acme")
     _ = allow(ann, ["MIT", "Apache-2.0"])
     (web, api) = (new_pipeline(ann, "web"), new_pipeline(ann, "api"))
-    _ = (post_versions(web, ["c|1.0|MIT"]), post_versions(api, ["c|1.0|MIT"]))
+    _ = (post_list(web, [Entry("c", "1.0", "MIT")]), post_list(api, [Entry("c", "1.0", "MIT")]))
     id = listed(ann)[0].id
     expect override(ann, "{id}", "rejected", "It's abandoned.").status() == 201
     expect conclude(ann, "c", "MIT", "Apache-2.0").status() == 201
@@ -495,12 +490,12 @@ test "a conclusion doesn't lift a rejection, wherever it's shown, and a withdraw
     expect sheet_rows(ann, "")[1..].map(row => "{row[0]}|{row[4]}|{row[6]}|{row[8]}|{row[9]}")
       == ["api|yes|Apache-2.0||", "web|no|Apache-2.0|rejected|It's abandoned."]
     expect listed(ann, "filter={`override = "rejected"`.percent_encode()}") == [rejected]
-    expect totals(post_versions(web, ["c|1.0|MIT"])) == [1, 0, 0, 1]
-    expect totals(post_versions(api, ["c|1.0|MIT"])) == [1, 0, 0, 0]
+    expect totals(post_list(web, [Entry("c", "1.0", "MIT")])) == [1, 0, 0, 1]
+    expect totals(post_list(api, [Entry("c", "1.0", "MIT")])) == [1, 0, 0, 0]
 
     // It still covers only its own version, and applies again when that returns.
-    expect totals(post_versions(web, ["c|2.0|MIT"])) == [1, 0, 0, 0]
-    expect totals(post_versions(web, ["c|1.0|MIT"])) == [1, 0, 0, 1]
+    expect totals(post_list(web, [Entry("c", "2.0", "MIT")])) == [1, 0, 0, 0]
+    expect totals(post_list(web, [Entry("c", "1.0", "MIT")])) == [1, 0, 0, 1]
 
     expect ann.delete("/findings/{listed(ann)[1].id}/override").status() == 204
     expect listed(ann).map(each => each.is_compliant) == [true, true]

@@ -4,12 +4,11 @@ import keys
 import sql
 import server/scenarios { TestClient, wait }
 import server/test_db
-import ./conclusions { post_versions }
 import ./helpers {
-  add_key, allow, column, conclude, database_keys, end_conclusion, found, hire, listed,
-  new_pipeline, override, totals, with_key, with_server,
+  Entry, add_key, allow, column, conclude, database_keys, end_conclusion, found, hire, listed,
+  new_pipeline, override, post_list, totals, with_key, with_server,
 }
-import ./main { post_list }
+import ./main
 
 with scenarios
 with Keys, keys.KeyChecks = database_keys()
@@ -62,7 +61,7 @@ test "a dependency is saved only under its own organization's latest policy" {
   with_server(() => {
     (ann, eve) = (found("acme"), found("globex"))
     _ = (allow(ann, ["MIT"]), allow(eve, ["MIT"]))
-    _ = post_list(new_pipeline(ann, "web"), [("a", "MIT")])
+    _ = post_list(new_pipeline(ann, "web"), [Entry("a", "1.0", "MIT")])
     wait(5s)
     expect add_version(2) == "saved"
     for version in [0, 1, 3] {
@@ -82,7 +81,7 @@ fn with_override(scene: fn()) {
   with_server(() => {
     ann = found("acme")
     _ = (hire(ann, "bo", "reviewer"), hire(ann, "cy", "viewer"), found("globex", "eve"))
-    _ = post_list(new_pipeline(ann, "web"), [("a", "GPL")])
+    _ = post_list(new_pipeline(ann, "web"), [Entry("a", "1.0", "GPL")])
     _ = new_pipeline(ann, "api")
     expect override(ann, ann.get("/findings").text_at("items.0.id"), "accepted").status() == 201
     scene()
@@ -231,7 +230,7 @@ test "a new conclusion names a reviewer and a reason, and is the only current on
 test "a dependency is saved only with a current conclusion of its organization's that names it" {
   with_server(() => {
     (ann, eve) = (found("acme"), found("globex", "eve"))
-    _ = post_list(new_pipeline(ann, "web"), [("a", "GPL")])
+    _ = post_list(new_pipeline(ann, "web"), [Entry("a", "1.0", "GPL")])
     others = [
       conclude(ann, "a", "GPL", "MIT"),  // This is replaced below.
       conclude(ann, "b", "GPL", "MIT"),
@@ -341,7 +340,11 @@ test "a rejection from before conclusions applies whatever is concluded" {
 test "of an earlier build's rejections of one version, the newest shows, and all end together" {
   with_server(() => {
     ann = found("acme")
-    _ = post_list(new_pipeline(ann, "web"), [("a", "MIT"), ("a", "ISC"), ("a", "Zlib")])
+    _ = post_list(new_pipeline(ann, "web"), [
+      Entry("a", "1.0", "MIT"),
+      Entry("a", "1.0", "ISC"),
+      Entry("a", "1.0", "Zlib"),
+    ])
     expect outcome("""
       insert into override
         (id, org, project_id, fingerprint, package, version, expression, decision, reason, reviewer, reviewer_id)
@@ -404,7 +407,11 @@ test "a stored rejection covers other spellings at once, and a stored conclusion
     (ann, web) => {
       expect column(ann.get("/findings"), "is_compliant") == ["false", "true", "true"]
       expect listed(ann)[0].override == some(:rejected)
-      expect totals(post_versions(web, ["p|1|mit", "c|1|MIT", "c|2|(MIT)"])) == [1, 2, 0, 3]
+      expect totals(post_list(web, [
+        Entry("p", "1", "mit"),
+        Entry("c", "1", "MIT"),
+        Entry("c", "2", "(MIT)"),
+      ])) == [1, 2, 0, 3]
       expect listed(ann).map(each => "{each.id} {each.concluded else "none"}")
         == ["3 none", "4 AGPL-3.0-only", "5 AGPL-3.0-only"]
     },
@@ -447,7 +454,7 @@ test "whatever is recorded or ended among stored conclusions that tie, the right
       }
 
       if each(false, true) {
-        _ = post_versions(web, before.map(each => "d|{each.version}|{each.expression}"))
+        _ = post_list(web, before.map(each => Entry("d", each.version, each.expression)))
       } else {
         _ = allow(ann, ["MIT"])
         wait(5s)

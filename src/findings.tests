@@ -6,8 +6,8 @@ import random
 import server/scenarios { TestClient, becomes_true, kill, start, wait }
 import ./assessment
 import ./helpers {
-  allow_but_avoid, column, conclude, database_keys, end_conclusion, found, new_pipeline, override,
-  pick, with_server,
+  Entry, allow_but_avoid, column, conclude, database_keys, end_conclusion, found, new_pipeline,
+  override, pick, post_list, with_server,
 }
 import ./policy { Identifier, Policy }
 
@@ -98,17 +98,9 @@ type Model {
   conclusions: List<Concluded> = [],
 }
 
-data Entry is Json { package: Text, version: Text, expression: Text }
-
 fn Model.post(edit self, project: Project, packages: [Package]) {
-  list = packages.map(each => Entry {
-    package: each.package,
-    version: each.version,
-    expression: each.expression,
-  })
-
-  body = json.object().put("dependencies", list).finish()
-  summary = @pipelines[Int(project)].post("/pipeline/dependencies", body)
+  list = packages.map(each => Entry(each.package, each.version, each.expression))
+  summary = post_list(@pipelines[Int(project)], list)
 
   @stored.retain(subject => subject.project != project or packages.has(subject.package))
   first_new = @stored.size

@@ -102,6 +102,17 @@ pub fn new_pipeline(admin: TestClient, project: Str) -> TestClient {
 
 // ## Posts
 
+pub data Entry { package: Text, version: Text, expression: Text? }
+Entry is Json
+
+pub fn Entry.new(package: Str, version: Str, expression: Str?) -> Entry {
+  Entry { package, version, expression }
+}
+
+pub fn post_list(pipeline: TestClient, list: List<Entry>) -> Reply {
+  pipeline.post("/pipeline/dependencies", json.object().put("dependencies", list).finish())
+}
+
 pub fn totals(posted: Reply) -> List<Int> {
   ["allowed", "unsatisfiable", "invalid", "noncompliant"].map(name => posted.int_at(name))[..]
 }
@@ -174,5 +185,56 @@ pub fn with_permissive_policy() -> (TestClient, TestClient) {
   ann = found("acme")
   _ = allow(ann, ["MIT", "Zlib", "Apache-2.0"])
   web = new_pipeline(ann, "web")
+  (ann, web)
+}
+
+// Returns the admin of an organization with five findings, whose packages are "a" to "e".
+pub fn with_findings() -> TestClient {
+  ann = found("acme")
+  _ = ann.put("/policy", policy_with_pair)
+  _ = post_list(new_pipeline(ann, "web"), [
+    Entry("a", "1.0", "MIT OR GPL-2.0"),
+    Entry("b", "1.0", "GPL-2.0"),
+    Entry("c", "1.0", "MIT-0"),
+  ])
+  _ = post_list(new_pipeline(ann, "api"), [
+    Entry("d", "1.0", "gpl-2.0 WITH Classpath"),
+    Entry("e", "1.0", "MIT AND"),
+  ])
+  ann
+}
+
+// Returns the admin and web's pipeline. The policy allows MIT alone.
+pub fn with_web_and_api() -> (TestClient, TestClient) {
+  ann = found("acme")
+  _ = allow(ann, ["MIT"])
+  web = new_pipeline(ann, "web")
+  _ = post_list(web, [
+    Entry("a", "1.0", "MIT"),
+    Entry("b", "1.0", "GPL-3.0-only"),
+    Entry("c", "1.0", "MIT OR ISC"),
+    Entry("d", "1.0", List.filled_by(10, i => "L{i}").join(" OR ")),
+  ])
+  _ = post_list(new_pipeline(ann, "api"), [Entry("e", "1.0", "MIT")])
+  (ann, web)
+}
+
+pub const web_list: List<Entry> = [
+  Entry("a", "1.0", "Apache 2.0"),
+  Entry("a", "2.0", "Apache 2.0"),
+  Entry("b", "1.0", none),
+  Entry("c", "1.0", "MIT"),
+]
+
+// Returns the admin and web's pipeline. The findings are web's four, and then api's two.
+pub fn with_badly_declared() -> (TestClient, TestClient) {
+  ann = found("acme")
+  _ = allow(ann, ["MIT", "Apache-2.0"])
+  web = new_pipeline(ann, "web")
+  _ = post_list(web, web_list)
+  _ = post_list(new_pipeline(ann, "api"), [
+    Entry("a", "1.0", "Apache 2.0"),
+    Entry("a", "3.0", "BUSL-1.1"),
+  ])
   (ann, web)
 }

@@ -9,10 +9,10 @@ import server/scenarios { Reply, TestClient, anonymous, as_user, becomes_true, m
 import server/test_db
 import ./filter_sql
 import ./helpers {
-  add_key, add_project, allow, allow_but_avoid, column, conclude, credentials, database_keys,
+  Entry, add_key, add_project, allow, allow_but_avoid, column, conclude, credentials, database_keys,
   end_conclusion, found, hire, invite, is_refusal_of, join, log_in, new_pipeline, override,
-  packages, passing, password, pick, policy_with_pair, save_filter, sheet_rows, staff_path,
-  with_key, with_server,
+  packages, passing, password, pick, policy_with_pair, post_list, save_filter, sheet_rows,
+  staff_path, with_findings, with_key, with_server, with_web_and_api,
 }
 
 with scenarios
@@ -212,20 +212,14 @@ test "a key outlasts the admin who made it" {
 
 // ## Dependencies and their findings
 
-data Entry is json.Json { package: Text, version: Text = "1.0", expression: Text }
-
-pub fn post_list(pipeline: TestClient, entries: [(Text, Text)]) -> Reply {
-  post_entries(pipeline, entries.map(((package, expression)) => Entry { package, expression }))
-}
-
 test "each posted dependency gets a choice, an explanation or a syntax error" {
   with_server(() => {
     ann = found("acme")
     _ = ann.put("/policy", policy_with_pair)
     summary = post_list(new_pipeline(ann, "web"), [
-      ("a", "(Zlib OR GPL-2.0 WITH Classpath) AND (MIT OR GPL-2.0 WITH Classpath)"),
-      ("b", "Zlib AND (GPL-2.0 OR MIT WITH Classpath)"),
-      ("c", "MIT/Zlib"),
+      Entry("a", "1.0", "(Zlib OR GPL-2.0 WITH Classpath) AND (MIT OR GPL-2.0 WITH Classpath)"),
+      Entry("b", "1.0", "Zlib AND (GPL-2.0 OR MIT WITH Classpath)"),
+      Entry("c", "1.0", "MIT/Zlib"),
     ])
 
     expect ["allowed", "unsatisfiable", "invalid"].all(status => summary.int_at(status) == 1)
@@ -246,10 +240,19 @@ test "a post replaces its own project's list, and an unchanged dependency keeps 
   with_server(() => {
     ann = found("acme")
     (web, api) = (new_pipeline(ann, "web"), new_pipeline(ann, "api"))
-    _ = post_list(api, [("a", "MIT")])
-    _ = post_list(web, [("a", "MIT"), ("b", "MIT"), ("c", "MIT")])
+    _ = post_list(api, [Entry("a", "1.0", "MIT")])
+    _ = post_list(web, [
+      Entry("a", "1.0", "MIT"),
+      Entry("b", "1.0", "MIT"),
+      Entry("c", "1.0", "MIT"),
+    ])
     before = column(web.get("/pipeline/findings"), "id")
-    _ = post_list(web, [("a", "MIT"), ("b", "ISC"), ("a", "MIT"), ("a", "Zlib")])
+    _ = post_list(web, [
+      Entry("a", "1.0", "MIT"),
+      Entry("b", "1.0", "ISC"),
+      Entry("a", "1.0", "MIT"),
+      Entry("a", "1.0", "Zlib"),
+    ])
     after = web.get("/pipeline/findings")
     expect column(after, "expression") == ["MIT", "ISC", "Zlib"]
     expect column(after, "id").filter(id => before.has(id)) == [copy before[0]]
@@ -263,15 +266,12 @@ test "a package with no license is recorded, and a malformed list changes nothin
     web = new_pipeline(found("acme"), "web")
     unlicensed = `{"dependencies":[{"package":"a","version":"1","expression":null}]}`
     expect web.post("/pipeline/dependencies", unlicensed).int_at("invalid") == 1
-    expect post_list(web, [("b", "MIT"), ("", "MIT")]).status() == 400
-    expect post_list(web, [("b", "MIT"), ("c", "M".repeat(8_193))]).status() == 400
-    expect post_list(web, [("b", "MIT"), ("c\u{0}", "MIT")]).status() == 400
+    expect post_list(web, [Entry("b", "1.0", "MIT"), Entry("", "1.0", "MIT")]).status() == 400
+    expect post_list(web, [Entry("b", "1.0", "MIT"), Entry("c", "1.0", "M".repeat(8_193))]).status()
+      == 400
+    expect post_list(web, [Entry("b", "1.0", "MIT"), Entry("c\u{0}", "1.0", "MIT")]).status() == 400
     expect column(web.get("/pipeline/findings"), "package") == ["a"]
   })
-}
-
-fn post_entries(pipeline: TestClient, list: List<Entry>) -> Reply {
-  pipeline.post("/pipeline/dependencies", json.object().put("dependencies", list).finish())
 }
 
 test "a NUL makes an expression invalid, and is refused by name in a package or a version" {
@@ -279,19 +279,19 @@ test "a NUL makes an expression invalid, and is refused by name in a package or 
     ann = found("acme")
     _ = allow(ann, ["MIT"])
     web = new_pipeline(ann, "web")
-    a = Entry { package: "a", expression: "MIT" }
-    b = Entry { package: "b", expression: "MIT\u{0}" }
-    expect post_entries(web, [a, b]).status() == 200
+    a = Entry("a", "1.0", "MIT")
+    b = Entry("b", "1.0", "MIT\u{0}")
+    expect post_list(web, [a, b]).status() == 200
     page = ann.get("/findings")
     expect column(page, "status") == ["allowed", "invalid"]
     expect page.text_at("items.1.expression") == "MIT\u{fffd}"
-    expect post_entries(web, [a, b]).status() == 200
+    expect post_list(web, [a, b]).status() == 200
 
     for (field, entry) in [
-      ("package", Entry { package: "b\u{0}", expression: "MIT" }),
-      ("version", Entry { package: "b", version: "1\u{0}", expression: "MIT" }),
+      ("package", Entry("b\u{0}", "1.0", "MIT")),
+      ("version", Entry("b", "1\u{0}", "MIT")),
     ] {
-      refusal = post_entries(web, [a, entry])
+      refusal = post_list(web, [a, entry])
       expect refusal.status() == 400 and refusal.text_at("field") == "dependencies[1].{field}"
     }
 
@@ -303,7 +303,7 @@ test "whatever characters an entry has, its list is saved whole, or refused with
   set_time_limit(2m)
   with_server(() => {
     web = new_pipeline(found("acme"), "web")
-    plain = Entry { package: "a", expression: "MIT" }
+    plain = Entry("a", "1.0", "MIT")
     var chars = "\u{80}\u{2028}\u{feff}\u{fffd}\u{ffff}\u{10ffff}"
     for byte in 0..128 { chars.push_char(Char(u8(byte))) }
     for (field, limit) in [("package", 1_024), ("version", 256), ("expression", 8_192)] {
@@ -311,7 +311,7 @@ test "whatever characters an entry has, its list is saved whole, or refused with
       longest = List.filled_by(4, spare => "\u{0}" + "x".repeat(limit - spare))
       for text in chars.char_list().map(char => "{char}x{char}") + longest {
         shown = if field == "expression" { text.replace("\u{0}", "\u{fffd}") } else { copy text }
-        reply = post_entries(web, [
+        reply = post_list(web, [
           plain,
           match field {
             "package" => Entry { ..copy plain, package: text }
@@ -329,14 +329,19 @@ test "whatever characters an entry has, its list is saved whole, or refused with
       }
     }
 
-    expect post_list(web, [("a", "\u{0}"), ("a", "\u{fffd}")]).int_at("invalid") == 1
+    expect post_list(web, [Entry("a", "1.0", "\u{0}"), Entry("a", "1.0", "\u{fffd}")])
+        .int_at("invalid")
+      == 1
   })
 }
 
 test "two lists posted at once aren't mixed" {
   with_server(() => {
     web = new_pipeline(found("acme"), "web")
-    statuses = tasks.map_index(2, i => post_list(web, [("a{i}", "MIT"), ("b{i}", "MIT")]).status())
+    statuses = tasks.map_index(
+      2,
+      i => post_list(web, [Entry("a{i}", "1.0", "MIT"), Entry("b{i}", "1.0", "MIT")]).status(),
+    )
     expect statuses == [200, 200]
     packages = column(web.get("/pipeline/findings"), "package")
     expect packages == ["a0", "b0"] or packages == ["a1", "b1"]
@@ -349,9 +354,12 @@ test "editing the policy re-checks every project of that organization, and no ot
   with_server(() => {
     (ann, eve) = (found("acme"), found("globex", "eve"))
     _ = allow(ann, ["MIT"])
-    _ = post_list(new_pipeline(ann, "web"), [("a", "MIT"), ("b", "MIT OR ISC")])
-    _ = post_list(new_pipeline(ann, "api"), [("c", "ISC"), ("d", "(")])
-    _ = post_list(new_pipeline(eve, "web"), [("e", "ISC")])
+    _ = post_list(new_pipeline(ann, "web"), [
+      Entry("a", "1.0", "MIT"),
+      Entry("b", "1.0", "MIT OR ISC"),
+    ])
+    _ = post_list(new_pipeline(ann, "api"), [Entry("c", "1.0", "ISC"), Entry("d", "1.0", "(")])
+    _ = post_list(new_pipeline(eve, "web"), [Entry("e", "1.0", "ISC")])
     _ = allow(ann, ["ISC"])
     wait(5s)
     page = ann.get("/findings")
@@ -365,7 +373,7 @@ test "editing the policy re-checks every project of that organization, and no ot
 test "a re-check goes on past its first batch" {
   with_server(() => {
     ann = found("acme")
-    _ = post_list(new_pipeline(ann, "web"), List.filled_by(2_100, i => ("p{i}", "MIT")))
+    _ = post_list(new_pipeline(ann, "web"), List.filled_by(2_100, i => Entry("p{i}", "1.0", "MIT")))
     _ = allow(ann, ["MIT"])
     wait(10s)
     expect test_db.rows("select id from dependency where status = 'allowed'").size == 2_100
@@ -376,7 +384,7 @@ test "a finding is stale until it's re-checked, as it is when it's posted again"
   with_server(() => {
     ann = found("acme")
     web = new_pipeline(ann, "web")
-    _ = post_list(web, [("a", "MIT")])
+    _ = post_list(web, [Entry("a", "1.0", "MIT")])
     expect column(ann.get("/findings"), "is_stale") == ["false"]
 
     // This is an edit whose job hasn't run.
@@ -389,7 +397,7 @@ test "a finding is stale until it's re-checked, as it is when it's posted again"
 
     expect column(ann.get("/findings"), "is_stale") == ["true"]
     expect passing(ann, "is_stale") == "a" and sheet_rows(ann, "")[1][13] == "yes"
-    expect post_list(web, [("a", "MIT")]).int_at("allowed") == 1
+    expect post_list(web, [Entry("a", "1.0", "MIT")]).int_at("allowed") == 1
     expect column(ann.get("/findings"), "is_stale") == ["false"]
   })
 }
@@ -399,11 +407,11 @@ test "whatever fails as two edits race a post, every finding ends up under the l
   with_server(() => {
     ann = found("acme")
     (web, api) = (new_pipeline(ann, "web"), new_pipeline(ann, "api"))
-    _ = post_list(api, [("a", "MIT OR ISC")])
+    _ = post_list(api, [Entry("a", "1.0", "MIT OR ISC")])
     simulate(() => {
       _ = tasks.map_index(3, i => match i {
         0 => allow(ann, ["MIT"])
-        1 => post_list(web, [("b", "MIT OR ISC")])
+        1 => post_list(web, [Entry("b", "1.0", "MIT OR ISC")])
         else => allow(ann, ["ISC"])
       })
 
@@ -449,7 +457,7 @@ test "a post chooses the fewest avoided licenses, and a filter still finds those
       ("g", "(GPL-3.0-only OR MIT) AND (MIT OR GPL-3.0-only)", "MIT"),
     ]
 
-    _ = post_list(new_pipeline(ann, "web"), cases.map(each => (copy each.0, copy each.1)))
+    _ = post_list(new_pipeline(ann, "web"), cases.map(each => Entry(each.0, "1.0", each.1)))
     expect choices(ann) == cases.map(each => copy each.2)
     expect column(ann.get("/findings"), "is_smallest").all(is_smallest => is_smallest == "true")
     expect packages(ann, "license=GPL-3.0-only") == "acefg"
@@ -461,10 +469,10 @@ test "avoiding a license doesn't forbid it or allow it" {
     ann = found("acme")
     avoid_copyleft(ann)
     _ = post_list(new_pipeline(ann, "web"), [
-      ("a", "GPL-3.0-only"),
-      ("b", "GPL-3.0-only OR ISC"),
-      ("c", "MPL-2.0 OR GPL-3.0-only"),
-      ("d", "GPL-2.0-only"),
+      Entry("a", "1.0", "GPL-3.0-only"),
+      Entry("b", "1.0", "GPL-3.0-only OR ISC"),
+      Entry("c", "1.0", "MPL-2.0 OR GPL-3.0-only"),
+      Entry("d", "1.0", "GPL-2.0-only"),
     ])
 
     page = ann.get("/findings")
@@ -479,7 +487,7 @@ test "changing `avoid` re-checks each finding, which keeps its id" {
   with_server(() => {
     ann = found("acme")
     avoid_copyleft(ann)
-    _ = post_list(new_pipeline(ann, "web"), [("a", "GPL-3.0-only OR MIT")])
+    _ = post_list(new_pipeline(ann, "web"), [Entry("a", "1.0", "GPL-3.0-only OR MIT")])
     finding = "/findings/{ann.get("/findings").text_at("items.0.id")}"
     expect ann.put("/policy", "\{{allowing}\}").json_at("avoid") == "[]"
     expect ann.get("/policy/1").json_at("avoid") == copyleft
@@ -496,10 +504,12 @@ test "a concluded expression avoids them too, at once and in a later post" {
   with_server(() => {
     ann = found("acme")
     avoid_copyleft(ann)
-    _ = post_list(new_pipeline(ann, "web"), [("d", "Dual License")])
+    _ = post_list(new_pipeline(ann, "web"), [Entry("d", "1.0", "Dual License")])
     expect conclude(ann, "d", "Dual License", "GPL-3.0-only OR MIT").status() == 201
     expect column(ann.get("/findings"), "status") == ["allowed"] and choices(ann) == ["MIT"]
-    expect post_list(new_pipeline(ann, "api"), [("d", "Dual License")]).int_at("allowed") == 1
+    expect post_list(new_pipeline(ann, "api"), [Entry("d", "1.0", "Dual License")])
+        .int_at("allowed")
+      == 1
     expect choices(ann) == ["MIT", "MIT"]
   })
 }
@@ -511,7 +521,12 @@ test "an override decides compliance, but leaves the status, and outlasts a re-c
     ann = found("acme")
     (bo, web) = (hire(ann, "bo", "reviewer"), new_pipeline(ann, "web"))
     _ = allow(ann, ["MIT"])
-    list: List<(Text, Text)> = [("a", "GPL"), ("b", "MIT"), ("c", "GPL"), ("d", "MIT")]
+    list: List<Entry> = [
+      Entry("a", "1.0", "GPL"),
+      Entry("b", "1.0", "MIT"),
+      Entry("c", "1.0", "GPL"),
+      Entry("d", "1.0", "MIT"),
+    ]
     expect post_list(web, list).int_at("noncompliant") == 2
     ids = column(bo.get("/findings"), "id")
     expect override(bo, ids[0], "accepted").status() == 201
@@ -531,17 +546,16 @@ test "an override covers only the project, version and expression that its revie
   with_server(() => {
     ann = found("acme")
     (web, api) = (new_pipeline(ann, "web"), new_pipeline(ann, "api"))
-    _ = post_list(web, [("a", "GPL")])
+    _ = post_list(web, [Entry("a", "1.0", "GPL")])
     seen = ann.get("/findings").text_at("items.0.id")
     _ = override(ann, seen, "accepted")
-    expect post_list(api, [("a", "GPL")]).int_at("noncompliant") == 1
-    upgraded = `{"dependencies":[{"package":"a","version":"2.0","expression":"GPL"}]}`
-    expect web.post("/pipeline/dependencies", upgraded).int_at("noncompliant") == 1
-    expect post_list(web, [("a", "SSPL")]).int_at("noncompliant") == 1
+    expect post_list(api, [Entry("a", "1.0", "GPL")]).int_at("noncompliant") == 1
+    expect post_list(web, [Entry("a", "2.0", "GPL")]).int_at("noncompliant") == 1
+    expect post_list(web, [Entry("a", "1.0", "SSPL")]).int_at("noncompliant") == 1
     expect override(ann, seen, "accepted").status() == 404
 
     // It applies again if the same dependency comes back.
-    expect post_list(web, [("a", "GPL")]).int_at("noncompliant") == 0
+    expect post_list(web, [Entry("a", "1.0", "GPL")]).int_at("noncompliant") == 0
   })
 }
 
@@ -551,14 +565,9 @@ test "a dependency can be overridden whatever characters it has, and its neighbo
     ann = found("acme")
     var odd = "\u{2028}\u{2029}\u{feff}\u{ffff}\u{1f600}\u{10ffff}"
     for byte in 1..=255 { odd.push_char(Char(u8(byte))) }
-    list = [
-      Entry { package: odd, version: "", expression: odd },
-      Entry { package: "a", version: "11.0", expression: "GPL" },
-      Entry { package: "a1", version: "1.0", expression: "GPL" },
-    ]
+    list: List<Entry> = [Entry(odd, "", odd), Entry("a", "11.0", "GPL"), Entry("a1", "1.0", "GPL")]
 
-    _ = new_pipeline(ann, "web")
-      .post("/pipeline/dependencies", json.object().put("dependencies", list).finish())
+    _ = post_list(new_pipeline(ann, "web"), list)
     for id in column(ann.get("/findings"), "id")[..2] {
       expect override(ann, id, "accepted").status() == 201
     }
@@ -571,7 +580,7 @@ test "an override needs a reviewer and a reason" {
   with_server(() => {
     ann = found("acme")
     web = new_pipeline(ann, "web")
-    _ = post_list(web, [("a", "GPL")])
+    _ = post_list(web, [Entry("a", "1.0", "GPL")])
     id = ann.get("/findings").text_at("items.0.id")
     expect override(hire(ann, "cy", "viewer"), id, "accepted").status() == 403
     expect override(web, id, "accepted").status() == 401
@@ -587,13 +596,13 @@ test "the history keeps an override that's replaced or withdrawn, after its subj
   with_server(() => {
     ann = found("acme")
     (bo, web) = (hire(ann, "bo", "reviewer"), new_pipeline(ann, "web"))
-    _ = post_list(web, [("a", "GPL")])
+    _ = post_list(web, [Entry("a", "1.0", "GPL")])
     id = ann.get("/findings").text_at("items.0.id")
     statuses = tasks.map_index(2, i => override(bo, id, "accepted", "reason {i}").status())
     expect statuses == [201, 201] and ann.get("/findings").int_at("items.size") == 1
     expect ann.delete("/findings/{id}/override").status() == 204
     expect ann.delete("/findings/{id}/override").status() == 404
-    expect post_list(web, [("a", "GPL")]).int_at("noncompliant") == 1
+    expect post_list(web, [Entry("a", "1.0", "GPL")]).int_at("noncompliant") == 1
 
     _ = post_list(web, [])
     expect ann.delete(staff_path(bo)).status() == 204
@@ -605,19 +614,6 @@ test "the history keeps an override that's replaced or withdrawn, after its subj
 }
 
 // ## Filters
-
-// Returns the admin of an organization with five findings, whose packages are "a" to "e".
-fn with_findings() -> TestClient {
-  ann = found("acme")
-  _ = ann.put("/policy", policy_with_pair)
-  _ = post_list(new_pipeline(ann, "web"), [
-    ("a", "MIT OR GPL-2.0"),
-    ("b", "GPL-2.0"),
-    ("c", "MIT-0"),
-  ])
-  _ = post_list(new_pipeline(ann, "api"), [("d", "gpl-2.0 WITH Classpath"), ("e", "MIT AND")])
-  ann
-}
 
 test "findings are filtered by project, license and status" {
   with_server(() => {
@@ -636,7 +632,10 @@ test "findings are filtered by project, license and status" {
 test "a license that no finding could mention is refused, and not answered with an empty sheet" {
   with_server(() => {
     ann = found("acme")
-    _ = post_list(new_pipeline(ann, "web"), [("a", "GPL-2.0+"), ("b", "GPL-2.0 WITH Classpath")])
+    _ = post_list(new_pipeline(ann, "web"), [
+      Entry("a", "1.0", "GPL-2.0+"),
+      Entry("b", "1.0", "GPL-2.0 WITH Classpath"),
+    ])
     expect packages(ann, "license=GPL-2.0%2B") == "a"
     expect ann.get("/audit-sheet?license=GPL-2.0+").status() == 400  // A query's + is a space.
     expect ann.get("/audit-sheet?license=GPL-2.0%20WITH%20Classpath").status() == 400
@@ -649,7 +648,7 @@ test "however a license in use is asked for, it's found or the request is refuse
     web = new_pipeline(ann, "web")
     plain: List<Text> = ["MIT", "GPL-2.0+", "DocumentRef-a:LicenseRef-b", "L".repeat(300)]
     for used in plain + ["MIT WITH X", "MIT OR ISC", "(MIT)"] {
-      _ = post_list(web, [("sought", copy used)])
+      _ = post_list(web, [Entry("sought", "1.0", used)])
       for asked in [copy used, used.lower_ascii(), " {used}", "{used}\n", "'{used}'", "{used},X"] {
         escaped = asked.percent_encode()
         for query in [copy escaped, escaped.replace("%2B", "+")] {
@@ -869,8 +868,8 @@ test "a drawn condition finds exactly the findings that it's true of, unless it 
     ann = with_findings()
     ids = column(ann.get("/findings"), "id")
     _ = (override(ann, ids[1], "accepted"), override(ann, ids[3], "rejected"))
-    _ = post_list(new_pipeline(found("globex"), "web"), [("z", "MIT OR GPL-2.0")])
-    _ = post_list(new_pipeline(ann, "docs"), [("f", "GPL-2.0")])
+    _ = post_list(new_pipeline(found("globex"), "web"), [Entry("z", "1.0", "MIT OR GPL-2.0")])
+    _ = post_list(new_pipeline(ann, "docs"), [Entry("f", "1.0", "GPL-2.0")])
     _ = conclude(ann, "f", "GPL-2.0", "Mit")
     page = json.parse(ann.get("/findings").body)
     licenses: List<List<Text>> = [
@@ -970,7 +969,7 @@ test "any name can be compared with what's of its kind, and anything else gets 4
 test "no filter takes a pipeline past its own project" {
   with_server(() => {
     docs = new_pipeline(with_findings(), "docs")
-    _ = post_list(docs, [("f", "MIT")])
+    _ = post_list(docs, [Entry("f", "1.0", "MIT")])
     condition = `project = "web" or license.id = "MIT"`.percent_encode()
     expect column(docs.get("/pipeline/findings?filter={condition}"), "package") == ["f"]
   })
@@ -1008,21 +1007,6 @@ test "a filter is saved only if it can be used, and goes when its owner does" {
 }
 
 // ## Mistakes in a request
-
-// Returns the admin and web's pipeline. The policy allows MIT alone.
-fn with_web_and_api() -> (TestClient, TestClient) {
-  ann = found("acme")
-  _ = allow(ann, ["MIT"])
-  web = new_pipeline(ann, "web")
-  _ = post_list(web, [
-    ("a", "MIT"),
-    ("b", "GPL-3.0-only"),
-    ("c", "MIT OR ISC"),
-    ("d", List.filled_by(10, i => "L{i}").join(" OR ")),
-  ])
-  _ = post_list(new_pipeline(ann, "api"), [("e", "MIT")])
-  (ann, web)
-}
 
 test "a parameter that a list or a sheet doesn't take is refused by name, after sign-in" {
   with_server(() => {
@@ -1310,7 +1294,7 @@ test "a filter may have 50 `license.any` in all, whatever else its request has, 
 test "the audit sheet has each finding's choice, explanation and override" {
   with_server(() => {
     ann = with_findings()
-    _ = post_list(new_pipeline(ann, "docs"), [("f", "MIT AND (A OR B WITH X)")])
+    _ = post_list(new_pipeline(ann, "docs"), [Entry("f", "1.0", "MIT AND (A OR B WITH X)")])
     _ = override(
       ann,
       ann.get("/findings").text_at("items.1.id"),
@@ -1334,8 +1318,7 @@ test "the audit sheet has each finding's choice, explanation and override" {
 test "a spreadsheet won't run a package's text, or take version 1.10 for 1.1" {
   with_server(() => {
     ann = found("acme")
-    list = `{"dependencies":[{"package":"=1+1","version":"1.10","expression":"@SUM(A1)"}]}`
-    _ = new_pipeline(ann, "web").post("/pipeline/dependencies", list)
+    _ = post_list(new_pipeline(ann, "web"), [Entry("=1+1", "1.10", "@SUM(A1)")])
     expect sheet_rows(ann, "")[1][1..4] == ["'=1+1", "'1.10", "'@SUM(A1)"]
     _ = conclude(ann, "=1+1", "@SUM(A1)", "1.10", reason: "=2+2")
     expect sheet_rows(ann, "")[1][14..16] == ["'1.10", "'=2+2"]
@@ -1350,7 +1333,7 @@ test "ids keep rising if the clock is set back, so a deleted finding's is never 
     web = new_pipeline(ann, "web")
     var last = 0
     for expression in ["MIT", "ISC", "Zlib"] {
-      _ = post_list(web, [("a", copy expression), ("b", copy expression)])
+      _ = post_list(web, [Entry("a", "1.0", expression), Entry("b", "1.0", expression)])
       page = ann.get("/findings")
       expect last < page.int_at("items.0.id") < page.int_at("items.1.id") < 1 << 53
       last = page.int_at("items.1.id")
@@ -1369,7 +1352,7 @@ test "two organizations' findings and overrides stay apart even if they have the
 
     id = "8000000000000001"
     for i, admin in admins {
-      _ = post_list(new_pipeline(admin, "web"), [("p{i}", "GPL")])
+      _ = post_list(new_pipeline(admin, "web"), [Entry("p{i}", "1.0", "GPL")])
       expect override(admin, id, "accepted", "reason {i}").int_at("id") == 8_000_000_000_000_002
       expect save_filter(admin, "own", "package = 'p{i}'").int_at("id") == 8_000_000_000_000_003
     }
@@ -1391,7 +1374,7 @@ fn add_removables(admin: TestClient, projects: [Int]) -> List<Text> {
   var names: List<Text> = ["ci", "bo", "0"]
   for project in projects {
     key = add_key(admin, project)
-    _ = post_list(with_key(key), [("a", "GPL"), ("b", "GPL")])
+    _ = post_list(with_key(key), [Entry("a", "1.0", "GPL"), Entry("b", "1.0", "GPL")])
     names += ["{project}", key.text_at("id"), key.text_at("key")]
   }
 
@@ -1460,7 +1443,8 @@ test "a post that races its key's revocation is saved whole or refused" {
     key = add_key(ann, web)
     statuses = tasks.map_index(2, i => match i {
       0 => ann.delete("/projects/{web}/keys/{key.text_at("id")}").status()
-      else => post_list(with_key(key), [("a", "MIT"), ("b", "MIT")]).status()
+      else =>
+        post_list(with_key(key), [Entry("a", "1.0", "MIT"), Entry("b", "1.0", "MIT")]).status()
     })
 
     saved = packages(ann, "")
@@ -1474,7 +1458,7 @@ test "another organization's findings and overrides are out of reach, whatever t
     (ann, eve) = (with_findings(), found("globex", "eve"))
     id = ann.get("/findings").text_at("items.1.id")
     _ = override(ann, id, "accepted")
-    _ = post_list(new_pipeline(eve, "web"), [("b", "GPL-2.0")])
+    _ = post_list(new_pipeline(eve, "web"), [Entry("b", "1.0", "GPL-2.0")])
     for query in ["", "project=web", "license=GPL-2.0", "filter=true"] {
       expect packages(eve, query) == "b" and sheet_rows(eve, query).size == 2
     }
@@ -1495,7 +1479,10 @@ fn set_up_organization(name: Str) -> Customer {
   _ = allow(admin, ["MIT", "LicenseRef-{name}"])
   pipeline = new_pipeline(admin, "{name}-web")
   _ = add_project(admin, "{name}-api")
-  _ = post_list(pipeline, [("{name}-a", "LicenseRef-{name}"), ("{name}-b", "GPL OR {name}")])
+  _ = post_list(pipeline, [
+    Entry("{name}-a", "1.0", "LicenseRef-{name}"),
+    Entry("{name}-b", "1.0", "GPL OR {name}"),
+  ])
   for id in column(admin.get("/findings"), "id") {
     _ = override(reviewer, id, "accepted", "{name}'s reason")
   }
