@@ -2,14 +2,13 @@ import keys
 import tasks
 import time
 import server/scenarios { Reply, TestClient, wait }
-import server/test_db
 import ./assessment { Status }
 import ./expression { Term }
 import ./findings { Finding }
 import ./helpers {
-  Entry, allow, column, conclude, database_keys, end_conclusion, found, hire, is_refusal_of, listed,
-  new_pipeline, override, post_list, sheet_rows, staff_path, totals, web_list, with_badly_declared,
-  with_permissive_policy, with_server,
+  Entry, allow, column, conclude, database_keys, end_conclusion, found, hire, insert_policy,
+  is_refusal_of, listed, new_pipeline, override, post_list, sheet_rows, staff_path, totals,
+  web_list, with_badly_declared, with_permissive_policy, with_server,
 }
 import ./overrides { Decision }
 
@@ -247,14 +246,7 @@ test "a stale finding is judged under the latest policy as soon as its conclusio
     ended = conclude(ann, "c", "MIT", "Zlib")
     _ = conclude(ann, "a", "Apache 2.0", "Zlib")
 
-    // This is an edit whose job hasn't run.
-    with db.Pool = db.new_pool(), db.Db = test_db.of_scene() {
-      _ = db.execute(db.unchecked("""
-        insert into policy (org, version, licenses, pairs, edited_by)
-        select id, 2, array['Zlib'], '[]', 'ann' from organization
-        """))
-    }
-
+    expect insert_policy(2, "Zlib") == "saved"
     _ = (conclude(ann, "b", "", "Zlib"), end_conclusion(ann, ended))
     expect judged(ann)[2..4] == ["allowed Zlib", "unsatisfiable"]
     expect listed(ann).map(each => each.is_stale) == [true, true, false, false, true, true]

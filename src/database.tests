@@ -5,22 +5,13 @@ import sql
 import server/scenarios { TestClient, wait }
 import server/test_db
 import ./helpers {
-  Entry, add_key, allow, column, conclude, database_keys, end_conclusion, found, hire, listed,
-  new_pipeline, override, post_list, totals, with_key, with_server,
+  Entry, add_key, allow, column, conclude, database_keys, end_conclusion, found, hire,
+  insert_policy, listed, new_pipeline, override, post_list, run_sql, totals, with_key, with_server,
 }
 import ./main
 
 with scenarios
 with Keys, keys.KeyChecks = database_keys()
-
-// Returns why the database refused the statement, or "saved".
-fn outcome(statement: Sql) -> Text {
-  with db.Pool = db.new_pool(), db.Db = test_db.of_scene() {
-    _ = db.execute(db.unchecked(statement)) catch e { return "{e.code}: {e.detail()}" }
-  }
-
-  "saved"
-}
 
 // These refusals have only a code, since their words go to Postgres's log.
 const raised: Str = "P0001"
@@ -30,27 +21,20 @@ const truncate_refused: Str = "55000"
 
 // ## Re-checks
 
-fn add_version(version: Int) -> Text {
-  outcome("""
-    insert into policy (org, version, licenses, pairs, edited_by)
-    select id, {version}, array['MIT'], '[]', 'ann' from organization where handle = 'acme'
-    """)
-}
-
 test "a policy's versions come in order, and none is changed or deleted" {
   with_server(() => {
     _ = allow(found("acme"), ["MIT"])
     globex = found("globex")
     for _ in 0..2 { _ = allow(globex, ["ISC"]) }
-    expect outcome("update policy set licenses = array['GPL']").contains("policy_is_final")
-    expect outcome("delete from policy").contains("policy_is_kept")
-    expect add_version(3).contains("policy_is_next")
-    expect add_version(2) == "saved"
+    expect run_sql("update policy set licenses = array['GPL']").contains("policy_is_final")
+    expect run_sql("delete from policy").contains("policy_is_kept")
+    expect insert_policy(3, "MIT").contains("policy_is_next")
+    expect insert_policy(2, "MIT") == "saved"
   })
 }
 
 fn add_dependency(version: Int) -> Text {
-  outcome("""
+  run_sql("""
     insert into dependency
       (org, project_id, fingerprint, package, version, expression, policy_version, status, licenses, problem)
     select org, id, 'b', 'b', '1.0', '', {version}, 'invalid', array[]::text[], '' from project
@@ -63,14 +47,14 @@ test "a dependency is saved only under its own organization's latest policy" {
     _ = (allow(ann, ["MIT"]), allow(eve, ["MIT"]))
     _ = post_list(new_pipeline(ann, "web"), [Entry("a", "1.0", "MIT")])
     wait(5s)
-    expect add_version(2) == "saved"
+    expect insert_policy(2, "MIT") == "saved"
     for version in [0, 1, 3] {
       expect add_dependency(version).starts_with(raised)
-      expect outcome("update dependency set policy_version = {version}").starts_with(raised)
+      expect run_sql("update dependency set policy_version = {version}").starts_with(raised)
     }
 
     expect add_dependency(2) == "saved"
-    expect outcome("update dependency set policy_version = 2") == "saved"
+    expect run_sql("update dependency set policy_version = 2") == "saved"
   })
 }
 
@@ -104,17 +88,17 @@ test "an override can be ended once, and is never changed otherwise or deleted" 
     ]
 
     for change in changes {
-      expect outcome("update override set {change}, {ending}").contains("override_only_ends")
+      expect run_sql("update override set {change}, {ending}").contains("override_only_ends")
     }
 
-    expect outcome("update override set concluded = 'MIT', {ending}")
+    expect run_sql("update override set concluded = 'MIT', {ending}")
       .contains("override_keeps_what_was_concluded")
-    expect outcome("update override set {ending}") == "saved"
-    expect outcome("update override set ended_by = 'cy'").contains("override_only_ends")
-    expect outcome("update override set ended_by = null, ended_at = null")
+    expect run_sql("update override set {ending}") == "saved"
+    expect run_sql("update override set ended_by = 'cy'").contains("override_only_ends")
+    expect run_sql("update override set ended_by = null, ended_at = null")
       .contains("override_only_ends")
-    expect outcome("delete from override").contains("override_is_kept")
-    expect outcome("truncate override").starts_with(truncate_refused)
+    expect run_sql("delete from override").contains("override_is_kept")
+    expect run_sql("truncate override").starts_with(truncate_refused)
   })
 }
 
@@ -130,7 +114,7 @@ test "a dependency's row never becomes another's" {
     ]
 
     for change in changes {
-      expect outcome("update dependency set {change}").contains("dependency_is_the_same")
+      expect run_sql("update dependency set {change}").contains("dependency_is_the_same")
     }
   })
 }
@@ -142,7 +126,7 @@ fn add_override(
   decision: Str = "accepted",
   reason: Str = "why",
 ) -> Text {
-  outcome("""
+  run_sql("""
     insert into override (org, project_id, fingerprint, package, version, expression, decision, reason, reviewer, reviewer_id)
     select org, project_id, fingerprint, package, {version}, expression, {decision}, {reason}, 'someone',
       (select id from st_member where name = {login})
@@ -153,7 +137,7 @@ fn add_override(
 test "a new override names its own dependency, a reviewer and a reason, and is the only current one" {
   with_override(() => {
     expect add_override().starts_with(unique_violation)
-    expect outcome("update override set {ending}") == "saved"
+    expect run_sql("update override set {ending}") == "saved"
     expect add_override(login: "cy@acme").contains("override_is_by_a_reviewer")
     expect add_override(login: "eve@globex").contains("override_is_by_a_reviewer")
     expect add_override(version: "2.0").starts_with(check_violation)
@@ -189,26 +173,26 @@ test "a conclusion can be ended once, and is never changed otherwise or deleted"
     ]
 
     for change in changes {
-      expect outcome("update conclusion set {change}, {ending}").contains("conclusion_only_ends")
+      expect run_sql("update conclusion set {change}, {ending}").contains("conclusion_only_ends")
     }
 
     subjects: List<Sql> = ["package = 'b'", "version = ''", "declared = 'gpl'"]
     for change in subjects {
-      expect outcome("update conclusion set {change}, {ending}").starts_with(check_violation)
+      expect run_sql("update conclusion set {change}, {ending}").starts_with(check_violation)
     }
 
-    expect outcome("update conclusion set {ending}") == "saved"
-    expect outcome("update conclusion set ended_by = 'cy'").contains("conclusion_only_ends")
-    expect outcome("update conclusion set ended_by = null, ended_at = null")
+    expect run_sql("update conclusion set {ending}") == "saved"
+    expect run_sql("update conclusion set ended_by = 'cy'").contains("conclusion_only_ends")
+    expect run_sql("update conclusion set ended_by = null, ended_at = null")
       .contains("conclusion_only_ends")
-    expect outcome("delete from conclusion").contains("conclusion_is_kept")
-    expect outcome("truncate conclusion").starts_with(truncate_refused)
+    expect run_sql("delete from conclusion").contains("conclusion_is_kept")
+    expect run_sql("truncate conclusion").starts_with(truncate_refused)
   })
 }
 
 // Adds a conclusion for the first one's package.
 fn add_conclusion(login: Str = "bo@acme", reason: Str = "why") -> Text {
-  outcome("""
+  run_sql("""
     insert into conclusion (id, org, fingerprint, package, declared, concluded, reason, reviewer, reviewer_id, recorded_at)
     select id + 1, org, fingerprint, package, declared, concluded, {reason}, 'someone',
       (select id from st_member where name = {login}), now()
@@ -219,7 +203,7 @@ fn add_conclusion(login: Str = "bo@acme", reason: Str = "why") -> Text {
 test "a new conclusion names a reviewer and a reason, and is the only current one" {
   with_conclusion(() => {
     expect add_conclusion().starts_with(unique_violation)
-    expect outcome("update conclusion set {ending}") == "saved"
+    expect run_sql("update conclusion set {ending}") == "saved"
     expect add_conclusion(login: "cy@acme").contains("conclusion_is_by_a_reviewer")
     expect add_conclusion(login: "eve@globex").contains("conclusion_is_by_a_reviewer")
     expect add_conclusion(reason: " ").starts_with(check_violation)
@@ -241,17 +225,17 @@ test "a dependency is saved only with a current conclusion of its organization's
 
     own = conclude(ann, "a", "GPL", "MIT").int_at("id")
     for other in others {
-      expect outcome("update dependency set conclusion_id = {other.int_at("id")}")
+      expect run_sql("update dependency set conclusion_id = {other.int_at("id")}")
         .starts_with(raised)
     }
 
     changes: List<Sql> = ["conclusion_id = null", "concluded = null", "concluded = 'mit'"]
     for change in changes {
-      expect outcome("update dependency set {change}").starts_with(raised)
+      expect run_sql("update dependency set {change}").starts_with(raised)
     }
 
-    expect outcome("update dependency set conclusion_id = {own}") == "saved"
-    expect outcome("""
+    expect run_sql("update dependency set conclusion_id = {own}") == "saved"
+    expect run_sql("""
       insert into dependency
         (org, project_id, fingerprint, package, version, expression, policy_version, status, licenses, problem, conclusion_id, concluded)
       select org, project_id, 'b', 'b', version, expression, 0, 'invalid', licenses, '', conclusion_id, concluded
@@ -290,14 +274,14 @@ test "the rules and the new ids can be added to a database that has rows" {
   test_db.run(main.main, Migrations.steps[..16], inserts: old_rows, () => {
     expect test_db.rows("select d.id, o.id from dependency d join override o using (fingerprint)")
       == [[some("1"), some("1")]]
-    expect outcome("delete from override").contains("override_is_kept")
+    expect run_sql("delete from override").contains("override_is_kept")
   })
 }
 
 test "a version of the policy from before `avoid` has an empty one" {
   test_db.run(main.main, Migrations.steps[..16], inserts: old_rows, () => {
     ann = found("new")
-    expect outcome("update st_seat set tenant = {old_org}") == "saved"
+    expect run_sql("update st_seat set tenant = {old_org}") == "saved"
     first = ann.get("/policy/1")
     expect first.json_at("licenses") == `["MIT"]` and first.json_at("avoid") == "[]"
   })
@@ -306,7 +290,7 @@ test "a version of the policy from before `avoid` has an empty one" {
 test "an acceptance from before conclusions applies just while its finding has none" {
   test_db.run(main.main, Migrations.steps[..16], inserts: old_rows, () => {
     ann = found("new")
-    expect outcome("update st_seat set tenant = {old_org}") == "saved"
+    expect run_sql("update st_seat set tenant = {old_org}") == "saved"
     before = ann.get("/findings")
     expect before.text_at("items.0.override") == "accepted"
 
@@ -329,7 +313,7 @@ test "a rejection from before conclusions applies whatever is concluded" {
     """
   test_db.run(main.main, Migrations.steps[..16], inserts: old_rows[..4] + [rejection], () => {
     ann = found("new")
-    expect outcome("update st_seat set tenant = {old_org}") == "saved"
+    expect run_sql("update st_seat set tenant = {old_org}") == "saved"
     expect conclude(ann, "a", "", "MIT").status() == 201
     page = ann.get("/findings")
     expect ["status", "override", "is_compliant"].map(field => page.text_at("items.0.{field}"))
@@ -345,7 +329,7 @@ test "of an earlier build's rejections of one version, the newest shows, and all
       Entry("a", "1.0", "ISC"),
       Entry("a", "1.0", "Zlib"),
     ])
-    expect outcome("""
+    expect run_sql("""
       insert into override
         (id, org, project_id, fingerprint, package, version, expression, decision, reason, reviewer, reviewer_id)
       select id, org, project_id, fingerprint, package, version, expression,
@@ -395,7 +379,7 @@ fn with_exact_matches(conclusions: Sql, dependencies: Sql, scene: fn(TestClient,
 
   test_db.run(main.main, Migrations.steps[..40], inserts: old_rows[..3] + rows, () => {
     ann = found("new")
-    expect outcome("update st_seat set tenant = {old_org}") == "saved"
+    expect run_sql("update st_seat set tenant = {old_org}") == "saved"
     scene(ann, with_key(add_key(ann, 1)))
   })
 }

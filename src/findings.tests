@@ -6,8 +6,8 @@ import random
 import server/scenarios { TestClient, becomes_true, kill, start, wait }
 import ./assessment
 import ./helpers {
-  Entry, allow_but_avoid, column, conclude, database_keys, end_conclusion, found, new_pipeline,
-  override, pick, post_list, with_server,
+  Entry, allow, column, conclude, database_keys, end_conclusion, found, new_pipeline, override,
+  pick, post_list, with_server,
 }
 import ./policy { Identifier, Policy }
 
@@ -189,7 +189,7 @@ fn Model.take_step(edit self, step: Step) {
     :edit_policy(allowed) => {
       licenses = allowed.licenses.map(license => Text(license))
       avoid = allowed.avoid.map(license => Text(license))
-      expect allow_but_avoid(@ann, licenses, avoid).status() == 200
+      expect allow(@ann, licenses, avoid: avoid).status() == 200
       @policies.push(allowed)
     }
     :decide(subject, decision) => @decide(subject, decision, @conclusion_of(subject)?.real)

@@ -4,12 +4,14 @@ import csv
 import json { Json }
 import keys { FakeKeys }
 import random
+import sql
 import server/db { Page, Schema }
 import server/scenarios { Reply, TestClient, anonymous, as_user }
 import server/test_db
 import ./database
 import ./findings { Finding }
 import ./main
+import ./policy { Pair }
 
 pub fn pick<T: Copy>(edit rng: random.Rng, choices: [T]) -> T {
   copy choices[rng.below(choices.size)]
@@ -21,6 +23,15 @@ pub fn pick<T: Copy>(edit rng: random.Rng, choices: [T]) -> T {
 pub fn database_keys() -> FakeKeys { FakeKeys.with_keys([("DATABASE_URL", "".bytes)]) }
 
 pub fn with_server(scene: fn()) { test_db.run(main.main, database.Migrations.steps, scene) }
+
+// Returns why the database refused the statement, or "saved".
+pub fn run_sql(statement: Sql) -> Text {
+  with db.Pool = db.new_pool(), db.Db = test_db.of_scene() {
+    _ = db.execute(db.unchecked(statement)) catch e { return "{e.code}: {e.detail()}" }
+  }
+
+  "saved"
+}
 
 // ## Replies
 
@@ -67,17 +78,27 @@ pub fn staff_path(person: TestClient) -> Text { "/staff/{person.get("/me").text_
 
 // ## Policies
 
-pub fn allow(admin: TestClient, licenses: List<Text>) -> Reply {
-  admin.put("/policy", "\{\"licenses\":{json.encode(licenses)},\"pairs\":[]\}")
+data NewPolicy is Json { licenses: List<Text>, pairs: List<Pair>, avoid: List<Text>? }
+
+pub fn allow(
+  admin: TestClient,
+  licenses: List<Text>,
+  pairs: List<Pair> = [],
+  avoid: List<Text>? = none,
+) -> Reply {
+  admin.put("/policy", json.encode(NewPolicy { licenses, pairs, avoid }))
 }
 
-pub fn allow_but_avoid(admin: TestClient, licenses: List<Text>, avoid: List<Text>) -> Reply {
-  body = json.object().put("licenses", licenses).put("pairs", List<Text>()).put("avoid", avoid)
-  admin.put("/policy", body.finish())
-}
+pub const classpath: Pair = Pair { license: "GPL-2.0", exception: "Classpath" }
 
-pub const policy_with_pair: Str =
-  `{"licenses":["MIT","Zlib"],"pairs":[{"license":"GPL-2.0","exception":"Classpath"}]}`
+// Adds a version of acme's policy that allows one license, as if by an edit whose re-check hasn't
+// run. Returns what `run_sql` does.
+pub fn insert_policy(version: Int, license: Str) -> Text {
+  run_sql("""
+    insert into policy (org, version, licenses, pairs, edited_by)
+    select id, {version}, array[{license}], '[]', 'ann' from organization where handle = 'acme'
+    """)
+}
 
 // ## Projects and their keys
 
@@ -191,7 +212,7 @@ pub fn with_permissive_policy() -> (TestClient, TestClient) {
 // Returns the admin of an organization with five findings, whose packages are "a" to "e".
 pub fn with_findings() -> TestClient {
   ann = found("acme")
-  _ = ann.put("/policy", policy_with_pair)
+  _ = allow(ann, ["MIT", "Zlib"], [classpath])
   _ = post_list(new_pipeline(ann, "web"), [
     Entry("a", "1.0", "MIT OR GPL-2.0"),
     Entry("b", "1.0", "GPL-2.0"),

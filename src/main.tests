@@ -4,16 +4,16 @@ import keys
 import random
 import tasks
 import server/access_test { Customer }
-import server/db { Schema }
 import server/scenarios { Reply, TestClient, anonymous, as_user, becomes_true, move_clock, wait }
 import server/test_db
 import ./filter_sql
 import ./helpers {
-  Entry, add_key, add_project, allow, allow_but_avoid, column, conclude, credentials, database_keys,
-  end_conclusion, found, hire, invite, is_refusal_of, join, log_in, new_pipeline, override,
-  packages, passing, password, pick, policy_with_pair, post_list, save_filter, sheet_rows,
+  Entry, add_key, add_project, allow, classpath, column, conclude, credentials, database_keys,
+  end_conclusion, found, hire, insert_policy, invite, is_refusal_of, join, log_in, new_pipeline,
+  override, packages, passing, password, pick, post_list, run_sql, save_filter, sheet_rows,
   staff_path, with_findings, with_key, with_server, with_web_and_api,
 }
+import ./policy { Pair }
 
 with scenarios
 with Keys, keys.KeyChecks = database_keys()
@@ -116,7 +116,7 @@ test "each edit of the policy is a version that can be read later" {
   with_server(() => {
     ann = found("acme")
     expect ann.get("/policy").body == `{"version":0,"licenses":[],"pairs":[],"avoid":[]}`
-    expect ann.put("/policy", policy_with_pair).int_at("version") == 1
+    expect allow(ann, ["MIT", "Zlib"], [classpath]).int_at("version") == 1
     expect allow(ann, ["ISC"]).int_at("version") == 2
     expect ann.get("/policy").json_at("licenses") == `["ISC"]`
     first = ann.get("/policy/1")
@@ -141,7 +141,7 @@ test "each version shows `avoid` as it was given, and it's empty if it's left ou
   with_server(() => {
     ann = found("acme")
     given: List<Text> = ["gpl-3.0-only", "MPL-2.0", "GPL-3.0-only", "MPL-2.0", "NULL"]
-    expect allow_but_avoid(ann, ["MIT"], given).json_at("avoid") == json.encode(given)
+    expect allow(ann, ["MIT"], avoid: given).json_at("avoid") == json.encode(given)
     expect ann.get("/policy").json_at("avoid") == json.encode(given)
     expect allow(ann, ["MIT"]).json_at("avoid") == "[]"
     expect ann.get("/policy").json_at("avoid") == "[]"
@@ -155,7 +155,7 @@ test "each entry of `avoid` is one identifier" {
     ann = found("acme")
     entries: List<Text> = ["GPL 3", "MIT WITH X", "", "or", "L".repeat(257)]
     for entry in entries {
-      expect is_refusal_of(allow_but_avoid(ann, ["MIT"], [entry]), "avoid")
+      expect is_refusal_of(allow(ann, ["MIT"], avoid: [entry]), "avoid")
     }
 
     expect ann.get("/policy").int_at("version") == 0
@@ -215,7 +215,7 @@ test "a key outlasts the admin who made it" {
 test "each posted dependency gets a choice, an explanation or a syntax error" {
   with_server(() => {
     ann = found("acme")
-    _ = ann.put("/policy", policy_with_pair)
+    _ = allow(ann, ["MIT", "Zlib"], [classpath])
     summary = post_list(new_pipeline(ann, "web"), [
       Entry("a", "1.0", "(Zlib OR GPL-2.0 WITH Classpath) AND (MIT OR GPL-2.0 WITH Classpath)"),
       Entry("b", "1.0", "Zlib AND (GPL-2.0 OR MIT WITH Classpath)"),
@@ -387,14 +387,7 @@ test "a finding is stale until it's re-checked, as it is when it's posted again"
     _ = post_list(web, [Entry("a", "1.0", "MIT")])
     expect column(ann.get("/findings"), "is_stale") == ["false"]
 
-    // This is an edit whose job hasn't run.
-    with db.Pool = db.new_pool(), db.Db = test_db.of_scene() {
-      _ = db.execute(db.unchecked("""
-        insert into policy (org, version, licenses, pairs, edited_by)
-        select id, 1, array['MIT'], '[]', 'ann' from organization
-        """))
-    }
-
+    expect insert_policy(1, "MIT") == "saved"
     expect column(ann.get("/findings"), "is_stale") == ["true"]
     expect passing(ann, "is_stale") == "a" and sheet_rows(ann, "")[1][13] == "yes"
     expect post_list(web, [Entry("a", "1.0", "MIT")]).int_at("allowed") == 1
@@ -431,13 +424,11 @@ test "whatever fails as two edits race a post, every finding ends up under the l
 
 // ## Avoided licenses
 
-const allowing: Str = `"licenses":["MIT","Apache-2.0","MPL-2.0","GPL-3.0-only"],`
-  + `"pairs":[{"license":"GPL-2.0-only","exception":"Classpath-exception-2.0"}]`
+const copyleft: List<Text> = ["gpl-3.0-only", "MPL-2.0", "GPL-2.0-only"]
 
-const copyleft: Str = `["gpl-3.0-only","MPL-2.0","GPL-2.0-only"]`
-
-fn avoid_copyleft(admin: TestClient) {
-  expect admin.put("/policy", "\{{allowing},\"avoid\":{copyleft}\}").status() == 200
+fn allow_copyleft(admin: TestClient, avoid: List<Text>?) -> Reply {
+  pair = Pair { license: "GPL-2.0-only", exception: "Classpath-exception-2.0" }
+  allow(admin, ["MIT", "Apache-2.0", "MPL-2.0", "GPL-3.0-only"], [pair], avoid)
 }
 
 // The chosen licenses of each finding, as its row in the sheet has them.
@@ -446,7 +437,7 @@ fn choices(client: TestClient) -> List<Text> { sheet_rows(client, "")[1..].map(r
 test "a post chooses the fewest avoided licenses, and a filter still finds those passed over" {
   with_server(() => {
     ann = found("acme")
-    avoid_copyleft(ann)
+    expect allow_copyleft(ann, avoid: copyleft).status() == 200
     cases: List<(Text, Text, Text)> = [
       ("a", "GPL-3.0-only OR MIT", "MIT"),
       ("b", "GPL-2.0-only WITH Classpath-exception-2.0 OR MIT", "MIT"),
@@ -467,7 +458,7 @@ test "a post chooses the fewest avoided licenses, and a filter still finds those
 test "avoiding a license doesn't forbid it or allow it" {
   with_server(() => {
     ann = found("acme")
-    avoid_copyleft(ann)
+    expect allow_copyleft(ann, avoid: copyleft).status() == 200
     _ = post_list(new_pipeline(ann, "web"), [
       Entry("a", "1.0", "GPL-3.0-only"),
       Entry("b", "1.0", "GPL-3.0-only OR ISC"),
@@ -486,15 +477,15 @@ test "avoiding a license doesn't forbid it or allow it" {
 test "changing `avoid` re-checks each finding, which keeps its id" {
   with_server(() => {
     ann = found("acme")
-    avoid_copyleft(ann)
+    expect allow_copyleft(ann, avoid: copyleft).status() == 200
     _ = post_list(new_pipeline(ann, "web"), [Entry("a", "1.0", "GPL-3.0-only OR MIT")])
     finding = "/findings/{ann.get("/findings").text_at("items.0.id")}"
-    expect ann.put("/policy", "\{{allowing}\}").json_at("avoid") == "[]"
-    expect ann.get("/policy/1").json_at("avoid") == copyleft
+    expect allow_copyleft(ann, avoid: none).json_at("avoid") == "[]"
+    expect ann.get("/policy/1").json_at("avoid") == json.encode(copyleft)
     wait(5s)
     expect ann.get(finding).json_at("chosen") == `[{"license":"GPL-3.0-only"}]`
 
-    avoid_copyleft(ann)
+    expect allow_copyleft(ann, avoid: copyleft).status() == 200
     wait(5s)
     expect ann.get(finding).json_at("chosen") == `[{"license":"MIT"}]` and choices(ann) == ["MIT"]
   })
@@ -503,7 +494,7 @@ test "changing `avoid` re-checks each finding, which keeps its id" {
 test "a concluded expression avoids them too, at once and in a later post" {
   with_server(() => {
     ann = found("acme")
-    avoid_copyleft(ann)
+    expect allow_copyleft(ann, avoid: copyleft).status() == 200
     _ = post_list(new_pipeline(ann, "web"), [Entry("d", "1.0", "Dual License")])
     expect conclude(ann, "d", "Dual License", "GPL-3.0-only OR MIT").status() == 201
     expect column(ann.get("/findings"), "status") == ["allowed"] and choices(ann) == ["MIT"]
@@ -1211,10 +1202,7 @@ test "wherever a filter asks if a field is some text, it's refused exactly if th
 // Saves a condition without checking it, as an earlier version might have, and returns its id.
 fn save_unchecked(client: TestClient, condition: Str) -> Int {
   id = save_filter(client, "old", "true").int_at("id")
-  with db.Pool = db.new_pool(), db.Db = test_db.of_scene() {
-    _ = db.execute(db.unchecked("update saved_filter set filter = {condition} where id = {id}"))
-  }
-
+  expect run_sql("update saved_filter set filter = {condition} where id = {id}") == "saved"
   id
 }
 
@@ -1346,10 +1334,7 @@ test "ids keep rising if the clock is set back, so a deleted finding's is never 
 test "two organizations' findings and overrides stay apart even if they have the same ids" {
   with_server(() => {
     admins = [found("acme"), found("globex")]
-    with db.Pool = db.new_pool(), db.Db = test_db.of_scene() {
-      _ = db.execute(db.unchecked("update organization set last_id = 8000000000000000"))
-    }
-
+    expect run_sql("update organization set last_id = 8000000000000000") == "saved"
     id = "8000000000000001"
     for i, admin in admins {
       _ = post_list(new_pipeline(admin, "web"), [Entry("p{i}", "1.0", "GPL")])
