@@ -6,7 +6,7 @@ import ./assessment { Status }
 import ./expression { Term }
 import ./findings { Finding }
 import ./helpers {
-  Entry, allow, column, conclude, database_keys, end_conclusion, found, hire, insert_policy,
+  Entry, allow, cells, column, conclude, database_keys, end_conclusion, found, hire, insert_policy,
   is_refusal_of, listed, new_pipeline, override, post_list, sheet_rows, staff_path, totals,
   web_list, with_badly_declared, with_permissive_policy, with_server,
 }
@@ -232,11 +232,11 @@ test "a re-check, the license filter and the sheet go by the concluded expressio
     expect end_conclusion(ann, first) == 404
     expect judged(ann)[3] == "allowed Zlib" and listed(ann, "license=MIT").is_empty()
 
-    [heading, _, _, b, c] = sheet_rows(ann, "project=web") else panic("web has four findings")
-    expect heading[14..]
-      == ["Concluded license", "Conclusion reason", "Concluded by", "Concluded at"]
-    expect c[3] == "MIT" and c[6] == "Zlib" and c[14..] == ["Zlib", "Read its LICENSE.", "ann", at]
-    expect b[14..] == ["", "", "", ""]
+    [_, _, b, c] = sheet_rows(ann, "project=web") else panic("web has four findings")
+    expect cells(c, ["License expression", "Chosen licenses"]) == ["MIT", "Zlib"]
+    headings = ["Concluded license", "Conclusion reason", "Concluded by", "Concluded at"]
+    expect cells(c, headings) == ["Zlib", "Read its LICENSE.", "ann", at]
+    expect cells(b, headings) == ["", "", "", ""]
   })
 }
 
@@ -338,7 +338,7 @@ test "a conclusion with a version beats one without, however each is spelled" {
     _ = conclude(ann, "d", "(mit or zlib)", "Apache-2.0")
     if not is_posted_first { _ = post_list(web, list) }
     expect judged(ann) == ["unsatisfiable {agpl}", "allowed Apache-2.0", "allowed"]
-    expect sheet_rows(ann, "")[1..].map(row => copy row[6]) == ["", "Apache-2.0", "Zlib"]
+    expect sheet_rows(ann).map(row => copy row["Chosen licenses"]) == ["", "Apache-2.0", "Zlib"]
   })
 }
 
@@ -479,7 +479,8 @@ test "a conclusion doesn't lift a rejection, wherever it's shown, and a withdraw
     expect other.override is none and other.is_compliant
     expect json.decode<Finding>(ann.get("/findings/{id}").body) == rejected
     expect column(web.get("/pipeline/findings"), "is_compliant") == ["false"]
-    expect sheet_rows(ann, "")[1..].map(row => "{row[0]}|{row[4]}|{row[6]}|{row[8]}|{row[9]}")
+    headings = ["Project", "Compliant", "Chosen licenses", "Override", "Override reason"]
+    expect sheet_rows(ann).map(row => cells(row, headings).join("|"))
       == ["api|yes|Apache-2.0||", "web|no|Apache-2.0|rejected|It's abandoned."]
     expect listed(ann, "filter={`override = "rejected"`.percent_encode()}") == [rejected]
     expect totals(post_list(web, [Entry("c", "1.0", "MIT")])) == [1, 0, 0, 1]

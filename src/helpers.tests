@@ -156,8 +156,19 @@ pub fn save_filter(client: TestClient, name: Str, condition: Str) -> Reply {
   client.post("/filters", json.object().put("name", name).put("filter", condition).finish())
 }
 
-pub fn sheet_rows(client: TestClient, query: Str) -> List<List<Text>> {
-  csv.rows(client.get("/audit-sheet?{query}").body, ',')
+// Each row has its cells by their headings.
+pub fn sheet_rows(client: TestClient, query: Str = "") -> List<Map<Text, Text>> {
+  rows = csv.rows(client.get("/audit-sheet?{query}").body, ',')
+  headings = rows[0]
+  rows[1..].map(row => {
+    var by_heading = Map<Text, Text>()
+    for at, cell in row { by_heading[headings[at]] = cell }
+    by_heading
+  })
+}
+
+pub fn cells(row: Map<Text, Text>, headings: [Str]) -> List<Text> {
+  headings.map(heading => copy row[heading])
 }
 
 // ## Overrides and conclusions

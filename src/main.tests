@@ -8,10 +8,10 @@ import server/scenarios { Reply, TestClient, anonymous, as_user, becomes_true, m
 import server/test_db
 import ./filter_sql
 import ./helpers {
-  Entry, add_key, add_project, allow, classpath, column, conclude, credentials, database_keys,
-  end_conclusion, found, hire, insert_policy, invite, is_refusal_of, join, log_in, new_pipeline,
-  override, packages, passing, password, pick, post_list, run_sql, save_filter, sheet_rows,
-  staff_path, with_findings, with_key, with_server, with_web_and_api,
+  Entry, add_key, add_project, allow, cells, classpath, column, conclude, credentials,
+  database_keys, end_conclusion, found, hire, insert_policy, invite, is_refusal_of, join, log_in,
+  new_pipeline, override, packages, passing, password, pick, post_list, run_sql, save_filter,
+  sheet_rows, staff_path, with_findings, with_key, with_server, with_web_and_api,
 }
 import ./policy { Pair }
 
@@ -389,7 +389,7 @@ test "a finding is stale until it's re-checked, as it is when it's posted again"
 
     expect insert_policy(1, "MIT") == "saved"
     expect column(ann.get("/findings"), "is_stale") == ["true"]
-    expect passing(ann, "is_stale") == "a" and sheet_rows(ann, "")[1][13] == "yes"
+    expect passing(ann, "is_stale") == "a" and sheet_rows(ann)[0]["Awaiting re-check"] == "yes"
     expect post_list(web, [Entry("a", "1.0", "MIT")]).int_at("allowed") == 1
     expect column(ann.get("/findings"), "is_stale") == ["false"]
   })
@@ -432,7 +432,9 @@ fn allow_copyleft(admin: TestClient, avoid: List<Text>?) -> Reply {
 }
 
 // The chosen licenses of each finding, as its row in the sheet has them.
-fn choices(client: TestClient) -> List<Text> { sheet_rows(client, "")[1..].map(row => copy row[6]) }
+fn choices(client: TestClient) -> List<Text> {
+  sheet_rows(client).map(row => copy row["Chosen licenses"])
+}
 
 test "a post chooses the fewest avoided licenses, and a filter still finds those passed over" {
   with_server(() => {
@@ -1279,6 +1281,31 @@ test "a filter may have 50 `license.any` in all, whatever else its request has, 
 
 // ## Audit sheets
 
+test "the audit sheet's columns keep their order" {
+  with_server(() => {
+    expect sheet_rows(with_findings())[0].keys() == [
+      "Project",
+      "Package",
+      "Version",
+      "License expression",
+      "Compliant",
+      "Status under policy",
+      "Chosen licenses",
+      "Explanation",
+      "Override",
+      "Override reason",
+      "Overridden by",
+      "Overridden at",
+      "Policy version",
+      "Awaiting re-check",
+      "Concluded license",
+      "Conclusion reason",
+      "Concluded by",
+      "Concluded at",
+    ]
+  })
+}
+
 test "the audit sheet has each finding's choice, explanation and override" {
   with_server(() => {
     ann = with_findings()
@@ -1289,16 +1316,20 @@ test "the audit sheet has each finding's choice, explanation and override" {
       "accepted",
       "Only run, never shipped.",
     )
-    rows = sheet_rows(ann, "")
-    expect rows.map(row => row[1]) == ["Package", "d", "e", "f", "a", "b", "c"]
-    expect rows[1].join("|")
+    rows = sheet_rows(ann)
+    expect rows.map(row => copy row["Package"]) == ["d", "e", "f", "a", "b", "c"]
+    expect rows[0].values().join("|")
       == "api|d|'1.0|gpl-2.0 WITH Classpath|yes|allowed|gpl-2.0 WITH Classpath||||||1|no||||"
-    expect rows[2][7] == "The expression can't be read: line 1, column 8: expected a license"
-    expect rows[3][4] == "no"
-    expect rows[3][7] == "MIT AND A: not allowed: A\nMIT AND B WITH X: not allowed: B WITH X"
-    expect rows[5][4..11].join("|")
-      == "yes|unsatisfiable||GPL-2.0: not allowed: GPL-2.0|accepted|Only run, never shipped.|ann"
-    expect sheet_rows(ann, "project=web&status=unsatisfiable").size == 3
+    expect rows[1]["Explanation"]
+      == "The expression can't be read: line 1, column 8: expected a license"
+    expect rows[2]["Compliant"] == "no"
+    expect rows[2]["Explanation"]
+      == "MIT AND A: not allowed: A\nMIT AND B WITH X: not allowed: B WITH X"
+    expect cells(rows[4], ["Compliant", "Status under policy", "Chosen licenses", "Explanation"])
+      == ["yes", "unsatisfiable", "", "GPL-2.0: not allowed: GPL-2.0"]
+    expect cells(rows[4], ["Override", "Override reason", "Overridden by"])
+      == ["accepted", "Only run, never shipped.", "ann"]
+    expect sheet_rows(ann, "project=web&status=unsatisfiable").size == 2
     expect ann.get("/audit-sheet").header("content-disposition").contains("license-audit-acme.csv")
   })
 }
@@ -1307,9 +1338,11 @@ test "a spreadsheet won't run a package's text, or take version 1.10 for 1.1" {
   with_server(() => {
     ann = found("acme")
     _ = post_list(new_pipeline(ann, "web"), [Entry("=1+1", "1.10", "@SUM(A1)")])
-    expect sheet_rows(ann, "")[1][1..4] == ["'=1+1", "'1.10", "'@SUM(A1)"]
+    expect cells(sheet_rows(ann)[0], ["Package", "Version", "License expression"])
+      == ["'=1+1", "'1.10", "'@SUM(A1)"]
     _ = conclude(ann, "=1+1", "@SUM(A1)", "1.10", reason: "=2+2")
-    expect sheet_rows(ann, "")[1][14..16] == ["'1.10", "'=2+2"]
+    expect cells(sheet_rows(ann)[0], ["Concluded license", "Conclusion reason"])
+      == ["'1.10", "'=2+2"]
   })
 }
 
@@ -1445,7 +1478,7 @@ test "another organization's findings and overrides are out of reach, whatever t
     _ = override(ann, id, "accepted")
     _ = post_list(new_pipeline(eve, "web"), [Entry("b", "1.0", "GPL-2.0")])
     for query in ["", "project=web", "license=GPL-2.0", "filter=true"] {
-      expect packages(eve, query) == "b" and sheet_rows(eve, query).size == 2
+      expect packages(eve, query) == "b" and sheet_rows(eve, query).size == 1
     }
 
     expect column(eve.get("/findings"), "is_compliant") == ["false"]

@@ -1,8 +1,8 @@
 import keys
 import server/scenarios { TestClient }
 import ./helpers {
-  Entry, column, database_keys, listed, new_pipeline, override, post_list, sheet_rows, totals,
-  with_permissive_policy, with_server,
+  Entry, cells, column, database_keys, listed, new_pipeline, override, post_list, sheet_rows,
+  totals, with_permissive_policy, with_server,
 }
 
 with scenarios
@@ -28,7 +28,8 @@ test "a rejection covers its package and version in its project, whatever their 
       expect other.is_compliant and not rejected.is_compliant
       expect rejected.override == some(:rejected)
       expect rejected.override_reason == some("It's abandoned.")
-      expect sheet_rows(ann, "")[1..].map(row => "{row[0]}|{row[4]}|{row[8]}|{row[9]}")
+      headings = ["Project", "Compliant", "Override", "Override reason"]
+      expect sheet_rows(ann).map(row => cells(row, headings).join("|"))
         == ["api|yes||", "web|no|rejected|It's abandoned."]
       expect listed(ann, "filter={`override = "rejected"`.percent_encode()}") == [rejected]
     }
