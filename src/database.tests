@@ -247,31 +247,53 @@ test "a dependency is saved only with a current conclusion of its organization's
 
 // ## Upgrading
 
-const old_org: Sql = "'tenant:00000000000000000000000000000001'"
+// How many of the migrations two earlier builds had.
+const steps_before_rules = 16      // The last was create_invitation.
+const steps_before_spellings = 40  // The last was add_policy_avoid.
 
-// These are as the release before the rules saved them, with a stale finding and ids from
-// sequences.
-const old_rows: List<Sql> = [
+const old_org: Sql = "'tenant:00000000000000000000000000000001'"
+const old_project_id = 1
+
+// An organization that allows MIT and has one project, as either build saved it.
+const old_organization: List<Sql> = [
   "insert into organization values ({old_org}, 'acme')",
   "insert into policy (org, version, licenses, pairs, edited_by) values ({old_org}, 1, '\{MIT\}', '[]', 'ann')",
   "insert into project (org, name) values ({old_org}, 'web')",
-  """
-    insert into dependency
-      (org, project_id, fingerprint, package, version, expression, policy_version, status, licenses, problem)
-    values ({old_org}, 1,
-      'a1872408c6fa9e6f9c468e75c73a2ec225c483799f608426403e0bf228bf564c',
-      'a', '1.0', '', 0, 'invalid', '\{\}', 'expected a license')
-    """,
-  """
-    insert into override
-      (org, project_id, fingerprint, package, version, expression, decision, reason, reviewer, reviewer_id)
-    select org, project_id, fingerprint, package, version, expression, 'accepted', 'why', 'bo', 'has left'
-    from dependency
-    """,
 ]
 
+// Runs `scene` on rows from the build before the database had rules. They have a stale finding, an
+// override with that decision, and ids from sequences.
+fn with_old_override(decision: Sql, scene: fn()) {
+  rows: List<Sql> = [
+    """
+      insert into dependency
+        (org, project_id, fingerprint, package, version, expression, policy_version, status, licenses, problem)
+      values ({old_org}, 1,
+        'a1872408c6fa9e6f9c468e75c73a2ec225c483799f608426403e0bf228bf564c',
+        'a', '1.0', '', 0, 'invalid', '\{\}', 'expected a license')
+      """,
+    """
+      insert into override
+        (org, project_id, fingerprint, package, version, expression, decision, reason, reviewer, reviewer_id)
+      select org, project_id, fingerprint, package, version, expression, {decision}, 'why', 'bo', 'has left'
+      from dependency
+      """,
+  ]
+
+  steps = Migrations.steps[..steps_before_rules]
+  test_db.run(main.main, steps, inserts: old_organization + rows, scene)
+}
+
+// The old rows have no account to sign in with, so this founds another organization and moves its
+// admin's seat to the old one.
+fn old_admin() -> TestClient {
+  ann = found("new")
+  expect run_sql("update st_seat set tenant = {old_org}") == "saved"
+  ann
+}
+
 test "the rules and the new ids can be added to a database that has rows" {
-  test_db.run(main.main, Migrations.steps[..16], inserts: old_rows, () => {
+  with_old_override("'accepted'", () => {
     expect test_db.rows("select d.id, o.id from dependency d join override o using (fingerprint)")
       == [[some("1"), some("1")]]
     expect run_sql("delete from override").contains("override_is_kept")
@@ -279,18 +301,16 @@ test "the rules and the new ids can be added to a database that has rows" {
 }
 
 test "a version of the policy from before `avoid` has an empty one" {
-  test_db.run(main.main, Migrations.steps[..16], inserts: old_rows, () => {
-    ann = found("new")
-    expect run_sql("update st_seat set tenant = {old_org}") == "saved"
+  with_old_override("'accepted'", () => {
+    ann = old_admin()
     first = ann.get("/policy/1")
     expect first.json_at("licenses") == `["MIT"]` and first.json_at("avoid") == "[]"
   })
 }
 
 test "an acceptance from before conclusions applies just while its finding has none" {
-  test_db.run(main.main, Migrations.steps[..16], inserts: old_rows, () => {
-    ann = found("new")
-    expect run_sql("update st_seat set tenant = {old_org}") == "saved"
+  with_old_override("'accepted'", () => {
+    ann = old_admin()
     before = ann.get("/findings")
     expect before.text_at("items.0.override") == "accepted"
 
@@ -305,15 +325,8 @@ test "an acceptance from before conclusions applies just while its finding has n
 }
 
 test "a rejection from before conclusions applies whatever is concluded" {
-  rejection: Sql = """
-    insert into override
-      (org, project_id, fingerprint, package, version, expression, decision, reason, reviewer, reviewer_id)
-    select org, project_id, fingerprint, package, version, expression, 'rejected', 'why', 'bo', 'has left'
-    from dependency
-    """
-  test_db.run(main.main, Migrations.steps[..16], inserts: old_rows[..4] + [rejection], () => {
-    ann = found("new")
-    expect run_sql("update st_seat set tenant = {old_org}") == "saved"
+  with_old_override("'rejected'", () => {
+    ann = old_admin()
     expect conclude(ann, "a", "", "MIT").status() == 201
     page = ann.get("/findings")
     expect ["status", "override", "is_compliant"].map(field => page.text_at("items.0.{field}"))
@@ -377,10 +390,10 @@ fn with_exact_matches(conclusions: Sql, dependencies: Sql, scene: fn(TestClient,
       """,
   ]
 
-  test_db.run(main.main, Migrations.steps[..40], inserts: old_rows[..3] + rows, () => {
-    ann = found("new")
-    expect run_sql("update st_seat set tenant = {old_org}") == "saved"
-    scene(ann, with_key(add_key(ann, 1)))
+  steps = Migrations.steps[..steps_before_spellings]
+  test_db.run(main.main, steps, inserts: old_organization + rows, () => {
+    ann = old_admin()
+    scene(ann, with_key(add_key(ann, old_project_id)))
   })
 }
 
