@@ -4,8 +4,8 @@ import keys
 import server/scenarios { Reply, TestClient, anonymous }
 import server/two_worlds
 import ./helpers {
-  Entry, allow, conclude, credentials, database_keys, found, invite, join, log_in, new_pipeline,
-  override, post_list, save_filter, with_server,
+  Entry, accept_invitation, add_filter, allow, conclude, credentials, database_keys, found,
+  new_pipeline, override, post_list, send_invitation, try_login, with_server,
 }
 
 with scenarios
@@ -24,9 +24,12 @@ fn post_and_review(reviewer: TestClient, pipeline: TestClient) -> Reply {
 // Adds a row to each table. Every organization uses the same names.
 fn do_some_of_everything(admin: TestClient, secret: Str) -> Reply {
   _ = allow(admin, ["MIT"])
-  _ = (join(invite(admin, "bo", "viewer"), secret), invite(admin, "cy", "viewer"))
+  _ = (
+    accept_invitation(send_invitation(admin, "bo", "viewer"), secret),
+    send_invitation(admin, "cy", "viewer"),
+  )
   _ = conclude(admin, "a", "MIT", "ISC")
-  _ = save_filter(admin, "copyleft", `license.id = "GPL"`)
+  _ = add_filter(admin, "copyleft", `license.id = "GPL"`)
   post_and_review(admin, new_pipeline(admin, "api"))
 }
 
@@ -52,7 +55,7 @@ test "no reply depends on what another organization has stored" {
     // A stranger guesses who works at acme, until the rate limits stop them.
     for _ in 0..12 {
       _ = anonymous().post("/organizations", credentials("acme", "bo"))
-      _ = log_in("acme", "bo", "a wrong password")
+      _ = try_login("acme", "bo", "a wrong password")
     }
 
     for path in ["/findings", "/audit-sheet", "/pipeline/findings"] {
@@ -73,7 +76,7 @@ test "no reply to a project's key depends on another project" {
       () => post_and_review(ann, new_pipeline(ann, "api")),
     )
     _ = post_list(web, list)
-    _ = save_filter(web, "api", `project = "api"`)
+    _ = add_filter(web, "api", `project = "api"`)
     worlds.also_get(narrowed.map(query => "/pipeline/findings?{query}"))
   })
 }

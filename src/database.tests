@@ -5,8 +5,8 @@ import sql
 import server/scenarios { TestClient, wait }
 import server/test_db
 import ./helpers {
-  Entry, add_key, allow, column, conclude, database_keys, end_conclusion, found, hire,
-  insert_policy, listed, new_pipeline, override, post_list, run_sql, totals, with_key, with_server,
+  Entry, allow, column, conclude, database_keys, end_conclusion, found, hire, insert_policy, listed,
+  new_key, new_pipeline, override, post_list, run_sql, totals, with_key, with_server,
 }
 import ./main
 
@@ -393,7 +393,7 @@ fn with_exact_matches(conclusions: Sql, dependencies: Sql, scene: fn(TestClient,
   steps = Migrations.steps[..steps_before_spellings]
   test_db.run(main.main, steps, inserts: old_organization + rows, () => {
     ann = old_admin()
-    scene(ann, with_key(add_key(ann, old_project_id)))
+    scene(ann, with_key(new_key(ann, old_project_id)))
   })
 }
 

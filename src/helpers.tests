@@ -56,22 +56,22 @@ pub fn found(organization: Str, name: Str = "ann") -> TestClient {
   as_user(name).with_login(anonymous().post("/organizations", credentials(organization, name)))
 }
 
-pub fn log_in(organization: Str, name: Str, secret: Str = password) -> Reply {
+pub fn try_login(organization: Str, name: Str, secret: Str = password) -> Reply {
   anonymous().post("/login", credentials(organization, name, secret))
 }
 
-pub fn invite(admin: TestClient, name: Str, role: Str) -> Reply {
+pub fn send_invitation(admin: TestClient, name: Str, role: Str) -> Reply {
   admin.post("/staff", json.object().put("name", name).put("role", role).finish())
 }
 
-pub fn join(invitation: Reply, secret: Str = password) -> Reply {
+pub fn accept_invitation(invitation: Reply, secret: Str = password) -> Reply {
   code = invitation.text_at("code")
   anonymous().post("/join", json.object().put("code", code).put("password", secret).finish())
 }
 
 pub fn hire(admin: TestClient, name: Str, role: Str) -> TestClient {
-  expect join(invite(admin, name, role)).status() == 204
-  as_user(name).with_login(log_in(admin.get("/me").text_at("organization"), name))
+  expect accept_invitation(send_invitation(admin, name, role)).status() == 204
+  as_user(name).with_login(try_login(admin.get("/me").text_at("organization"), name))
 }
 
 pub fn staff_path(person: TestClient) -> Text { "/staff/{person.get("/me").text_at("id")}" }
@@ -102,11 +102,11 @@ pub fn insert_policy(version: Int, license: Str) -> Text {
 
 // ## Projects and their keys
 
-pub fn add_project(admin: TestClient, name: Str) -> Int {
+pub fn new_project(admin: TestClient, name: Str) -> Int {
   admin.post("/projects", json.object().put("name", name).finish()).int_at("id")
 }
 
-pub fn add_key(admin: TestClient, project: Int, secret: Str = password) -> Reply {
+pub fn new_key(admin: TestClient, project: Int, secret: Str = password) -> Reply {
   admin.post(
     "/projects/{project}/keys",
     json.object().put("label", "ci").put("password", secret).finish(),
@@ -118,7 +118,7 @@ pub fn with_key(key: Reply) -> TestClient {
 }
 
 pub fn new_pipeline(admin: TestClient, project: Str) -> TestClient {
-  with_key(add_key(admin, add_project(admin, project)))
+  with_key(new_key(admin, new_project(admin, project)))
 }
 
 // ## Posts
@@ -152,7 +152,7 @@ pub fn passing(client: TestClient, condition: Str) -> Text {
   packages(client, "filter={condition.percent_encode()}")
 }
 
-pub fn save_filter(client: TestClient, name: Str, condition: Str) -> Reply {
+pub fn add_filter(client: TestClient, name: Str, condition: Str) -> Reply {
   client.post("/filters", json.object().put("name", name).put("filter", condition).finish())
 }
 

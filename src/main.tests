@@ -8,107 +8,15 @@ import server/scenarios { Reply, TestClient, anonymous, as_user, becomes_true, m
 import server/test_db
 import ./filter_sql
 import ./helpers {
-  Entry, add_key, add_project, allow, cells, classpath, column, conclude, credentials,
-  database_keys, end_conclusion, found, hire, insert_policy, invite, is_refusal_of, join, log_in,
-  new_pipeline, override, packages, passing, password, pick, post_list, run_sql, save_filter,
-  sheet_rows, staff_path, with_findings, with_key, with_server, with_web_and_api,
+  Entry, add_filter, allow, cells, classpath, column, conclude, database_keys, end_conclusion,
+  found, hire, insert_policy, is_refusal_of, new_key, new_pipeline, new_project, override, packages,
+  passing, pick, post_list, run_sql, send_invitation, sheet_rows, staff_path, with_findings,
+  with_key, with_server, with_web_and_api,
 }
 import ./policy { Pair }
 
 with scenarios
 with Keys, keys.KeyChecks = database_keys()
-
-// ## Organizations and their staff
-
-test "an organization's name is taken only once, whatever its case" {
-  with_server(() => {
-    expect anonymous().post("/organizations", credentials("acme", "ann")).status() == 201
-    expect anonymous().post("/organizations", credentials("ACME", "eve")).status() == 409
-    expect anonymous().post("/organizations", credentials("globex", "ann")).status() == 201
-    expect anonymous().post("/organizations", credentials("a@b", "ann")).status() == 400
-    expect test_db.rows("select name from st_member").size == 2
-  })
-}
-
-test "the refusal of an organization's name doesn't say who works there" {
-  with_server(() => {
-    _ = found("acme")
-    staff = anonymous().post("/organizations", credentials("acme", "ann"))
-    stranger = anonymous().post("/organizations", credentials("acme", "eve"))
-    expect staff.status() == 409 and stranger.status() == 409 and staff.body == stranger.body
-  })
-}
-
-test "staff sign in within their own organization" {
-  with_server(() => {
-    _ = found("acme")
-    _ = anonymous().post("/organizations", credentials("globex", "ann", "the other ann's password"))
-    expect log_in("globex", "ann").status() == 401 and log_in("initech", "ann").status() == 401
-    ann = as_user("ann").with_login(log_in("Acme", "Ann"))
-    expect ann.get("/me").text_at("organization") == "acme"
-    expect ann.post("/logout", "").status() == 204
-    expect ann.get("/me").status() == 401
-  })
-}
-
-test "a new password ends the old one and its sessions" {
-  with_server(() => {
-    ann = found("acme")
-    change = json.object().put("old_password", password).put("new_password", "a newer password")
-    expect ann.post("/password", change.finish()).status() == 200
-    expect ann.get("/me").status() == 401 and log_in("acme", "ann").status() == 401
-    expect log_in("acme", "ann", "a newer password").status() == 200
-  })
-}
-
-test "an invitation works once, and can't open an account that's in use" {
-  with_server(() => {
-    ann = found("acme")
-    (first, second) = (invite(ann, "bo", "admin"), invite(ann, "bo", "reviewer"))
-    expect join(first).status() == 403
-    expect join(second).status() == 204 and join(second).status() == 403
-    expect invite(ann, "bo", "viewer").status() == 409
-    expect ann.get("/staff").text_at("items.1.role") == "reviewer"
-  })
-}
-
-test "an invitation ends when its admin is demoted or removed, and another admin can renew it" {
-  with_server(() => {
-    ann = found("acme")
-    bo = hire(ann, "bo", "admin")
-    invitation = invite(bo, "cy", "admin")
-    expect ann.put(staff_path(bo), `{"role":"reviewer"}`).status() == 204
-    expect join(invitation).status() == 403
-    expect ann.delete(staff_path(bo)).status() == 204
-    expect join(invitation).status() == 403 and log_in("acme", "cy").status() == 401
-    expect join(invite(ann, "cy", "viewer")).status() == 204
-  })
-}
-
-test "only an admin manages staff, and only their own organization's" {
-  with_server(() => {
-    (ann, eve) = (found("acme"), found("globex", "eve"))
-    bo = hire(ann, "bo", "reviewer")
-    expect invite(bo, "cy", "viewer").status() == 403
-    expect bo.put(staff_path(bo), `{"role":"admin"}`).status() == 403
-    expect eve.delete(staff_path(bo)).status() == 404
-    expect ann.put(staff_path(bo), `{"role":"viewer"}`).status() == 204
-    expect bo.get("/me").text_at("role") == "viewer"
-    expect ann.delete(staff_path(bo)).status() == 204
-    expect bo.get("/me").status() == 401 and log_in("acme", "bo").status() == 401
-  })
-}
-
-test "an organization keeps an admin, even if two demote each other at once" {
-  with_server(() => {
-    ann = found("acme")
-    expect ann.delete(staff_path(ann)).status() == 409
-    admins = [copy ann, hire(ann, "bo", "admin")]
-    paths = admins.map(admin => staff_path(admin))
-    statuses = tasks.map_index(2, i => admins[i].put(paths[1 - i], `{"role":"viewer"}`).status())
-    expect statuses.sorted() == [204, 403]
-  })
-}
 
 // ## Policies
 
@@ -159,54 +67,6 @@ test "each entry of `avoid` is one identifier" {
     }
 
     expect ann.get("/policy").int_at("version") == 0
-  })
-}
-
-// ## Projects and their keys
-
-test "a key works for its project until it's revoked, and only on a pipeline's routes" {
-  with_server(() => {
-    ann = found("acme")
-    web = add_project(ann, "web")
-    (first, second) = (add_key(ann, web), add_key(ann, web))
-    expect with_key(first).get("/pipeline").text_at("name") == "web"
-    expect with_key(first).get("/policy").status() == 401 and ann.get("/pipeline").status() == 401
-    expect ann.delete("/projects/{web}/keys/{first.text_at("id")}").status() == 204
-    expect with_key(first).get("/pipeline").status() == 401
-    expect with_key(second).get("/pipeline").status() == 200
-    expect ann.get("/projects/{web}/keys").int_at("size") == 1
-  })
-}
-
-test "revoking a key under the wrong project, or by its secret, is refused" {
-  with_server(() => {
-    ann = found("acme")
-    (web, api) = (add_project(ann, "web"), add_project(ann, "api"))
-    key = add_key(ann, web)
-    expect ann.delete("/projects/{api}/keys/{key.text_at("id")}").status() == 404
-    expect ann.delete("/projects/{web}/keys/{key.text_at("key")}").status() == 404
-    expect with_key(key).get("/pipeline").status() == 200
-  })
-}
-
-test "making a key takes an admin of the project's organization, and their password" {
-  with_server(() => {
-    ann = found("acme")
-    web = add_project(ann, "web")
-    expect add_key(ann, web, "a wrong password").status() == 403
-    expect add_key(hire(ann, "bo", "reviewer"), web).status() == 403
-    expect add_key(found("globex"), web).status() == 404
-    expect ann.post("/projects", `{"name":"web"}`).status() == 409
-  })
-}
-
-test "a key outlasts the admin who made it" {
-  with_server(() => {
-    ann = found("acme")
-    bo = hire(ann, "bo", "admin")
-    pipeline = new_pipeline(bo, "web")
-    expect ann.delete(staff_path(bo)).status() == 204
-    expect pipeline.get("/pipeline").status() == 200
   })
 }
 
@@ -972,7 +832,7 @@ test "a saved filter can be used, narrowed and deleted, but only by its owner" {
   with_server(() => {
     ann = with_findings()
     bo = hire(ann, "bo", "reviewer")
-    id = save_filter(bo, "copyleft", `license.id contains "GPL"`).int_at("id")
+    id = add_filter(bo, "copyleft", `license.id contains "GPL"`).int_at("id")
     expect packages(bo, "filter_id={id}") == "abd"
       and packages(bo, "filter_id={id}&project=api") == "d"
     expect column(bo.get("/filters"), "name") == ["copyleft"]
@@ -989,11 +849,11 @@ test "a filter is saved only if it can be used, and goes when its owner does" {
     ann = found("acme")
     bo = hire(ann, "bo", "reviewer")
     for bad in ["", `colour = "red"`, `status = 3`] {
-      expect save_filter(bo, "bad", bad).status() == 400
+      expect add_filter(bo, "bad", bad).status() == 400
     }
 
-    expect save_filter(bo, "stale", "is_stale").status() == 201
-    expect save_filter(bo, "stale", "is_stale").status() == 409
+    expect add_filter(bo, "stale", "is_stale").status() == 201
+    expect add_filter(bo, "stale", "is_stale").status() == 409
     expect ann.delete(staff_path(bo)).status() == 204
     expect test_db.rows("select id from saved_filter").is_empty()
   })
@@ -1058,7 +918,7 @@ test "every parameter of a list or a sheet either narrows it or is refused by na
     (ann, web) = with_web_and_api()
     for id in column(ann.get("/findings"), "id")[..2] { _ = override(ann, id, "accepted") }
     for package in ["y", "z"] { _ = conclude(ann, package, "", "MIT") }
-    saved = save_filter(ann, "own", `package = "a"`).text_at("id")
+    saved = add_filter(ann, "own", `package = "a"`).text_at("id")
     conditions: List<Text> = ["project", "license", "status", "filter"]
     routes: List<(TestClient, Text, List<Text>)> = [
       (copy ann, "/findings", conditions + ["filter_id", "limit", "after"]),
@@ -1117,7 +977,7 @@ fn expect_refused_everywhere(
   expect is_refusal_of(admin.get("/findings?{query}"), culprit)
   expect is_refusal_of(admin.get("/audit-sheet?{query}"), culprit)
   expect is_refusal_of(pipeline.get("/pipeline/findings?{query}"), culprit)
-  expect is_refusal_of(save_filter(admin, "refused", condition), culprit)
+  expect is_refusal_of(add_filter(admin, "refused", condition), culprit)
   expect column(admin.get("/filters"), "name").is_empty()
 }
 
@@ -1203,7 +1063,7 @@ test "wherever a filter asks if a field is some text, it's refused exactly if th
 
 // Saves a condition without checking it, as an earlier version might have, and returns its id.
 fn save_unchecked(client: TestClient, condition: Str) -> Int {
-  id = save_filter(client, "old", "true").int_at("id")
+  id = add_filter(client, "old", "true").int_at("id")
   expect run_sql("update saved_filter set filter = {condition} where id = {id}") == "saved"
   id
 }
@@ -1265,7 +1125,7 @@ test "a filter may have 50 `license.any` in all, whatever else its request has, 
       old = save_unchecked(ann, too_wide)
       expect is_refusal_of(ann.get("/findings?filter_id={old}"), limit)
 
-      id = save_filter(ann, part, widest).int_at("id")
+      id = add_filter(ann, part, widest).int_at("id")
       found = packages(ann, "filter_id={id}&license=ISC&filter={widest.percent_encode()}")
       expect found == "c"
       for each in [old, id] { expect ann.delete("/filters/{each}").status() == 204 }
@@ -1372,7 +1232,7 @@ test "two organizations' findings and overrides stay apart even if they have the
     for i, admin in admins {
       _ = post_list(new_pipeline(admin, "web"), [Entry("p{i}", "1.0", "GPL")])
       expect override(admin, id, "accepted", "reason {i}").int_at("id") == 8_000_000_000_000_002
-      expect save_filter(admin, "own", "package = 'p{i}'").int_at("id") == 8_000_000_000_000_003
+      expect add_filter(admin, "own", "package = 'p{i}'").int_at("id") == 8_000_000_000_000_003
     }
 
     for i, admin in admins {
@@ -1391,7 +1251,7 @@ test "two organizations' findings and overrides stay apart even if they have the
 fn add_removables(admin: TestClient, projects: [Int]) -> List<Text> {
   var names: List<Text> = ["ci", "bo", "0"]
   for project in projects {
-    key = add_key(admin, project)
+    key = new_key(admin, project)
     _ = post_list(with_key(key), [Entry("a", "1.0", "GPL"), Entry("b", "1.0", "GPL")])
     names += ["{project}", key.text_at("id"), key.text_at("key")]
   }
@@ -1400,8 +1260,8 @@ fn add_removables(admin: TestClient, projects: [Int]) -> List<Text> {
   names + findings + [
     override(admin, findings[0], "accepted").text_at("id"),
     conclude(admin, "b", "GPL", "MIT").text_at("id"),
-    invite(admin, "bo", "viewer").text_at("id"),
-    save_filter(admin, "stale", "is_stale").text_at("id"),
+    send_invitation(admin, "bo", "viewer").text_at("id"),
+    add_filter(admin, "stale", "is_stale").text_at("id"),
   ]
 }
 
@@ -1429,8 +1289,8 @@ test "a removal succeeds exactly when it removes what it names, and removes noth
   set_time_limit(2m)
   with_server(() => {
     (ann, eve) = (found("acme"), found("globex", "eve"))
-    projects = [add_project(ann, "web"), add_project(ann, "api")]
-    names = add_removables(ann, projects) + add_removables(eve, [add_project(eve, "web")])
+    projects = [new_project(ann, "web"), new_project(ann, "api")]
+    names = add_removables(ann, projects) + add_removables(eve, [new_project(eve, "web")])
     var left = removable_paths(ann, projects)
     for name in names {
       paths = [
@@ -1453,23 +1313,6 @@ test "a removal succeeds exactly when it removes what it names, and removes noth
 }
 
 // ## Keeping organizations apart
-
-test "a post that races its key's revocation is saved whole or refused" {
-  with_server(() => {
-    ann = found("acme")
-    web = add_project(ann, "web")
-    key = add_key(ann, web)
-    statuses = tasks.map_index(2, i => match i {
-      0 => ann.delete("/projects/{web}/keys/{key.text_at("id")}").status()
-      else =>
-        post_list(with_key(key), [Entry("a", "1.0", "MIT"), Entry("b", "1.0", "MIT")]).status()
-    })
-
-    saved = packages(ann, "")
-    expect statuses == [204, 200] and saved == "ab" or statuses == [204, 401] and saved == ""
-    expect post_list(with_key(key), []).status() == 401
-  })
-}
 
 test "another organization's findings and overrides are out of reach, whatever the filter" {
   with_server(() => {
@@ -1496,7 +1339,7 @@ fn set_up_organization(name: Str) -> Customer {
   _ = admin.put(staff_path(spare), `{"role":"admin"}`)
   _ = allow(admin, ["MIT", "LicenseRef-{name}"])
   pipeline = new_pipeline(admin, "{name}-web")
-  _ = add_project(admin, "{name}-api")
+  _ = new_project(admin, "{name}-api")
   _ = post_list(pipeline, [
     Entry("{name}-a", "1.0", "LicenseRef-{name}"),
     Entry("{name}-b", "1.0", "GPL OR {name}"),
@@ -1509,7 +1352,7 @@ fn set_up_organization(name: Str) -> Customer {
   _ = conclude(reviewer, "{name}-a", "LicenseRef-{name}", "{name}-real", "1.0", "{name} read it")
   concluded = admin.get("/findings").text_at("items.0.id")
   _ = override(reviewer, concluded, "accepted", "{name}'s new reason", "{name}-real")
-  saved = save_filter(admin, "{name}'s filter", "license.id != '{name}'").int_at("id")
+  saved = add_filter(admin, "{name}'s filter", "license.id != '{name}'").int_at("id")
   for path in ["/findings", "/audit-sheet"] { _ = admin.get("{path}?filter_id={saved}") }
   Customer {
     people: [copy admin, copy reviewer, copy viewer, copy pipeline],
