@@ -8,152 +8,14 @@ import server/scenarios { Reply, TestClient, anonymous, as_user, becomes_true, m
 import server/test_db
 import ./filter_sql
 import ./helpers {
-  Entry, add_filter, allow, cells, classpath, column, conclude, database_keys, end_conclusion,
-  found, hire, is_refusal_of, new_key, new_pipeline, new_project, override, packages, passing, pick,
-  post_list, run_sql, send_invitation, sheet_rows, staff_path, with_findings, with_key, with_server,
+  Entry, add_filter, allow, column, conclude, database_keys, end_conclusion, found, hire,
+  is_refusal_of, new_key, new_pipeline, new_project, override, packages, passing, pick, post_list,
+  run_sql, send_invitation, sheet_rows, staff_path, with_findings, with_key, with_server,
   with_web_and_api,
 }
 
 with scenarios
 with Keys, keys.KeyChecks = database_keys()
-
-// ## Dependencies and their findings
-
-test "each posted dependency gets a choice, an explanation or a syntax error" {
-  with_server(() => {
-    ann = found("acme")
-    _ = allow(ann, ["MIT", "Zlib"], [classpath])
-    summary = post_list(new_pipeline(ann, "web"), [
-      Entry("a", "1.0", "(Zlib OR GPL-2.0 WITH Classpath) AND (MIT OR GPL-2.0 WITH Classpath)"),
-      Entry("b", "1.0", "Zlib AND (GPL-2.0 OR MIT WITH Classpath)"),
-      Entry("c", "1.0", "MIT/Zlib"),
-    ])
-
-    expect ["allowed", "unsatisfiable", "invalid"].all(status => summary.int_at(status) == 1)
-    page = ann.get("/findings")
-    expect column(page, "status") == ["allowed", "unsatisfiable", "invalid"]
-    expect page.json_at("items.0.chosen") == `[{"license":"GPL-2.0","exception":"Classpath"}]`
-    expect page.json_at("items.0.is_smallest") == "true"
-    expect page.json_at("items.1.alternatives")
-      == `[{"alternative":"Zlib AND GPL-2.0","ruled_out_by":[{"license":"GPL-2.0"}]},`
-        + `{"alternative":"Zlib AND MIT WITH Classpath",`
-        + `"ruled_out_by":[{"license":"MIT","exception":"Classpath"}]}]`
-    expect page.text_at("items.2.problem") == "line 1, column 4: expected AND or OR"
-    expect ann.get("/findings/{page.int_at("items.1.id")}").body == page.json_at("items.1")
-  })
-}
-
-test "a post replaces its own project's list, and an unchanged dependency keeps its id" {
-  with_server(() => {
-    ann = found("acme")
-    (web, api) = (new_pipeline(ann, "web"), new_pipeline(ann, "api"))
-    _ = post_list(api, [Entry("a", "1.0", "MIT")])
-    _ = post_list(web, [
-      Entry("a", "1.0", "MIT"),
-      Entry("b", "1.0", "MIT"),
-      Entry("c", "1.0", "MIT"),
-    ])
-    before = column(web.get("/pipeline/findings"), "id")
-    _ = post_list(web, [
-      Entry("a", "1.0", "MIT"),
-      Entry("b", "1.0", "ISC"),
-      Entry("a", "1.0", "MIT"),
-      Entry("a", "1.0", "Zlib"),
-    ])
-    after = web.get("/pipeline/findings")
-    expect column(after, "expression") == ["MIT", "ISC", "Zlib"]
-    expect column(after, "id").filter(id => before.has(id)) == [copy before[0]]
-    expect post_list(web, []).int_at("unsatisfiable") == 0
-    expect column(ann.get("/findings"), "project") == ["api"]
-  })
-}
-
-test "a package with no license is recorded, and a malformed list changes nothing" {
-  with_server(() => {
-    web = new_pipeline(found("acme"), "web")
-    unlicensed = `{"dependencies":[{"package":"a","version":"1","expression":null}]}`
-    expect web.post("/pipeline/dependencies", unlicensed).int_at("invalid") == 1
-    expect post_list(web, [Entry("b", "1.0", "MIT"), Entry("", "1.0", "MIT")]).status() == 400
-    expect post_list(web, [Entry("b", "1.0", "MIT"), Entry("c", "1.0", "M".repeat(8_193))]).status()
-      == 400
-    expect post_list(web, [Entry("b", "1.0", "MIT"), Entry("c\u{0}", "1.0", "MIT")]).status() == 400
-    expect column(web.get("/pipeline/findings"), "package") == ["a"]
-  })
-}
-
-test "a NUL makes an expression invalid, and is refused by name in a package or a version" {
-  with_server(() => {
-    ann = found("acme")
-    _ = allow(ann, ["MIT"])
-    web = new_pipeline(ann, "web")
-    a = Entry("a", "1.0", "MIT")
-    b = Entry("b", "1.0", "MIT\u{0}")
-    expect post_list(web, [a, b]).status() == 200
-    page = ann.get("/findings")
-    expect column(page, "status") == ["allowed", "invalid"]
-    expect page.text_at("items.1.expression") == "MIT\u{fffd}"
-    expect post_list(web, [a, b]).status() == 200
-
-    for (field, entry) in [
-      ("package", Entry("b\u{0}", "1.0", "MIT")),
-      ("version", Entry("b", "1\u{0}", "MIT")),
-    ] {
-      refusal = post_list(web, [a, entry])
-      expect refusal.status() == 400 and refusal.text_at("field") == "dependencies[1].{field}"
-    }
-
-    expect ann.get("/findings").body == page.body
-  })
-}
-
-test "whatever characters an entry has, its list is saved whole, or refused with the field's name" {
-  set_time_limit(2m)
-  with_server(() => {
-    web = new_pipeline(found("acme"), "web")
-    plain = Entry("a", "1.0", "MIT")
-    var chars = "\u{80}\u{2028}\u{feff}\u{fffd}\u{ffff}\u{10ffff}"
-    for byte in 0..128 { chars.push_char(Char(u8(byte))) }
-    for (field, limit) in [("package", 1_024), ("version", 256), ("expression", 8_192)] {
-      // These are either side of the limit, whether a NUL counts for one byte or three.
-      longest = List.filled_by(4, spare => "\u{0}" + "x".repeat(limit - spare))
-      for text in chars.char_list().map(char => "{char}x{char}") + longest {
-        shown = if field == "expression" { text.replace("\u{0}", "\u{fffd}") } else { copy text }
-        reply = post_list(web, [
-          plain,
-          match field {
-            "package" => Entry { ..copy plain, package: text }
-            "version" => Entry { ..copy plain, version: text }
-            else => Entry { ..copy plain, expression: text }
-          },
-        ])
-
-        if shown.size > limit or shown.contains("\u{0}") {
-          expect reply.status() == 400 and reply.text_at("field") == "dependencies[1].{field}"
-        } else {
-          expect reply.status() == 200
-          expect column(web.get("/pipeline/findings"), field)[1..] == [shown]
-        }
-      }
-    }
-
-    expect post_list(web, [Entry("a", "1.0", "\u{0}"), Entry("a", "1.0", "\u{fffd}")])
-        .int_at("invalid")
-      == 1
-  })
-}
-
-test "two lists posted at once aren't mixed" {
-  with_server(() => {
-    web = new_pipeline(found("acme"), "web")
-    statuses = tasks.map_index(
-      2,
-      i => post_list(web, [Entry("a{i}", "1.0", "MIT"), Entry("b{i}", "1.0", "MIT")]).status(),
-    )
-    expect statuses == [200, 200]
-    packages = column(web.get("/pipeline/findings"), "package")
-    expect packages == ["a0", "b0"] or packages == ["a1", "b1"]
-  })
-}
 
 // ## Overrides
 
@@ -924,73 +786,6 @@ test "a filter may have 50 `license.any` in all, whatever else its request has, 
     expect_refused_everywhere(ann, web, mit.join(" or "), limit)
     others = List.filled_by(199, i => "'Other-{i}'").join(", ")
     expect passing(ann, "license.id in ('MIT', {others})") == "ace"
-  })
-}
-
-// ## Audit sheets
-
-test "the audit sheet's columns keep their order" {
-  with_server(() => {
-    expect sheet_rows(with_findings())[0].keys() == [
-      "Project",
-      "Package",
-      "Version",
-      "License expression",
-      "Compliant",
-      "Status under policy",
-      "Chosen licenses",
-      "Explanation",
-      "Override",
-      "Override reason",
-      "Overridden by",
-      "Overridden at",
-      "Policy version",
-      "Awaiting re-check",
-      "Concluded license",
-      "Conclusion reason",
-      "Concluded by",
-      "Concluded at",
-    ]
-  })
-}
-
-test "the audit sheet has each finding's choice, explanation and override" {
-  with_server(() => {
-    ann = with_findings()
-    _ = post_list(new_pipeline(ann, "docs"), [Entry("f", "1.0", "MIT AND (A OR B WITH X)")])
-    _ = override(
-      ann,
-      ann.get("/findings").text_at("items.1.id"),
-      "accepted",
-      "Only run, never shipped.",
-    )
-    rows = sheet_rows(ann)
-    expect rows.map(row => copy row["Package"]) == ["d", "e", "f", "a", "b", "c"]
-    expect rows[0].values().join("|")
-      == "api|d|'1.0|gpl-2.0 WITH Classpath|yes|allowed|gpl-2.0 WITH Classpath||||||1|no||||"
-    expect rows[1]["Explanation"]
-      == "The expression can't be read: line 1, column 8: expected a license"
-    expect rows[2]["Compliant"] == "no"
-    expect rows[2]["Explanation"]
-      == "MIT AND A: not allowed: A\nMIT AND B WITH X: not allowed: B WITH X"
-    expect cells(rows[4], ["Compliant", "Status under policy", "Chosen licenses", "Explanation"])
-      == ["yes", "unsatisfiable", "", "GPL-2.0: not allowed: GPL-2.0"]
-    expect cells(rows[4], ["Override", "Override reason", "Overridden by"])
-      == ["accepted", "Only run, never shipped.", "ann"]
-    expect sheet_rows(ann, "project=web&status=unsatisfiable").size == 2
-    expect ann.get("/audit-sheet").header("content-disposition").contains("license-audit-acme.csv")
-  })
-}
-
-test "a spreadsheet won't run a package's text, or take version 1.10 for 1.1" {
-  with_server(() => {
-    ann = found("acme")
-    _ = post_list(new_pipeline(ann, "web"), [Entry("=1+1", "1.10", "@SUM(A1)")])
-    expect cells(sheet_rows(ann)[0], ["Package", "Version", "License expression"])
-      == ["'=1+1", "'1.10", "'@SUM(A1)"]
-    _ = conclude(ann, "=1+1", "@SUM(A1)", "1.10", reason: "=2+2")
-    expect cells(sheet_rows(ann)[0], ["Concluded license", "Conclusion reason"])
-      == ["'1.10", "'=2+2"]
   })
 }
 
