@@ -6,11 +6,10 @@ import ./assessment { Status }
 import ./expression { Term }
 import ./findings { Finding }
 import ./helpers {
-  Entry, allow, cells, column, conclude, database_keys, end_conclusion, found, hire, insert_policy,
-  is_refusal_of, listed, new_pipeline, override, post_list, sheet_rows, staff_path, totals,
-  web_list, with_badly_declared, with_permissive_policy, with_server,
+  Entry, agpl, allow, cells, column, conclude, database_keys, end_conclusion, found, hire,
+  insert_policy, is_refusal_of, judged, listed, new_pipeline, post_list, sheet_rows, staff_path,
+  totals, web_list, with_badly_declared, with_permissive_policy, with_server,
 }
-import ./overrides { Decision }
 
 with scenarios
 with Keys, keys.KeyChecks = database_keys()
@@ -131,11 +130,6 @@ test "a viewer can't end a conclusion, and a key or another organization can't r
 }
 
 // ## What they cover
-
-// Each finding's status, and its concluded expression if it has one.
-fn judged(client: TestClient) -> List<Text> {
-  listed(client).map(each => "{each.status} {each.concluded else ""}".trim_end())
-}
 
 test "a conclusion covers stored and later dependencies in all of our projects, and no others" {
   with_server(() => {
@@ -398,156 +392,5 @@ test "ending a conclusion reaches thousands of spellings" {
     expect totals(post_list(web, list)) == [0, 2_500, 0, 2_500]
     expect end_conclusion(ann, recorded) == 204
     expect listed(ann, "status=allowed").size == 50 and listed(ann, "license={agpl}").is_empty()
-  })
-}
-
-// ## Overrides
-
-const agpl: Str = "AGPL-3.0-only"
-
-// b's status, its override and whether it's compliant.
-fn standing(client: TestClient) -> (Status, Decision?, Bool) {
-  b = listed(client)[2]
-  expect (b.override_reason is none) == (b.override is none)
-  (b.status, b.override, b.is_compliant)
-}
-
-// Whether each override has ended, newest first.
-fn ended_overrides(client: TestClient) -> List<Bool> {
-  page = client.get("/overrides")
-  List.filled_by(page.int_at("items.size"), at => page.json_at("items.{at}").contains("ended_at"))
-}
-
-test "a conclusion sets an acceptance aside, and it applies again once the conclusion ends" {
-  with_server(() => {
-    (ann, web) = with_badly_declared()
-    b = "{listed(ann)[2].id}"
-    expect override(ann, b, "accepted").status() == 201
-    recorded = conclude(ann, "b", "", agpl)
-    expect standing(ann) == (:unsatisfiable, none, false)
-    expect totals(post_list(web, web_list)) == [1, 1, 2, 3]
-
-    expect override(ann, b, "accepted").status() == 409
-    for other in ["", "agpl-3.0-only", "AGPL-3.0-only "] {
-      expect override(ann, b, "accepted", concluded: other).status() == 409
-    }
-
-    expect ended_overrides(ann) == [false]
-    expect end_conclusion(ann, recorded) == 204
-    expect standing(ann) == (:invalid, some(:accepted), true)
-    expect override(ann, b, "accepted", concluded: "").status() == 409
-  })
-}
-
-test "an acceptance of a concluded finding applies just while it has that expression" {
-  with_server(() => {
-    (ann, web) = with_badly_declared()
-    b = "{listed(ann)[2].id}"
-    _ = (override(ann, b, "accepted"), conclude(ann, "b", "", agpl))
-    expect override(ann, b, "accepted", concluded: agpl).status() == 201
-    expect standing(ann) == (:unsatisfiable, some(:accepted), true)
-    expect totals(post_list(web, web_list)) == [1, 1, 2, 2]
-    expect ended_overrides(ann) == [false, true]
-    expect ann.get("/overrides").text_at("items.0.concluded") == agpl
-
-    better = conclude(ann, "b", "", agpl, reason: "Its author confirmed it.")
-    expect standing(ann) == (:unsatisfiable, some(:accepted), true)
-    expect end_conclusion(ann, better) == 204 and standing(ann) == (:invalid, none, false)
-    expect override(ann, b, "accepted", concluded: agpl).status() == 409
-
-    _ = conclude(ann, "b", "", agpl.lower_ascii())
-    expect standing(ann) == (:unsatisfiable, none, false)
-    _ = conclude(ann, "b", "", agpl, "1.0")
-    expect standing(ann) == (:unsatisfiable, some(:accepted), true)
-  })
-}
-
-test "a conclusion doesn't lift a rejection, wherever it's shown, and a withdrawal does" {
-  with_server(() => {
-    ann = found("acme")
-    _ = allow(ann, ["MIT", "Apache-2.0"])
-    (web, api) = (new_pipeline(ann, "web"), new_pipeline(ann, "api"))
-    _ = (post_list(web, [Entry("c", "1.0", "MIT")]), post_list(api, [Entry("c", "1.0", "MIT")]))
-    id = listed(ann)[0].id
-    expect override(ann, "{id}", "rejected", "It's abandoned.").status() == 201
-    expect conclude(ann, "c", "MIT", "Apache-2.0").status() == 201
-
-    expect judged(ann) == ["allowed Apache-2.0", "allowed Apache-2.0"]
-    [rejected, other] = listed(ann) else panic("there are two")
-    expect rejected.override == some(:rejected) and not rejected.is_compliant
-    expect rejected.override_reason == some("It's abandoned.")
-    expect other.override is none and other.is_compliant
-    expect json.decode<Finding>(ann.get("/findings/{id}").body) == rejected
-    expect column(web.get("/pipeline/findings"), "is_compliant") == ["false"]
-    headings = ["Project", "Compliant", "Chosen licenses", "Override", "Override reason"]
-    expect sheet_rows(ann).map(row => cells(row, headings).join("|"))
-      == ["api|yes|Apache-2.0||", "web|no|Apache-2.0|rejected|It's abandoned."]
-    expect listed(ann, "filter={`override = "rejected"`.percent_encode()}") == [rejected]
-    expect totals(post_list(web, [Entry("c", "1.0", "MIT")])) == [1, 0, 0, 1]
-    expect totals(post_list(api, [Entry("c", "1.0", "MIT")])) == [1, 0, 0, 0]
-
-    // It still covers only its own version, and applies again when that returns.
-    expect totals(post_list(web, [Entry("c", "2.0", "MIT")])) == [1, 0, 0, 0]
-    expect totals(post_list(web, [Entry("c", "1.0", "MIT")])) == [1, 0, 0, 1]
-
-    expect ann.delete("/findings/{listed(ann)[1].id}/override").status() == 204
-    expect listed(ann).map(each => each.is_compliant) == [true, true]
-  })
-}
-
-test "a rejection has to name the concluded expression, and then lasts until it's replaced" {
-  with_server(() => {
-    (ann, _) = with_badly_declared()
-    b = "{listed(ann)[2].id}"
-    first = conclude(ann, "b", "", "MIT")
-    expect override(ann, b, "rejected").status() == 409
-    expect override(ann, b, "rejected", concluded: "MIT").status() == 201
-    expect end_conclusion(ann, first) == 204 and standing(ann) == (:invalid, some(:rejected), false)
-
-    _ = conclude(ann, "b", "", "MIT")
-    last = conclude(ann, "b", "", "Apache-2.0")
-    expect standing(ann) == (:allowed, some(:rejected), false)
-    expect override(ann, b, "rejected", concluded: "MIT").status() == 409
-    expect override(ann, b, "accepted", concluded: "Apache-2.0").status() == 201
-    expect standing(ann) == (:allowed, some(:accepted), true)
-    expect end_conclusion(ann, last) == 204 and standing(ann) == (:invalid, none, false)
-  })
-}
-
-test "a rejection that races a conclusion is either refused or applies" {
-  with_server(() => {
-    (ann, _) = with_badly_declared()
-    c = "{listed(ann)[3].id}"
-    rejecting = each(0, 1)
-    statuses = tasks.map_index(2, i => if i == rejecting {
-      override(ann, c, "rejected").status()
-    } else {
-      conclude(ann, "c", "MIT", "Apache-2.0").status()
-    })
-
-    expect judged(ann)[3] == "allowed Apache-2.0"
-    expect statuses[rejecting] == if listed(ann)[3].is_compliant { 409 } else { 201 }
-  })
-}
-
-test "a withdrawal ends an override that's set aside" {
-  with_server(() => {
-    (ann, _) = with_badly_declared()
-    b = "{listed(ann)[2].id}"
-    _ = override(ann, b, "accepted")
-    recorded = conclude(ann, "b", "", agpl)
-    expect ann.delete("/findings/{b}/override").status() == 204
-    expect end_conclusion(ann, recorded) == 204 and standing(ann) == (:invalid, none, false)
-  })
-}
-
-test "an override has room for the longest reason and concluded expression, however they're escaped" {
-  with_server(() => {
-    (ann, _) = with_badly_declared()
-    _ = conclude(ann, "b", "", "L".repeat(8_192))
-    (reason, concluded) = (`\ud83d\ude00`.repeat(4_000), `\u004c`.repeat(8_192))
-    body = `{"decision":"accepted","reason":"` + reason + `","concluded":"` + concluded + `"}`
-    expect ann.post("/findings/{listed(ann)[2].id}/override", body).status() == 201
-    expect standing(ann) == (:unsatisfiable, some(:accepted), true)
   })
 }

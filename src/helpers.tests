@@ -144,6 +144,11 @@ pub fn listed(client: TestClient, query: Str = "") -> List<Finding> {
   json.decode<Page<Finding>>(client.get("/findings?{query}").body).items
 }
 
+// Each finding's status, and its concluded expression if it has one.
+pub fn judged(client: TestClient) -> List<Text> {
+  listed(client).map(each => "{each.status} {each.concluded else ""}".trim_end())
+}
+
 pub fn packages(client: TestClient, query: Str) -> Text {
   column(client.get("/findings?{query}"), "package").join("")
 }
@@ -211,6 +216,9 @@ pub fn end_conclusion(reviewer: TestClient, recorded: Reply) -> Int {
 }
 
 // ## Organizations to start from
+
+// None of their policies allows this.
+pub const agpl: Str = "AGPL-3.0-only"
 
 // Returns the admin and web's pipeline.
 pub fn with_permissive_policy() -> (TestClient, TestClient) {

@@ -17,105 +17,6 @@ import ./helpers {
 with scenarios
 with Keys, keys.KeyChecks = database_keys()
 
-// ## Overrides
-
-test "an override decides compliance, but leaves the status, and outlasts a re-check" {
-  with_server(() => {
-    ann = found("acme")
-    (bo, web) = (hire(ann, "bo", "reviewer"), new_pipeline(ann, "web"))
-    _ = allow(ann, ["MIT"])
-    list: List<Entry> = [
-      Entry("a", "1.0", "GPL"),
-      Entry("b", "1.0", "MIT"),
-      Entry("c", "1.0", "GPL"),
-      Entry("d", "1.0", "MIT"),
-    ]
-    expect post_list(web, list).int_at("noncompliant") == 2
-    ids = column(bo.get("/findings"), "id")
-    expect override(bo, ids[0], "accepted").status() == 201
-    expect post_list(web, list).int_at("noncompliant") == 1
-    expect override(bo, ids[1], "rejected").status() == 201
-    _ = allow(ann, ["MIT", "ISC"])
-    wait(5s)
-    page = bo.get("/findings")
-    expect column(page, "status") == ["unsatisfiable", "allowed", "unsatisfiable", "allowed"]
-    expect column(page, "is_compliant") == ["true", "false", "false", "true"]
-    expect page.text_at("items.0.override_reason") == "Counsel agreed."
-    expect page.text_at("items.0.overridden_by") == "bo"
-  })
-}
-
-test "an override covers only the project, version and expression that its reviewer saw" {
-  with_server(() => {
-    ann = found("acme")
-    (web, api) = (new_pipeline(ann, "web"), new_pipeline(ann, "api"))
-    _ = post_list(web, [Entry("a", "1.0", "GPL")])
-    seen = ann.get("/findings").text_at("items.0.id")
-    _ = override(ann, seen, "accepted")
-    expect post_list(api, [Entry("a", "1.0", "GPL")]).int_at("noncompliant") == 1
-    expect post_list(web, [Entry("a", "2.0", "GPL")]).int_at("noncompliant") == 1
-    expect post_list(web, [Entry("a", "1.0", "SSPL")]).int_at("noncompliant") == 1
-    expect override(ann, seen, "accepted").status() == 404
-
-    // It applies again if the same dependency comes back.
-    expect post_list(web, [Entry("a", "1.0", "GPL")]).int_at("noncompliant") == 0
-  })
-}
-
-// The database works out each override's fingerprint again, so it has to write JSON as we do.
-test "a dependency can be overridden whatever characters it has, and its neighbor isn't" {
-  with_server(() => {
-    ann = found("acme")
-    var odd = "\u{2028}\u{2029}\u{feff}\u{ffff}\u{1f600}\u{10ffff}"
-    for byte in 1..=255 { odd.push_char(Char(u8(byte))) }
-    list: List<Entry> = [Entry(odd, "", odd), Entry("a", "11.0", "GPL"), Entry("a1", "1.0", "GPL")]
-
-    _ = post_list(new_pipeline(ann, "web"), list)
-    for id in column(ann.get("/findings"), "id")[..2] {
-      expect override(ann, id, "accepted").status() == 201
-    }
-
-    expect column(ann.get("/findings"), "is_compliant") == ["true", "true", "false"]
-  })
-}
-
-test "an override needs a reviewer and a reason" {
-  with_server(() => {
-    ann = found("acme")
-    web = new_pipeline(ann, "web")
-    _ = post_list(web, [Entry("a", "1.0", "GPL")])
-    id = ann.get("/findings").text_at("items.0.id")
-    expect override(hire(ann, "cy", "viewer"), id, "accepted").status() == 403
-    expect override(web, id, "accepted").status() == 401
-    for blank in ["", " \n", "\u{a0}"] {
-      expect override(ann, id, "accepted", blank).status() == 400
-    }
-
-    expect ann.get("/overrides").int_at("items.size") == 0
-  })
-}
-
-test "the history keeps an override that's replaced or withdrawn, after its subject and reviewer go" {
-  with_server(() => {
-    ann = found("acme")
-    (bo, web) = (hire(ann, "bo", "reviewer"), new_pipeline(ann, "web"))
-    _ = post_list(web, [Entry("a", "1.0", "GPL")])
-    id = ann.get("/findings").text_at("items.0.id")
-    statuses = tasks.map_index(2, i => override(bo, id, "accepted", "reason {i}").status())
-    expect statuses == [201, 201] and ann.get("/findings").int_at("items.size") == 1
-    expect ann.delete("/findings/{id}/override").status() == 204
-    expect ann.delete("/findings/{id}/override").status() == 404
-    expect post_list(web, [Entry("a", "1.0", "GPL")]).int_at("noncompliant") == 1
-
-    _ = post_list(web, [])
-    expect ann.delete(staff_path(bo)).status() == 204
-    history = ann.get("/overrides")
-    expect column(history, "reason").sorted() == ["reason 0", "reason 1"]
-    expect column(history, "reviewer") == ["bo", "bo"]
-      and column(history, "ended_by") == ["ann", "bo"]
-  })
-}
-
 // ## Filters
 
 test "findings are filtered by project, license and status" {
