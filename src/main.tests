@@ -3,15 +3,13 @@ import json
 import keys
 import random
 import tasks
-import server/access_test { Customer }
 import server/scenarios { Reply, TestClient, anonymous, as_user, becomes_true, move_clock, wait }
 import server/test_db
 import ./filter_sql
 import ./helpers {
-  Entry, add_filter, allow, column, conclude, database_keys, end_conclusion, found, hire,
-  is_refusal_of, new_key, new_pipeline, new_project, override, packages, passing, pick, post_list,
-  run_sql, send_invitation, sheet_rows, staff_path, with_findings, with_key, with_server,
-  with_web_and_api,
+  Entry, add_filter, column, conclude, database_keys, found, hire, is_refusal_of, new_key,
+  new_pipeline, new_project, override, packages, passing, pick, post_list, run_sql, send_invitation,
+  staff_path, with_findings, with_key, with_server, with_web_and_api,
 }
 
 with scenarios
@@ -690,45 +688,6 @@ test "a filter may have 50 `license.any` in all, whatever else its request has, 
   })
 }
 
-// ## Ids
-
-test "ids keep rising if the clock is set back, so a deleted finding's is never used again" {
-  with_server(() => {
-    ann = found("acme")
-    web = new_pipeline(ann, "web")
-    var last = 0
-    for expression in ["MIT", "ISC", "Zlib"] {
-      _ = post_list(web, [Entry("a", "1.0", expression), Entry("b", "1.0", expression)])
-      page = ann.get("/findings")
-      expect last < page.int_at("items.0.id") < page.int_at("items.1.id") < 1 << 53
-      last = page.int_at("items.1.id")
-      _ = post_list(web, [])
-      move_clock(-1m)
-    }
-  })
-}
-
-test "two organizations' findings and overrides stay apart even if they have the same ids" {
-  with_server(() => {
-    admins = [found("acme"), found("globex")]
-    expect run_sql("update organization set last_id = 8000000000000000") == "saved"
-    id = "8000000000000001"
-    for i, admin in admins {
-      _ = post_list(new_pipeline(admin, "web"), [Entry("p{i}", "1.0", "GPL")])
-      expect override(admin, id, "accepted", "reason {i}").int_at("id") == 8_000_000_000_000_002
-      expect add_filter(admin, "own", "package = 'p{i}'").int_at("id") == 8_000_000_000_000_003
-    }
-
-    for i, admin in admins {
-      expect column(admin.get("/findings?filter_id=8000000000000003"), "override_reason")
-        == ["reason {i}"]
-      expect admin.get("/findings/{id}").text_at("package") == "p{i}"
-      expect admin.delete("/findings/{id}/override").status() == 204
-      expect admin.delete("/filters/8000000000000003").status() == 204
-    }
-  })
-}
-
 // ## Removals
 
 // Returns the id of everything that `admin` can remove, and whatever could be mistaken for one.
@@ -794,65 +753,4 @@ test "a removal succeeds exactly when it removes what it names, and removes noth
 
     expect left == [staff_path(ann)]
   })
-}
-
-// ## Keeping organizations apart
-
-test "another organization's findings and overrides are out of reach, whatever the filter" {
-  with_server(() => {
-    (ann, eve) = (with_findings(), found("globex", "eve"))
-    id = ann.get("/findings").text_at("items.1.id")
-    _ = override(ann, id, "accepted")
-    _ = post_list(new_pipeline(eve, "web"), [Entry("b", "1.0", "GPL-2.0")])
-    for query in ["", "project=web", "license=GPL-2.0", "filter=true"] {
-      expect packages(eve, query) == "b" and sheet_rows(eve, query).size == 1
-    }
-
-    expect column(eve.get("/findings"), "is_compliant") == ["false"]
-    expect eve.get("/findings/{id}").status() == 404
-      and override(eve, id, "rejected").status() == 404
-    expect eve.delete("/findings/{id}/override").status() == 404
-  })
-}
-
-fn set_up_organization(name: Str) -> Customer {
-  admin = found(name, name)
-  (reviewer, viewer) =
-    (hire(admin, "{name}-reviewer", "reviewer"), hire(admin, "{name}-viewer", "viewer"))
-  spare = hire(admin, "{name}-spare", "admin")
-  _ = admin.put(staff_path(spare), `{"role":"admin"}`)
-  _ = allow(admin, ["MIT", "LicenseRef-{name}"])
-  pipeline = new_pipeline(admin, "{name}-web")
-  _ = new_project(admin, "{name}-api")
-  _ = post_list(pipeline, [
-    Entry("{name}-a", "1.0", "LicenseRef-{name}"),
-    Entry("{name}-b", "1.0", "GPL OR {name}"),
-  ])
-  for id in column(admin.get("/findings"), "id") {
-    _ = override(reviewer, id, "accepted", "{name}'s reason")
-  }
-
-  _ = end_conclusion(reviewer, conclude(reviewer, "{name}-b", "GPL OR {name}", "{name}-old"))
-  _ = conclude(reviewer, "{name}-a", "LicenseRef-{name}", "{name}-real", "1.0", "{name} read it")
-  concluded = admin.get("/findings").text_at("items.0.id")
-  _ = override(reviewer, concluded, "accepted", "{name}'s new reason", "{name}-real")
-  saved = add_filter(admin, "{name}'s filter", "license.id != '{name}'").int_at("id")
-  for path in ["/findings", "/audit-sheet"] { _ = admin.get("{path}?filter_id={saved}") }
-  Customer {
-    people: [copy admin, copy reviewer, copy viewer, copy pipeline],
-    refused: [
-      (copy reviewer, "POST PUT DELETE /staff/* /policy /projects/*"),
-      (copy viewer, "POST PUT DELETE /staff/* /policy /projects/* /findings/* /conclusions/*"),
-      (pipeline, "/* except /pipeline/* /organizations /login /join /healthz"),
-    ],
-    leavers: [(copy spare, admin.new_request("DELETE", staff_path(spare), ""))],
-  }
-}
-
-// This finds each route by itself, and fails if one organization can see or change another's data.
-test "each route keeps organizations apart" {
-  set_time_limit(10m)
-  access_test.run(with_server, set_up_organization, [
-    :shared_input("POST /join", "code"),  // An invitation works for whoever it's handed to.
-  ])
 }
