@@ -161,6 +161,13 @@ pub fn add_filter(client: TestClient, name: Str, condition: Str) -> Reply {
   client.post("/filters", json.object().put("name", name).put("filter", condition).finish())
 }
 
+// Saves a condition without checking it, as an earlier build might have, and returns its id.
+pub fn save_unchecked(client: TestClient, condition: Str) -> Int {
+  id = add_filter(client, "old", "true").int_at("id")
+  expect run_sql("update saved_filter set filter = {condition} where id = {id}") == "saved"
+  id
+}
+
 // Each row has its cells by their headings.
 pub fn sheet_rows(client: TestClient, query: Str = "") -> List<Map<Text, Text>> {
   rows = csv.rows(client.get("/audit-sheet?{query}").body, ',')

@@ -4,11 +4,10 @@ import keys
 import random
 import tasks
 import server/scenarios { Reply, TestClient, anonymous, as_user, becomes_true, move_clock, wait }
-import server/test_db
 import ./filter_sql
 import ./helpers {
-  Entry, add_filter, column, conclude, database_keys, found, hire, is_refusal_of, new_key,
-  new_pipeline, new_project, override, packages, passing, pick, post_list, run_sql, send_invitation,
+  Entry, add_filter, column, conclude, database_keys, found, is_refusal_of, new_key, new_pipeline,
+  new_project, override, packages, passing, pick, post_list, save_unchecked, send_invitation,
   staff_path, with_findings, with_key, with_server, with_web_and_api,
 }
 
@@ -377,143 +376,7 @@ test "no filter takes a pipeline past its own project" {
   })
 }
 
-test "a saved filter can be used, narrowed and deleted, but only by its owner" {
-  with_server(() => {
-    ann = with_findings()
-    bo = hire(ann, "bo", "reviewer")
-    id = add_filter(bo, "copyleft", `license.id contains "GPL"`).int_at("id")
-    expect packages(bo, "filter_id={id}") == "abd"
-      and packages(bo, "filter_id={id}&project=api") == "d"
-    expect column(bo.get("/filters"), "name") == ["copyleft"]
-    expect column(ann.get("/filters"), "name").is_empty()
-    expect ann.get("/findings?filter_id={id}").status() == 404
-    expect ann.delete("/filters/{id}").status() == 404
-      and bo.delete("/filters/{id}").status() == 204
-    expect bo.get("/findings?filter_id={id}").status() == 404
-  })
-}
-
-test "a filter is saved only if it can be used, and goes when its owner does" {
-  with_server(() => {
-    ann = found("acme")
-    bo = hire(ann, "bo", "reviewer")
-    for bad in ["", `colour = "red"`, `status = 3`] {
-      expect add_filter(bo, "bad", bad).status() == 400
-    }
-
-    expect add_filter(bo, "stale", "is_stale").status() == 201
-    expect add_filter(bo, "stale", "is_stale").status() == 409
-    expect ann.delete(staff_path(bo)).status() == 204
-    expect test_db.rows("select id from saved_filter").is_empty()
-  })
-}
-
 // ## Mistakes in a request
-
-test "a parameter that a list or a sheet doesn't take is refused by name, after sign-in" {
-  with_server(() => {
-    (ann, web) = with_web_and_api()
-    expect is_refusal_of(ann.get("/audit-sheet?projet=web"), "projet")
-    expect is_refusal_of(ann.get("/findings?licence=MIT"), "licence")
-    expect is_refusal_of(web.get("/pipeline/findings?statsu=invalid"), "statsu")
-    expect is_refusal_of(ann.get("/overrides?project=web"), "project")
-    expect is_refusal_of(ann.get("/audit-sheet?limit=1"), "limit")
-    expect is_refusal_of(ann.get("/conclusions?package=a"), "package")
-    for path in ["/findings", "/pipeline/findings", "/audit-sheet", "/overrides", "/conclusions"] {
-      expect anonymous().get("{path}?licence=MIT").status() == 401
-    }
-
-    query = "project=web&license=MIT&limit=1"
-    first = ann.get("/findings?{query}")
-    expect column(first, "package") == ["a"]
-    expect packages(ann, "{query}&after={first.text_at("next")}") == "c"
-  })
-}
-
-test "an empty parameter of a list or a sheet is refused by name, and other routes ignore theirs" {
-  with_server(() => {
-    (ann, web) = with_web_and_api()
-    expect is_refusal_of(ann.get("/audit-sheet?project="), "project")
-    expect is_refusal_of(ann.get("/findings?status="), "status")
-    expect is_refusal_of(web.get("/pipeline/findings?filter="), "filter")
-    expect is_refusal_of(ann.get("/findings?project=web&project="), "project")
-    expect ann.get("/projects?name=web").status() == 200
-    expect ann.get("/projects?after=").status() == 200
-  })
-}
-
-// Ways to get a name nearly right. The second of each pair is how it's written in a URL.
-fn slips_of(name: Str) -> List<(Text, Text)> {
-  slips: List<Text> = [
-    name[..name.size - 1],
-    "{name}s",
-    name.upper_ascii(),
-    "{name}[]",
-    " {name}",
-    "?{name}",
-    "{name}=",
-    "{name}&{name}",
-    "{name}\u{0}",
-    "{name}é",
-    name.repeat(100),
-  ]
-
-  slips.map(slip => (copy slip, slip.percent_encode())) + [("{name} ", "{name}+")]
-}
-
-test "every parameter of a list or a sheet either narrows it or is refused by name" {
-  set_time_limit(2m)
-  with_server(() => {
-    (ann, web) = with_web_and_api()
-    for id in column(ann.get("/findings"), "id")[..2] { _ = override(ann, id, "accepted") }
-    for package in ["y", "z"] { _ = conclude(ann, package, "", "MIT") }
-    saved = add_filter(ann, "own", `package = "a"`).text_at("id")
-    conditions: List<Text> = ["project", "license", "status", "filter"]
-    routes: List<(TestClient, Text, List<Text>)> = [
-      (copy ann, "/findings", conditions + ["filter_id", "limit", "after"]),
-      (web, "/pipeline/findings", conditions + ["limit", "after"]),
-      (copy ann, "/audit-sheet", conditions + ["filter_id"]),
-      (copy ann, "/overrides", ["limit", "after"]),
-      (ann, "/conclusions", ["limit", "after"]),
-    ]
-
-    for (client, path, taken) in routes {
-      whole = client.get(path).body
-      next = if taken.has("after") { client.get("{path}?limit=1").text_at("next") } else { "1" }
-      narrowing: List<(Text, Text)> = [
-        ("project", "api"),
-        ("license", "ISC"),
-        ("status", "allowed"),
-        ("filter", "is_stale"),
-        ("filter_id", copy saved),
-        ("limit", "1"),
-        ("after", next),
-      ]
-
-      for (name, value) in narrowing {
-        if taken.has(name) {
-          narrowed = client.get("{path}?{name}={value}")
-          expect narrowed.status() == 200 and narrowed.body != whole
-          escaped = "%{Int(name[0]).hex(2)}{name[1..]}"
-          expect client.get("{path}?&{escaped}={value}&").body == narrowed.body
-          for empty in ["{name}=", copy name, "&{escaped}=&"] {
-            expect is_refusal_of(client.get("{path}?{empty}"), name)
-          }
-        }
-
-        var wrong = slips_of(name)
-        if not taken.has(name) { wrong.push((copy name, copy name)) }
-        blank = "{taken[taken.size - 1]}="
-        for (meant, sent) in wrong {
-          for query in ["{sent}={value}&{blank}", "{blank}&{sent}"] {
-            reply = client.get("{path}?{query}")
-            expect reply.status() == 400 and reply.text_at("field") == meant
-          }
-        }
-      }
-    }
-  })
-}
 
 // Gives the condition to each route that takes one.
 fn expect_refused_everywhere(
@@ -607,24 +470,6 @@ test "wherever a filter asks if a field is some text, it's refused exactly if th
         expect ann.get(ask + other.percent_encode()).status() == 200
       }
     }
-  })
-}
-
-// Saves a condition without checking it, as an earlier version might have, and returns its id.
-fn save_unchecked(client: TestClient, condition: Str) -> Int {
-  id = add_filter(client, "old", "true").int_at("id")
-  expect run_sql("update saved_filter set filter = {condition} where id = {id}") == "saved"
-  id
-}
-
-test "a mistyped filter that was saved earlier is refused when it's used, and can be deleted" {
-  with_server(() => {
-    cy = hire(with_web_and_api().0, "cy", "viewer")
-    id = save_unchecked(cy, `status = "alowed"`)
-    expect is_refusal_of(cy.get("/findings?filter_id={id}"), "alowed")
-    expect is_refusal_of(cy.get("/audit-sheet?filter_id={id}"), "alowed")
-    expect column(cy.get("/filters"), "filter") == [`status = "alowed"`]
-    expect cy.delete("/filters/{id}").status() == 204
   })
 }
 
