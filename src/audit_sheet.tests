@@ -1,8 +1,8 @@
 import keys
 import server/scenarios
 import ./helpers {
-  Entry, cells, conclude, database_keys, found, new_pipeline, override, post_list, sheet_rows,
-  with_findings, with_server,
+  Entry, allow, cells, column, conclude, database_keys, found, new_pipeline, override, passing,
+  post_list, sheet_rows, tangle, with_findings, with_permissive_policy, with_server,
 }
 
 with scenarios
@@ -70,5 +70,40 @@ test "a spreadsheet won't run a package's text, or take version 1.10 for 1.1" {
     _ = conclude(ann, "=1+1", "@SUM(A1)", "1.10", reason: "=2+2")
     expect cells(sheet_rows(ann)[0], ["Concluded license", "Conclusion reason"])
       == ["'1.10", "'=2+2"]
+  })
+}
+
+test "a line inside a cell is guarded too, and the finding keeps its text as it was given" {
+  with_server(() => {
+    (ann, web) = with_permissive_policy()
+    _ = post_list(web, [Entry("g", "1", "GPL-2.0")])
+    _ = override(
+      ann,
+      ann.get("/findings").text_at("items.0.id"),
+      "accepted",
+      "Terms:\n- internal only",
+    )
+    expect column(ann.get("/findings"), "override_reason") == ["Terms:\n- internal only"]
+    expect sheet_rows(ann)[0]["Override reason"] == "Terms:\n'- internal only"
+  })
+}
+
+test "a filter finds a choice that may not be the smallest, and the sheet warns of it" {
+  with_server(() => {
+    ann = found("acme")
+    _ = allow(ann, List.filled_by(100, i => "A{i}") + ["MIT", "Zlib"])
+    summary = post_list(new_pipeline(ann, "web"), [
+      Entry("m", "1", "MIT"),
+      Entry("t", "1", tangle()),
+      Entry("u", "1", "ISC"),
+    ])
+
+    expect summary.int_at("noncompliant") == 1
+    expect passing(ann, "is_smallest = false") == "t" and passing(ann, "not is_smallest") == "tu"
+    expect sheet_rows(ann).map(row => cells(row, ["Compliant", "Explanation"])) == [
+      ["yes", ""],
+      ["yes", "None of these can be dropped, but a smaller set may exist."],
+      ["no", "ISC: not allowed: ISC"],
+    ]
   })
 }

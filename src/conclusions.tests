@@ -383,6 +383,24 @@ test "a conclusion covers and ends exactly those that match it, and leaves no tr
   })
 }
 
+test "a conclusion matches a posted NUL as U+FFFD, and can't have one in its package or version" {
+  with_server(() => {
+    (ann, web) = with_permissive_policy()
+    _ = post_list(web, [Entry("b", "1", "MIT\u{0}")])
+    recorded = conclude(ann, "b", "mit\u{fffd}", "Zlib")
+    expect ann.get("/findings").json_at("items.0.chosen") == `[{"license":"Zlib"}]`
+
+    for (field, refusal) in [
+      ("package", conclude(ann, "b\u{0}", "mit\u{fffd}", "Zlib")),
+      ("version", conclude(ann, "b", "mit\u{fffd}", "Zlib", version: "b\u{0}")),
+    ] {
+      expect refusal.status() == 400 and refusal.text_at("field") == field
+    }
+
+    expect history(ann).map(each => each.id) == [recorded.int_at("id")]
+  })
+}
+
 test "ending a conclusion reaches thousands of spellings" {
   with_server(() => {
     (ann, web) = with_permissive_policy()

@@ -2,7 +2,8 @@ import keys
 import tasks
 import server/scenarios
 import ./helpers {
-  Entry, allow, classpath, column, database_keys, found, new_pipeline, post_list, with_server,
+  Entry, allow, classpath, column, database_keys, found, new_pipeline, post_list,
+  with_permissive_policy, with_server,
 }
 
 with scenarios
@@ -141,5 +142,15 @@ test "two lists posted at once aren't mixed" {
     expect statuses == [200, 200]
     packages = column(web.get("/pipeline/findings"), "package")
     expect packages == ["a0", "b0"] or packages == ["a1", "b1"]
+  })
+}
+
+test "a post replaces the list even if it repeats an idempotency key" {
+  with_server(() => {
+    (ann, web) = with_permissive_policy()
+    repeating = web.with_header("idempotency-key", "build-1")
+    replies = ["MIT", "ISC", "MIT"].map(text => post_list(repeating, [Entry("a", "1", text)]))
+    expect replies.map(reply => reply.int_at("noncompliant")) == [0, 1, 0]
+    expect column(ann.get("/findings"), "expression") == ["MIT"]
   })
 }

@@ -17,6 +17,11 @@ pub fn pick<T: Copy>(edit rng: random.Rng, choices: [T]) -> T {
   copy choices[rng.below(choices.size)]
 }
 
+// An expression that outruns the search, if A0 to A99 are allowed.
+pub fn tangle() -> Text {
+  List.filled_by(200, i => "(A{i % 100} OR A{(i * 37 + i / 100 + 11) % 100})").join(" AND ")
+}
+
 // ## The server and its database
 
 // The test database accepts any client, so its password is empty.

@@ -20,6 +20,11 @@ fn history(client: TestClient) -> List<Override> {
   json.decode<Page<Override>>(client.get("/overrides").body).items
 }
 
+// Each finding's override, and whether it's compliant.
+fn compliance(client: TestClient) -> List<(Decision?, Bool)> {
+  listed(client).map(each => (each.override, each.is_compliant))
+}
+
 // ## Recording them
 
 test "an override decides compliance, but leaves the status, and outlasts a re-check" {
@@ -171,6 +176,26 @@ test "a rejection beats an acceptance, and a new acceptance ends it but covers o
     expect totals(post_list(web, [Entry("s", "1", "sspl-1.0")])) == [0, 1, 0, 1]
     expect listed(ann)[0].override is none
     expect history(ann).map(each => each.ended_at is none) == [true, false, false]
+  })
+}
+
+test "of a version's two findings, both get its rejection, and each only its own acceptance" {
+  with_server(() => {
+    (ann, web) = with_permissive_policy()
+    list: List<Entry> = [Entry("p", "1", "MIT"), Entry("p", "1", "GPL-2.0")]
+    _ = post_list(web, list)
+    [first, second] = column(ann.get("/findings"), "id") else panic("there are two")
+    both_rejected: List<(Decision?, Bool)> = [(:rejected, false), (:rejected, false)]
+    second_accepted: List<(Decision?, Bool)> = [(none, true), (:accepted, true)]
+
+    _ = override(ann, first, "rejected")
+    expect compliance(ann) == both_rejected and post_list(web, list).int_at("noncompliant") == 2
+    _ = override(ann, second, "accepted")
+    expect compliance(ann) == second_accepted
+    _ = override(ann, first, "rejected")
+    expect compliance(ann) == both_rejected
+    expect ann.delete("/findings/{first}/override").status() == 204
+    expect compliance(ann) == second_accepted
   })
 }
 

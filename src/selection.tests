@@ -4,7 +4,7 @@ import random
 import server/scenarios
 import ./helpers {
   Entry, column, conclude, database_keys, found, new_pipeline, override, packages, passing, pick,
-  post_list, with_findings, with_server,
+  post_list, with_findings, with_permissive_policy, with_server,
 }
 
 with scenarios
@@ -72,6 +72,22 @@ test "a condition can combine fields" {
     for bad in [`org = "x"`, `status = 3`, `status =`] {
       expect ann.get("/findings?filter={bad.percent_encode()}").status() == 400
     }
+  })
+}
+
+test "`!=` finds whatever has another license, and `not` leaves a license out" {
+  with_server(() => {
+    (ann, web) = with_permissive_policy()
+    _ = post_list(web, [
+      Entry("g", "1", "GPL-2.0 AND MIT"),
+      Entry("h", "1", "MIT"),
+      Entry("i", "1", "GPL-2.0"),
+      Entry("j", "1", "GPL-2.0 AND"),
+    ])
+
+    expect passing(ann, `license.id != "GPL-2.0"`) == "gh"
+    expect passing(ann, `license.id not in ("GPL-2.0")`) == "gh"
+    expect passing(ann, `not license.id = "GPL-2.0"`) == "hj"
   })
 }
 

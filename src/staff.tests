@@ -1,6 +1,6 @@
 import keys
 import tasks
-import server/scenarios
+import server/scenarios { move_clock }
 import ./helpers {
   accept_invitation, database_keys, found, hire, send_invitation, staff_path, try_login,
   with_server,
@@ -17,6 +17,17 @@ test "an invitation works once, and can't open an account that's in use" {
     expect accept_invitation(second).status() == 204 and accept_invitation(second).status() == 403
     expect send_invitation(ann, "bo", "viewer").status() == 409
     expect ann.get("/staff").text_at("items.1.role") == "reviewer"
+  })
+}
+
+test "an invitation lasts a week" {
+  with_server(() => {
+    ann = found("acme")
+    (bo, cy) = (send_invitation(ann, "bo", "viewer"), send_invitation(ann, "cy", "viewer"))
+    move_clock(24h * 6)
+    expect accept_invitation(bo).status() == 204 and try_login("acme", "bo").status() == 200
+    move_clock(24h * 2)
+    expect accept_invitation(cy).status() == 403 and try_login("acme", "cy").status() == 401
   })
 }
 

@@ -3,6 +3,7 @@
 import codec
 import random
 import sha256
+import ./helpers { tangle }
 import ./parser
 import ./policy { Identifier, Pair }
 
@@ -266,6 +267,5 @@ test "an expression like a Linux kernel package's is solved exactly" {
 }
 
 test "an expression that outruns the search still gets a choice, which says so" {
-  tangle = List.filled_by(200, i => "(A{i % 100} OR A{(i * 37 + i / 100 + 11) % 100})")
-  expect not choose_with_all_allowed(tangle.join(" AND ")).is_smallest
+  expect not choose_with_all_allowed(tangle()).is_smallest
 }
