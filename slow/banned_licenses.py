@@ -4,13 +4,15 @@ import pathlib
 import sys
 
 sys.path.append(str(pathlib.Path(__file__).resolve().parents[1] / "test"))
-from service import USUAL, new_organization, new_project, post_many, post_one, promptly, running
+from service import (
+    USUAL, entry, new_organization, new_project, numbered, post_list, promptly, running
+)
 
 with running():
     admin = new_organization("acme")
     for i in range(10):
-        post_many(new_project(admin, f"p{i}"), 50_000, USUAL[:3])
-    post_one(new_project(admin, "last"), "MIT AND L49")
+        post_list(new_project(admin, f"p{i}"), numbered(50_000, USUAL[:3]))
+    post_list(new_project(admin, "last"), [entry("a", "1", "MIT AND L49")])
 
     for comparison in ["=", "starts_with"]:
         query = {"filter": " or ".join(f'license.id {comparison} "L{i}"' for i in range(50))}

@@ -5,12 +5,14 @@ import pathlib
 import sys
 
 sys.path.append(str(pathlib.Path(__file__).resolve().parents[1] / "test"))
-from service import in_background, new_organization, new_project, post_many, recheck, running, timed
+from service import (
+    in_background, new_organization, new_project, numbered, post_list, recheck, running, timed
+)
 
 
 def fill(admin):
     for i in range(45):
-        post_many(new_project(admin, f"p{i}"), 50_000)
+        post_list(new_project(admin, f"p{i}"), numbered(50_000))
 
 
 with running():
@@ -19,7 +21,7 @@ with running():
 
     admin = new_organization("acme")
     recheck(admin, ["MIT", "Zlib", "Apache-2.0"])
-    totals, seconds = timed(post_many, new_project(admin, "web"), 50_000)
+    totals, seconds = timed(post_list, new_project(admin, "web"), numbered(50_000))
     assert (totals["allowed"], totals["unsatisfiable"]) == (25_000, 25_000), totals
     assert seconds < 10, f"the post took {seconds:.1f} s"
     _, seconds = timed(recheck, admin)

@@ -2,16 +2,11 @@
 """Posts, re-checks, lists and sheets are as prompt with thousands of conclusions as with none,
 whether or not Postgres has heard of them."""
 from service import (
-    call, conclude, freeze_statistics, new_organization, new_project, pages, promptly, recheck,
-    running, sheet, timed, update_statistics
+    conclude, freeze_statistics, new_organization, new_project, numbered, pages, post_list,
+    promptly, recheck, running, sheet, timed, update_statistics
 )
 
-LIST = [{"package": f"p{i}", "version": "1.0", "expression": "MIT License"} for i in range(50_000)]
-
-
-def post(key):
-    totals = call("POST", "/pipeline/dependencies", key, {"dependencies": LIST})
-    return totals["allowed"], totals["invalid"]
+LIST = numbered(50_000, ["MIT License"])
 
 
 def check_reads(admin, concluded):
@@ -36,8 +31,10 @@ with running():
     for i in range(2_000):
         conclude(busy, f"p{i}", "MIT License", "MIT", f"reason {i}")
 
-    (without, usual), (totals, seconds) = timed(post, plain_key), timed(post, busy_key)
-    assert without == (0, 50_000) and totals == (2_000, 48_000)
+    without, usual = timed(post_list, plain_key, LIST)
+    totals, seconds = timed(post_list, busy_key, LIST)
+    assert (without["allowed"], without["invalid"]) == (0, 50_000)
+    assert (totals["allowed"], totals["invalid"]) == (2_000, 48_000)
     assert seconds < 2 * usual + 1, f"the post took {seconds:.1f} s, against {usual:.1f} s"
     check_reads(busy, 2_000)
 

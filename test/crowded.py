@@ -3,8 +3,8 @@
 tables to be. It goes by what it would cost to scan them, so raising that cost stands in for
 other organizations' rows. slow/large_database.py has real ones."""
 from service import (
-    call, conclude, freeze_statistics, new_organization, new_project, post_many, recheck, running, sql,
-    timed, update_statistics
+    call, conclude, entry, freeze_statistics, new_organization, new_project, numbered, post_list,
+    recheck, running, sql, timed, update_statistics
 )
 
 SIZE = 5_000
@@ -14,13 +14,12 @@ def time_each_write(name):
     admin = new_organization(name)
     key = new_project(admin, "web")
     seconds = {
-        "a first post": timed(post_many, key, SIZE)[1],
-        "a post that replaces it": timed(lambda: post_many(key, SIZE, version="2"))[1],
+        "a first post": timed(post_list, key, numbered(SIZE))[1],
+        "a post that replaces it": timed(post_list, key, numbered(SIZE, version="2"))[1],
         "a re-check": timed(recheck, admin)[1],
     }
 
-    versions = [{"package": "a", "version": str(i), "expression": "(MIT OR Zlib)"} for i in range(SIZE)]
-    call("POST", "/pipeline/dependencies", key, {"dependencies": versions})
+    post_list(key, [entry("a", str(i), "(MIT OR Zlib)") for i in range(SIZE)])
     ending, seconds["a conclusion"] = timed(conclude, admin, "a", "MIT OR Zlib", "ISC")
     _, seconds["its end"] = timed(call, "DELETE", ending, admin, None, 204)
     return seconds

@@ -7,8 +7,8 @@ import random
 import time
 
 from service import (
-    call, freeze_statistics, new_organization, new_project, pages, running, sheet, sql,
-    update_statistics
+    call, entry, freeze_statistics, new_organization, new_project, pages, post_list, running, sheet,
+    sql, update_statistics
 )
 
 rng = random.Random(1)
@@ -103,12 +103,8 @@ class Organization:
             """)
 
     def post(self, project, findings):
-        dependencies = [
-            {"package": f["package"], "version": "1.0.0", "expression": f["expression"]}
-            for f in findings
-        ]
-        body = {"dependencies": dependencies}
-        return call("POST", "/pipeline/dependencies", self.keys[project], body)
+        entries = [entry(f["package"], "1.0.0", f["expression"]) for f in findings]
+        return post_list(self.keys[project], entries)
 
     def draw_selection(self):
         """Returns a query, and the findings that match it."""

@@ -8,16 +8,9 @@ import itertools
 import random
 import urllib.parse
 
-from service import call, conclude, new_organization, new_project, running, wait_until
-
-
-def post_list(admin, project, expressions, status=200, name_size=8):
-    key = new_project(admin, project)
-    dependencies = [
-        {"package": str(i).rjust(name_size, "p"), "version": "1.0.0", "expression": expression}
-        for i, expression in enumerate(expressions)
-    ]
-    return call("POST", "/pipeline/dependencies", key, {"dependencies": dependencies}, status)
+from service import (
+    call, conclude, entry, new_organization, new_project, numbered, post_list, running, wait_until
+)
 
 
 def matching(admin, condition):
@@ -30,29 +23,34 @@ def tangle(seed):
     return "AND".join(f"(L{rng.randrange(300)} OR L{rng.randrange(300)})" for _ in range(480))
 
 
+def tangles(count):
+    return numbered(count, [tangle(seed) for seed in range(count)])
+
+
 def check_server():
     admin = new_organization("acme")
 
-    usual = ["MIT", "MIT OR Apache-2.0", "(MIT OR Apache-2.0) AND Unicode-3.0", "GPL-2.0 WITH X"]
-    summary = post_list(admin, "most", usual * 12_500, name_size=90)
+    summary = post_list(new_project(admin, "most"), numbered(50_000, name_size=90))
     assert (summary["allowed"], summary["unsatisfiable"]) == (25_000, 25_000), summary
-    post_list(admin, "too many", ["MIT"] * 50_001, 400)
+    post_list(new_project(admin, "too many"), numbered(50_001, ["MIT"]), 400)
 
     longest = " AND ".join(f"L{i}" for i in range(922))
     assert 8_180 < len(longest) <= 8_192
-    assert post_list(admin, "longest", [longest] * 1_000)["unsatisfiable"] == 1_000
+    summary = post_list(new_project(admin, "longest"), numbered(1_000, [longest]))
+    assert summary["unsatisfiable"] == 1_000
     most_alternatives = " AND ".join(f"(A{i} OR B{i})" for i in range(6))
-    assert post_list(admin, "wordiest", [most_alternatives] * 1_000)["unsatisfiable"] == 1_000
+    summary = post_list(new_project(admin, "wordiest"), numbered(1_000, [most_alternatives]))
+    assert summary["unsatisfiable"] == 1_000
 
     # These are quick to refuse now, and as slow as can be once their licenses are allowed.
-    assert post_list(admin, "hardest", map(tangle, range(30)))["unsatisfiable"] == 30
+    assert post_list(new_project(admin, "hardest"), tangles(30))["unsatisfiable"] == 30
 
     licenses = ["Apache-2.0"] + [f"L{i}" for i in range(110_000)]
     call("PUT", "/policy", admin, {"licenses": licenses, "pairs": []})
     wait_until("re-check", lambda: not matching(admin, "is_stale"))
     assert len(matching(admin, "is_smallest = false")) == 30
     assert not matching(admin, 'license.id = "MIT" and project != "most"')
-    assert post_list(admin, "hardest again", map(tangle, range(10)))["allowed"] == 10
+    assert post_list(new_project(admin, "hardest again"), tangles(10))["allowed"] == 10
 
     rows = list(csv.DictReader(io.StringIO(call("GET", "/audit-sheet", admin), newline="")))
     assert len(rows) == 52_040
@@ -61,19 +59,19 @@ def check_server():
     # A conclusion's expression is assessed once, however many findings it covers.
     for package, size, concluded in [("many", 50_000, "Apache-2.0"), ("hard", 1_000, tangle(0))]:
         key = new_project(admin, package)
-        versions = {"dependencies": [{"package": package, "version": str(i)} for i in range(size)]}
-        assert call("POST", "/pipeline/dependencies", key, versions)["invalid"] == size
+        versions = [entry(package, str(i), None) for i in range(size)]
+        assert post_list(key, versions)["invalid"] == size
         ending = conclude(admin, package, "", concluded)
-        assert call("POST", "/pipeline/dependencies", key, versions)["allowed"] == size
+        assert post_list(key, versions)["allowed"] == size
         call("DELETE", ending, admin, None, 204)
-        assert call("POST", "/pipeline/dependencies", key, versions)["invalid"] == size
+        assert post_list(key, versions)["invalid"] == size
 
     # When one ends, each spelling is assessed by itself.
     key = new_project(admin, "spellings")
     cases = itertools.islice(itertools.product(*zip("abcdefghijklmnop", "ABCDEFGHIJKLMNOP")), 50_000)
-    spellings = {"dependencies": [{"package": "s", "version": "1", "expression": "".join(c)} for c in cases]}
+    spellings = [entry("s", "1", "".join(case)) for case in cases]
     ending = conclude(admin, "s", "abcdefghijklmnop", "Apache-2.0")
-    assert call("POST", "/pipeline/dependencies", key, spellings)["allowed"] == 50_000
+    assert post_list(key, spellings)["allowed"] == 50_000
     call("DELETE", ending, admin, None, 204)
     assert not matching(admin, 'project = "spellings" and status != "unsatisfiable"')
 
@@ -83,8 +81,8 @@ def check_avoiding():
     licenses = ["MIT"] + [f"L{i}" for i in range(1_000)]
     call("PUT", "/policy", admin, {"licenses": licenses, "pairs": []})
     widest = " OR ".join(licenses[1:] + ["MIT"])
-    post_list(admin, "most", ["L0 OR MIT"] * 50_000)
-    post_list(admin, "widest", [widest] * 100)
+    post_list(new_project(admin, "most"), numbered(50_000, ["L0 OR MIT"]))
+    post_list(new_project(admin, "widest"), numbered(100, [widest]))
 
     def choosing_mit():
         rows = csv.DictReader(io.StringIO(call("GET", "/audit-sheet", admin), newline=""))
@@ -97,9 +95,9 @@ def check_avoiding():
     wait_until("re-check", lambda: not matching(admin, "is_stale"))
     assert choosing_mit() == 50_100
 
-    assert post_list(admin, "hardest", map(tangle, range(10)))["allowed"] == 10
+    assert post_list(new_project(admin, "hardest"), tangles(10))["allowed"] == 10
     assert len(matching(admin, "is_smallest = false")) == 10
-    conclude(admin, "ppppppp0", "L0 OR MIT", tangle(0))
+    conclude(admin, "p0", "L0 OR MIT", tangle(0))
     assert len(matching(admin, "is_smallest = false and is_compliant")) == 11
 
 

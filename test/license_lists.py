@@ -3,7 +3,9 @@
 what `in` does."""
 import time
 
-from service import USUAL, new_organization, new_project, post_many, post_one, promptly, running
+from service import (
+    USUAL, entry, new_organization, new_project, numbered, post_list, promptly, running
+)
 
 TESTS = [
     'license.id = "L#"', '"L#" = license.id', 'license.id in ("L#", "K#")',
@@ -29,8 +31,8 @@ def seconds_for(condition):
 
 with running():
     admin = new_organization("acme")
-    post_many(new_project(admin, "web"), 50_000, USUAL[:3])
-    post_one(new_project(admin, "api"), "MIT AND L49")
+    post_list(new_project(admin, "web"), numbered(50_000, USUAL[:3]))
+    post_list(new_project(admin, "api"), [entry("a", "1", "MIT AND L49")])
 
     by_in = "license.id in (" + ", ".join(f'"L{i}"' for i in range(50)) + ")"
     for kinds in [[test] for test in TESTS] + [TESTS]:

@@ -6,7 +6,8 @@ import time
 import uuid
 
 from service import (
-    call, hire, in_background, long_post, new_organization, new_project, post_one, running, send
+    SHORT_LIST, call, hire, in_background, long_post, new_organization, new_project, numbered,
+    post_list, running, send
 )
 
 
@@ -23,13 +24,12 @@ def new_admin(name):
     return token, f"/staff/{call('GET', '/me', token)['id']}"
 
 
-def post_list(key):
-    version = str(uuid.uuid4())
-    dependencies = [{"package": f"p{i}", "version": version, "expression": "MIT"} for i in range(2_000)]
-    return send("POST", "/pipeline/dependencies", key, {"dependencies": dependencies}).status
+def try_posting(key):
+    entries = numbered(2_000, ["MIT"], version=str(uuid.uuid4()))
+    return send("POST", "/pipeline/dependencies", key, {"dependencies": entries}).status
 
 
-def edit_policy(token):
+def try_editing(token):
     edit = ("PUT", "/policy", token, {"licenses": ["MIT"], "pairs": []})
     reply = send(*edit)
 
@@ -70,19 +70,18 @@ with running():
 
     for is_behind in [False, True]:
         key, path = new_key(f"revoked-{is_behind}")
-        check_ending(post_list, key, ("DELETE", path, admin, None), 401, is_behind)
+        check_ending(try_posting, key, ("DELETE", path, admin, None), 401, is_behind)
         token, path = new_admin(f"removed-{is_behind}")
-        check_ending(edit_policy, token, ("DELETE", path, admin, None), 401, is_behind)
+        check_ending(try_editing, token, ("DELETE", path, admin, None), 401, is_behind)
         token, path = new_admin(f"demoted-{is_behind}")
-        check_ending(edit_policy, token, ("PUT", path, admin, {"role": "viewer"}), 403, is_behind)
+        check_ending(try_editing, token, ("PUT", path, admin, {"role": "viewer"}), 403, is_behind)
 
     # Only the post that's already waiting for the lock comes before the revocation.
     key, key_path = new_key("queued")
     with long_post("acme", holder):
-        replies = [in_background(post_one, key)]
+        replies = [in_background(post_list, key, SHORT_LIST)]
         time.sleep(0.5)
-        post = ("POST", "/pipeline/dependencies", key, {"dependencies": []}, 401)
-        replies += [in_background(call, *post) for _ in range(20)]
+        replies += [in_background(post_list, key, [], 401) for _ in range(20)]
         time.sleep(0.3)
         replies.append(in_background(call, "DELETE", key_path, admin, None, 204))
         time.sleep(0.5)

@@ -9,8 +9,8 @@ import time
 import urllib.parse
 
 from service import (
-    call, conclude, hire, in_background, long_post, new_organization, new_project, post_one,
-    promptly, running, sheet
+    SHORT_LIST, call, conclude, entry, hire, in_background, long_post, new_organization,
+    new_project, post_list, promptly, running, sheet
 )
 
 CROWD = 20
@@ -23,7 +23,7 @@ MANY_LICENSES = " AND ".join(f"L{i}" for i in range(900))
 def check_quiet():
     time.sleep(0.3)  # for the crowd to arrive
     started = time.monotonic()
-    assert post_one(quiet_key)["unsatisfiable"] == 1
+    assert post_list(quiet_key, SHORT_LIST)["unsatisfiable"] == 1
     assert time.monotonic() - started < 2, "another organization's post was slow"
     assert len(promptly(quiet, "/findings", {})["items"]) == 1
     assert len(promptly(quiet_key, "/pipeline/findings", {})["items"]) == 1
@@ -52,19 +52,19 @@ def slow_reads(path, tokens):
 with running():
     founder, quiet = new_organization("busy"), new_organization("quiet")
     quiet_key = new_project(quiet, "web")
-    post_one(quiet_key)
+    post_list(quiet_key, SHORT_LIST)
 
     # The calls come from many people and projects, so a limit for each wouldn't be enough.
     staff = [hire(founder, "busy", f"admin{i}") for i in range(5)] * (CROWD // 5)
     keys = [new_project(founder, f"p{i}") for i in range(CROWD)]
     holder = new_project(founder, "holder")
-    post_one(holder)
+    post_list(holder, SHORT_LIST)
     finding = promptly(founder, "/findings", {})["items"][0]["id"]
     decision = {"decision": "accepted", "reason": "Counsel agreed."}
 
     # Writes wait behind a long post, and none of them is refused for that.
     writes = [
-        lambda i: post_one(keys[i], MANY_LICENSES),
+        lambda i: post_list(keys[i], [entry("a", "1", MANY_LICENSES)]),
         lambda i: call("PUT", "/policy", staff[i], {"licenses": [], "pairs": []}),
         lambda i: call("POST", "/projects", staff[i], {"name": f"q{i}"}, 201),
         lambda i: call("POST", f"/findings/{finding}/override", staff[i], decision, 201),
@@ -107,11 +107,11 @@ with running():
         stalled += [("PUT", "/policy", token, start) for token in staff]
     with unanswered(stalled):
         check_quiet()
-        in_background(post_one, holder).result(timeout=2)
+        in_background(post_list, holder, SHORT_LIST).result(timeout=2)
 
         # Nor does a long post keep anyone from signing out.
         with long_post("busy", holder):
-            replies = [in_background(post_one, key) for key in keys]
+            replies = [in_background(post_list, key, SHORT_LIST) for key in keys]
             time.sleep(0.3)
             in_background(call, "POST", "/logout", founder, None, 204).result(timeout=2)
         for reply in replies:

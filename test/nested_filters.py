@@ -5,7 +5,7 @@ import random
 import time
 import urllib.parse
 
-from service import new_organization, new_project, post_one, running, send
+from service import entry, new_organization, new_project, post_list, running, send
 
 rng = random.Random(1)
 
@@ -32,7 +32,7 @@ def draw_filter(depth):
 with running():
     admin = new_organization("acme")
     key = new_project(admin, "web")
-    post_one(key, " OR ".join(f"L{i}" for i in range(10)))
+    post_list(key, [entry("a", "1", " OR ".join(f"L{i}" for i in range(10)))])
 
     for number, depth in enumerate([7, 8, 13, 40] + [1, 2, 3, 4] * 15):
         condition = draw_filter(depth)

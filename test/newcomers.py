@@ -2,20 +2,18 @@
 """A new organization or project filters its findings as soon as it has posted them, while all that
 Postgres knows of the tables is from before it existed."""
 from service import (
-    call, freeze_statistics, new_organization, new_project, pages, running, sheet, update_statistics
+    call, freeze_statistics, new_organization, new_project, numbered, pages, post_list, running,
+    sheet, update_statistics
 )
 
 GPL = "GPL-2.0-only"
 ODD = [f"p{i}" for i in range(1, 1_000, 2)]
 
 
-def post_list(admin, project, size):
+def half_gpl_project(admin, project, size):
+    """Returns the key of a new project, whose odd packages have the GPL."""
     key = new_project(admin, project)
-    dependencies = [
-        {"package": f"p{i}", "version": "1.0.0", "expression": GPL if i % 2 else "MIT"}
-        for i in range(size)
-    ]
-    call("POST", "/pipeline/dependencies", key, {"dependencies": dependencies})
+    post_list(key, numbered(size, ["MIT", GPL]))
     return key
 
 
@@ -30,11 +28,11 @@ def is_full(page):
 with running():
     freeze_statistics()
     first = new_organization("first")
-    post_list(first, "web", 20_000)
+    half_gpl_project(first, "web", 20_000)
     update_statistics()
 
     second = new_organization("second")
-    web = post_list(second, "web", 1_000)
+    web = half_gpl_project(second, "web", 1_000)
     assert is_full(next(pages(web, "/pipeline/findings", license=GPL)))
     assert listed(web, "/pipeline/findings", license=GPL) == ODD
 
@@ -49,10 +47,10 @@ with running():
     assert listed(second, "/findings", filter_id=filter_id) == ODD
     assert listed(second, "/findings", filter_id=filter_id, status="allowed") == []
 
-    api = post_list(first, "api", 1_000)
+    api = half_gpl_project(first, "api", 1_000)
     assert listed(api, "/pipeline/findings", "project", license=GPL) == ["api"] * 500
 
     third = new_organization("third")
-    post_list(third, "web", 10_000)
+    half_gpl_project(third, "web", 10_000)
     assert listed(third, "/findings", license="ISC") == []
     assert is_full(next(pages(third, "/findings", license=GPL)))

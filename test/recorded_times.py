@@ -6,7 +6,8 @@ import re
 import time
 
 from service import (
-    call, conclude, in_background, long_post, new_organization, new_project, post_one, running
+    SHORT_LIST, call, conclude, in_background, long_post, new_organization, new_project, post_list,
+    running
 )
 
 
@@ -23,7 +24,7 @@ def times_shown(admin):
 with running():
     admin = new_organization("acme")
     web, api = new_project(admin, "web"), new_project(admin, "api")
-    post_one(web)
+    post_list(web, SHORT_LIST)
     override = f"/findings/{call('GET', '/findings', admin)['items'][0]['id']}/override"
     conclusion = {"package": "a", "declared": "GPL", "concluded": "MIT", "reason": "Read its LICENSE."}
 

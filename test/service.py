@@ -94,21 +94,24 @@ def sql(statements):
     subprocess.run(command, input=statements, text=True, check=True)
 
 
-def post_one(key, expression="GPL"):
-    dependency = {"package": "a", "version": "1", "expression": expression}
-    return call("POST", "/pipeline/dependencies", key, {"dependencies": [dependency]})
+def entry(package, version, expression):
+    return {"package": package, "version": version, "expression": expression}
 
 
 USUAL = ["MIT", "MIT OR Apache-2.0", "(MIT OR Apache-2.0) AND Unicode-3.0", "GPL-2.0 WITH X"]
+SHORT_LIST = [entry("a", "1", "GPL")]
 
 
-def post_many(key, size, expressions=USUAL, version="1.0.0"):
-    """The dependencies have the expressions in turn."""
-    dependencies = [
-        {"package": f"p{i}", "version": version, "expression": expressions[i % len(expressions)]}
+def numbered(size, expressions=USUAL, version="1.0.0", name_size=0):
+    """Returns entries for p0, p1 and so on, with the expressions in turn. More p's pad a short name."""
+    return [
+        entry(f"p{i}".rjust(name_size, "p"), version, expressions[i % len(expressions)])
         for i in range(size)
     ]
-    return call("POST", "/pipeline/dependencies", key, {"dependencies": dependencies})
+
+
+def post_list(key, entries, status=200):
+    return call("POST", "/pipeline/dependencies", key, {"dependencies": entries}, status)
 
 
 def conclude(reviewer, package, declared, concluded, reason="Read its LICENSE."):
@@ -142,7 +145,7 @@ def long_post(organization, key):
             return psql.stdout.readline().strip()
 
         ask(f"begin; select 1 from organization where handle = '{organization}' for update;")
-        post = in_background(post_one, key)
+        post = in_background(post_list, key, SHORT_LIST)
         blocked = "select count(*) from pg_locks where pg_backend_pid() = any(pg_blocking_pids(pid));"
         wait_until("the post's start", lambda: ask(blocked) != "0")
         yield
