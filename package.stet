@@ -11,4 +11,4 @@ limits src/main.stet
   nobody may use db.unchecked
 
   // A post checks its own key, and claims to.
-  only src/dependencies may use db.skip_caller_check
+  only src/posts may use db.skip_caller_check

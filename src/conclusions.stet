@@ -12,8 +12,10 @@ import server/owned
 import server/row
 import server/verbs { Verbs }
 import ./access { Conclusions, Dependencies, Reach, Reviewer, Viewer }
+import ./coverage { Concluded }
 import ./database
-import ./dependencies { Dependency, ExpressionText, PackageName, PackageVersion }
+import ./dependencies { ExpressionText, PackageName, PackageVersion }
+import ./judging
 import ./overrides { Reason }
 import ./parameters { read_by }
 import ./parser
@@ -43,10 +45,6 @@ data Conclusion is Json, Row {
   ended_at: Moment?,
 }
 
-// As much of a conclusion as a dependency's row has.
-pub data Concluded { id: Int, concluded: Text }
-pub Concluded is Row
-
 data NewConclusion is Json {
   package: PackageName,
   version: PackageVersion?,
@@ -58,7 +56,7 @@ data NewConclusion is Json {
 fn record(reviewer: Reviewer, edit tx: Tx, new: NewConclusion) -> Created<Conclusion> {
   // It isn't answered until what it covers has been judged by its expression, which can be read.
   claim if succeeds {
-    any dependencies.conclude(_, _, _, declared, given) returned _ {
+    any judging.conclude(_, _, _, declared, given) returned _ {
       declared == new.declared and given is some(it) and it.concluded == new.concluded
     }
   }
@@ -97,13 +95,13 @@ fn record(reviewer: Reviewer, edit tx: Tx, new: NewConclusion) -> Created<Conclu
 
   covered = within_scope(reviewer, edit tx, recorded)
   concluded = Concluded { id, concluded: new.concluded }
-  dependencies.conclude(reviewer, edit tx, covered, new.declared, concluded)
-  dependencies.judge_left_over(reviewer, edit tx, new.package, replaced)
+  judging.conclude(reviewer, edit tx, covered, new.declared, concluded)
+  judging.judge_left_over(reviewer, edit tx, new.package, replaced)
   Created(recorded)
 }
 
 fn end(reviewer: Reviewer, edit tx: Tx, id: Int) {
-  claim if succeeds { dependencies.conclude returned _ }
+  claim if succeeds { judging.conclude returned _ }
 
   rows = access.editable_conclusions(reviewer)
   me = access.own_entry(reviewer.viewer, edit tx)
@@ -119,8 +117,8 @@ fn end(reviewer: Reviewer, edit tx: Tx, id: Int) {
     where version = {ended.version} or version is null order by version is null, id desc limit 1
     """)
   uncovered = within_scope(reviewer, edit tx, ended).where("conclusion_id = {id}")
-  dependencies.conclude(reviewer, edit tx, uncovered, ended.declared, fallback)
-  dependencies.judge_left_over(reviewer, edit tx, ended.package, [id])
+  judging.conclude(reviewer, edit tx, uncovered, ended.declared, fallback)
+  judging.judge_left_over(reviewer, edit tx, ended.package, [id])
 }
 
 // The package's current conclusions whose declared expression matches, whatever their version.
@@ -144,73 +142,6 @@ fn within_scope(
   others = matching(reviewer, conclusion.package, conclusion.declared)
   versions = tx.all<Text?>("select version from {others}").filter_map(each => copy each)
   rows.where("version <> all({versions})")
-}
-
-data Scope { package: Text, version: Text?, gist: Text }
-
-// The id of the current conclusion for each scope. An earlier build may have left several, and then
-// it's the newest.
-pub type InForce { ids: Map<Scope, Int> }
-
-data Current is Row { id: Int, package: Text, version: Text?, declared: Text }
-
-// Reads those for some packages. The organization has to be locked.
-pub fn in_force(edit tx: Tx, reach: Reach, packages: [Text]) -> InForce {
-  // `is true` has Postgres hash the packages, where it would otherwise join them.
-  current = tx.all<Current>("""
-    select id, package, version, declared from {reach.conclusions()}
-    where ended_at is null and (package in (select unnest((select {packages}::text[])))) is true
-    order by id
-    """)
-
-  var ids = Map<Scope, Int>()
-  for each in current {
-    ids[Scope { package: each.package, version: each.version, gist: gist(each.declared) }] = each.id
-  }
-
-  InForce { ids }
-}
-
-pub fn InForce.covering(self, dependency: Dependency) -> Int? {
-  own = Scope {
-    package: dependency.package,
-    version: dependency.version,
-    gist: gist(dependency.expression),
-  }
-
-  @ids.get(own) else @ids.get(Scope { ..copy own, version: none })
-}
-
-// No spelling escapes a conclusion, and nor does any project.
-claim every current: InForce, a: Dependency, b: Dependency {
-  if a.package == b.package
-      and a.version == b.version
-      and gist(a.expression) == gist(b.expression) {
-    current.covering(a) == current.covering(b)
-  }
-}
-
-// Gives each dependency the conclusion that covers it. Only the expressions that are needed are
-// read.
-pub fn apply(edit tx: Tx, reach: Reach, current: InForce, edit posted: [Dependency]) {
-  claim if succeeds {
-    every at, each in posted {
-      dependencies.is_same(each, (old posted)[at]) and each.conclusion_id == current.covering(each)
-    }
-  }
-
-  used = Set.of(posted.filter_map(each => current.covering(each))).keys()
-  var expressions = Map<Int, Text>()
-  if not used.is_empty() {
-    found =
-      tx.all<Concluded>("select id, concluded from {reach.conclusions()} where id = any({used})")
-    expressions = Map.of(found, each => (each.id, copy each.concluded))
-  }
-
-  for edit each in posted {
-    each.conclusion_id = current.covering(each)
-    each.concluded = each.conclusion_id.map(id => copy expressions[id])
-  }
 }
 
 type Paging = owned.Wanted<100>

@@ -17,10 +17,11 @@ import ./accounts
 import ./audit_sheet
 import ./conclusions
 import ./database
-import ./dependencies
 import ./findings
+import ./judging
 import ./overrides
 import ./policies
+import ./posts
 import ./projects
 import ./recheck
 import ./saved_filters
@@ -28,14 +29,14 @@ import ./staff
 import ./turns
 
 // Only these four save assessments, and each claims to do so under the policy that's in force.
-claim never uses dependencies.assess_and_save except [
-  dependencies.replace_list,
-  dependencies.judge_left_over,
+claim never uses judging.assess_and_save except [
+  posts.replace_list,
+  judging.judge_left_over,
   recheck.recheck_batch,
 ]
 
-claim never uses dependencies.save_batch except [dependencies.assess_and_save]
-claim never uses dependencies.save_alike except [dependencies.conclude]
+claim never uses judging.save_batch except [judging.assess_and_save]
+claim never uses judging.save_alike except [judging.conclude]
 
 // Only these two change conclusions, and each claims to judge the dependencies again.
 claim never uses access.editable_conclusions except [conclusions.record, conclusions.end]
@@ -55,7 +56,7 @@ fn add_routes(edit router: http.Router<Text>) {
     accounts.add_routes(edit group)
     staff.add_routes(edit group)
     projects.add_routes(edit group)
-    dependencies.add_routes(edit group)
+    posts.add_routes(edit group)
     findings.add_routes(edit group)
     saved_filters.add_routes(edit group)
     audit_sheet.add_routes(edit group)

@@ -5,8 +5,9 @@ import server/jobs
 import server/jobs_sql
 import server/owned
 import ./access { Admin }
-import ./conclusions
+import ./coverage
 import ./dependencies { Dependency }
+import ./judging
 import ./policies
 
 // A job's value is the version that asked for it, but it always works toward the latest.
@@ -43,10 +44,10 @@ const max_batch_bytes = 200_000
 // Returns whether there may be more. The rows themselves say what's left, so a crash loses nothing.
 fn recheck_batch(edit tx: Tx, org: owned.Tenant) -> Bool {
   claim before policies.current { db.Tx.lock returned _ }
-  claim before dependencies.assess_and_save(_, _, _, used) { last policies.current returned used }
-  claim before conclusions.in_force { db.Tx.lock returned _ }
-  claim before dependencies.assess_and_save(_, _, saved, _) {
-    last conclusions.in_force returned found
+  claim before judging.assess_and_save(_, _, _, used) { last policies.current returned used }
+  claim before coverage.in_force { db.Tx.lock returned _ }
+  claim before judging.assess_and_save(_, _, saved, _) {
+    last coverage.in_force returned found
       and every each in saved { each.conclusion_id == found.covering(each) }
   }
 
@@ -55,7 +56,7 @@ fn recheck_batch(edit tx: Tx, org: owned.Tenant) -> Bool {
     last db.Tx.all_up_to_bytes<Dependency> returned (batch, is_cut)
       and not is_cut
       and batch.size != max_batch_rows
-      and any dependencies.assess_and_save(_, _, saved, _) returned _ {
+      and any judging.assess_and_save(_, _, saved, _) returned _ {
         saved.size == batch.size
           and every at, each in saved { dependencies.is_same(each, batch[at]) }
       }
@@ -72,10 +73,10 @@ fn recheck_batch(edit tx: Tx, org: owned.Tenant) -> Bool {
     max_batch_bytes,
   )
 
-  in_force = conclusions.in_force(edit tx, worker.reach(), stale.map(each => copy each.package))
-  conclusions.apply(edit tx, worker.reach(), in_force, edit stale)
+  in_force = coverage.in_force(edit tx, worker.reach(), stale.map(each => copy each.package))
+  coverage.apply(edit tx, worker.reach(), in_force, edit stale)
   fitting = count_fitting(stale)
-  dependencies.assess_and_save(edit tx, rows, stale[..fitting], current)
+  judging.assess_and_save(edit tx, rows, stale[..fitting], current)
   was_cut or stale.size == max_batch_rows or fitting < stale.size
 }
 
