@@ -11,15 +11,15 @@ import server/http { Created }
 import server/owned
 import server/row
 import server/verbs { Verbs }
-import ./access { Conclusions, Dependencies, Reach, Reviewer, Viewer }
-import ./coverage { Concluded }
+import ./access { Reviewer, Viewer }
+import ./coverage { Concluded, InForce, Scope }
 import ./database
-import ./dependencies { ExpressionText, PackageName, PackageVersion }
+import ./dependencies { Dependency, ExpressionText, PackageName, PackageVersion }
 import ./judging
 import ./overrides { Reason }
 import ./parameters { read_by }
 import ./parser
-import ./spelling { gist, gist_of_declared }
+import ./policies
 
 pub fn add_routes(edit router: http.Router<Text>) {
   // Each of these assesses an expression, which may be one of the hardest.
@@ -56,8 +56,10 @@ data NewConclusion is Json {
 fn record(reviewer: Reviewer, edit tx: Tx, new: NewConclusion) -> Created<Conclusion> {
   // It isn't answered until what it covers has been judged by its expression, which can be read.
   claim if succeeds {
-    any judging.conclude(_, _, _, declared, given) returned _ {
-      declared == new.declared and given is some(it) and it.concluded == new.concluded
+    any judge_again(_, _, _, scope, change) returned _ {
+      scope == Scope(new.package, new.version, new.declared)
+        and change is :recorded(given, _)
+        and given.concluded == new.concluded
     }
   }
 
@@ -74,15 +76,18 @@ fn record(reviewer: Reviewer, edit tx: Tx, new: NewConclusion) -> Created<Conclu
   rows = access.editable_conclusions(reviewer)
   me = access.own_entry(reviewer.viewer, edit tx)
   now = database.now(edit tx)
-  fingerprint = dependencies.fingerprint_of(new.package, new.version, new.declared)
-  replaced = tx.execute_all<Int>("""
-    update {rows} set ended_by = {me.name}, ended_at = {now}
-    where ended_at is null and package = {new.package} and version is not distinct from {new.version}
-      and {gist_of_declared} = {gist(new.declared)}
-    returning id
-    """)
-
   id = reviewer.viewer.new_id(edit tx)
+
+  scope = Scope(new.package, new.version, new.declared)
+  var in_force = coverage.in_force_within(edit tx, reviewer.viewer.reach(), scope)
+  replaced = in_force.supersede(scope, id)
+  if not replaced.is_empty() {
+    tx.execute(
+      "update {rows} set ended_by = {me.name}, ended_at = {now} where id = any({replaced})"
+    )
+  }
+
+  fingerprint = dependencies.fingerprint_of(new.package, new.version, new.declared)
   recorded = row.required(tx.execute_one<Conclusion>("""
     insert into {rows}
       (id, fingerprint, package, version, declared, concluded, reason, reviewer, reviewer_id,
@@ -93,15 +98,13 @@ fn record(reviewer: Reviewer, edit tx: Tx, new: NewConclusion) -> Created<Conclu
     returning *
     """))
 
-  covered = within_scope(reviewer, edit tx, recorded)
   concluded = Concluded { id, concluded: new.concluded }
-  judging.conclude(reviewer, edit tx, covered, new.declared, concluded)
-  judging.judge_left_over(reviewer, edit tx, new.package, replaced)
+  judge_again(reviewer, edit tx, in_force, scope, :recorded(concluded, replaced))
   Created(recorded)
 }
 
 fn end(reviewer: Reviewer, edit tx: Tx, id: Int) {
-  claim if succeeds { judging.conclude returned _ }
+  claim if succeeds { judge_again returned _ }
 
   rows = access.editable_conclusions(reviewer)
   me = access.own_entry(reviewer.viewer, edit tx)
@@ -111,37 +114,67 @@ fn end(reviewer: Reviewer, edit tx: Tx, id: Int) {
     where id = {id} and ended_at is null returning *
     """))
 
-  // Its dependencies fall back on the next that covers them, if there's still one.
-  fallback = tx.one<Concluded>("""
-    select id, concluded from {matching(reviewer, ended.package, ended.declared)}
-    where version = {ended.version} or version is null order by version is null, id desc limit 1
-    """)
-  uncovered = within_scope(reviewer, edit tx, ended).where("conclusion_id = {id}")
-  judging.conclude(reviewer, edit tx, uncovered, ended.declared, fallback)
-  judging.judge_left_over(reviewer, edit tx, ended.package, [id])
+  scope = Scope(ended.package, ended.version, ended.declared)
+  in_force = coverage.in_force_within(edit tx, reviewer.viewer.reach(), scope)
+  judge_again(reviewer, edit tx, in_force, scope, :ended(id, ended.declared))
 }
 
-// The package's current conclusions whose declared expression matches, whatever their version.
-fn matching(reviewer: Reviewer, package: Str, declared: Str) -> sql.Rows<Conclusions> {
-  reviewer.viewer.reach().conclusions().where("""
-    ended_at is null and package = {package} and {gist_of_declared} = {gist(declared)}
-    """)
+type Change = recorded(new: Concluded, replaced: List<Int>) | ended(id: Int, declared: Text)
+
+fn Change.ended_ids(self) -> List<Int> {
+  match self {
+    :recorded(_, replaced) => replaced
+    :ended(id, _) => [id]
+  }
 }
 
-// The dependencies that have the conclusion's package and version. One without a version leaves out
-// the versions that have their own.
-fn within_scope(
-  reviewer: Reviewer,
-  edit tx: Tx,
-  conclusion: Conclusion,
-) -> sql.Writable<Dependencies> {
-  rows = access.dependencies_to_conclude(reviewer, conclusion.package)
-  if conclusion.version is some(version) { return rows.where("version = {version}") }
+// Brings the stored dependencies up to date with a change to a scope's conclusions. `in_force` is
+// from after the change.
+fn judge_again(reviewer: Reviewer, edit tx: Tx, in_force: InForce, scope: Scope, change: Change) {
+  claim before judging.save_as_concluded(_, _, _, used) { last policies.current returned used }
+  claim before judging.save_as_posted(_, _, _, used) { last policies.current returned used }
+  claim before judging.assess_and_save(_, _, _, used) { last policies.current returned used }
+  claim if succeeds {
+    match change {
+      :recorded(new, _) => any judging.save_as_concluded(_, _, given, _) returned _ { given == new }
+      :ended(_, _) => judging.save_as_concluded returned _ or judging.save_as_posted returned _
+    }
+  }
 
-  // With a subquery, the library would read the dependencies twice.
-  others = matching(reviewer, conclusion.package, conclusion.declared)
-  versions = tx.all<Text?>("select version from {others}").filter_map(each => copy each)
-  rows.where("version <> all({versions})")
+  reach = reviewer.viewer.reach()
+  current = policies.current(edit tx, reach.policies())
+  rows = access.dependencies_to_conclude(reviewer, scope.package)
+
+  // Most come to be judged by the same expression, so one statement saves them.
+  alike = in_force.narrow(rows, scope)
+  match change {
+    :recorded(new, _) => judging.save_as_concluded(edit tx, alike, new, current)
+    :ended(id, declared) => {
+      uncovered = alike.where("conclusion_id = {id}")
+      if in_force.deciding(scope) is some(next_id) {
+        next = row.required(tx.find<Concluded>(reach.conclusions(), next_id))
+        judging.save_as_concluded(edit tx, uncovered, next, current)
+      } else {
+        judging.save_as_posted(edit tx, uncovered, declared, current)
+      }
+    }
+  }
+
+  // The others differ, so they're judged as in a post. Each goes back to a spelling of its own, or
+  // gets a conclusion for its version that an earlier build missed.
+  ended = change.ended_ids()
+  if ended.is_empty() { return }
+
+  var last_id = 0
+  loop {
+    var batch = tx.all<Dependency>("""
+      select {dependencies.columns} from {rows}
+      where conclusion_id = any({ended}) and id > {last_id} order by id limit 1000
+      """)
+    last_id = batch.last()?.id else return
+    coverage.apply(edit tx, reach, in_force, edit batch)
+    judging.assess_and_save(edit tx, rows, batch, current)
+  }
 }
 
 type Paging = owned.Wanted<100>

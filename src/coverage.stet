@@ -1,47 +1,34 @@
-// Which conclusion covers which dependency.
+// Which conclusion covers which dependency. `InForce.deciding` has the rule, and the rest ask it.
 import sql { Row }
 import server/db { Tx }
-import ./access { Reach }
+import ./access { Dependencies, Reach }
 import ./dependencies { Dependency }
-import ./spelling { gist }
+import ./spelling { gist, gist_of_declared, gist_of_expression }
 
 // As much of a conclusion as a dependency's row has.
 pub data Concluded { id: Int, concluded: Text }
 pub Concluded is Row
 
-data Scope { package: Text, version: Text?, gist: Text }
+// What a conclusion names. Without a version, that's every version.
+pub data Scope { package: Text, version: Text?, gist: Text }
 
-// The id of the current conclusion for each scope. An earlier build may have left several, and then
-// it's the newest.
-pub type InForce { ids: Map<Scope, Int> }
-
-data Current is Row { id: Int, package: Text, version: Text?, declared: Text }
-
-// Reads those for some packages. The organization has to be locked.
-pub fn in_force(edit tx: Tx, reach: Reach, packages: [Text]) -> InForce {
-  // `is true` has Postgres hash the packages, where it would otherwise join them.
-  current = tx.all<Current>("""
-    select id, package, version, declared from {reach.conclusions()}
-    where ended_at is null and (package in (select unnest((select {packages}::text[])))) is true
-    order by id
-    """)
-
-  var ids = Map<Scope, Int>()
-  for each in current {
-    ids[Scope { package: each.package, version: each.version, gist: gist(each.declared) }] = each.id
-  }
-
-  InForce { ids }
+pub fn Scope.new(package: Str, version: Str?, expression: Str) -> Scope {
+  Scope { package, version, gist: gist(expression) }
 }
 
-pub fn InForce.covering(self, dependency: Dependency) -> Int? {
-  own = Scope {
-    package: dependency.package,
-    version: dependency.version,
-    gist: gist(dependency.expression),
-  }
+// The ids of each scope's current conclusions, oldest first. Only an earlier build can have left
+// more than one.
+pub type InForce { ids: Map<Scope, List<Int>> = Map() }
 
-  @ids.get(own) else @ids.get(Scope { ..copy own, version: none })
+// A conclusion with a version beats one without, and then the newest wins.
+pub fn InForce.deciding(self, scope: Scope) -> Int? {
+  @newest(scope) else @newest(Scope { ..copy scope, version: none })
+}
+
+fn InForce.newest(self, scope: Scope) -> Int? { (try @ids.get(scope)).last() }
+
+pub fn InForce.covering(self, dependency: Dependency) -> Int? {
+  @deciding(Scope(dependency.package, dependency.version, dependency.expression))
 }
 
 // No spelling escapes a conclusion, and nor does any project.
@@ -51,6 +38,71 @@ claim every current: InForce, a: Dependency, b: Dependency {
       and gist(a.expression) == gist(b.expression) {
     current.covering(a) == current.covering(b)
   }
+}
+
+// Narrows a package's rows to those that are in the scope, and are decided as it is.
+pub fn InForce.narrow(
+  self,
+  rows: sql.Writable<Dependencies>,
+  scope: Scope,
+) -> sql.Writable<Dependencies> {
+  matching = rows.where("{gist_of_expression} = {scope.gist}")
+  if scope.version is some(version) { return matching.where("version = {version}") }
+
+  // With a subquery for these, the library would read the dependencies twice.
+  var exceptions = List<Text>()
+  usual = @deciding(scope)
+  for other, _ in @ids {
+    version = other.version else continue
+    if @deciding(Scope { ..copy scope, version }) != usual { exceptions.push(version) }
+  }
+
+  matching.where("version <> all({exceptions})")
+}
+
+// Makes `id` the scope's only conclusion, and returns those that it had.
+pub fn InForce.supersede(edit self, scope: Scope, id: Int) -> List<Int> {
+  replace(edit @ids.get_or_insert(scope, []), [id])
+}
+
+fn InForce.add(edit self, scope: Scope, id: Int) { @ids.get_or_insert(scope, []).push(id) }
+
+data Current is Row { id: Int, package: Text, version: Text?, declared: Text }
+
+// Reads the conclusions for some packages. The organization has to be locked.
+pub fn in_force(edit tx: Tx, reach: Reach, packages: [Text]) -> InForce {
+  // `is true` has Postgres hash the packages, where it would otherwise join them.
+  current = tx.all<Current>("""
+    select id, package, version, declared from {reach.conclusions()}
+    where ended_at is null and (package in (select unnest((select {packages}::text[])))) is true
+    order by id
+    """)
+
+  var found = InForce {}
+  for each in current {
+    found.add(Scope(each.package, each.version, each.declared), each.id)
+  }
+
+  found
+}
+
+data Overlapping is Row { id: Int, version: Text? }
+
+// Like `in_force`, but reads only the conclusions that could cover something in one scope.
+pub fn in_force_within(edit tx: Tx, reach: Reach, scope: Scope) -> InForce {
+  current = tx.all<Overlapping>("""
+    select id, version from {reach.conclusions()}
+    where ended_at is null and package = {scope.package}
+      and (version = {scope.version}) is not false and {gist_of_declared} = {scope.gist}
+    order by id
+    """)
+
+  var found = InForce {}
+  for each in current {
+    found.add(Scope { ..copy scope, version: each.version }, each.id)
+  }
+
+  found
 }
 
 // Gives each dependency the conclusion that covers it. Only the expressions that are needed are

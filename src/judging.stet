@@ -1,21 +1,30 @@
-// Assesses dependencies, and saves the results.
+// Assesses dependencies, and saves the results. The caller has to lock the organization before it
+// reads the policy, or that could be edited, and its re-check finish, before these rows commit.
 import sql { Row }
 import server/db { Tx }
-import ./access { Dependencies, Reviewer }
+import ./access { Dependencies }
 import ./assessment { Assessment }
 import ./coverage { Concluded }
 import ./dependencies { Dependency }
 import ./policies
 import ./policy { Policy }
-import ./spelling { gist, gist_of_expression }
+
+fn policy_of(version: policies.Version) -> Policy {
+  Policy(version.licenses, version.pairs.value, version.avoid)
+}
+
+spec fn assessment_under(expression: Str, version: policies.Version) -> Assessment {
+  assessment.assess(expression, Policy(version.licenses, version.pairs.value, version.avoid))
+}
+
+// ## One by one
 
 // The work grows with an expression's length, and other requests get a turn while a batch is saved.
 const max_batch_bytes = 4_096
 
 data Assessed is Row { dependency: Dependency, policy_version: Int, assessment: Assessment }
 
-// Adds the dependencies, or brings their rows up to date. The organization has to be locked, or its
-// policy could be edited, and its re-check finish, before these rows commit.
+// Adds the dependencies, or brings their rows up to date.
 pub fn assess_and_save(
   edit tx: Tx,
   rows: sql.Writable<Dependencies>,
@@ -37,7 +46,7 @@ pub fn assess_and_save(
     }
   }
 
-  policy = Policy(current.licenses, current.pairs.value, current.avoid)
+  policy = policy_of(current)
   var batch = List<Assessed>(), batch_bytes = 0
   for index, dependency in dependencies {
     invariant every each in batch { is_under(each, current) }
@@ -60,10 +69,9 @@ pub fn assess_and_save(
 }
 
 spec fn is_under(saved: Assessed, version: policies.Version) -> Bool {
-  policy = Policy(version.licenses, version.pairs.value, version.avoid)
   saved.policy_version == version.version and match saved.dependency.concluded {
-    some(concluded) => saved.assessment == assessment.assess(concluded, policy)
-    none => saved.assessment == assessment.assess(saved.dependency.expression, policy)
+    some(concluded) => saved.assessment == assessment_under(concluded, version)
+    none => saved.assessment == assessment_under(saved.dependency.expression, version)
   }
 }
 
@@ -77,42 +85,46 @@ fn save_batch(edit tx: Tx, rows: sql.Writable<Dependencies>, batch: [Assessed]) 
     """)
 }
 
-// Gives a conclusion to each of `rows` whose expression matches `declared`, or none to each that
-// was posted as just that, and judges it again. They're all judged by one expression, so it's
-// assessed once, however many they are. A reviewer's change has already locked the organization.
-pub fn conclude(
-  reviewer: Reviewer,
+// ## All at once
+// These rows are all judged by one expression, so it's assessed once, however many they are.
+
+// Gives the conclusion to each of `rows`.
+pub fn save_as_concluded(
   edit tx: Tx,
   rows: sql.Writable<Dependencies>,
-  declared: Str,
-  conclusion: Concluded?,
+  conclusion: Concluded,
+  current: policies.Version,
 ) {
-  // The rows get the assessment of the expression that they'll show, under the version they name.
-  claim before save_alike(_, _, posted, given, version, saved) {
-    last policies.current returned used and version == used.version and match given {
-      some(it) => saved
-        == assessment.assess(it.concluded, Policy(used.licenses, used.pairs.value, used.avoid))
-      none =>
-        saved == assessment.assess(posted, Policy(used.licenses, used.pairs.value, used.avoid))
-    }
+  claim if succeeds { save_alike returned _ }
+  claim before save_alike(_, _, given, version, saved) {
+    given == some(conclusion)
+      and version == current.version
+      and saved == assessment_under(conclusion.concluded, current)
   }
 
-  claim if succeeds {
-    any save_alike(_, _, posted, given, _, _) returned _ {
-      posted == declared and given == conclusion
-    }
+  found = assessment.assess(conclusion.concluded, policy_of(current))
+  save_alike(edit tx, rows, conclusion, current.version, found)
+}
+
+// Takes the conclusion from each of `rows` that was posted with this very expression.
+pub fn save_as_posted(
+  edit tx: Tx,
+  rows: sql.Writable<Dependencies>,
+  expression: Str,
+  current: policies.Version,
+) {
+  claim if succeeds { save_alike returned _ }
+  claim before save_alike(_, _, given, version, saved) {
+    given is none and version == current.version and saved == assessment_under(expression, current)
   }
 
-  current = policies.current(edit tx, access.policies(reviewer.viewer))
-  policy = Policy(current.licenses, current.pairs.value, current.avoid)
-  found = assessment.assess(conclusion?.concluded else declared, policy)
-  save_alike(edit tx, rows, declared, conclusion, current.version, found)
+  found = assessment.assess(expression, policy_of(current))
+  save_alike(edit tx, rows.where("expression = {expression}"), none, current.version, found)
 }
 
 fn save_alike(
   edit tx: Tx,
   rows: sql.Writable<Dependencies>,
-  declared: Str,
   conclusion: Concluded?,
   policy_version: Int,
   found: Assessment,
@@ -123,30 +135,5 @@ fn save_alike(
       policy_version = {policy_version}, status = {found.status},
       licenses = {found.licenses}::text[], chosen = {found.chosen}, is_smallest = {found.is_smallest},
       alternatives = {found.alternatives}, problem = {found.problem}
-    where {gist_of_expression} = {gist(declared)}
-      and ({conclusion is not none} or expression = {declared})
     """)
-}
-
-// Judges one by one the dependencies that `conclude` has left with an ended conclusion. They go
-// back to a spelling of their own, or an earlier build missed the conclusion for their version.
-pub fn judge_left_over(reviewer: Reviewer, edit tx: Tx, package: Str, ended: [Int]) {
-  claim before assess_and_save(_, _, _, used) { last policies.current returned used }
-
-  if ended.is_empty() { return }
-
-  rows = access.dependencies_to_conclude(reviewer, package)
-  reach = reviewer.viewer.reach()
-  current = policies.current(edit tx, reach.policies())
-  in_force = coverage.in_force(edit tx, reach, [package])
-  var last_id = 0
-  loop {
-    var batch = tx.all<Dependency>("""
-      select {dependencies.columns} from {rows}
-      where conclusion_id = any({ended}) and id > {last_id} order by id limit 1000
-      """)
-    last_id = batch.last()?.id else return
-    coverage.apply(edit tx, reach, in_force, edit batch)
-    assess_and_save(edit tx, rows, batch, current)
-  }
 }

@@ -28,15 +28,17 @@ import ./saved_filters
 import ./staff
 import ./turns
 
-// Only these four save assessments, and each claims to do so under the policy that's in force.
+// Only these three save assessments, and each claims to do so under the policy that's in force.
 claim never uses judging.assess_and_save except [
   posts.replace_list,
-  judging.judge_left_over,
+  conclusions.judge_again,
   recheck.recheck_batch,
 ]
 
+claim never uses judging.save_as_concluded except [conclusions.judge_again]
+claim never uses judging.save_as_posted except [conclusions.judge_again]
 claim never uses judging.save_batch except [judging.assess_and_save]
-claim never uses judging.save_alike except [judging.conclude]
+claim never uses judging.save_alike except [judging.save_as_concluded, judging.save_as_posted]
 
 // Only these two change conclusions, and each claims to judge the dependencies again.
 claim never uses access.editable_conclusions except [conclusions.record, conclusions.end]
