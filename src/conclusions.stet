@@ -135,9 +135,14 @@ fn judge_again(reviewer: Reviewer, edit tx: Tx, in_force: InForce, scope: Scope,
   claim before judging.save_as_posted(_, _, _, used) { last policies.current returned used }
   claim before judging.assess_and_save(_, _, _, used) { last policies.current returned used }
   claim if succeeds {
+    any InForce.narrow(_, _, within) returned _ { within == scope }
+  }
+
+  claim if succeeds {
     match change {
       :recorded(new, _) => any judging.save_as_concluded(_, _, given, _) returned _ { given == new }
-      :ended(_, _) => judging.save_as_concluded returned _ or judging.save_as_posted returned _
+      :ended(_, declared) => judging.save_as_concluded returned _
+        or any judging.save_as_posted(_, _, posted, _) returned _ { posted == declared }
     }
   }
 
