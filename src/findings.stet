@@ -7,7 +7,8 @@ import server/http { SignedIn }
 import server/owned
 import server/verbs { Verbs }
 import ./access { Reach, Viewer }
-import ./assessment { Alternative, Status }
+import ./assessment { Alternative, Assessment, Status }
+import ./dependencies { Dependency }
 import ./expression { Term }
 import ./overrides { Decision }
 import ./parameters { read_by }
@@ -54,30 +55,55 @@ pub Searchable is Row
 // Postgres plans for one row if its statistics haven't seen an organization or a project, and a
 // join then takes the product of its tables' sizes. So the projects and the current overrides are
 // each read once, into a JSON object, and only a lookup by id is left for the text of each override
-// and conclusion. A rejection is looked for first, since it beats any acceptance.
+// and conclusion.
 pub fn findings(reach: Reach) -> sql.Rows<Searchable> {
   """
     select d.id, p.name as project, d.package, d.version, d.expression, d.status, d.chosen,
       d.is_smallest, d.alternatives, d.problem, d.policy_version, d.project_id, d.licenses,
       d.policy_version < (select coalesce(max(version), 0) from {reach.policies()}) as is_stale,
-      o.decision as override, why.reason as override_reason, why.reviewer as overridden_by,
-      why.recorded_at as overridden_at, {is_compliant} as is_compliant,
+      d.override, why.reason as override_reason, why.reviewer as overridden_by,
+      why.recorded_at as overridden_at, d.is_compliant,
       d.concluded, c.reason as conclusion_reason, c.reviewer as concluded_by,
       c.recorded_at as concluded_at
-    from {reach.dependencies()} d
+    from {outcomes(reach)} d
     cross join jsonb_to_record((select entries from {projects_by_id(reach)}) -> d.project_id::text)
       as p(name text)
-    left join jsonb_to_record(coalesce(
-      (select entries from {rejections(reach)}) -> {rejection_key},
-      (select entries from {acceptances(reach)}) -> {acceptance_key}
-    )) as o(id bigint, decision text, seen text) on {override_applies}
     left join lateral (
-      select * from {reach.overrides()} why where o.id is not null and why.id = o.id offset 0
+      select * from {reach.overrides()} why
+      where d.override_id is not null and why.id = d.override_id offset 0
     ) why on true
     left join lateral (
       select * from {reach.conclusions()} c
       where d.conclusion_id is not null and c.id = d.conclusion_id offset 0
     ) c on true
+    """
+}
+
+pub data Outcome {
+  dependency: Dependency,
+  policy_version: Int,
+  assessment: Assessment,
+  override_id: Int?,
+  override: Decision?,
+  is_compliant: Bool,
+}
+
+pub Outcome is Row
+
+// Each dependency, with the override that applies to it. Both `findings` and a post's totals come
+// from this. A rejection is looked for first, since it beats any acceptance. It always applies, and
+// an acceptance does while the dependency is as its reviewer saw it.
+pub fn outcomes(reach: Reach) -> sql.Rows<Outcome> {
+  """
+    select d.*, o.id as override_id, o.decision as override,
+      coalesce(o.decision = 'accepted', d.status = 'allowed') as is_compliant
+    from {reach.dependencies()} d
+    left join jsonb_to_record(coalesce(
+      (select entries from {rejections(reach)}) -> {rejection_key},
+      (select entries from {acceptances(reach)}) -> {acceptance_key}
+    )) as o(id bigint, decision text, seen text)
+      on (o.decision = 'rejected'
+        or o.decision = 'accepted' and o.seen is not distinct from {concluded_hash})
     """
 }
 
@@ -97,11 +123,6 @@ const rejection_key: Sql = "array[d.project_id::text, d.package, d.version]::tex
 // Thousands of long concluded expressions wouldn't fit in one object.
 const concluded_hash: Sql = "encode(sha256(convert_to(d.concluded, 'UTF8')), 'hex')"
 
-// A rejection always applies, and an acceptance while the dependency is as its reviewer saw it.
-const override_applies: Sql = """
-  (o.decision = 'rejected' or o.decision = 'accepted' and o.seen is not distinct from {concluded_hash})
-  """
-
 // An earlier build may have left several with one key, and the object keeps the last.
 fn rejections(reach: Reach) -> sql.Rows<Lookup> {
   """
@@ -118,23 +139,6 @@ fn acceptances(reach: Reach) -> sql.Rows<Lookup> {
       {acceptance_key}, jsonb_build_object('id', id, 'decision', decision, 'seen', {concluded_hash})
     ) as entries
     from {reach.overrides()} d where ended_at is null and decision = 'accepted'
-    """
-}
-
-const is_compliant: Sql = "coalesce(o.decision = 'accepted', d.status = 'allowed')"
-
-pub data Outcome { status: Status, is_compliant: Bool }
-pub Outcome is Row
-
-// As much of `findings` as a post's totals need, which takes half the time.
-pub fn outcomes(reach: Reach) -> sql.Rows<Outcome> {
-  """
-    select d.status, {is_compliant} as is_compliant
-    from {reach.dependencies()} d
-    left join jsonb_to_record(coalesce(
-      (select entries from {rejections(reach)}) -> {rejection_key},
-      (select entries from {acceptances(reach)}) -> {acceptance_key}
-    )) as o(decision text, seen text) on {override_applies}
     """
 }
 
