@@ -1,186 +1,22 @@
-// Checks a filter, and writes it as SQL that reads nothing but the finding that it's testing.
+// Writes a filter as SQL that reads nothing but the finding that it's testing.
 //
 // server/db_query would follow `license` by joining the dependencies to themselves, which takes
 // quadratic time whenever Postgres thinks that an organization has few of them.
-import error
-import filters { Comparison, Filter, Name, Operand, Value }
+import filters { Comparison, Filter, Operand, Value }
 import sql
-import system
 import server/db
-import server/db_query
-import ./access { Dependencies, Reach }
-import ./assessment { Status }
+import ./filter_checks { ValidFilter }
+import ./filter_fields { Field, meaning }
 import ./findings { Finding, Searchable }
-import ./overrides { Decision }
-import ./parser
 
-// What a filter may name. Its checks and its SQL both come from these, so they can't disagree.
-pub type Field =
-  | id
-  | project
-  | package
-  | version
-  | expression
-  | concluded
-  | status
-  | override
-  | is_smallest
-  | is_stale
-  | is_compliant
-
-type Column = text(sql.Fragment<Texts>) | int(sql.Fragment<Numbers>) | bool(sql.Fragment<Numbers>)
-
-fn column(field: Field) -> Column {
-  from constants
-
-  match field {
-    :id => :int("finding.id")
-    :project => :text("finding.project")
-    :package => :text("finding.package")
-    :version => :text("finding.version")
-    :expression => :text("finding.expression")
-    :concluded => :text("finding.concluded")
-    :status => :text("finding.status")
-    :override => :text("finding.override")
-    :is_smallest => :bool("finding.is_smallest::int")
-    :is_stale => :bool("finding.is_stale::int")
-    :is_compliant => :bool("finding.is_compliant::int")
-  }
-}
-
-fn Field.kind(self) -> db_query.Kind {
-  match column(self) {
-    :text(_) => :text
-    :int(_) => :int
-    :bool(_) => :bool
-  }
-}
-
-// What it may name inside `license.any(…)`.
-table LicenseField | kind: db_query.Kind {
-  id               | :text
-  finding_id       | :int
-}
-
-// These tables only check a filter, and are never read. So each field is given the same column.
-fn table_for(reach: Reach, name: Str) -> db_query.Table {
-  from constants
-
-  match name {
-    "findings" => db_query.table(
-      reach.dependencies(),
-      fields: Field.all.map(
-        each => db_query.column<Dependencies>("id", each.kind(), named: each.name)
-      ),
-      rule: filters.everything(),
-      relations: [db_query.relation("license", "id", "mentions", "finding_id")],
-    )
-    "mentions" => db_query.table(
-      reach.dependencies(),
-      fields: LicenseField.all.map(
-        each => db_query.column<Dependencies>("id", each.kind, named: each.name)
-      ),
-      rule: filters.everything(),
-      key: ["finding_id", "id"],
-    )
-    else => panic("each relation leads to one of these tables")
-  }
-}
-
-// Each level multiplies the work by the number of a finding's licenses.
-const max_nesting = 2
-
-// Each one may be another pass over a finding's licenses.
-const max_license_tests = 50
-
-// Reads a filter that a caller wrote. Fails with 400 if it's malformed, or would be too much work.
-pub fn parse(text: Str) -> Filter {
-  filter = filters.parse(text)
-  error.check(
-    nesting(filter) <= max_nesting,
-    "`license.any` may be nested at most {max_nesting} deep, and `license.id` counts as one.",
-  )
-  error.check(
-    license_tests(filter) <= max_license_tests,
-    "A filter may have at most {max_license_tests} `license.any`, and `license.id` counts as one.",
-  )
-  filter
-}
-
-// A request may join two filters and a license, so `parse` counts each filter's by themselves.
-const limits = db_query.Limits { max_relations: system.no_limit }
-
-// Fails with 400 if the filter names an unknown field, compares values of different kinds, asks for
-// a value that can't exist or is too deep or too large. The rest of this file relies on those
-// checks.
-pub fn passing(reach: Reach, rows: sql.Rows<Searchable>, filter: Filter) -> sql.Rows<Finding> {
-  _ = db_query.build("findings", filter, [], name => table_for(reach, name), limits)
-  check_values(filter, 0)
-
+pub fn passing(rows: sql.Rows<Searchable>, valid: ValidFilter) -> sql.Rows<Finding> {
   // `entered.id` is the license that the nearest `license.any(…)` is at, and `outer_id` is that of
   // the one around it.
   """
     select finding.* from {rows} finding
     cross join (select null::text as id, null::text as outer_id) entered
-    where {holds(filter, 0)}
+    where {holds(valid.filter, 0)}
     """
-}
-
-// The parser reads `license.id = …` as `license.any(id = …)`.
-fn nesting(filter: Filter) -> Int {
-  match filter {
-    :all_of(parts) | :any_of(parts) | :none_of(parts) => parts.map(nesting).max() else 0
-    :exists(_, inner) => 1 + nesting(inner)
-    :compare(_, _, _) | :one_of(_, _) | :is_null(_) => 0
-  }
-}
-
-fn license_tests(filter: Filter) -> Int {
-  match filter {
-    :all_of(parts) | :any_of(parts) | :none_of(parts) => parts.sum(license_tests)
-    :exists(_, inner) => 1 + license_tests(inner)
-    :compare(_, _, _) | :one_of(_, _) | :is_null(_) => 0
-  }
-}
-
-// `depth` is how many `license.any(…)` the filter is inside. The parser reads `!=` as `not =`.
-fn check_values(filter: Filter, depth: Int) {
-  match filter {
-    :all_of(parts) | :any_of(parts) | :none_of(parts) => for part in parts {
-      check_values(part, depth)
-    }
-    :exists(_, inner) => check_values(inner, depth + 1)
-    :compare(left, :equal, right) => {
-      if right is :value(value) { check_value(left, value, depth) }
-      if left is :value(value) { check_value(right, value, depth) }
-    }
-    :one_of(operand, values) => for value in values { check_value(operand, value, depth) }
-    :compare(_, _, _) | :is_null(_) => {}
-  }
-}
-
-// Fails with 400 if the operand is a field that can never have that value.
-fn check_value(operand: Operand, value: Value, depth: Int) {
-  (:field(name), :text(text)) = (operand, value) else return
-  if is_license(operand, depth) and not parser.is_identifier(text) {
-    fail impossible(
-      text,
-      `A license's id is one identifier, with no exception, and never "{value}".`,
-    )
-  }
-
-  if name.text == "status" and Status.from_name(text) is none {
-    fail impossible(text, `A status is allowed, unsatisfiable or invalid, and never "{value}".`)
-  }
-
-  if name.text == "override" and Decision.from_name(text) is none {
-    fail impossible(text, `An override is accepted or rejected, and never "{value}".`)
-  }
-}
-
-// An error's own message is logged, so the caller's text goes beside it, for `show_error` in main.
-fn impossible(text: Str, sentence: Literal) -> error.Error {
-  error.with_sentence(error.bad_request(code: "impossible_value"), sentence, [("value", text)])
 }
 
 // It may be null where the filter is false, so it's negated by `is_false`.
@@ -301,10 +137,14 @@ fn side(operand: Operand, depth: Int, ignores_case: Bool = false) -> Side {
   from constants
 
   match operand {
-    :field(name) => match take field(name, depth) {
-      :text(text) =>
-        :text(if ignores_case and not is_license(operand, depth) { folded(text) } else { text })
-      :number(number) => :number(number)
+    :field(_) => match meaning(operand, depth) else panic("a valid filter has only known names") {
+      :license(0) => :text("entered.id")
+      :license(1) => :text("entered.outer_id")
+      :license(_) => panic("`filter_checks.parse` refuses a filter that's nested any deeper")
+      :field(field) => match take column(field) {
+        :text(text) => :text(if ignores_case { folded(text) } else { text })
+        :number(number) => :number(number)
+      }
     }
     :value(:int(number)) => :number("{number}")
     :value(value) if value is :text(_) => :text("{text_of(value, ignores_case)}::text")
@@ -312,34 +152,27 @@ fn side(operand: Operand, depth: Int, ignores_case: Bool = false) -> Side {
   }
 }
 
-fn field(name: Name, depth: Int) -> Side {
+fn column(field: Field) -> Side {
   from constants
+  claim (result is :text(_)) == (field.kind == :text)
 
-  if name.levels_up < depth {
-    return match LicenseField.from_name(name.text) else unchecked_name() {
-      :id => match name.levels_up {
-        0 => :text("entered.id")
-        1 => :text("entered.outer_id")
-        else => panic("`parse` refuses a filter that's nested any deeper")
-      }
-      :finding_id => :number("finding.id")
-    }
+  match field {
+    :id => :number("finding.id")
+    :project => :text("finding.project")
+    :package => :text("finding.package")
+    :version => :text("finding.version")
+    :expression => :text("finding.expression")
+    :concluded => :text("finding.concluded")
+    :status => :text("finding.status")
+    :override => :text("finding.override")
+    :is_smallest => :number("finding.is_smallest::int")
+    :is_stale => :number("finding.is_stale::int")
+    :is_compliant => :number("finding.is_compliant::int")
   }
-
-  match take column(Field.from_name(name.text) else unchecked_name()) {
-    :text(text) => :text(text)
-    :int(number) | :bool(number) => :number(number)
-  }
-}
-
-fn unchecked_name() -> never {
-  panic("db_query.build passes only the names that it was given")
 }
 
 // Licenses are stored in lower case, so whatever is compared with one has to be folded.
-fn is_license(operand: Operand, depth: Int) -> Bool {
-  operand is :field(name) and name.text == "id" and name.levels_up < depth
-}
+fn is_license(operand: Operand, depth: Int) -> Bool { meaning(operand, depth) is some(:license(_)) }
 
 fn text_of(value: Value, ignores_case: Bool) -> Text {
   :text(text) = value else panic("a text is only compared with a text")

@@ -8,7 +8,7 @@ import server/http { Created }
 import server/owned
 import server/verbs { Verbs }
 import ./access { Viewer }
-import ./filter_sql
+import ./filter_checks
 import ./projects { Label }
 import ./selection { Condition }
 
@@ -28,7 +28,7 @@ data NewFilter is Json { name: Label, filter: Condition }
 
 fn save_filter(viewer: Viewer, edit tx: Tx, new: NewFilter) -> Created<SavedFilter> {
   // This refuses a condition that couldn't be used. It sends nothing to the database.
-  _ = selection.matching(viewer.reach(), filter_sql.parse(new.filter))
+  _ = selection.matching(viewer.reach(), filter_checks.parse(new.filter))
   id = viewer.new_id(edit tx)
   Created(
     tx.execute_one<SavedFilter>("""
@@ -46,5 +46,5 @@ fn delete_filter(viewer: Viewer, edit tx: Tx, id: Int) {
 
 // Fails with 404 unless it's the viewer's own.
 pub fn load(viewer: Viewer, edit tx: Tx, id: Int) -> Filter {
-  filter_sql.parse(error.found(tx.find<SavedFilter>(access.own_filters(viewer), id)).filter)
+  filter_checks.parse(error.found(tx.find<SavedFilter>(access.own_filters(viewer), id)).filter)
 }

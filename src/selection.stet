@@ -5,6 +5,8 @@ import server/db { Tx }
 import server/http
 import ./access { Pipeline, Reach, Viewer }
 import ./assessment { Status }
+import ./filter_checks
+import ./filter_fields { meaning }
 import ./filter_sql
 import ./findings { Finding }
 import ./parser
@@ -44,11 +46,11 @@ fn Selection.conditions(self) -> List<Filter> {
     parts.push(filters.parse("license.id = $id", [("id", :text(id))]))
   }
 
-  if @filter is some(condition) { parts.push(filter_sql.parse(condition)) }
+  if @filter is some(condition) { parts.push(filter_checks.parse(condition)) }
   parts
 }
 
-// Fails with 400 if `filter_sql.passing` refuses the filter.
+// Fails with 400 if `filter_checks.validate` refuses the filter.
 pub fn matching(reach: Reach, filter: Filter) -> sql.Rows<Finding> {
   var rows = findings.findings(reach)
   if only_project(filter) is some(name) {
@@ -56,14 +58,15 @@ pub fn matching(reach: Reach, filter: Filter) -> sql.Rows<Finding> {
     rows = rows.where("project_id = (select id from {reach.projects()} where name = {name})")
   }
 
-  filter_sql.passing(reach, rows, filter)
+  filter_sql.passing(rows, filter_checks.validate(reach, filter))
 }
 
 // Returns a name that the filter plainly requires a finding's project to have.
 fn only_project(filter: Filter) -> Text? {
   match filter {
     :all_of(parts) => parts.filter_map(only_project).first()
-    :compare(:field(field), :equal, :value(:text(name))) if field.text == "project" => name
+    :compare(left, :equal, :value(:text(name))) if meaning(left, 0) is some(:field(:project)) =>
+      name
     else => none
   }
 }

@@ -343,5 +343,5 @@ test "a drawn condition finds exactly the findings that it's true of, unless it 
 }
 
 // So a new field has to be added to `operands`, and is then compared with the model.
-expect Set.of(filter_sql.Field.all.map(field => copy field.name))
+expect Set.of(filter_fields.Field.all.map(field => copy field.name))
   == Set.of([0, 1, 2].flat_map(kind => operands(kind, 0, ["1", "2", "3", "4"]).0))
