@@ -2,11 +2,12 @@
 //
 // server/db_query would follow `license` by joining the dependencies to themselves, which takes
 // quadratic time whenever Postgres thinks that an organization has few of them.
-import filters { Comparison, Filter, Operand, Value }
+import filters { Comparison, Operand, Value }
 import sql
 import server/db
 import ./filter_checks { ValidFilter }
 import ./filter_fields { Field, meaning }
+import ./filter_groups { Grouped }
 import ./findings { Finding, Searchable }
 
 pub fn passing(rows: sql.Rows<Searchable>, valid: ValidFilter) -> sql.Rows<Finding> {
@@ -15,24 +16,28 @@ pub fn passing(rows: sql.Rows<Searchable>, valid: ValidFilter) -> sql.Rows<Findi
   """
     select finding.* from {rows} finding
     cross join (select null::text as id, null::text as outer_id) entered
-    where {holds(valid.filter, 0)}
+    where {holds(filter_groups.regroup(valid.filter), 0)}
     """
 }
 
-// It may be null where the filter is false, so it's negated by `is_false`.
+// It may be null where the filter is false, so SQL's `not` can't negate it.
 type Test = sql.Fragment<Finding>
 
 // `depth` is how many `license.any(…)` the filter is inside.
-fn holds(filter: Filter, depth: Int) -> Test {
-  // No field decides this one, as in `1 < 2`.
-  if filter.matches(Map()) is some(is_true) { return "{is_true}" }
-
+fn holds(filter: Grouped, depth: Int) -> Test {
   match filter {
-    // allow(may-not-terminate): each round only regroups what's inside the filter.
-    :all_of(parts) => none_holds(parts.map(negated), depth)
-    :none_of(parts) => none_holds(parts, depth)
-    :any_of(parts) => is_false(none_holds(parts, depth))
-    :exists(_, inner) => any_license(inner, depth)
+    :constant(is_true) => "{is_true}"
+    :all(parts) => {
+      var joined: Test = "true"
+      for part in parts { joined = "{joined} and {holds(part, depth)}" }
+      joined
+    }
+    :negated(inner) => "({holds(inner, depth)}) is not true"
+    :any_license(inner) => """
+      exists (
+        select 1 from (select unnest(finding.licenses) as id, entered.id as outer_id) entered
+        where {holds(inner, depth + 1)})
+      """
     :compare(left, comparison, right) => compare(left, comparison, right, depth)
     :one_of(operand, values) => match side(operand, depth) {
       :text(text) =>
@@ -44,53 +49,6 @@ fn holds(filter: Filter, depth: Int) -> Test {
       :number(number) => "{number} is null"
     }
   }
-}
-
-// A pass over a finding's licenses costs as much as 50 comparisons, so the parts share one.
-fn none_holds(parts: [Filter], depth: Int) -> Test {
-  var conditions = List<Test>(), of_licenses = List<Filter>()
-  for part in parts.flat_map(alternatives) {
-    match part {
-      :exists(_, inner) => of_licenses.push(inner)
-      :none_of(inner) if inner.size == 1 => conditions.push(holds(inner[0], depth))
-      else => conditions.push(is_false(holds(part, depth)))
-    }
-  }
-
-  if not of_licenses.is_empty() {
-    conditions.push(is_false(any_license(:any_of(of_licenses), depth)))
-  }
-
-  all(conditions)
-}
-
-// The filter holds if any of these does. A statement can be only 130 brackets deep, and this also
-// keeps a nested `or` or `not` from adding any.
-fn alternatives(filter: Filter) -> List<Filter> {
-  // allow(may-not-terminate): each round is on a part of the filter, or on that part's negation.
-  match filter {
-    :any_of(parts) | :none_of([:none_of(parts)]) => parts.flat_map(alternatives)
-    :none_of([:all_of(parts)]) => parts.map(negated).flat_map(alternatives)
-    else => [filter]
-  }
-}
-
-fn negated(filter: Filter) -> Filter { :none_of([filter]) }
-
-fn any_license(inner: Filter, depth: Int) -> Test {
-  """
-    exists (
-      select 1 from (select unnest(finding.licenses) as id, entered.id as outer_id) entered
-      where {holds(inner, depth + 1)})
-    """
-}
-
-fn is_false(condition: Test) -> Test { "({condition}) is not true" }
-
-fn all(conditions: [Test]) -> Test {
-  var joined: Test = "true"
-  for condition in conditions { joined = "{joined} and {condition}" }
-  joined
 }
 
 fn compare(left: Operand, comparison: Comparison, right: Operand, depth: Int) -> Test {
