@@ -309,7 +309,7 @@ pub fn editable_conclusions(reviewer: Reviewer) -> sql.Writable<Conclusions> {
   Conclusions.writable(reviewer.viewer.org)
 }
 
-pub fn dependencies_to_conclude(reviewer: Reviewer, package: Str) -> sql.Writable<Dependencies> {
+pub fn dependencies_of_package(reviewer: Reviewer, package: Str) -> sql.Writable<Dependencies> {
   Dependencies.writable(reviewer.viewer.org).where("package = {package}")
 }
 

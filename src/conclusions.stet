@@ -148,7 +148,7 @@ fn judge_again(reviewer: Reviewer, edit tx: Tx, in_force: InForce, scope: Scope,
 
   reach = reviewer.viewer.reach()
   current = policies.current(edit tx, reach.policies())
-  rows = access.dependencies_to_conclude(reviewer, scope.package)
+  rows = access.dependencies_of_package(reviewer, scope.package)
 
   // Most come to be judged by the same expression, so one statement saves them.
   alike = in_force.narrow(rows, scope)

@@ -177,8 +177,8 @@ pub Migrations is db.Schema {
         """,
     ),
 
-    // An override finds its dependency by the fingerprint, so that has to stand for just the text
-    // which the override records. And a finding's id never comes to mean another dependency.
+    // An acceptance finds its dependency by the fingerprint, so that has to stand for just the text
+    // which it records. And a finding's id never comes to mean another dependency.
     db.step(
       "add_override_checks",
       """
@@ -226,8 +226,8 @@ pub Migrations is db.Schema {
     ),
     db_rules.on_delete("override_is_kept", "override", "false"),
 
-    // Ids now come from `access.take_ids`, so two organizations may have the same one. The
-    // sequences stay for the last release, which still uses them during a deploy.
+    // Ids come from `access.take_ids`, so two organizations may have the same one. The tables still
+    // have their sequences, which the server doesn't use.
     db.step("add_last_id", "alter table organization add column last_id bigint not null default 0"),
     db.step(
       "index_dependency_by_own_id",
@@ -253,7 +253,8 @@ pub Migrations is db.Schema {
       "alter table saved_filter drop constraint saved_filter_pkey, add primary key (org, id)",
     ),
 
-    // A conclusion is found by its fingerprint, and is kept as an override is.
+    // A conclusion is kept as an override is. Its fingerprint is only for the unique index, since
+    // its texts may be too long for that.
     db.step(
       "create_conclusion",
       """
@@ -347,7 +348,7 @@ pub Migrations is db.Schema {
     // An older build would let a new expression lift a rejection.
     db.step("rejections_cover_versions", "select 1 as rejections_cover_versions").block_rollback(),
 
-    // A conclusion now covers other spellings, which an older build would leave with an ended one.
+    // A conclusion covers other spellings, which an older build would leave with an ended one.
     db.step(
       "conclusions_cover_spellings",
       """

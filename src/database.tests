@@ -19,7 +19,7 @@ const unique_violation: Str = "23505"
 const check_violation: Str = "23514"
 const truncate_refused: Str = "55000"
 
-// ## Re-checks
+// ## Policies
 
 test "a policy's versions come in order, and none is changed or deleted" {
   with_server(() => {

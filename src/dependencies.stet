@@ -5,7 +5,7 @@ import sha256
 import sql { Row }
 
 // Postgres can't store a NUL.
-pub type Storable = Text where not it.contains("\u{0}"), "can't have a NUL"
+type Storable = Text where not it.contains("\u{0}"), "can't have a NUL"
 
 pub type PackageName = Storable
   where not it.is_blank() and it.size <= 1_024, "must be 1 to 1024 bytes"

@@ -39,7 +39,6 @@ test "of the smallest sets, one with the fewest avoided licenses is taken" {
   expect fewest("(A OR B) AND (A OR C) AND (C OR D)", all, avoid: ["A"]) == "B, C"
 }
 
-// This is the open question in NOTES.md.
 test "a larger set isn't taken in order to avoid a license" {
   expect fewest("A OR B AND C", ["A", "B", "C"], avoid: ["A"]) == "A"
   expect fewest("(B OR A) AND (C OR A)", ["A", "B", "C"], avoid: ["A"]) == "A"

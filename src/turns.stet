@@ -29,8 +29,8 @@ pub fn for_pipeline<R: Owned>(
   in_turn(access.pipeline_of(caller).organization_id(), work, run)
 }
 
-// This is for a policy. It has to be the server's own limit, because a route that raises that reads
-// its body in its turn, and a slow upload would then hold up its organization.
+// A policy needs this much. It has to be the server's own limit, because a route that raises that
+// reads its body in its turn, and a slow upload would then hold up its organization.
 pub const max_staff_body = 1 << 20
 
 // Every request comes here. One from staff waits for its turn before its role is checked.
