@@ -1,7 +1,7 @@
 import keys
 import tasks
 import time
-import server/scenarios { Reply, TestClient, wait }
+import server/scenarios { TestClient, wait }
 import ./assessment { Status }
 import ./expression { Term }
 import ./findings { Finding }

@@ -154,6 +154,7 @@ pub fn judged(client: TestClient) -> List<Text> {
   listed(client).map(each => "{each.status} {each.concluded else ""}".trim_end())
 }
 
+// The packages of the findings that a query gives, run together as in "abd".
 pub fn packages(client: TestClient, query: Str) -> Text {
   column(client.get("/findings?{query}"), "package").join("")
 }

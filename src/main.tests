@@ -1,8 +1,7 @@
 // This checks a rule that spans the routes. Each route's own tests are beside it.
 import json
 import keys
-import tasks
-import server/scenarios { Reply, TestClient, anonymous, as_user, becomes_true, move_clock, wait }
+import server/scenarios { TestClient }
 import ./helpers {
   Entry, add_filter, column, conclude, database_keys, found, new_key, new_project, override,
   post_list, send_invitation, staff_path, with_key, with_server,

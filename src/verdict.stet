@@ -1,6 +1,6 @@
 // Decides one expression under one policy.
 import ./explanation { RuledOut, blames_exactly, covers, is_to_blame, names_each }
-import ./expression { Expression, Term, granting_more, holds, mentions }
+import ./expression { Expression, Term, granting_more, holds }
 import ./policy { Policy, avoided_count, is_unsatisfiable, satisfies }
 import ./search
 
