@@ -7,8 +7,7 @@ import server/http { SignedIn }
 import server/owned
 import server/verbs { Verbs }
 import ./access { Reach, Viewer }
-import ./assessment { Alternative, Assessment, Status }
-import ./dependencies { Dependency }
+import ./assessment { Alternative, Status }
 import ./expression { Term }
 import ./overrides { Decision }
 import ./parameters { read_by }
@@ -61,49 +60,22 @@ pub fn findings(reach: Reach) -> sql.Rows<Searchable> {
     select d.id, p.name as project, d.package, d.version, d.expression, d.status, d.chosen,
       d.is_smallest, d.alternatives, d.problem, d.policy_version, d.project_id, d.licenses,
       d.policy_version < (select coalesce(max(version), 0) from {reach.policies()}) as is_stale,
-      d.override, why.reason as override_reason, why.reviewer as overridden_by,
-      why.recorded_at as overridden_at, d.is_compliant,
+      o.decision as override, why.reason as override_reason, why.reviewer as overridden_by,
+      why.recorded_at as overridden_at, {is_compliant} as is_compliant,
       d.concluded, c.reason as conclusion_reason, c.reviewer as concluded_by,
       c.recorded_at as concluded_at
-    from {outcomes(reach)} d
+    from {reach.dependencies()} d
     cross join jsonb_to_record((select entries from {projects_by_id(reach)}) -> d.project_id::text)
       as p(name text)
+    cross join {current_overrides(reach)} overrides
+    {join_applying_override}
     left join lateral (
-      select * from {reach.overrides()} why
-      where d.override_id is not null and why.id = d.override_id offset 0
+      select * from {reach.overrides()} why where o.id is not null and why.id = o.id offset 0
     ) why on true
     left join lateral (
       select * from {reach.conclusions()} c
       where d.conclusion_id is not null and c.id = d.conclusion_id offset 0
     ) c on true
-    """
-}
-
-pub data Outcome {
-  dependency: Dependency,
-  policy_version: Int,
-  assessment: Assessment,
-  override_id: Int?,
-  override: Decision?,
-  is_compliant: Bool,
-}
-
-pub Outcome is Row
-
-// Each dependency, with the override that applies to it. Both `findings` and a post's totals come
-// from this. A rejection is looked for first, since it beats any acceptance. It always applies, and
-// an acceptance does while the dependency is as its reviewer saw it.
-pub fn outcomes(reach: Reach) -> sql.Rows<Outcome> {
-  """
-    select d.*, o.id as override_id, o.decision as override,
-      coalesce(o.decision = 'accepted', d.status = 'allowed') as is_compliant
-    from {reach.dependencies()} d
-    left join jsonb_to_record(coalesce(
-      (select entries from {rejections(reach)}) -> {rejection_key},
-      (select entries from {acceptances(reach)}) -> {acceptance_key}
-    )) as o(id bigint, decision text, seen text)
-      on (o.decision = 'rejected'
-        or o.decision = 'accepted' and o.seen is not distinct from {concluded_hash})
     """
 }
 
@@ -123,6 +95,25 @@ const rejection_key: Sql = "array[d.project_id::text, d.package, d.version]::tex
 // Thousands of long concluded expressions wouldn't fit in one object.
 const concluded_hash: Sql = "encode(sha256(convert_to(d.concluded, 'UTF8')), 'hex')"
 
+data CurrentOverrides is Row { rejections: Text?, acceptances: Text? }
+
+fn current_overrides(reach: Reach) -> sql.Rows<CurrentOverrides> {
+  """
+    select (select entries from {rejections(reach)}) as rejections,
+      (select entries from {acceptances(reach)}) as acceptances
+    """
+}
+
+// Gives the dependency `d` whichever of `overrides` applies to it, as `o`. A rejection is looked
+// for first, since it beats any acceptance. It always applies, and an acceptance does while the
+// dependency is as its reviewer saw it.
+const join_applying_override: Sql = """
+  left join jsonb_to_record(
+    coalesce(overrides.rejections -> {rejection_key}, overrides.acceptances -> {acceptance_key})
+  ) as o(id bigint, decision text, seen text)
+  on (o.decision = 'rejected' or o.decision = 'accepted' and o.seen is not distinct from {concluded_hash})
+  """
+
 // An earlier build may have left several with one key, and the object keeps the last.
 fn rejections(reach: Reach) -> sql.Rows<Lookup> {
   """
@@ -139,6 +130,22 @@ fn acceptances(reach: Reach) -> sql.Rows<Lookup> {
       {acceptance_key}, jsonb_build_object('id', id, 'decision', decision, 'seen', {concluded_hash})
     ) as entries
     from {reach.overrides()} d where ended_at is null and decision = 'accepted'
+    """
+}
+
+const is_compliant: Sql = "coalesce(o.decision = 'accepted', d.status = 'allowed')"
+
+pub data Outcome { status: Status, is_compliant: Bool }
+pub Outcome is Row
+
+// As much of `findings` as a post's totals need, which takes half the time. `findings` isn't built
+// on this, since a filter on a project's name would then be tested after every override's lookup.
+pub fn outcomes(reach: Reach) -> sql.Rows<Outcome> {
+  """
+    select d.status, {is_compliant} as is_compliant
+    from {reach.dependencies()} d
+    cross join {current_overrides(reach)} overrides
+    {join_applying_override}
     """
 }
 
