@@ -1,33 +1,37 @@
 # License Expression Auditor
 
-An HTTP service on Postgres. Build pipelines post their dependencies, and for each one it chooses the
-fewest licenses that satisfy both its SPDX expression and the organization's policy, or says what
-rules out each alternative. Reviewers filter the findings, override them, record a package's real
-license and download audit sheets.
+This service helps an organization's legal and engineering staff show that every third-party dependency
+is used under a license that they accept. Build pipelines post each project's dependencies, with their
+SPDX license expressions. For each one, it chooses the fewest licenses that satisfy both the expression
+and the organization's policy, or says what rules out each alternative. That result is a *finding*.
+Reviewers can filter the findings, override them, record a package's real license and download audit
+sheets for counsel. It speaks JSON over HTTP, and keeps its data in Postgres.
 
-## Running it
-It needs Postgres 14 or later. `stet run` serves it at http://127.0.0.1:8080 on a development
-database, and `stet release` builds it into out/. A release reads DATABASE_URL, HOST, PORT, and HOSTS
-(the names that it answers to). Any number of copies can share a database. Each opens up to 16
-connections, of which one organization can use 10, so don't set SQL_POOL any lower. An older build
-would let a new spelling get round a rejection or a conclusion, so it won't start on a database that
-this one has opened. Stop any that's still running.
+## Trying it
+You need Stet and Postgres 14 or later, and the example also uses `curl` and `python3`. Start the server
+from this folder, and leave it running. It makes its own development database, and prints `ready 8080`.
+
+    stet run
+
+Then run this in a second terminal, in `sh` or `bash`. It creates an organization with a policy and a
+project, posts two dependencies, and reads the results. An organization's name can be taken only once, so
+change `acme` to run it again.
 
     url=http://127.0.0.1:8080
     field() { python3 -c "import json, sys; print(json.load(sys.stdin)['$1'])"; }
-    post() { curl -s "$url$1" -H 'content-type: application/json' -d "$2" "${@:3}"; }
+    send() { route=$1 body=$2; shift 2; curl -sS "$url$route" -H 'content-type: application/json' -d "$body" "$@"; echo; }
 
-    token=$(post /organizations '{"organization": "acme", "name": "ann", "password": "a long passphrase"}' | field token)
-    post /policy '{"licenses": ["MIT", "Zlib"],
+    token=$(send /organizations '{"organization": "acme", "name": "ann", "password": "a long passphrase"}' | field token)
+    send /policy '{"licenses": ["MIT", "Zlib"],
       "pairs": [{"license": "GPL-2.0-only", "exception": "Classpath-exception-2.0"}]}' -X PUT --oauth2-bearer $token
-    project=$(post /projects '{"name": "web"}' --oauth2-bearer $token | field id)
-    key=$(post /projects/$project/keys '{"label": "ci", "password": "a long passphrase"}' --oauth2-bearer $token | field key)
+    project=$(send /projects '{"name": "web"}' --oauth2-bearer $token | field id)
+    key=$(send /projects/$project/keys '{"label": "ci", "password": "a long passphrase"}' --oauth2-bearer $token | field key)
 
-    post /pipeline/dependencies '{"dependencies": [
+    send /pipeline/dependencies '{"dependencies": [
       {"package": "a", "version": "1.2.0", "expression": "(Zlib OR MIT) AND (MIT OR ISC)"},
       {"package": "b", "version": "0.3.1", "expression": "GPL-2.0-only OR MIT WITH X"}]}' --oauth2-bearer $key
-    curl -s "$url/findings?status=unsatisfiable" --oauth2-bearer $token
-    curl -s "$url/audit-sheet?project=web" --oauth2-bearer $token
+    curl -sS "$url/findings?status=unsatisfiable" --oauth2-bearer $token; echo
+    curl -sS "$url/audit-sheet?project=web" --oauth2-bearer $token
 
 That chooses MIT alone for a. The post's reply has `"noncompliant":1`, which a build can fail on, and
 b's finding has:
@@ -59,46 +63,74 @@ and a reviewer all that a viewer may. A list has `items` and `next`, and takes `
 | key | `POST /pipeline/dependencies` | Replaces the project's list, and returns its totals |
 | key | `GET /pipeline`, `/pipeline/findings` | Its own project, and that project's findings |
 
-A finding's `status` is `allowed`, `unsatisfiable` or `invalid` (the expression can't be read). An
-override leaves that alone, and decides `is_compliant`. `is_stale` means that it awaits a re-check.
-An acceptance covers only the very text that its reviewer saw. A rejection covers that version of the
-package in its project, whatever expression it's posted with, and beats any acceptance.
+`/findings`, `/pipeline/findings`, `/audit-sheet`, `/overrides` and `/conclusions` answer 400 to a
+parameter that's empty or that they don't take, and name it. A sheet takes no `limit` or `after`, a
+pipeline no `filter_id`, and the last two only `limit` and `after`. Other routes ignore a parameter that
+they don't take.
 
-A policy's `avoid` lists licenses that you'd rather not take on, and allows and forbids nothing. With
-`"avoid": ["GPL-3.0-only"]`, `GPL-3.0-only OR MIT` chooses MIT, if that's allowed. It only decides among
-the smallest sets, so `GPL-3.0-only OR (MIT AND Zlib)` still chooses the GPL, if that's allowed.
+The sections below have the main rules, and NOTES.md has the finer ones.
 
-A conclusion records a package's real license, for all projects. `declared` is the expression as
-it's posted, or `""` for none:
+## Policies and findings
+A policy lists the `licenses` that you allow, and the `pairs` of a license and an exception. Editing it
+queues a re-check of every stored dependency, and a finding has `is_stale` while it waits for that.
 
-    post /conclusions '{"package": "c", "declared": "MIT License", "concluded": "MIT",
+A finding's `status` is `allowed`, `unsatisfiable` or `invalid`, which means that its expression can't be
+read. Unless it has an override, it `is_compliant` just when it's allowed.
+
+## Avoiding licenses
+A policy's `avoid` lists licenses that you'd rather not take on, and allows and forbids nothing. Of the
+smallest sets, the service chooses one with the fewest avoided licenses, in posts, re-checks and concluded
+expressions alike. With `"avoid": ["GPL-3.0-only"]`, `GPL-3.0-only OR MIT` chooses MIT, if that's allowed.
+It never takes on more licenses in order to avoid one, so `GPL-3.0-only OR (MIT AND Zlib)` still chooses
+the GPL, if that's allowed.
+
+An entry covers its license in any case, with or without an exception, so `A AND A WITH X` has two avoided
+licenses if A is listed. It needn't be a license that you allow.
+
+## Overrides
+A reviewer can accept or reject a finding, whatever the policy says. That decides its `is_compliant`, and
+leaves its `status` alone. An override outlasts edits of the policy.
+
+- An acceptance covers only what its reviewer saw: one project, package, version and expression, letter
+  for letter. It's set aside while the finding's concluded expression, or its lack of one, differs from
+  what they saw.
+- A rejection covers that version of the package in its project, whatever is posted or concluded. It beats
+  any acceptance, and is never set aside.
+- A new override gets 409 unless it has the finding's `concluded`, or neither has one.
+
+An override stays current after its dependency leaves the project's list, and applies again if that
+returns. **It can't be withdrawn while no finding that it covers is in the list.**
+
+## Conclusions
+A conclusion records a package's real license, for stored and later dependencies in all of your projects.
+`declared` is the expression as it's posted, or `""` for none. Without a `version`, it covers every version.
+
+    send /conclusions '{"package": "c", "declared": "MIT License", "concluded": "MIT",
       "reason": "Read its LICENSE."}' --oauth2-bearer $token
+
+Each finding that it covers keeps its `id` and `expression`, and gains `concluded`, `conclusion_reason`,
+`concluded_by` and `concluded_at`, which are the sheet's last four columns. Its status, choice,
+explanation and licenses then come from `concluded`.
 
 A posted expression matches `declared` if they're equal, ignoring the case of A to Z, and any spaces and
 parentheses at the start or the end. So `MIT` matches `mit`, `(MIT)` and even `(MIT`. Any other difference
 escapes the conclusion, even if it means the same: `MIT OR Zlib` doesn't match `Zlib OR MIT`,
 `(MIT) OR (Zlib)`, or itself with a second space inside or a tab or a newline at the end. Packages and
-versions match letter for letter, and every text is shown as it was given.
+versions match letter for letter, and every text is shown as it was given. **A conclusion for a mistyped
+package gets 201, and covers nothing,** so look at the findings afterward.
 
 A new conclusion ends each current one that has its package and version (or none), and a matching
 `declared`. One with a version beats one without. If an earlier build left several that tie, the newest
 wins, and the findings that it stored follow these rules by their next post or re-check.
 
-Each finding that a conclusion covers keeps its `id` and `expression`, and gains `concluded`, `conclusion_reason`,
-`concluded_by` and `concluded_at`, which are the sheet's last four columns. Its status, choice,
-explanation and licenses then come from `concluded`. An override gets 409 unless it has the finding's
-`concluded`, or neither has one. An acceptance is set aside while they differ, and a rejection never is.
-NOTES.md has the rules in full.
-
+## Filters
 Findings and sheets are narrowed by `project` (a name), `license`, `status`, `filter_id` (a saved
 filter) and `filter`, as in `license.id starts_with "GPL" and not is_compliant`. A filter can name
 `id`, `project`, `package`, `version`, `expression`, `concluded` (null if there's none), `license.id`,
 `status`, `override`, `is_compliant`, `is_stale` and `is_smallest`.
 
-`/findings`, `/pipeline/findings`, `/audit-sheet`, `/overrides` and `/conclusions` answer 400 to a
-parameter that's empty or that they don't take, and name it. A sheet takes no `limit` or `after`, a
-pipeline no `filter_id`, and the last two only `limit` and `after`. Other routes ignore a parameter that
-they don't take.
+A test of `license.id` passes if any of a finding's licenses does. **So `license.id != "X"` finds
+`X AND MIT`,** as `license.id not in ("X")` does. To leave X out, write `not license.id = "X"`.
 
 A filter gets 400, which names the value, if it uses `=`, `!=` or `in` to compare a field with a text
 that it can never be. `status` is exactly `allowed`, `unsatisfiable` or `invalid`, `override` is exactly
@@ -113,10 +145,27 @@ bytes, and more get 400. `license.id in (…)` counts once, however long its lis
 `POST /filters` refuses the same filters. One that was saved before a rule came in gets its 400 when
 it's used, and can still be listed and deleted.
 
+## Audit sheets
+A sheet is a CSV file with a row for each finding. A cell that a spreadsheet would run or change, such as
+version 1.10, begins with `'`. **The sheet may put `'` at the start of a line inside a cell too,** so a
+reason's line `- internal only` reaches counsel as `'- internal only`. The finding keeps the text as it
+was given.
+
+## Deploying it
+`stet release` builds the server into out/. It reads DATABASE_URL, HOST, PORT, and HOSTS (the names that it
+answers to). Any number of copies can share a database. Each opens up to 16 connections, of which one
+organization can use 10, so don't set SQL_POOL any lower.
+
+Early builds let a new spelling get round a rejection or a conclusion, so they won't start on a database
+that this one has opened. Stop any that's still running.
+
 ## Limits
 - Anyone may create an organization, within a rate limit for each address, and there are no quotas on
   what it stores. Each gets its own share of the database, so two that run slow filters can hold up
-  everyone's sheets.
+  everyone's sheets. One organization's hard expressions can also slow another's re-check. Beside 1,000
+  of the hardest, a re-check of 20,000 findings took 39 s, up from under 2 s.
+- Pages of findings slow down as an organization's current overrides pile up, including those whose
+  dependencies have gone. Paging through 50,000 findings took 3 s with none, and 57 s with 25,000.
 - Finding the fewest licenses is NP-hard, so the search has a budget. When it gives up, the choice is
   still allowed and has nothing to drop, and says `"is_smallest": false`. A contrived expression of 535
   bytes gets 24 licenses where 12 would do.
@@ -199,45 +248,49 @@ the `noncompliant` count that a build fails on is only tested.
   organization, which names its package, its version or none, and an expression that matches its own.
 
 ### Only tested
-- Parsing, and writing verdicts as text, JSON and CSV. Drawn expressions in mixed case are compared
-  with a model that tries every subset, and malformed ones with a second reader.
-- That one license in two spellings counts once, and that ordinary expressions, even long ones, get
-  `is_smallest`.
-- That `avoid` changes neither an explanation nor `is_smallest`, that a tie in `A OR B` goes to A, and
-  that with an empty one, drawn expressions get the choices that they got before there was `avoid`.
-- That no post or conclusion lifts a rejection, even one that an earlier build saved.
-- That a conclusion covers and ends exactly what matches it, and that an earlier build's findings come to
-  have the right one.
-- That whatever characters an entry has, its list is saved whole, or refused with the field's name.
-- That a post or a re-check picks every dependency that needs it, that a finding shows what was saved
-  and whether it's stale, and that it has the conclusion that covers it, and that an override applies to
-  just what it covers, unless it's set aside. Drawn posts, edits, overrides, conclusions and crashes are
-  compared with a model, and other tests add lost replies and races.
-- Sign-in, roles, and that nobody can change another organization's data.
-- That a removal succeeds exactly when what it names was there, and that a key or a person can be
-  cut off even while they keep writing.
-- That an override, a conclusion, a policy's version or a post is dated when it's made, even if it had to wait.
-- That no reply depends on another organization's data, or a key's on another project's. Two scenes
-  are played with and without that data, and outsiders must get the same bytes from every route. That
-  leaves out `POST /join`, since an invitation works for whoever holds it, and how long a reply takes.
-- That a filter finds exactly the caller's findings that match it, and is refused if it asks for a
-  value that can't exist. Drawn filters are compared with a model.
-- That each parameter of a list of findings, overrides or conclusions, or of a sheet, narrows the
-  reply, and that any other, or an empty one, is refused by name.
-- That each page and sheet comes in under 2 s on the built server, for organizations with 20,000
-  dependencies and thousands of projects or overrides, whether or not Postgres has statistics for
-  them. Those scripts need `psql`.
-- That a list of 50 licenses costs only a few times what `in` does, whatever its comparisons, and with
-  `=` or `starts_with` takes under 5 s on 500,000 findings.
-- That with 2,000 conclusions, a post of 50,000 dependencies and its re-check take about as long as with
-  none, and that its first page and its sheet come in under 2 s.
-- That posts, re-checks and conclusions take about as long however large Postgres takes the tables to
-  be, and that a post of 50,000 and its re-check each take under 10 s beside 9 million other findings.
-- That a filter which is nested too deeply is refused in under 2 s.
-- That an organization is served in under 2 s while another sends crowds of writes, slow filters or
-  stalled uploads. Several busy organizations together can still hold up the rest.
-- The largest policy, `avoid` and lists, on the built server. Posting 50,000 dependencies takes about 3 s.
+**Expressions and choices.** Reading an expression, and writing a verdict as text, JSON or CSV, are only
+tested. Random expressions in mixed case are compared with a model that tries every subset, and malformed
+ones with a second reader. Tests also check that one license in two spellings counts once, that ordinary
+expressions get `is_smallest` even if they're long, that ties always go the same way, and that `avoid`
+changes neither an explanation nor `is_smallest`.
 
-The gate doesn't run the scripts in slow/, which have the largest databases. After `stet build`, run one by:
+**Posts and re-checks.** Tests check that each picks every dependency that needs it, and that a finding
+shows what was saved and whether it's stale. Whatever characters an entry has, its list has to be saved
+whole, or refused with the field's name. Random posts, edits, overrides, conclusions and crashes are
+compared with a model, and other tests add lost replies and races.
+
+**Overrides and conclusions.** The same model checks that each applies to just what it covers, and that no
+post or conclusion lifts a rejection. Other tests check which conclusions a new one ends, and that the
+rules reach what earlier builds stored. An override, a conclusion, a policy's version or a post has to be
+dated when it's made, even if it had to wait.
+
+**Filters and parameters.** Random filters are compared with a model. Each has to find exactly the caller's
+findings that match it, or be refused if it asks for a value that can't exist. Each parameter of a sheet,
+or of a list of findings, overrides or conclusions, has to narrow the reply or be refused by name.
+
+**Access.** Tests check sign-in, roles, and that nobody can change another organization's data. A removal
+has to succeed exactly when what it names was there, and to cut off a key or a person even while they keep
+writing. No reply may depend on another organization's data, or a key's on another project's. For that,
+scenes are played with and without the data, and outsiders must get the same bytes from every route. That
+leaves out `POST /join`, since an invitation works for whoever holds it, and how long a reply takes.
+
+**Speed.** Scripts check these on the built server:
+- The largest policy, `avoid` and lists all work. Posting 50,000 dependencies takes about 3 s.
+- Posts and re-checks take about as long with 2,000 conclusions as with none. They and conclusions take
+  about as long however large Postgres takes the tables to be. Beside 9 million other findings, a post of
+  50,000 and its re-check each take under 10 s.
+- Each page and sheet comes in under 2 s for 20,000 dependencies with thousands of projects or overrides,
+  whether or not Postgres has statistics for them. So do the first page and the sheet of 50,000 with 2,000
+  conclusions.
+- A filter that lists 50 licenses costs only a few times what `in` does, whatever its comparisons. With
+  `=` or `starts_with`, it takes under 5 s on 500,000 findings. One that's nested too deeply is refused in
+  under 2 s.
+- An organization is served in under 2 s while another sends crowds of writes, slow filters or stalled
+  uploads. Several busy organizations together can still hold up the rest.
+
+### Running the checks
+`stet prove --thorough` proves the claims, and `stet test --thorough --scripts` runs the tests and the
+scripts in test/, which need `psql`. That leaves out the scripts in slow/, which have the largest databases.
+After `stet build`, run one by:
 
     DATA=$(mktemp -d) PROGRAM=tmp/main PORT=8081 URL=http://127.0.0.1:8081 kit/bin/with-database slow/banned_licenses.py
