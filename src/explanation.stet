@@ -41,7 +41,7 @@ pub spec fn is_branch(branch: Expression, expression: Expression) -> Bool {
   is_branch(branch, left) or is_branch(branch, right)
 }
 
-// The limit is the one in NOTES.md. It's written out, so that the code's can't drift from it.
+// The limit is the one in README.md. It's written out, so that the code's can't drift from it.
 pub spec fn is_alternative(alternative: Expression, expression: Expression) -> Bool {
   if way_count(expression) * term_count(expression) <= 1_024 {
     is_way(alternative, expression)
